@@ -1,0 +1,18 @@
+# Notes
+
+## Open questions
+- **May a divisor be forgotten once it has cancelled?** `2em / 1em` simplifies to `2`, but the
+  original has no result if the font size is 0. SPEC.md lets the simplified formula have one there.
+  But then `1em / 1% * 1px` would give 0 when a font size of 0 comes first, and a division by zero
+  when a width of 0 comes with it. To keep stages and one go alike, a formula still needs the values
+  in its divisors, even when its simplified text no longer shows them.
+- **May a context value be negative?** SPEC.md doesn't say, so it may. That's why `min(1em, 2em)`
+  isn't simplified to `1em`.
+
+## Rules that must always hold
+1. Simplifying never changes my result, in any context in which my formula has one.
+2. Adding a length to a plain number is refused, and the error points at the operator that does it.
+3. I get the same answer whether I supply the context's values in stages or together.
+4. My result is exact. Nothing is rounded, and nothing overflows.
+5. Once I've supplied what a formula says that it needs, I get its result, unless it divides by zero.
+6. The simplified formula that I'm shown can be parsed again, and means the same.
