@@ -1,0 +1,116 @@
+// Exact fractions of any size, which every length and factor in a formula is made of.
+
+import big { Integer, Nat }
+import system
+
+// It's kept in lowest terms, with a positive denominator, so `==` compares values.
+pub type Ratio { pub readonly numerator: Integer, pub readonly denominator: Integer }
+
+Ratio is Equal
+
+// Shows a decimal such as 12.5 if there's an exact one, and otherwise a fraction such as 100/3.
+pub Ratio is Shown {
+  fn text(self) -> Text { @decimal() else "{@numerator}/{@denominator}" }
+}
+
+pub fn Ratio.new(numerator: Int, denominator: Int = 1) -> Ratio {
+  require denominator != 0
+
+  in_lowest_terms(Integer.from_int(numerator), Integer.from_int(denominator))
+}
+
+// Reads a decimal such as 12, -0.5 or .25, of any length.
+pub fn Ratio.parse(text: Str) -> Ratio? {
+  (whole, after_point) = text.cut('.')
+  if after_point is some(digits) and Nat.parse_decimal(digits, system.no_limit) is none {
+    return none
+  }
+
+  fraction = after_point else ""
+  numerator = try Integer.parse_decimal(whole + fraction, system.no_limit)
+  in_lowest_terms(numerator, Integer.from_int(10).pow(fraction.size))
+}
+
+// Returns exactly the value that the float holds, so 0.1 is slightly more than a tenth. Returns
+// none for an infinity or NaN.
+pub fn Ratio.from_float(number: F64) -> Ratio? {
+  if not number.is_finite() { return none }
+
+  // Doubling a float that isn't whole is exact, and makes it whole within 1,074 steps.
+  for doublings in 0..=1074 {
+    doubled = number * 2.0.powi(doublings / 2) * 2.0.powi(doublings - doublings / 2)
+    if doubled == doubled.floor() {
+      return in_lowest_terms(try Integer.from_float(doubled), Integer.from_int(1).shl(doublings))
+    }
+  }
+
+  panic("a float has at most 1,074 binary places")
+}
+
+// Returns the nearest float, or none if the number is too large for one.
+pub fn Ratio.to_float(self) -> F64? { @numerator.divide_to_float(@denominator) }
+
+// Rounds to a whole number, or returns none if that's too large for an Int.
+pub fn Ratio.round(self, rounding: Round) -> Int? {
+  rounded = @numerator.div_rounded(@denominator, rounding) else panic("a denominator isn't zero")
+  rounded.to_int()
+}
+
+// Returns the number as a decimal, or none if its digits would go on forever.
+pub fn Ratio.decimal(self) -> Text? {
+  if @denominator.to_int() == 1 { return @numerator.decimal() }
+
+  // A denominator of 2^a * 5^b needs max(a, b) places, which is less than its number of bits.
+  places = Size(@denominator.magnitude.bit_length())
+  shifted = @numerator.magnitude.mul(Nat.from_u64(10).pow(places))
+  division = shifted.div_rem(@denominator.magnitude) else panic("a denominator isn't zero")
+  if not division.remainder.is_zero() { return none }
+
+  digits = division.quotient.decimal().pad_start(places + 1, '0')
+  point = digits.size - places
+  last = digits.bytes.find_last_where(digit => digit != '0') else panic("zero is a whole number")
+  "{if @is_negative() { "-" } else { "" }}{digits[..point]}.{digits[point..=last]}"
+}
+
+pub fn Ratio.is_zero(self) -> Bool { @numerator.is_zero() }
+
+pub fn Ratio.is_negative(self) -> Bool { @numerator.negative }
+
+// Returns -1, 0 or 1, as this number is less than, equal to or greater than the other.
+pub fn Ratio.compare(self, other: Ratio) -> Int {
+  @numerator.mul(other.denominator).compare(other.numerator.mul(@denominator))
+}
+
+pub fn Ratio.negated(self) -> Ratio {
+  Ratio { numerator: @numerator.neg(), denominator: @denominator }
+}
+
+pub fn Ratio.plus(self, other: Ratio) -> Ratio {
+  numerator = @numerator.mul(other.denominator).add(other.numerator.mul(@denominator))
+  in_lowest_terms(numerator, @denominator.mul(other.denominator))
+}
+
+pub fn Ratio.minus(self, other: Ratio) -> Ratio { @plus(other.negated()) }
+
+pub fn Ratio.times(self, other: Ratio) -> Ratio {
+  in_lowest_terms(@numerator.mul(other.numerator), @denominator.mul(other.denominator))
+}
+
+// Returns none if the divisor is zero.
+pub fn Ratio.divided_by(self, divisor: Ratio) -> Ratio? {
+  if divisor.is_zero() { return none }
+  in_lowest_terms(@numerator.mul(divisor.denominator), @denominator.mul(divisor.numerator))
+}
+
+fn in_lowest_terms(numerator: Integer, denominator: Integer) -> Ratio {
+  // The common factor takes the denominator's sign, so that dividing leaves that positive.
+  magnitude = numerator.magnitude.gcd(denominator.magnitude)
+  common = Integer.from_sign_and_magnitude(denominator.negative, magnitude)
+  Ratio { numerator: without(common, numerator), denominator: without(common, denominator) }
+}
+
+fn without(factor: Integer, multiple: Integer) -> Integer {
+  division = multiple.div_rem_truncated(factor) else panic("a common factor isn't zero")
+  if not division.remainder.is_zero() { panic("a common factor divides both numbers") }
+  division.quotient
+}
