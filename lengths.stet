@@ -3,6 +3,11 @@
 pub module
 
 import ./ratio
+import ./units
 
 // An exact fraction of any size.
 pub type Ratio = ratio.Ratio
+
+// The units that formulas may use, and why one couldn't be declared.
+pub type Units = units.Units
+pub type UnitError = units.UnitError
