@@ -1,0 +1,74 @@
+import ./samples { screen_units }
+
+// Shows a tree with all of its parentheses.
+fn outline(expression: Expression) -> Text {
+  match expression {
+    :number(amount) => "{amount}"
+    :fixed(size) => "{size}px"
+    :deferred(share, name) => "{share}:{name}"
+    :sum(operands) => chain(operands, "+", "-")
+    :product(operands) => chain(operands, "*", "/")
+    :call(call) => "{call.function.name}[{call.arguments.map(outline).join(" ")}]"
+  }
+}
+
+fn chain(operands: [Operand], plain: Str, inverse: Str) -> Text {
+  parts = operands.map(operand => {
+    "{if operand.is_inverse { inverse } else { plain }}{outline(operand.expression)}"
+  })
+
+  "({parts.join(" ")})"
+}
+
+fn parsed(text: Str) -> Text { outline(parse(text, screen_units())) }
+
+fn error_in(text: Str) -> Text {
+  _ = parse(text, screen_units()) catch error { return "{error}" }
+  "no error"
+}
+
+test "units are converted as they're read" {
+  expect parsed("min(50% - 2em, .5in, 7)") == "min[(+0.5:width -2:font_size) 48px 7]"
+  expect parsed("25.4mm") == "96px"
+}
+
+test "products bind tighter than sums, and signs tighter still" {
+  expect parsed("1 - 2 * 3 / 4 + 5") == "(+1 -(*2 *3 /4) +5)"
+  expect parsed("(1 - 2) * calc(3 + 4)") == "(*(+1 -2) *(+3 +4))"
+  expect parsed("-1 / -(2) - - -+3") == "(+(*(-1) /(-2)) -3)"
+}
+
+test "whitespace between tokens doesn't matter" {
+  expect parsed(each("1px-2px", "1px -2px", "\t1px\r\n- 2px ")) == "(+1px -2px)"
+  expect parsed("clamp (1,2 , 3 )") == "clamp[1 2 3]"
+}
+
+test "an error says where it is, and what was expected" {
+  expect error_in("") == "at offset 0: expected a number, a function or ("
+  expect error_in("1px + em") == "at offset 6: expected a number, a function or ("
+  expect error_in("min()") == "at offset 4: expected a number, a function or ("
+  expect error_in("2 * 1.2.3px") == "at offset 4: expected a number"
+  expect error_in("5 px") == "at offset 2: expected an operator"
+  expect error_in("1px)") == "at offset 3: expected an operator"
+  expect error_in("calc(1, 2)") == "at offset 6: expected an operator or )"
+  expect error_in("max(1px, 2px") == "at offset 12: expected an operator, a comma or )"
+  expect error_in("1px + 2µm") == "at offset 7: the unit µm isn't declared"
+  expect error_in(" abs(1px)") == "at offset 1: abs isn't min, max, clamp or calc"
+}
+
+test "clamp has three arguments" {
+  expect parse(
+    each("2 * clamp(1, 2)", "2 * clamp(1, 2, 3, 4)"),
+    screen_units(),
+  ) fails FormulaError { offset: 4, problem: :clamp_needs_three_arguments }
+}
+
+test "nesting is limited, and length isn't" {
+  expect parsed("(".repeat(100) + "1" + ")".repeat(100)) == "1"
+  expect parse("( ".repeat(100_000), screen_units()) fails FormulaError {
+    offset: 200,
+    problem: :nested_too_deeply,
+  }
+
+  expect parsed("-".repeat(100_000) + "1") == "1"
+}
