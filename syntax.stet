@@ -16,9 +16,11 @@ pub type Expression =
   | number(Ratio)
   | fixed(Ratio)
   | deferred(Ratio, Text)
-  | sum(List<Operand>)
-  | product(List<Operand>)
+  | sum(Chain)
+  | product(Chain)
   | call(Call)
+
+pub type Chain = List<Operand> where it.size > 0
 
 // An inverse operand is subtracted from a sum, or divides a product. `offset` is where its operator
 // is. The first operand has none, so there it's where the chain starts.
