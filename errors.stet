@@ -15,6 +15,7 @@ pub type Problem =
   | cannot_compare(Dimension, Dimension)
   // The dimension that the caller asked for, and the one that the formula has.
   | wrong_kind(Dimension, Dimension)
+  | division_by_zero
 
 // A power of length: 0 for a plain number, 1 for a length and 2 for an area.
 pub type Dimension = Int
@@ -37,6 +38,7 @@ pub Problem is Shown {
       :cannot_add(left, right) => "can't add or subtract {in_words(left)} and {in_words(right)}"
       :cannot_compare(first, other) => "can't compare {in_words(first)} with {in_words(other)}"
       :wrong_kind(wanted, found) => "expected {in_words(wanted)}, but this is {in_words(found)}"
+      :division_by_zero => "division by zero"
     }
   }
 }
