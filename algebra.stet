@@ -26,6 +26,14 @@ pub fn Sum.of_base(take base: Base) -> Sum {
   Sum { terms: [term], constant: Ratio(0) }
 }
 
+// Undoes `of_base`.
+pub fn Sum.lone_base(self) -> read Base? {
+  [term] = @terms else return none
+  [factor] = term.factors else return none
+  if factor.is_inverse or term.coefficient != Ratio(1) or not @constant.is_zero() { return none }
+  factor.base
+}
+
 pub fn Sum.is_constant(self) -> Bool { @terms.is_empty() }
 
 pub fn Sum.is_zero(self) -> Bool { @is_constant() and @constant.is_zero() }

@@ -3,6 +3,9 @@
 
 import ./algebra { Base, Factor, Sum, Term }
 
+// Sums that differ only by a constant end up side by side.
+pub fn is_sum_before(a: Sum, b: Sum) -> Bool { compare_sums(a, b) < 0 }
+
 // Coefficients are ignored, so like terms tie.
 pub fn is_term_before(a: Term, b: Term) -> Bool { compare_factor_lists(a.factors, b.factors) < 0 }
 

@@ -2,6 +2,7 @@
 
 import ./algebra { Sum, Term, product_of, sum_of }
 import ./errors { FormulaError, refusal }
+import ./extremes { call_of }
 import ./ratio { Ratio }
 import ./syntax { Expression }
 
@@ -38,7 +39,7 @@ pub fn simplify(expression: Expression, edit divisors: List<Divisor>) -> Sum fai
     :call(call) => {
       var arguments = List<Sum>()
       for argument in call.arguments { arguments.push(simplify(argument, edit divisors)) }
-      Sum.of_base(:call(call.function, arguments))
+      call_of(call.function, arguments)
     }
   }
 }

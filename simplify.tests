@@ -54,3 +54,38 @@ test "a divisor that could be zero is kept, even if it cancels" {
     Divisor { offset: 2, sum: simplified("1 / 1%") },
   ]
 }
+
+test "min and max drop the arguments that can never win" {
+  expect simplified("min(1in, 50px, 60px)") == simplified("50px")
+  expect simplified("max(1em + 1px, 5px, 2ex + 3px, 2px)") == simplified("max(1em + 3px, 5px)")
+  expect simplified("min(1em, 1em)") == simplified("1em")
+}
+
+test "min and max don't assume that a value is positive" {
+  expect simplified("min(1em, 2em)").lone_base() is some(:call(:min, [_, _]))
+  expect simplified("max(1%, 0px)").lone_base() is some(:call(:max, [_, _]))
+}
+
+test "only a bare call of the same function is opened up" {
+  expect simplified("min(9px, min(1em, 5px))") == simplified("min(1em, 5px)")
+
+  inner = each("max(1em, 5px)", "-min(1em, 5px)", "min(1em, 5px) + 1px", "1 / min(1em, 5px)")
+  expect simplified("min({inner}, 1%)").lone_base() is some(:call(:min, [_, _]))
+}
+
+test "calls with the same arguments are like terms" {
+  expect simplified("min(1em, 1%) + min(1%, 2ex)") == simplified("2 * min(1em, 1%)")
+}
+
+test "a clamp is settled as far as its arguments can be compared" {
+  expect simplified("clamp(1px, 0px, 3px)") == simplified("1px")
+  expect simplified("clamp(1px, 2px, 3px)") == simplified("2px")
+  expect simplified("clamp(1px, 4px, 3px)") == simplified("3px")
+  expect simplified("clamp(1em, 4px, 3px)") == simplified("max(1em, 3px)")
+  expect simplified("clamp(1em, 1em - 1px, 1%)") == simplified("1em")
+  expect simplified("clamp(1px, 1em, 3px)").lone_base() is some(:call(:clamp, _))
+}
+
+test "a clamp's lowest value wins over its highest" {
+  expect simplified(each("clamp(9px, 5px, 3px)", "clamp(9px, 1em, 3px)")) == simplified("9px")
+}
