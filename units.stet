@@ -48,3 +48,12 @@ fn Units.add(edit self, name: Str, size: Ratio, value_name: Str?) {
 internal fn is_in_name(character: Char) -> Bool { character == '%' or unicode.is_letter(character) }
 
 internal fn Units.find(self, name: Str) -> read Unit? { @by_name.get(name) }
+
+// Returns the unit that a context value is shown in.
+internal fn Units.first_for(self, value_name: Str) -> read Unit? {
+  for _, unit in @by_name {
+    if unit.value_name == value_name { return unit }
+  }
+
+  none
+}
