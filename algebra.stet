@@ -38,6 +38,19 @@ pub fn Sum.is_constant(self) -> Bool { @terms.is_empty() }
 
 pub fn Sum.is_zero(self) -> Bool { @is_constant() and @constant.is_zero() }
 
+// Adds the name of each context value that the sum has.
+pub fn Sum.add_names_to(self, edit names: Set<Text>) {
+  for term in @terms {
+    for factor in term.factors {
+      match factor.base {
+        :value(name) => names.add(name)
+        :group(sum) => sum.add_names_to(edit names)
+        :call(_, arguments) => for argument in arguments { argument.add_names_to(edit names) }
+      }
+    }
+  }
+}
+
 pub fn Sum.scaled(take self, scale: Ratio) -> Sum {
   if scale.is_zero() { return Sum.of_constant(scale) }
 

@@ -2,12 +2,62 @@
 
 pub module
 
+import ./algebra { Sum }
+import ./dimensions
+import ./errors
+import ./printing
 import ./ratio
-import ./units
+import ./simplify { Divisor, simplify }
+import ./syntax
+import ./units as unit_table
 
 // An exact fraction of any size.
 pub type Ratio = ratio.Ratio
 
 // The units that formulas may use, and why one couldn't be declared.
-pub type Units = units.Units
-pub type UnitError = units.UnitError
+pub type Units = unit_table.Units
+pub type UnitError = unit_table.UnitError
+
+// Whether a formula stands for a `:length` or a plain `:number`.
+pub type Kind = dimensions.Kind
+
+// Why a formula was refused, and the byte offset in its text of what's responsible.
+pub type FormulaError = errors.FormulaError
+pub type Problem = errors.Problem
+
+// A formula that's simplified as far as what's known allows.
+pub type Formula {
+  pub readonly kind: Kind,
+  sum: Sum,
+  divisors: List<Divisor>,
+  units: Frozen<Units>,
+}
+
+// Shows the simplified formula, as text that `parse` accepts.
+pub Formula is Shown {
+  fn text(self) -> Text { printing.sum_text(@sum, @kind.dimension, @units) }
+}
+
+// Reads a formula, checks its dimensions and simplifies it.
+pub fn parse(text: Str, units: Units, kind: Kind = :length) -> Formula fails FormulaError {
+  expression = syntax.parse(text, units)
+  dimensions.check(expression, kind)
+
+  var divisors = List<Divisor>()
+  sum = simplify(expression, edit divisors)
+  Formula { kind, sum, divisors, units: Frozen.of(units) }
+}
+
+// Returns the names of the context values that are still needed, in order. That includes any that
+// could make the formula divide by zero, even if they've cancelled, as in 2em / 1em.
+pub fn Formula.needs(self) -> List<Text> {
+  var names = Set<Text>()
+  @sum.add_names_to(edit names)
+  for divisor in @divisors { divisor.sum.add_names_to(edit names) }
+  names.keys().sorted()
+}
+
+// Returns the exact result, or none if the formula still needs values. A length is in base units.
+pub fn Formula.value(self) -> Ratio? {
+  if @sum.is_constant() and @divisors.is_empty() { @sum.constant } else { none }
+}
