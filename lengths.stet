@@ -8,6 +8,7 @@ import ./errors
 import ./printing
 import ./ratio
 import ./simplify { Divisor, simplify }
+import ./substitute { remaining_divisors, substitute }
 import ./syntax
 import ./units as unit_table
 
@@ -25,11 +26,20 @@ pub type Kind = dimensions.Kind
 pub type FormulaError = errors.FormulaError
 pub type Problem = errors.Problem
 
+// A value was supplied again, and differs. The first is already worked into the formula, so to
+// change it, start again from a formula that hasn't had it.
+pub data AlreadySupplied { name: Text }
+
+pub AlreadySupplied is Shown {
+  fn text(self) -> Text { "{@name} was already supplied, with a different value" }
+}
+
 // A formula that's simplified as far as what's known allows.
 pub type Formula {
   pub readonly kind: Kind,
   sum: Sum,
   divisors: List<Divisor>,
+  supplied: Map<Text, Ratio>,
   units: Frozen<Units>,
 }
 
@@ -45,7 +55,7 @@ pub fn parse(text: Str, units: Units, kind: Kind = :length) -> Formula fails For
 
   var divisors = List<Divisor>()
   sum = simplify(expression, edit divisors)
-  Formula { kind, sum, divisors, units: Frozen.of(units) }
+  Formula { kind, sum, divisors, supplied: Map(), units: Frozen.of(units) }
 }
 
 // Returns the names of the context values that are still needed, in order. That includes any that
@@ -55,6 +65,28 @@ pub fn Formula.needs(self) -> List<Text> {
   @sum.add_names_to(edit names)
   for divisor in @divisors { divisor.sum.add_names_to(edit names) }
   names.keys().sorted()
+}
+
+// Returns the formula with one value from the context worked in. The value is in base units.
+pub fn Formula.supply(self, name: Str, value: Ratio) -> Formula
+    fails FormulaError | AlreadySupplied {
+  var values = Map<Text, Ratio>()
+  values[name] = value
+  @supply_all(values)
+}
+
+// Returns the formula with these values worked in. It may be given values that it doesn't need.
+// If they make it divide by zero, the error points at that / in the text that was parsed.
+pub fn Formula.supply_all(self, values: Map<Text, Ratio>) -> Formula
+    fails FormulaError | AlreadySupplied {
+  var supplied = copy @supplied
+  for name, value in values {
+    if @supplied.get(name) is some(earlier) and earlier != value { fail AlreadySupplied { name } }
+    supplied[name] = value
+  }
+
+  divisors = remaining_divisors(@divisors, values)
+  Formula { kind: @kind, sum: substitute(@sum, values), divisors, supplied, units: @units }
 }
 
 // Returns the exact result, or none if the formula still needs values. A length is in base units.

@@ -32,3 +32,49 @@ test "each kind of mistake is refused where it is" {
 test "a mismatch is reported even if a division by zero comes first" {
   expect length("1px / 0 + 2") fails FormulaError { offset: 8, problem: :cannot_add(1, 0) }
 }
+
+fn values(pairs: [(Str, Int)]) -> Map<Text, Ratio> {
+  Map.of(pairs, ((name, value)) => (Text(name), Ratio(value)))
+}
+
+test "values can be supplied one at a time" {
+  sized = length("min(50% - 2em, 300px)").supply("font_size", Ratio(16))
+  expect "{sized}" == "min(50% - 32px, 300px)"
+  expect sized.needs() == ["width"]
+  expect sized.supply("width", Ratio(375)).value() == Ratio(311, 2)
+  expect sized.supply("width", Ratio(1200)).value() == Ratio(300)
+}
+
+test "values can be supplied together, with some to spare" {
+  context = values([("width", 100), ("font_size", 16), ("height", 600), ("depth", 1)])
+  expect length("(100% - 2em) / 3").supply_all(context).value() == Ratio(68, 3)
+}
+
+test "one value can make another unnecessary" {
+  formula = length("clamp(1em, 1vh, 20px)")
+  expect formula.supply("font_size", Ratio(16)).needs() == ["height"]
+  expect formula.supply("font_size", Ratio(24)).value() == Ratio(24)
+}
+
+test "a value may be negative" {
+  expect length("min(1em, 2em)").supply("font_size", Ratio(-3)).value() == Ratio(-6)
+}
+
+test "a division by zero is refused at its operator, in whichever order the values come" {
+  formula = length("1em / 1% * 1px")
+  flat = formula.supply("font_size", Ratio(0))
+  expect "{flat}" == "0px" and flat.needs() == ["width"]
+  expect flat.supply("width", Ratio(5)).value() == Ratio(0)
+
+  error = FormulaError { offset: 4, problem: :division_by_zero }
+  expect flat.supply("width", Ratio(0)) fails FormulaError(found) and found == error
+  expect formula.supply("width", Ratio(0)) fails FormulaError(found) and found == error
+  expect formula.supply_all(values([("font_size", 0), ("width", 0)])) fails FormulaError(found)
+    and found == error
+}
+
+test "a value can be repeated, but not changed" {
+  formula = length("50% + 1em").supply("width", Ratio(800))
+  expect "{formula.supply("width", Ratio(800))}" == "1em + 400px"
+  expect formula.supply("width", Ratio(400)) fails AlreadySupplied { name: "width" }
+}

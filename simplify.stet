@@ -45,7 +45,7 @@ pub fn simplify(expression: Expression, edit divisors: List<Divisor>) -> Sum fai
 }
 
 // Refuses a divisor that's zero, and keeps one that isn't known yet.
-fn check_divisor(offset: Size, sum: Sum, edit divisors: List<Divisor>) fails FormulaError {
+pub fn check_divisor(offset: Size, sum: Sum, edit divisors: List<Divisor>) fails FormulaError {
   if sum.is_zero() { fail refusal(offset, :division_by_zero) }
   if not sum.is_constant() { divisors.push(Divisor { offset, sum }) }
 }
