@@ -66,7 +66,11 @@ pub fn Sum.scaled(take self, scale: Ratio) -> Sum {
 pub fn Sum.into_term(take self) -> Term {
   if @is_constant() { return Term { coefficient: @constant, factors: [] } }
   if @terms.size == 1 and @constant.is_zero() { return @terms[0] }
-  Term { coefficient: Ratio(1), factors: [Factor { base: :group(self), is_inverse: false }] }
+
+  // The first coefficient is taken out, so that (a - b) and (2b - 2a) are the same factor.
+  coefficient = @terms[0].coefficient
+  scale = Ratio(1).divided_by(coefficient) else panic("a sum has no term that's zero")
+  Term { coefficient, factors: [Factor { base: :group(@scaled(scale)), is_inverse: false }] }
 }
 
 pub fn Term.reciprocal(take self) -> Term {

@@ -25,6 +25,11 @@ test "like terms are collected, whatever their units and their order" {
   expect simplified("1em - 1em + 1em - 2ex + 0 * 1%").is_zero()
 }
 
+test "multiples of a sum are the same factor" {
+  expect simplified("(1em - 1px) * 1% + (2px - 2em) * 1%") == simplified("-(1em - 1px) * 1%")
+  expect simplified("(2em + 2px) / (1em + 1px)") == simplified("2")
+}
+
 test "unlike terms stay apart" {
   expect simplified("1em + 1% + 1em * 1em + 1em / 1% + 1% / 1em").terms.size == 5
 }
