@@ -65,16 +65,16 @@ pub fn Sum.scaled(take self, scale: Ratio) -> Sum {
 // Returns the sum in a form that can be multiplied. A constant gives a term with no factors.
 pub fn Sum.into_term(take self) -> Term {
   if @is_constant() { return Term { coefficient: @constant, factors: [] } }
-  if @terms.size == 1 and @constant.is_zero() { return @terms[0] }
+  if @terms.size == 1 and @constant.is_zero() { return @terms.remove(0) }
 
   // The first coefficient is taken out, so that (a - b) and (2b - 2a) are the same factor.
   coefficient = @terms[0].coefficient
-  scale = Ratio(1).divided_by(coefficient) else panic("a sum has no term that's zero")
+  scale = coefficient.reciprocal() else panic("a sum has no term that's zero")
   Term { coefficient, factors: [Factor { base: :group(@scaled(scale)), is_inverse: false }] }
 }
 
 pub fn Term.reciprocal(take self) -> Term {
-  coefficient = Ratio(1).divided_by(@coefficient) else panic("a zero divisor is refused first")
+  coefficient = @coefficient.reciprocal() else panic("a zero divisor is refused first")
   var factors = List<Factor>()
   for factor in take @factors {
     factors.push(Factor { base: factor.base, is_inverse: not factor.is_inverse })

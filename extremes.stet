@@ -10,15 +10,15 @@ import ./syntax { Function }
 pub fn call_of(function: Function, take arguments: List<Sum>) -> Sum {
   require function.accepts(arguments.size)
 
-  if function == :clamp {
-    clamp_of(arguments[0], arguments[1], arguments[2])
-  } else {
-    extreme_of(function, arguments)
-  }
+  if function != :clamp { return extreme_of(function, arguments) }
+
+  high = arguments.remove(2)
+  preferred = arguments.remove(1)
+  clamp_of(arguments.remove(0), preferred, high)
 }
 
 // As in CSS, this means max(low, min(preferred, high)), so low wins if it's above high.
-fn clamp_of(low: Sum, preferred: Sum, high: Sum) -> Sum {
+fn clamp_of(take low: Sum, take preferred: Sum, take high: Sum) -> Sum {
   if is_always_at_most(preferred, low) or is_always_at_most(high, low) { return low }
   if preferred.terms == high.terms {
     return extreme_of(:max, [low, extreme_of(:min, [preferred, high])])
@@ -34,8 +34,8 @@ fn extreme_of(function: Function, take arguments: List<Sum>) -> Sum {
   for argument in take arguments { candidates.append(candidates_in(function, argument)) }
 
   candidates.sort_with(order.is_sum_before)
-  kept = without_losers(function, candidates)
-  if kept.size == 1 { kept[0] } else { Sum.of_base(:call(function, kept)) }
+  var kept = without_losers(function, candidates)
+  if kept.size == 1 { kept.remove(0) } else { Sum.of_base(:call(function, kept)) }
 }
 
 // Opens up a nested call of the same function, as min(a, min(b, c)) is min(a, b, c).

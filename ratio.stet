@@ -85,28 +85,42 @@ pub fn Ratio.negated(self) -> Ratio {
   Ratio { numerator: @numerator.neg(), denominator: @denominator }
 }
 
+// This and `times` look for common factors before they multiply, as in Knuth's section 4.5.1.
+// Reducing the result instead makes a long chain of operations take cubic time.
 pub fn Ratio.plus(self, other: Ratio) -> Ratio {
-  numerator = @numerator.mul(other.denominator).add(other.numerator.mul(@denominator))
-  in_lowest_terms(numerator, @denominator.mul(other.denominator))
+  common = greatest_common_factor(@denominator, other.denominator)
+  (mine, theirs) = (without(common, @denominator), without(common, other.denominator))
+  part = in_lowest_terms(@numerator.mul(theirs).add(other.numerator.mul(mine)), common)
+  Ratio { numerator: part.numerator, denominator: part.denominator.mul(mine.mul(theirs)) }
 }
 
 pub fn Ratio.minus(self, other: Ratio) -> Ratio { @plus(other.negated()) }
 
 pub fn Ratio.times(self, other: Ratio) -> Ratio {
-  in_lowest_terms(@numerator.mul(other.numerator), @denominator.mul(other.denominator))
+  a = in_lowest_terms(@numerator, other.denominator)
+  b = in_lowest_terms(other.numerator, @denominator)
+  Ratio { numerator: a.numerator.mul(b.numerator), denominator: a.denominator.mul(b.denominator) }
+}
+
+// Returns none for zero.
+pub fn Ratio.reciprocal(self) -> Ratio? {
+  if @is_zero() { return none }
+  numerator = if @is_negative() { @denominator.neg() } else { @denominator }
+  Ratio { numerator, denominator: @numerator.abs() }
 }
 
 // Returns none if the divisor is zero.
-pub fn Ratio.divided_by(self, divisor: Ratio) -> Ratio? {
-  if divisor.is_zero() { return none }
-  in_lowest_terms(@numerator.mul(divisor.denominator), @denominator.mul(divisor.numerator))
-}
+pub fn Ratio.divided_by(self, divisor: Ratio) -> Ratio? { @times(try divisor.reciprocal()) }
 
 fn in_lowest_terms(numerator: Integer, denominator: Integer) -> Ratio {
   // The common factor takes the denominator's sign, so that dividing leaves that positive.
-  magnitude = numerator.magnitude.gcd(denominator.magnitude)
-  common = Integer.from_sign_and_magnitude(denominator.negative, magnitude)
+  magnitude = greatest_common_factor(numerator, denominator)
+  common = if denominator.negative { magnitude.neg() } else { magnitude }
   Ratio { numerator: without(common, numerator), denominator: without(common, denominator) }
+}
+
+fn greatest_common_factor(a: Integer, b: Integer) -> Integer {
+  a.magnitude.gcd(b.magnitude).to_integer()
 }
 
 fn without(factor: Integer, multiple: Integer) -> Integer {

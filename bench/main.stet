@@ -31,9 +31,9 @@ fn main() {
   time_large("unlike terms", joined(50_000, " + ", i => "min(1em, {i}%)"), units)
   time_large("arguments", "max({joined(100_000, ", ", i => "{i}em - 1%")})", units)
   time_large("factors", "1px * {joined(2_000, " * ", i => "(1em + {i}%) / 1px")}", units)
-  time_large("decimals", "1px * {joined(2_000, " * ", _ => "1.1")}", units)
+  time_large("decimals", "1px * {joined(20_000, " * ", _ => "1.1")}", units)
   time_large("fractions", joined(2_000, " + ", i => "1px * 1% / (1em + {i}px)"), units)
-  time_large("denominators", joined(2_000, " + ", i => "1px / {i}"), units)
+  time_large("denominators", joined(20_000, " + ", i => "1px / {i}"), units)
   time_large("digits", "0.{joined(5_000, "", i => "{i}")}em", units)
   time_large("nesting", "1em * 1% / min(1em + ".repeat(100) + "1px" + ", 7%)".repeat(100), units)
 }
