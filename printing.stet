@@ -9,23 +9,28 @@ import ./ratio { Ratio }
 import ./units { Units }
 
 pub fn sum_text(sum: Sum, dimension: Dimension, units: Units) -> Text {
-  var terms = copy sum.terms
-  if terms.is_empty() or not sum.constant.is_zero() {
-    terms.push(Term { coefficient: sum.constant, factors: [] })
+  claim terminates
+
+  var layouts = List<Layout>()
+
+  // allow(deep-input): a formula is no deeper than its text, which max_nesting limits.
+  for term in sum.terms { layouts.push(lay_out(term, dimension, units)) }
+  if sum.is_constant() or not sum.constant.is_zero() {
+    layouts.push(Layout { amount: sum.constant }.with_base_units(dimension, units))
   }
 
   // People write 100% - 2em, and not -2em + 100%.
-  terms.sort_by(term => term.coefficient.is_negative())
+  layouts.sort_by(layout => layout.amount.is_negative())
 
   var text = ""
-  for index, term in terms {
-    if term.coefficient.is_negative() {
+  for index, layout in layouts {
+    if layout.amount.is_negative() {
       text.add(if index == 0 { "-" } else { " - " })
     } else if index > 0 {
       text.add(" + ")
     }
 
-    text.add(unsigned_term_text(term, dimension, units))
+    text.add(layout.unsigned_text())
   }
 
   text
@@ -36,10 +41,8 @@ data Layout { amount: Ratio, above: List<Operand> = [], below: List<Operand> = [
 
 type Operand = unit(Text) | nested(Text)
 
-fn unsigned_term_text(term: Term, dimension: Dimension, units: Units) -> Text {
+fn lay_out(term: Term, dimension: Dimension, units: Units) -> Layout {
   var layout = Layout { amount: term.coefficient }, missing = dimension
-  if layout.amount.is_negative() { layout.amount = layout.amount.negated() }
-
   for factor in term.factors {
     // A call that's alone takes the term's dimension, so min(1em / 1px, 2) * 1px is min(1em, 2px).
     is_alone = term.factors.size == 1 and factor.base is :call(_, _) and not factor.is_inverse
@@ -48,9 +51,13 @@ fn unsigned_term_text(term: Term, dimension: Dimension, units: Units) -> Text {
     missing -= if factor.is_inverse { -own } else { own }
   }
 
-  for _ in 0..missing { layout.above.push(:unit(units.base)) }
-  for _ in missing..0 { layout.below.push(:unit(units.base)) }
-  layout.text()
+  layout.with_base_units(missing, units)
+}
+
+fn Layout.with_base_units(take self, power: Dimension, units: Units) -> Layout {
+  for _ in 0..power { @above.push(:unit(units.base)) }
+  for _ in power..0 { @below.push(:unit(units.base)) }
+  self
 }
 
 fn Layout.add(edit self, factor: Factor, dimension: Dimension, units: Units) {
@@ -75,10 +82,11 @@ fn Layout.add(edit self, factor: Factor, dimension: Dimension, units: Units) {
   if factor.is_inverse { @below.push(operand) } else { @above.push(operand) }
 }
 
-fn Layout.text(self) -> Text {
+fn Layout.unsigned_text(self) -> Text {
   // A third of the width is written 100% / 3, since no decimal is exact.
   decimal = @amount.decimal()
-  number = decimal else "{@amount.numerator}"
+  signed = decimal else "{@amount.numerator}"
+  number = signed.trim_prefix("-")
 
   var text = match @above.first() {
     none => number

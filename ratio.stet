@@ -1,10 +1,19 @@
 // Exact fractions of any size, which every length and factor in a formula is made of.
 
+part proofs/ratio
+
 import big { Integer, Nat }
 import system
+import ./rational { Rational, fraction, whole }
 
 // It's kept in lowest terms, with a positive denominator, so `==` compares values.
 pub type Ratio { pub readonly numerator: Integer, pub readonly denominator: Integer }
+  claim @denominator.value() > 0
+
+// The number that it stands for, in claims.
+internal spec fn Ratio.exact(self) -> Rational {
+  fraction(@numerator.value(), @denominator.value())
+}
 
 Ratio is Equal
 
@@ -15,6 +24,7 @@ pub Ratio is Shown {
 
 pub fn Ratio.new(numerator: Int, denominator: Int = 1) -> Ratio {
   require denominator != 0
+  claim result.exact() == fraction(numerator, denominator)
 
   in_lowest_terms(Integer.from_int(numerator), Integer.from_int(denominator))
 }
@@ -72,58 +82,113 @@ pub fn Ratio.decimal(self) -> Text? {
   "{if @is_negative() { "-" } else { "" }}{digits[..point]}.{digits[point..=last]}"
 }
 
-pub fn Ratio.is_zero(self) -> Bool { @numerator.is_zero() }
+pub fn Ratio.is_zero(self) -> Bool {
+  claim result == (@exact() == whole(0))
+
+  proof rational.equal_fractions(@numerator.value(), @denominator.value(), 0, 1)
+  @numerator.is_zero()
+}
 
 pub fn Ratio.is_negative(self) -> Bool { @numerator.negative }
 
 // Returns -1, 0 or 1, as this number is less than, equal to or greater than the other.
 pub fn Ratio.compare(self, other: Ratio) -> Int {
+  claim (result <= 0) == @exact().is_at_most(other.exact())
+  claim (result == 0) == (@exact() == other.exact())
+
+  spec (a, b) = (@numerator.value(), @denominator.value())
+  spec (c, d) = (other.numerator.value(), other.denominator.value())
+  proof rational.order_fractions(a, b, c, d)
+  proof rational.equal_fractions(a, b, c, d)
   @numerator.mul(other.denominator).compare(other.numerator.mul(@denominator))
 }
 
 pub fn Ratio.negated(self) -> Ratio {
+  claim result.exact() == @exact().negated()
+
+  proof rational.multiply_fractions(-1, 1, @numerator.value(), @denominator.value())
   Ratio { numerator: @numerator.neg(), denominator: @denominator }
 }
 
 // This and `times` look for common factors before they multiply, as in Knuth's section 4.5.1.
 // Reducing the result instead makes a long chain of operations take cubic time.
 pub fn Ratio.plus(self, other: Ratio) -> Ratio {
+  claim result.exact() == @exact().plus(other.exact())
+
   common = greatest_common_factor(@denominator, other.denominator)
   (mine, theirs) = (without(common, @denominator), without(common, other.denominator))
   part = in_lowest_terms(@numerator.mul(theirs).add(other.numerator.mul(mine)), common)
+  proof sum_is_exact(self, other, common.value(), mine.value(), theirs.value(), part)
   Ratio { numerator: part.numerator, denominator: part.denominator.mul(mine.mul(theirs)) }
 }
 
-pub fn Ratio.minus(self, other: Ratio) -> Ratio { @plus(other.negated()) }
+pub fn Ratio.minus(self, other: Ratio) -> Ratio {
+  claim result.exact() == @exact().plus(other.exact().negated())
+
+  @plus(other.negated())
+}
 
 pub fn Ratio.times(self, other: Ratio) -> Ratio {
-  a = in_lowest_terms(@numerator, other.denominator)
-  b = in_lowest_terms(other.numerator, @denominator)
-  Ratio { numerator: a.numerator.mul(b.numerator), denominator: a.denominator.mul(b.denominator) }
+  claim result.exact() == @exact().times(other.exact())
+
+  x = in_lowest_terms(@numerator, other.denominator)
+  y = in_lowest_terms(other.numerator, @denominator)
+  proof product_is_exact(self, other, x, y)
+  Ratio { numerator: x.numerator.mul(y.numerator), denominator: x.denominator.mul(y.denominator) }
 }
 
 // Returns none for zero.
 pub fn Ratio.reciprocal(self) -> Ratio? {
+  claim (result is none) == (@exact() == whole(0))
+  claim if result is some(flipped) { flipped.exact() == @exact().reciprocal() }
+
   if @is_zero() { return none }
-  numerator = if @is_negative() { @denominator.neg() } else { @denominator }
-  Ratio { numerator, denominator: @numerator.abs() }
+
+  spec (a, b) = (@numerator.value(), @denominator.value())
+  proof rational.flip_fraction(a, b)
+  proof rational.equal_fractions(b, a, -b, -a)
+  Ratio { numerator: @denominator.mul_int(@numerator.sign()), denominator: @numerator.abs() }
 }
 
 // Returns none if the divisor is zero.
-pub fn Ratio.divided_by(self, divisor: Ratio) -> Ratio? { @times(try divisor.reciprocal()) }
+pub fn Ratio.divided_by(self, divisor: Ratio) -> Ratio? {
+  claim (result is none) == (divisor.exact() == whole(0))
+  claim if result is some(quotient) {
+    quotient.exact() == @exact().times(divisor.exact().reciprocal())
+  }
+
+  @times(try divisor.reciprocal())
+}
 
 fn in_lowest_terms(numerator: Integer, denominator: Integer) -> Ratio {
+  proved require denominator.value() != 0
+  claim result.numerator.value() * denominator.value()
+    == numerator.value() * result.denominator.value()
+  claim result.exact() == fraction(numerator.value(), denominator.value())
+
   // The common factor takes the denominator's sign, so that dividing leaves that positive.
   magnitude = greatest_common_factor(numerator, denominator)
   common = if denominator.negative { magnitude.neg() } else { magnitude }
-  Ratio { numerator: without(common, numerator), denominator: without(common, denominator) }
+  (top, bottom) = (without(common, numerator), without(common, denominator))
+  proof rational.equal_fractions(
+    top.value(),
+    bottom.value(),
+    numerator.value(),
+    denominator.value(),
+  )
+  Ratio { numerator: top, denominator: bottom }
 }
 
 fn greatest_common_factor(a: Integer, b: Integer) -> Integer {
+  claim result.value() >= 0
+
   a.magnitude.gcd(b.magnitude).to_integer()
 }
 
+// The library's gcd isn't proved, so this checks that the factor really is one.
 fn without(factor: Integer, multiple: Integer) -> Integer {
+  claim factor.value() != 0 and result.value() * factor.value() == multiple.value()
+
   division = multiple.div_rem_truncated(factor) else panic("a common factor isn't zero")
   if not division.remainder.is_zero() { panic("a common factor divides both numbers") }
   division.quotient
