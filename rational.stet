@@ -1,7 +1,7 @@
 // The rational numbers that claims are written in, and the laws of their arithmetic. None of this
 // is compiled, and it shares nothing with Ratio, which is proved to agree with it.
 
-part proofs/fractions, proofs/laws
+part proofs/fractions, proofs/laws, proofs/folds
 
 // Each number has one form, so `==` compares values.
 pub spec type Rational { top: Int, bottom: Int }
@@ -49,4 +49,16 @@ pub spec fn Rational.reciprocal(self) -> Rational {
 pub spec fn Rational.is_at_most(self, other: Rational) -> Bool {
   opaque
   @top * other.bottom <= other.top * @bottom
+}
+
+pub spec type Operation = add | multiply
+
+pub spec fn Operation.apply(self, x: Rational, y: Rational) -> Rational {
+  if self == :add { x.plus(y) } else { x.times(y) }
+}
+
+// The sum or the product of a list, from left to right.
+pub spec fn fold(operation: Operation, numbers: [Rational]) -> Rational {
+  last = numbers.last() else return whole(if operation == :add { 0 } else { 1 })
+  operation.apply(fold(operation, numbers[..numbers.size - 1]), last)
 }
