@@ -3,8 +3,12 @@
 // Dimensions have been checked by now, so a length is just its number of base units. Products of
 // sums aren't multiplied out, since that could make a formula exponentially longer.
 
+part proofs/algebra
+
+import ./meaning { Context, applied, look_up }
 import ./order
 import ./ratio { Ratio }
+import ./rational { Rational, fold, whole }
 import ./syntax { Function }
 
 // The terms are in order, and no two have the same factors. None is zero or has no factors.
@@ -19,22 +23,48 @@ pub data Factor { base: Base, is_inverse: Bool }
 // Something that can't be worked out until more of the context is known.
 pub type Base = value(Text) | group(Sum) | call(Function, List<Sum>)
 
-pub fn Sum.of_constant(take constant: Ratio) -> Sum { Sum { terms: [], constant } }
+pub fn Sum.of_constant(take constant: Ratio) -> Sum {
+  claim every context: Context { result.equals(old constant.exact(), context) }
+
+  proof rational.zero_and_one(constant.exact())
+  Sum { terms: [], constant }
+}
 
 pub fn Sum.of_base(take base: Base) -> Sum {
+  claim every context: Context {
+    if (old base).is_defined(context) { result.equals((old base).value_in(context), context) }
+  }
+
+  proof lone_parts_keep_their_values()
   term = Term { coefficient: Ratio(1), factors: [Factor { base, is_inverse: false }] }
   Sum { terms: [term], constant: Ratio(0) }
 }
 
 // Undoes `of_base`.
 pub fn Sum.lone_base(self) -> read Base? {
+  claim if result is some(base) {
+    every context: Context {
+      if @is_defined(context) {
+        base.is_defined(context) and base.value_in(context) == @value_in(context)
+      }
+    }
+  }
+
+  proof lone_parts_keep_their_values()
   [term] = @terms else return none
   [factor] = term.factors else return none
   if factor.is_inverse or term.coefficient != Ratio(1) or not @constant.is_zero() { return none }
   factor.base
 }
 
-pub fn Sum.is_constant(self) -> Bool { @terms.is_empty() }
+pub fn Sum.is_constant(self) -> Bool {
+  claim if result {
+    every context: Context { @equals(@constant.exact(), context) }
+  }
+
+  proof rational.zero_and_one(@constant.exact())
+  @terms.is_empty()
+}
 
 pub fn Sum.is_zero(self) -> Bool { @is_constant() and @constant.is_zero() }
 
@@ -52,90 +82,165 @@ pub fn Sum.add_names_to(self, edit names: Set<Text>) {
 }
 
 pub fn Sum.scaled(take self, scale: Ratio) -> Sum {
+  claim every context: Context {
+    if (old self).is_defined(context) {
+      result.equals(scale.exact().times((old self).value_in(context)), context)
+    }
+  }
+
+  proof zero_times_anything()
   if scale.is_zero() { return Sum.of_constant(scale) }
 
   var terms = List<Term>()
-  for term in take @terms {
+  for at, term in take @terms {
+    invariant are_scaled(terms, (old @terms)[..at], scale)
+
     terms.push(Term { coefficient: term.coefficient.times(scale), factors: term.factors })
   }
 
-  Sum { terms, constant: @constant.times(scale) }
+  sum = Sum { terms, constant: @constant.times(scale) }
+  proof scaling_each_part_scales_the_sum(sum, old self, scale)
+  sum
 }
 
 // Returns the sum in a form that can be multiplied. A constant gives a term with no factors.
 pub fn Sum.into_term(take self) -> Term {
+  claim every context: Context {
+    if (old self).is_defined(context) { result.equals((old self).value_in(context), context) }
+  }
+
+  proof lone_parts_keep_their_values()
   if @is_constant() { return Term { coefficient: @constant, factors: [] } }
   if @terms.size == 1 and @constant.is_zero() { return @terms.remove(0) }
 
   // The first coefficient is taken out, so that (a - b) and (2b - 2a) are the same factor.
   coefficient = @terms[0].coefficient
   scale = coefficient.reciprocal() else panic("a sum has no term that's zero")
+  proof scaling_is_undone(coefficient.exact())
   Term { coefficient, factors: [Factor { base: :group(@scaled(scale)), is_inverse: false }] }
 }
 
 pub fn Term.reciprocal(take self) -> Term {
+  claim every context: Context {
+    if (old self).is_defined(context) and (old self).value_in(context) != whole(0) {
+      result.equals((old self).value_in(context).reciprocal(), context)
+    }
+  }
+
   coefficient = @coefficient.reciprocal() else panic("a zero divisor is refused first")
   var factors = List<Factor>()
-  for factor in take @factors {
+  for at, factor in take @factors {
+    invariant are_flipped(factors, (old @factors)[..at])
+
     factors.push(Factor { base: factor.base, is_inverse: not factor.is_inverse })
   }
 
-  Term { coefficient, factors }
+  term = Term { coefficient, factors }
+  proof flipping_each_part_flips_the_term(term, old self)
+  term
 }
 
 pub fn sum_of(take parts: List<Sum>) -> Sum {
+  claim every context: Context {
+    if every part in old parts { part.is_defined(context) } {
+      result.equals(fold(:add, values_of(old parts, context)), context)
+    }
+  }
+
   var terms = List<Term>(), constant = Ratio(0)
-  for part in take parts {
+  proof rational.zero_and_one(whole(0))
+  for at, part in take parts {
+    invariant add_up_to(terms, constant.exact(), (old parts)[..at])
+
+    proof add_one_part(terms, constant.exact(), old parts, at)
     constant = constant.plus(part.constant)
     terms.append(part.terms)
   }
 
+  spec unsorted = terms
   terms.sort_with(order.is_term_before)
+  proof reorder_terms(terms, unsorted)
   Sum { terms: with_like_terms_collected(terms), constant }
 }
 
 fn with_like_terms_collected(take sorted: List<Term>) -> List<Term> {
+  claim have_same_total(result, old sorted)
+
   var terms = List<Term>()
-  for term in take sorted {
+  for at, term in take sorted {
+    invariant have_same_total(terms, (old sorted)[..at])
+
+    spec before = terms
     if terms.last() is some(last) and last.factors == term.factors {
       coefficient = last.coefficient.plus(term.coefficient)
+      proof collect_like_terms(terms, term, coefficient)
       _ = terms.pop()
       if not coefficient.is_zero() { terms.push(Term { coefficient, factors: term.factors }) }
     } else {
       terms.push(term)
     }
+
+    proof take_one_term(terms, before, old sorted, at)
   }
 
   terms
 }
 
 pub fn product_of(take parts: List<Term>) -> Sum {
+  claim every context: Context {
+    if every part in old parts { part.is_defined(context) } {
+      result.equals(total_of(:multiply, old parts, context), context)
+    }
+  }
+
   var factors = List<Factor>(), coefficient = Ratio(1)
-  for part in take parts {
+  proof rational.zero_and_one(whole(1))
+  for at, part in take parts {
+    invariant multiply_to(coefficient.exact(), factors, (old parts)[..at])
+
+    proof multiply_one_part(coefficient.exact(), factors, old parts, at)
     coefficient = coefficient.times(part.coefficient)
     factors.append(part.factors)
   }
 
+  spec unsorted = factors
   factors.sort_with(order.is_factor_before)
+  proof reorder_factors(factors, unsorted)
   Term { coefficient, factors: with_inverses_cancelled(factors) }.into_sum()
 }
 
 fn with_inverses_cancelled(take sorted: List<Factor>) -> List<Factor> {
+  claim have_same_product(result, old sorted)
+
   var factors = List<Factor>()
-  for factor in take sorted {
-    if factors.last() is some(last)
-        and last.is_inverse != factor.is_inverse
-        and last.base == factor.base {
+  for at, factor in take sorted {
+    invariant have_same_product(factors, (old sorted)[..at])
+
+    spec before = factors
+    if factors.last() is some(last) and last.is_inverse_of(factor) {
+      proof cancel_inverses(factors, factor)
       _ = factors.pop()
     } else {
       factors.push(factor)
     }
+
+    proof take_one_factor(factors, before, old sorted, at)
   }
 
   factors
 }
 
+fn Factor.is_inverse_of(self, other: Factor) -> Bool {
+  @is_inverse != other.is_inverse and @base == other.base
+}
+
 fn Term.into_sum(take self) -> Sum {
+  claim every context: Context {
+    if (old self).is_defined(context) { result.equals((old self).value_in(context), context) }
+  }
+
+  proof lone_parts_keep_their_values()
+  proof zero_times_anything()
   if @coefficient.is_zero() or @factors.is_empty() { return Sum.of_constant(@coefficient) }
 
   // A lone group is multiplied out, so that its terms can be collected with others.
@@ -144,4 +249,62 @@ fn Term.into_sum(take self) -> Sum {
   }
 
   Sum { terms: [self], constant: Ratio(0) }
+}
+
+// What the simplified form means, for claims. It's defined unless it divides by zero.
+
+pub spec fn Sum.equals(self, number: Rational, context: Context) -> Bool {
+  @is_defined(context) and @value_in(context) == number
+}
+
+pub spec fn Term.equals(self, number: Rational, context: Context) -> Bool {
+  @is_defined(context) and @value_in(context) == number
+}
+
+pub spec fn Sum.value_in(self, context: Context) -> Rational {
+  fold(:add, @terms.map(term => term.value_in(context))).plus(@constant.exact())
+}
+
+pub spec fn Term.value_in(self, context: Context) -> Rational {
+  @coefficient.exact().times(fold(:multiply, @factors.map(factor => factor.value_in(context))))
+}
+
+pub spec fn Factor.value_in(self, context: Context) -> Rational {
+  if @is_inverse { @base.value_in(context).reciprocal() } else { @base.value_in(context) }
+}
+
+pub spec fn Base.value_in(self, context: Context) -> Rational {
+  match self {
+    :value(name) => look_up(context, name)
+    :group(sum) => sum.value_in(context)
+    :call(function, arguments) => applied(function, arguments.map(sum => sum.value_in(context)))
+  }
+}
+
+pub spec fn Sum.is_defined(self, context: Context) -> Bool {
+  every term in @terms { term.is_defined(context) }
+}
+
+pub spec fn Term.is_defined(self, context: Context) -> Bool {
+  every factor in @factors { factor.is_defined(context) }
+}
+
+pub spec fn Factor.is_defined(self, context: Context) -> Bool {
+  @base.is_defined(context) and not (@is_inverse and @base.value_in(context) == whole(0))
+}
+
+pub spec fn Base.is_defined(self, context: Context) -> Bool {
+  match self {
+    :value(_) => true
+    :group(sum) => sum.is_defined(context)
+    :call(_, arguments) => every argument in arguments { argument.is_defined(context) }
+  }
+}
+
+pub spec fn values_of(sums: [Sum], context: Context) -> [Rational] {
+  sums.map(sum => sum.value_in(context))
+}
+
+pub spec fn total_of(operation: rational.Operation, terms: [Term], context: Context) -> Rational {
+  fold(operation, terms.map(term => term.value_in(context)))
 }

@@ -89,3 +89,20 @@ pub proof fn product_of_reciprocals(xs: [Rational], flipped: [Rational]) {
     product_of_reciprocals(xs[..xs.size - 1], flipped[..xs.size - 1])
   }
 }
+
+pub proof fn middle_two_swap(
+  operation: Operation,
+  w: Rational,
+  x: Rational,
+  y: Rational,
+  z: Rational,
+) {
+  claim operation.apply(operation.apply(w, x), operation.apply(y, z))
+    == operation.apply(operation.apply(w, y), operation.apply(x, z))
+
+  plus_associates(w.plus(x), y, z)
+  plus_associates(w.plus(y), x, z)
+  times_associates(w.times(x), y, z)
+  times_associates(w.times(y), x, z)
+  last_two_swap(operation, w, x, y)
+}
