@@ -142,7 +142,7 @@ pub fn Term.reciprocal(take self) -> Term {
 
 pub fn sum_of(take parts: List<Sum>) -> Sum {
   claim every context: Context {
-    if every part in old parts { part.is_defined(context) } {
+    if are_defined(old parts, context) {
       result.equals(fold(:add, values_of(old parts, context)), context)
     }
   }
@@ -297,8 +297,12 @@ pub spec fn Base.is_defined(self, context: Context) -> Bool {
   match self {
     :value(_) => true
     :group(sum) => sum.is_defined(context)
-    :call(_, arguments) => every argument in arguments { argument.is_defined(context) }
+    :call(_, arguments) => arguments.size > 0 and every sum in arguments { sum.is_defined(context) }
   }
+}
+
+pub spec fn are_defined(sums: [Sum], context: Context) -> Bool {
+  every sum in sums { sum.is_defined(context) }
 }
 
 pub spec fn values_of(sums: [Sum], context: Context) -> [Rational] {

@@ -3,12 +3,21 @@
 // Two arguments can be compared before the context is known only if they differ by a constant. Even
 // 1em and 2em can't be, since a value may be negative.
 
-import ./algebra { Sum }
+part proofs/extremes
+
+import ./algebra { Sum, are_defined, values_of }
+import ./meaning { Context, applied, extreme, wins }
 import ./order
+import ./rational { Rational }
 import ./syntax { Function }
 
 pub fn call_of(function: Function, take arguments: List<Sum>) -> Sum {
   require function.accepts(arguments.size)
+  claim every context: Context {
+    if are_defined(old arguments, context) {
+      result.equals(applied(function, values_of(old arguments, context)), context)
+    }
+  }
 
   if function != :clamp { return extreme_of(function, arguments) }
 
@@ -19,6 +28,14 @@ pub fn call_of(function: Function, take arguments: List<Sum>) -> Sum {
 
 // As in CSS, this means max(low, min(preferred, high)), so low wins if it's above high.
 fn clamp_of(take low: Sum, take preferred: Sum, take high: Sum) -> Sum {
+  spec arguments = [old low, old preferred, old high]
+  claim every context: Context {
+    if are_defined(arguments, context) {
+      result.equals(applied(:clamp, values_of(arguments, context)), context)
+    }
+  }
+
+  proof low_wins_a_clamp(low, preferred, high)
   if is_always_at_most(preferred, low) or is_always_at_most(high, low) { return low }
   if preferred.terms == high.terms {
     return extreme_of(:max, [low, extreme_of(:min, [preferred, high])])
@@ -29,25 +46,51 @@ fn clamp_of(take low: Sum, take preferred: Sum, take high: Sum) -> Sum {
 
 fn extreme_of(function: Function, take arguments: List<Sum>) -> Sum {
   require function != :clamp, arguments.size > 0
+  claim every context: Context {
+    if are_defined(old arguments, context) {
+      result.equals(extreme(function, values_of(old arguments, context)), context)
+    }
+  }
 
   var candidates = List<Sum>()
-  for argument in take arguments { candidates.append(candidates_in(function, argument)) }
+  for at, argument in take arguments {
+    invariant have_same_bounds(function, candidates, (old arguments)[..at])
 
+    more = candidates_in(function, argument)
+    proof join_candidates(function, candidates, more, old arguments, at)
+    candidates.append(more)
+  }
+
+  spec unsorted = candidates
   candidates.sort_with(order.is_sum_before)
+  proof reorder_candidates(function, candidates, unsorted)
   var kept = without_losers(function, candidates)
+  proof same_bounds_give_same_extreme(function, kept, old arguments)
   if kept.size == 1 { kept.remove(0) } else { Sum.of_base(:call(function, kept)) }
 }
 
 // Opens up a nested call of the same function, as min(a, min(b, c)) is min(a, b, c).
 fn candidates_in(function: Function, take argument: Sum) -> List<Sum> {
-  if argument.lone_base() is some(:call(inner, nested)) and inner == function { return nested }
+  require function != :clamp
+  claim have_same_bounds(function, result, [old argument])
+
+  if argument.lone_base() is some(:call(inner, nested)) and inner == function {
+    proof open_up_call(function, nested, argument)
+    return nested
+  }
+
   [argument]
 }
 
 fn without_losers(function: Function, take sorted: List<Sum>) -> List<Sum> {
+  claim have_same_bounds(function, result, old sorted)
+
   var kept = List<Sum>()
-  for candidate in take sorted {
+  for at, candidate in take sorted {
+    invariant have_same_bounds(function, kept, (old sorted)[..at])
+
     if kept.last() is some(last) {
+      proof drop_a_loser(function, kept, old sorted, at)
       if always_wins(function, last, candidate) { continue }
       if always_wins(function, candidate, last) { _ = kept.pop() }
     }
@@ -58,10 +101,15 @@ fn without_losers(function: Function, take sorted: List<Sum>) -> List<Sum> {
   kept
 }
 
-fn always_wins(function: Function, winner: Sum, loser: Sum) -> Bool {
-  if function == :min { is_always_at_most(winner, loser) } else { is_always_at_most(loser, winner) }
+fn always_wins(function: Function, a: Sum, b: Sum) -> Bool {
+  claim if result { wins_everywhere(function, a, b) }
+
+  if function == :min { is_always_at_most(a, b) } else { is_always_at_most(b, a) }
 }
 
 fn is_always_at_most(a: Sum, b: Sum) -> Bool {
+  claim if result { wins_everywhere(:min, a, b) }
+
+  proof constants_decide(a, b)
   a.terms == b.terms and a.constant.compare(b.constant) <= 0
 }

@@ -110,7 +110,7 @@ proof fn flipping_each_part_flips_the_term(flipped: Term, term: Term) {
 
 spec fn add_up_to(terms: [Term], constant: Rational, parts: [Sum]) -> Bool {
   every context: Context {
-    if every part in parts { part.is_defined(context) } {
+    if are_defined(parts, context) {
       are_terms_defined(terms, context)
         and total_of(:add, terms, context).plus(constant) == fold(:add, values_of(parts, context))
     }
