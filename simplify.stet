@@ -3,8 +3,10 @@
 import ./algebra { Sum, Term, product_of, sum_of }
 import ./errors { FormulaError, refusal }
 import ./extremes { call_of }
+import ./meaning { Context, as_added, as_multiplied, has_result, result_of }
 import ./ratio { Ratio }
-import ./syntax { Expression }
+import ./rational { whole }
+import ./syntax { Call, Expression, Operand }
 
 // Something that the formula divides by, which could still turn out to be zero. `offset` is where
 // its / is. It's kept even if it cancels, so that a division by zero is refused whichever order the
@@ -13,39 +15,181 @@ pub data Divisor { offset: Size, sum: Sum }
 
 // Adds the expression's unknown divisors to the list, with inner ones first.
 pub fn simplify(expression: Expression, edit divisors: List<Divisor>) -> Sum fails FormulaError {
+  claim every context: Context {
+    if has_result(expression, context) {
+      succeeds and result.equals(result_of(expression, context), context)
+    }
+  }
+
+  claim if succeeds {
+    every context: Context {
+      now_test(divisors, old divisors, has_result(expression, context), context)
+    }
+  }
+
   match expression {
     :number(amount) | :fixed(amount) => Sum.of_constant(amount)
     :deferred(share, name) => Sum.of_base(:value(name)).scaled(share)
-    :sum(operands) => {
-      var parts = List<Sum>()
-      for operand in operands {
-        part = simplify(operand.expression, edit divisors)
-        parts.push(if operand.is_inverse { part.scaled(Ratio(-1)) } else { part })
-      }
+    :sum(operands) => sum_of(parts_to_add(operands, edit divisors))
+    :product(operands) => product_of(parts_to_multiply(operands, edit divisors))
+    :call(call) => call_of(call.function, arguments_of(call, edit divisors))
+  }
+}
 
-      sum_of(parts)
-    }
-    :product(operands) => {
-      var parts = List<Term>()
-      for operand in operands {
-        part = simplify(operand.expression, edit divisors)
-        if operand.is_inverse { check_divisor(operand.offset, part, edit divisors) }
-        term = part.into_term()
-        parts.push(if operand.is_inverse { term.reciprocal() } else { term })
-      }
+fn parts_to_add(operands: [Operand], edit divisors: List<Divisor>) -> List<Sum> fails FormulaError {
+  claim every context: Context {
+    if can_add(operands, context) { succeeds and are_added(result, operands, context) }
+  }
 
-      product_of(parts)
-    }
-    :call(call) => {
-      var arguments = List<Sum>()
-      for argument in call.arguments { arguments.push(simplify(argument, edit divisors)) }
-      call_of(call.function, arguments)
+  claim if succeeds {
+    every context: Context {
+      now_test(divisors, old divisors, can_add(operands, context), context)
     }
   }
+
+  var parts = List<Sum>()
+  for at, operand in operands {
+    invariant every context: Context {
+      now_test(divisors, old divisors, can_add(operands[..at], context), context)
+        and if can_add(operands[..at], context) { are_added(parts, operands[..at], context) }
+    }
+
+    part = simplify(operand.expression, edit divisors)
+    parts.push(if operand.is_inverse { part.scaled(Ratio(-1)) } else { part })
+  }
+
+  parts
+}
+
+fn parts_to_multiply(operands: [Operand], edit divisors: List<Divisor>) -> List<Term>
+    fails FormulaError {
+  claim every context: Context {
+    if can_multiply(operands, context) { succeeds and are_multiplied(result, operands, context) }
+  }
+
+  claim if succeeds {
+    every context: Context {
+      now_test(divisors, old divisors, can_multiply(operands, context), context)
+    }
+  }
+
+  var parts = List<Term>()
+  for at, operand in operands {
+    invariant every context: Context {
+      now_test(divisors, old divisors, can_multiply(operands[..at], context), context)
+        and if can_multiply(operands[..at], context) {
+          are_multiplied(parts, operands[..at], context)
+        }
+    }
+
+    part = simplify(operand.expression, edit divisors)
+    if operand.is_inverse { check_divisor(operand.offset, part, edit divisors) }
+    term = part.into_term()
+    parts.push(if operand.is_inverse { term.reciprocal() } else { term })
+  }
+
+  parts
+}
+
+fn arguments_of(call: Call, edit divisors: List<Divisor>) -> List<Sum> fails FormulaError {
+  claim every context: Context {
+    if have_results(call.arguments, context) {
+      succeeds and are_results(result, call.arguments, context)
+    }
+  }
+
+  claim if succeeds {
+    every context: Context {
+      now_test(divisors, old divisors, have_results(call.arguments, context), context)
+    }
+  }
+
+  var parts = List<Sum>()
+  for at, argument in call.arguments {
+    invariant every context: Context {
+      now_test(divisors, old divisors, have_results(call.arguments[..at], context), context)
+        and if have_results(call.arguments[..at], context) {
+          are_results(parts, call.arguments[..at], context)
+        }
+    }
+
+    parts.push(simplify(argument, edit divisors))
+  }
+
+  parts
 }
 
 // Refuses a divisor that's zero, and keeps one that isn't known yet.
 pub fn check_divisor(offset: Size, sum: Sum, edit divisors: List<Divisor>) fails FormulaError {
+  claim every context: Context {
+    spec is_nonzero = sum.value_in(context) != whole(0)
+    if fails {
+      not is_nonzero
+    } else {
+      none_is_zero(divisors, context) == (none_is_zero(old divisors, context) and is_nonzero)
+    }
+  }
+
+  claim every context: Context {
+    if are_inner_first(old divisors, context)
+        and (sum.is_defined(context) or not none_is_zero(old divisors, context)) {
+      are_inner_first(divisors, context)
+    }
+  }
+
   if sum.is_zero() { fail refusal(offset, :division_by_zero) }
   if not sum.is_constant() { divisors.push(Divisor { offset, sum }) }
+}
+
+pub spec fn none_is_zero(divisors: [Divisor], context: Context) -> Bool {
+  every divisor in divisors { divisor.sum.value_in(context) != whole(0) }
+}
+
+// A divisor only divides by zero itself if one before it is zero.
+pub spec fn are_inner_first(divisors: [Divisor], context: Context) -> Bool {
+  every at in 0..divisors.size {
+    if none_is_zero(divisors[..at], context) { divisors[at].sum.is_defined(context) }
+  }
+}
+
+// The divisors test all that they did before, and now test the condition as well.
+spec fn now_test(
+  divisors: [Divisor],
+  before: [Divisor],
+  condition: Bool,
+  context: Context,
+) -> Bool {
+  none_is_zero(divisors, context) == (none_is_zero(before, context) and condition)
+    and if are_inner_first(before, context) { are_inner_first(divisors, context) }
+}
+
+spec fn can_add(operands: [Operand], context: Context) -> Bool {
+  every operand in operands { has_result(operand.expression, context) }
+}
+
+spec fn are_added(parts: [Sum], operands: [Operand], context: Context) -> Bool {
+  parts.size == operands.size
+    and every i in 0..parts.size { parts[i].equals(as_added(operands[i], context), context) }
+}
+
+spec fn can_multiply(operands: [Operand], context: Context) -> Bool {
+  every operand in operands {
+    has_result(operand.expression, context)
+      and not (operand.is_inverse and result_of(operand.expression, context) == whole(0))
+  }
+}
+
+spec fn are_multiplied(parts: [Term], operands: [Operand], context: Context) -> Bool {
+  parts.size == operands.size and every i in 0..parts.size {
+    parts[i].equals(as_multiplied(operands[i], context), context)
+  }
+}
+
+spec fn have_results(arguments: [Expression], context: Context) -> Bool {
+  every argument in arguments { has_result(argument, context) }
+}
+
+spec fn are_results(parts: [Sum], arguments: [Expression], context: Context) -> Bool {
+  parts.size == arguments.size
+    and every i in 0..parts.size { parts[i].equals(result_of(arguments[i], context), context) }
 }
