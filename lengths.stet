@@ -2,12 +2,15 @@
 
 pub module
 
+part proofs/stages
+
 import ./algebra { Sum }
 import ./dimensions
 import ./errors
+import ./meaning { Context, agrees, has_result, result_of }
 import ./printing
 import ./ratio
-import ./simplify { Divisor, simplify }
+import ./simplify { Divisor, are_inner_first, none_is_zero, simplify }
 import ./substitute { remaining_divisors, substitute }
 import ./syntax
 import ./units as unit_table
@@ -41,7 +44,21 @@ pub type Formula {
   divisors: List<Divisor>,
   supplied: Map<Text, Ratio>,
   units: Frozen<Units>,
+  original: ProofOnly<syntax.Expression>,
 }
+  // Simplifying never changes the result, in any context in which the original has one.
+  claim every context: Context {
+    if agrees(context, @supplied) and has_result(@original, context) {
+      @sum.equals(result_of(@original, context), context)
+    }
+  }
+  // The divisors tell exactly whether it has one.
+  claim every context: Context {
+    if agrees(context, @supplied) {
+      are_inner_first(@divisors, context)
+        and none_is_zero(@divisors, context) == has_result(@original, context)
+    }
+  }
 
 // Shows the simplified formula, as text that `parse` accepts.
 pub Formula is Shown {
@@ -50,12 +67,32 @@ pub Formula is Shown {
 
 // Reads a formula, checks its dimensions and simplifies it.
 pub fn parse(text: Str, units: Units, kind: Kind = :length) -> Formula fails FormulaError {
+  claim if succeeds {
+    syntax.parse(text, units) returns written
+      and result.original == written
+      and result.supplied.is_empty()
+  }
+
+  // A formula that passes the checks is only refused if no context gives it a result.
+  claim if syntax.parse(text, units) returns written and dimensions.check(written, kind) succeeds {
+    every context: Context {
+      if has_result(written, context) { succeeds }
+    }
+  }
+
   expression = syntax.parse(text, units)
   dimensions.check(expression, kind)
 
   var divisors = List<Divisor>()
   sum = simplify(expression, edit divisors)
-  Formula { kind, sum, divisors, supplied: Map(), units: Frozen.of(units) }
+  Formula {
+    kind,
+    sum,
+    divisors,
+    supplied: Map(),
+    units: Frozen.of(units),
+    original: proof_only(expression),
+  }
 }
 
 // Returns the names of the context values that are still needed, in order. That includes any that
@@ -70,6 +107,12 @@ pub fn Formula.needs(self) -> List<Text> {
 // Returns the formula with one value from the context worked in. The value is in base units.
 pub fn Formula.supply(self, name: Str, value: Ratio) -> Formula
     fails FormulaError | AlreadySupplied {
+  claim if succeeds {
+    result.original == @original and result.supplied.get(name) == value and every other: Text {
+      other == name or result.supplied.get(other) == @supplied.get(other)
+    }
+  }
+
   var values = Map<Text, Ratio>()
   values[name] = value
   @supply_all(values)
@@ -79,6 +122,20 @@ pub fn Formula.supply(self, name: Str, value: Ratio) -> Formula
 // If they make it divide by zero, the error points at that / in the text that was parsed.
 pub fn Formula.supply_all(self, values: Map<Text, Ratio>) -> Formula
     fails FormulaError | AlreadySupplied {
+  claim if succeeds {
+    result.original == @original and are_merged(result.supplied, @supplied, values)
+  }
+
+  claim fails AlreadySupplied
+    == any name, value in values { @supplied.get(name) is some(earlier) and earlier != value }
+
+  // It only finds a division by zero if the original has one, whatever the other values are.
+  claim every context: Context {
+    if agrees(context, @supplied) and agrees(context, values) and has_result(@original, context) {
+      never fails FormulaError
+    }
+  }
+
   var supplied = copy @supplied
   for name, value in values {
     if @supplied.get(name) is some(earlier) and earlier != value { fail AlreadySupplied { name } }
@@ -86,10 +143,35 @@ pub fn Formula.supply_all(self, values: Map<Text, Ratio>) -> Formula
   }
 
   divisors = remaining_divisors(@divisors, values)
-  Formula { kind: @kind, sum: substitute(@sum, values), divisors, supplied, units: @units }
+  Formula {
+    kind: @kind,
+    sum: substitute(@sum, values),
+    divisors,
+    supplied,
+    units: @units,
+    original: @original,
+  }
 }
 
 // Returns the exact result, or none if the formula still needs values. A length is in base units.
 pub fn Formula.value(self) -> Ratio? {
+  // It's the original's result, whatever the values that weren't supplied turn out to be.
+  claim if result is some(answer) {
+    every context: Context {
+      if agrees(context, @supplied) {
+        has_result(@original, context) and result_of(@original, context) == answer.exact()
+      }
+    }
+  }
+
   if @sum.is_constant() and @divisors.is_empty() { @sum.constant } else { none }
+}
+
+// `merged` has all the entries of the other two maps, and no others.
+spec fn are_merged(merged: Map<Text, Ratio>, a: Map<Text, Ratio>, b: Map<Text, Ratio>) -> Bool {
+  every name: Text {
+    (if a.has(name) { merged.get(name) == a.get(name) })
+      and (if b.has(name) { merged.get(name) == b.get(name) })
+      and (if merged.has(name) { a.has(name) or b.has(name) })
+  }
 }

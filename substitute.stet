@@ -3,16 +3,34 @@
 import ./algebra { Base, Sum, Term, product_of, sum_of }
 import ./errors { FormulaError }
 import ./extremes { call_of }
+import ./meaning { Context, agrees }
 import ./ratio { Ratio }
-import ./simplify { Divisor, check_divisor }
+import ./rational { Rational }
+import ./simplify { Divisor, are_inner_first, check_divisor, none_is_zero }
 
 // Lengths in base units, by the names that deferred units were declared with.
 pub type Values = Map<Text, Ratio>
 
 // Refuses a divisor that has become zero, and returns those that are still unknown.
 pub fn remaining_divisors(divisors: [Divisor], values: Values) -> List<Divisor> fails FormulaError {
+  claim every context: Context {
+    if agrees(context, values) and are_inner_first(divisors, context) {
+      if fails {
+        not none_is_zero(divisors, context)
+      } else {
+        test_the_same(result, divisors, context)
+      }
+    }
+  }
+
   var remaining = List<Divisor>()
-  for divisor in divisors {
+  for at, divisor in divisors {
+    invariant every context: Context {
+      if agrees(context, values) and are_inner_first(divisors, context) {
+        test_the_same(remaining, divisors[..at], context)
+      }
+    }
+
     check_divisor(divisor.offset, substitute(divisor.sum, values), edit remaining)
   }
 
@@ -23,22 +41,63 @@ pub fn remaining_divisors(divisors: [Divisor], values: Values) -> List<Divisor> 
 // none can then be zero here. That's true of a divisor's own inverse factors too, since the inner
 // divisors come before it.
 pub fn substitute(sum: Sum, values: Values) -> Sum {
-  var parts: List<Sum> = [Sum.of_constant(sum.constant)]
-  for term in sum.terms { parts.push(substitute_in_term(term, values)) }
+  claim every context: Context {
+    if agrees(context, values) and sum.is_defined(context) {
+      result.equals(sum.value_in(context), context)
+    }
+  }
+
+  var parts = List<Sum>()
+  for at, term in sum.terms {
+    invariant parts.size == at and every context: Context {
+      if agrees(context, values) and sum.is_defined(context) {
+        every i in 0..at { parts[i].equals(sum.terms[i].value_in(context), context) }
+      }
+    }
+
+    parts.push(substitute_in_term(term, values))
+  }
+
+  parts.push(Sum.of_constant(sum.constant))
   sum_of(parts)
 }
 
 fn substitute_in_term(term: Term, values: Values) -> Sum {
-  var parts: List<Term> = [Term { coefficient: term.coefficient, factors: [] }]
-  for factor in term.factors {
+  claim every context: Context {
+    if agrees(context, values) and term.is_defined(context) {
+      result.equals(term.value_in(context), context)
+    }
+  }
+
+  var parts = List<Term>()
+  for at, factor in term.factors {
+    invariant parts.size == at and every context: Context {
+      if agrees(context, values) and term.is_defined(context) {
+        every i in 0..at { parts[i].equals(term.factors[i].value_in(context), context) }
+      }
+    }
+
     part = substitute_in_base(factor.base, values).into_term()
     parts.push(if factor.is_inverse { part.reciprocal() } else { part })
+  }
+
+  parts.push(Sum.of_constant(term.coefficient).into_term())
+  prove every x: Rational {
+    x.times(term.coefficient.exact()) == term.coefficient.exact().times(x)
+  } by {
+    rational.times_commutes(x, term.coefficient.exact())
   }
 
   product_of(parts)
 }
 
 fn substitute_in_base(base: Base, values: Values) -> Sum {
+  claim every context: Context {
+    if agrees(context, values) and base.is_defined(context) {
+      result.equals(base.value_in(context), context)
+    }
+  }
+
   match base {
     :value(name) => if values.get(name) is some(value) {
       Sum.of_constant(value)
@@ -48,8 +107,22 @@ fn substitute_in_base(base: Base, values: Values) -> Sum {
     :group(sum) => substitute(sum, values)
     :call(function, arguments) => {
       var parts = List<Sum>()
-      for argument in arguments { parts.push(substitute(argument, values)) }
+      for at, argument in arguments {
+        invariant parts.size == at and every context: Context {
+          if agrees(context, values) and base.is_defined(context) {
+            every i in 0..at { parts[i].equals(arguments[i].value_in(context), context) }
+          }
+        }
+
+        parts.push(substitute(argument, values))
+      }
+
       call_of(function, parts)
     }
   }
+}
+
+pub spec fn test_the_same(divisors: [Divisor], original: [Divisor], context: Context) -> Bool {
+  are_inner_first(divisors, context)
+    and none_is_zero(divisors, context) == none_is_zero(original, context)
 }

@@ -1,0 +1,25 @@
+// Supplying values in stages gives the same answer as supplying them together.
+
+part of lengths
+
+// Two formulas that were parsed alike and have been given the same values can't disagree, however
+// those values were split up and ordered.
+pub proof fn stages_do_not_matter(a: Formula, b: Formula) {
+  require a.original == b.original, a.supplied == b.supplied
+  claim if a.value() is some(x) and b.value() is some(y) { x.compare(y) == 0 }
+
+  prove agrees(a.supplied, a.supplied) and agrees(a.supplied, b.supplied)
+}
+
+// If one way of supplying the values has given an answer, no other way finds a division by zero.
+pub proof fn an_answer_rules_out_failure(
+  answered: Formula,
+  other: Formula,
+  values: Map<Text, Ratio>,
+) {
+  require answered.original == other.original, are_merged(answered.supplied, other.supplied, values)
+  claim if answered.value() is not none { not (other.supply_all(values) fails _) }
+
+  prove agrees(answered.supplied, answered.supplied)
+  prove agrees(answered.supplied, other.supplied) and agrees(answered.supplied, values)
+}
