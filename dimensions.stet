@@ -13,6 +13,9 @@ pub table Kind | dimension: Dimension {
 }
 
 pub fn check(expression: Expression, kind: Kind) fails FormulaError {
+  claim succeeds == (makes_sense(expression) and power(expression) == kind.dimension)
+  claim if not makes_sense(expression) { fails error and points_at_mismatch(error, expression) }
+
   found = dimension_of(expression)
   if found != kind.dimension {
     fail refusal(cause_of_dimension(expression) else 0, :wrong_kind(kind.dimension, found))
@@ -20,12 +23,23 @@ pub fn check(expression: Expression, kind: Kind) fails FormulaError {
 }
 
 fn dimension_of(expression: Expression) -> Dimension fails FormulaError {
+  claim if makes_sense(expression) {
+    succeeds and result == power(expression)
+  } else {
+    fails error and points_at_mismatch(error, expression)
+  }
+
   match expression {
     :number(_) => 0
     :fixed(_) | :deferred(_, _) => 1
     :sum(operands) => {
       first = dimension_of(operands[0].expression)
-      for operand in operands[1..] {
+      for at in 1..operands.size {
+        invariant every earlier in operands[..at] {
+          makes_sense(earlier.expression) and power(earlier.expression) == first
+        }
+
+        operand = operands[at]
         other = dimension_of(operand.expression)
         if other != first { fail refusal(operand.offset, :cannot_add(first, other)) }
       }
@@ -34,7 +48,10 @@ fn dimension_of(expression: Expression) -> Dimension fails FormulaError {
     }
     :product(operands) => {
       var total = 0
-      for operand in operands {
+      for at, operand in operands {
+        invariant total == operands[..at].sum(earlier => power_in_product(earlier))
+        invariant every earlier in operands[..at] { makes_sense(earlier.expression) }
+
         dimension = dimension_of(operand.expression)
         total += if operand.is_inverse { -dimension } else { dimension }
       }
@@ -43,8 +60,12 @@ fn dimension_of(expression: Expression) -> Dimension fails FormulaError {
     }
     :call(call) => {
       first = dimension_of(call.arguments[0])
-      for argument in call.arguments[1..] {
-        other = dimension_of(argument)
+      for at in 1..call.arguments.size {
+        invariant every earlier in call.arguments[..at] {
+          makes_sense(earlier) and power(earlier) == first
+        }
+
+        other = dimension_of(call.arguments[at])
         if other != first { fail refusal(call.offset, :cannot_compare(first, other)) }
       }
 
@@ -79,4 +100,59 @@ fn cause_in_product(operands: [Operand]) -> Size? fails FormulaError {
   }
 
   cause
+}
+
+// The rules for dimensions, for claims.
+
+pub spec fn power(expression: Expression) -> Int {
+  match expression {
+    :number(_) => 0
+    :fixed(_) | :deferred(_, _) => 1
+    :sum(operands) => power(operands[0].expression)
+    :product(operands) => operands.sum(operand => power_in_product(operand))
+    :call(call) => power(call.arguments[0])
+  }
+}
+
+spec fn power_in_product(operand: Operand) -> Int {
+  if operand.is_inverse { -power(operand.expression) } else { power(operand.expression) }
+}
+
+// Only things of the same dimension are added, subtracted or compared.
+pub spec fn makes_sense(expression: Expression) -> Bool {
+  match expression {
+    :number(_) | :fixed(_) | :deferred(_, _) => true
+    :sum(operands) => every operand in operands {
+      makes_sense(operand.expression) and power(operand.expression) == power(expression)
+    }
+    :product(operands) => every operand in operands { makes_sense(operand.expression) }
+    :call(call) => every argument in call.arguments {
+      makes_sense(argument) and power(argument) == power(expression)
+    }
+  }
+}
+
+// The error is at a + or - whose two sides differ, or at a function whose arguments do.
+pub spec fn points_at_mismatch(error: FormulaError, expression: Expression) -> Bool {
+  match expression {
+    :number(_) | :fixed(_) | :deferred(_, _) => false
+    :sum(operands) => any at in 0..operands.size {
+      points_at_mismatch(error, operands[at].expression)
+        or (at > 0
+          and error.offset == operands[at].offset
+          and error.problem is :cannot_add(left, right)
+          and left == power(operands[at - 1].expression)
+          and right == power(operands[at].expression)
+          and left != right)
+    }
+    :product(operands) => any operand in operands { points_at_mismatch(error, operand.expression) }
+    :call(call) => any argument in call.arguments {
+      points_at_mismatch(error, argument)
+        or (error.offset == call.offset
+          and error.problem is :cannot_compare(first, other)
+          and first == power(expression)
+          and other == power(argument)
+          and first != other)
+    }
+  }
 }

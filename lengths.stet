@@ -73,10 +73,19 @@ pub fn parse(text: Str, units: Units, kind: Kind = :length) -> Formula fails For
       and result.supplied.is_empty()
   }
 
-  // A formula that passes the checks is only refused if no context gives it a result.
-  claim if syntax.parse(text, units) returns written and dimensions.check(written, kind) succeeds {
-    every context: Context {
-      if has_result(written, context) { succeeds }
+  // A formula whose dimensions don't make sense is refused at the operator responsible.
+  claim if syntax.parse(text, units) returns written and not dimensions.makes_sense(written) {
+    fails error and dimensions.points_at_mismatch(error, written)
+  }
+
+  // One of the right kind is accepted if any context gives it a result, and no other kind is.
+  claim if syntax.parse(text, units) returns written and dimensions.makes_sense(written) {
+    if dimensions.power(written) != kind.dimension {
+      fails
+    } else {
+      every context: Context {
+        if has_result(written, context) { succeeds }
+      }
     }
   }
 
