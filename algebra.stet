@@ -92,9 +92,7 @@ pub fn Sum.scaled(take self, scale: Ratio) -> Sum {
   if scale.is_zero() { return Sum.of_constant(scale) }
 
   var terms = List<Term>()
-  for at, term in take @terms {
-    invariant are_scaled(terms, (old @terms)[..at], scale)
-
+  for term in take @terms {
     terms.push(Term { coefficient: term.coefficient.times(scale), factors: term.factors })
   }
 
@@ -129,9 +127,7 @@ pub fn Term.reciprocal(take self) -> Term {
 
   coefficient = @coefficient.reciprocal() else panic("a zero divisor is refused first")
   var factors = List<Factor>()
-  for at, factor in take @factors {
-    invariant are_flipped(factors, (old @factors)[..at])
-
+  for factor in take @factors {
     factors.push(Factor { base: factor.base, is_inverse: not factor.is_inverse })
   }
 
@@ -150,6 +146,7 @@ pub fn sum_of(take parts: List<Sum>) -> Sum {
   var terms = List<Term>(), constant = Ratio(0)
   proof rational.zero_and_one(whole(0))
   for at, part in take parts {
+    // The terms and the constant add up to the parts so far.
     invariant add_up_to(terms, constant.exact(), (old parts)[..at])
 
     proof add_one_part(terms, constant.exact(), old parts, at)
@@ -168,6 +165,7 @@ fn with_like_terms_collected(take sorted: List<Term>) -> List<Term> {
 
   var terms = List<Term>()
   for at, term in take sorted {
+    // Collecting hasn't changed the total of the terms so far.
     invariant have_same_total(terms, (old sorted)[..at])
 
     spec before = terms
@@ -214,6 +212,7 @@ fn with_inverses_cancelled(take sorted: List<Factor>) -> List<Factor> {
 
   var factors = List<Factor>()
   for at, factor in take sorted {
+    // Cancelling hasn't changed the product of the factors so far.
     invariant have_same_product(factors, (old sorted)[..at])
 
     spec before = factors

@@ -50,7 +50,6 @@ fn dimension_of(expression: Expression) -> Dimension fails FormulaError {
       var total = 0
       for at, operand in operands {
         invariant total == operands[..at].sum(earlier => power_in_product(earlier))
-        invariant every earlier in operands[..at] { makes_sense(earlier.expression) }
 
         dimension = dimension_of(operand.expression)
         total += if operand.is_inverse { -dimension } else { dimension }
@@ -61,10 +60,6 @@ fn dimension_of(expression: Expression) -> Dimension fails FormulaError {
     :call(call) => {
       first = dimension_of(call.arguments[0])
       for at in 1..call.arguments.size {
-        invariant every earlier in call.arguments[..at] {
-          makes_sense(earlier) and power(earlier) == first
-        }
-
         other = dimension_of(call.arguments[at])
         if other != first { fail refusal(call.offset, :cannot_compare(first, other)) }
       }

@@ -87,6 +87,7 @@ fn without_losers(function: Function, take sorted: List<Sum>) -> List<Sum> {
 
   var kept = List<Sum>()
   for at, candidate in take sorted {
+    // Whatever has been dropped so far couldn't have won.
     invariant have_same_bounds(function, kept, (old sorted)[..at])
 
     if kept.last() is some(last) {

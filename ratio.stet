@@ -85,7 +85,6 @@ pub fn Ratio.decimal(self) -> Text? {
 pub fn Ratio.is_zero(self) -> Bool {
   claim result == (@exact() == whole(0))
 
-  proof rational.equal_fractions(@numerator.value(), @denominator.value(), 0, 1)
   @numerator.is_zero()
 }
 

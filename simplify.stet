@@ -74,14 +74,7 @@ fn parts_to_multiply(operands: [Operand], edit divisors: List<Divisor>) -> List<
   }
 
   var parts = List<Term>()
-  for at, operand in operands {
-    invariant every context: Context {
-      now_test(divisors, old divisors, can_multiply(operands[..at], context), context)
-        and if can_multiply(operands[..at], context) {
-          are_multiplied(parts, operands[..at], context)
-        }
-    }
-
+  for operand in operands {
     part = simplify(operand.expression, edit divisors)
     if operand.is_inverse { check_divisor(operand.offset, part, edit divisors) }
     term = part.into_term()
@@ -105,16 +98,7 @@ fn arguments_of(call: Call, edit divisors: List<Divisor>) -> List<Sum> fails For
   }
 
   var parts = List<Sum>()
-  for at, argument in call.arguments {
-    invariant every context: Context {
-      now_test(divisors, old divisors, have_results(call.arguments[..at], context), context)
-        and if have_results(call.arguments[..at], context) {
-          are_results(parts, call.arguments[..at], context)
-        }
-    }
-
-    parts.push(simplify(argument, edit divisors))
-  }
+  for argument in call.arguments { parts.push(simplify(argument, edit divisors)) }
 
   parts
 }

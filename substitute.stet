@@ -24,13 +24,7 @@ pub fn remaining_divisors(divisors: [Divisor], values: Values) -> List<Divisor> 
   }
 
   var remaining = List<Divisor>()
-  for at, divisor in divisors {
-    invariant every context: Context {
-      if agrees(context, values) and are_inner_first(divisors, context) {
-        test_the_same(remaining, divisors[..at], context)
-      }
-    }
-
+  for divisor in divisors {
     check_divisor(divisor.offset, substitute(divisor.sum, values), edit remaining)
   }
 
@@ -84,8 +78,6 @@ fn substitute_in_term(term: Term, values: Values) -> Sum {
   parts.push(Sum.of_constant(term.coefficient).into_term())
   prove every x: Rational {
     x.times(term.coefficient.exact()) == term.coefficient.exact().times(x)
-  } by {
-    rational.times_commutes(x, term.coefficient.exact())
   }
 
   product_of(parts)

@@ -15,7 +15,7 @@ spec fn are_factors_defined(factors: [Factor], context: Context) -> Bool {
 }
 
 proof fn zero_times_anything() {
-  claim every x: Rational { whole(0).times(x) == whole(0) } by { rational.zero_and_one(x) }
+  claim every x: Rational { whole(0).times(x) == whole(0) }
 }
 
 proof fn lone_parts_keep_their_values() {
@@ -56,7 +56,6 @@ proof fn scaling_each_part_scales_the_sum(scaled: Sum, sum: Sum, scale: Ratio) {
     prove every i in 0..sum.terms.size {
       scaled.terms[i].value_in(context) == scale.exact().times(sum.terms[i].value_in(context))
     } by {
-      rational.times_commutes(scale.exact(), sum.terms[i].coefficient.exact())
       rational.times_associates(
         scale.exact(),
         sum.terms[i].coefficient.exact(),
@@ -158,7 +157,6 @@ proof fn reorder_terms(terms: [Term], original: [Term]) {
   prove every context: Context {
     total_of(:add, terms, context) == total_of(:add, original, context)
   } by {
-    permutation_map(terms, original, term => term.value_in(context))
     rational.fold_of_reordered(
       :add,
       terms.map(term => term.value_in(context)),
@@ -264,7 +262,6 @@ proof fn reorder_factors(factors: [Factor], original: [Factor]) {
   prove every context: Context {
     product_in(factors, context) == product_in(original, context)
   } by {
-    permutation_map(factors, original, factor => factor.value_in(context))
     rational.fold_of_reordered(
       :multiply,
       factors.map(factor => factor.value_in(context)),

@@ -25,13 +25,6 @@ spec fn have_same_bounds(function: Function, sums: [Sum], original: [Sum]) -> Bo
   }
 }
 
-proof fn winning_is_transitive(function: Function, x: Rational, y: Rational, z: Rational) {
-  claim if wins(function, x, y) and wins(function, y, z) { wins(function, x, z) }
-
-  rational.order_is_transitive(x, y, z)
-  rational.order_is_transitive(z, y, x)
-}
-
 proof fn bound_of_extreme(function: Function, bound: Rational, numbers: [Rational]) {
   require numbers.size > 0
   decreases numbers.size
@@ -42,8 +35,6 @@ proof fn bound_of_extreme(function: Function, bound: Rational, numbers: [Rationa
     (rest, last) = (numbers[..numbers.size - 1], numbers[numbers.size - 1])
     bound_of_extreme(function, bound, rest)
     rational.order_is_total(extreme(function, rest), last)
-    winning_is_transitive(function, bound, extreme(function, rest), last)
-    winning_is_transitive(function, bound, last, extreme(function, rest))
   }
 }
 
@@ -68,8 +59,6 @@ proof fn same_bounds_give_same_extreme(function: Function, sums: [Sum], original
     bound_of_sums(function, y, sums, context)
     bound_of_sums(function, x, original, context)
     bound_of_sums(function, y, original, context)
-    rational.order_is_total(x, x)
-    rational.order_is_total(y, y)
     rational.order_is_total(x, y)
   }
 }
@@ -128,8 +117,6 @@ proof fn pass_bounds_on(function: Function, a: Sum, b: Sum) {
         wins(function, bound, b.value_in(context))
       }
     }
-  } by {
-    winning_is_transitive(function, bound, a.value_in(context), b.value_in(context))
   }
 }
 
@@ -154,7 +141,6 @@ proof fn low_wins_a_clamp(low: Sum, preferred: Sum, high: Sum) {
     }
   } by {
     (x, y, z) = (low.value_in(context), preferred.value_in(context), high.value_in(context))
-    rational.order_is_total(y, z)
     rational.order_is_transitive(y, z, x)
     rational.order_is_transitive(z, y, x)
   }

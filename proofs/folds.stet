@@ -16,7 +16,6 @@ pub proof fn fold_of_joined(operation: Operation, xs: [Rational], ys: [Rational]
   if ys.last() is some(last) {
     rest = ys[..ys.size - 1]
     fold_of_joined(operation, xs, rest)
-    prove (xs + ys)[..xs.size + ys.size - 1] == xs + rest
     plus_associates(fold(operation, xs), fold(operation, rest), last)
     times_associates(fold(operation, xs), fold(operation, rest), last)
   }
@@ -27,10 +26,7 @@ proof fn fold_without(operation: Operation, xs: [Rational], at: Int) {
   claim fold(operation, xs) == operation.apply(fold(operation, xs[..at] + xs[at + 1..]), xs[at])
 
   (before, after) = (fold(operation, xs[..at]), fold(operation, xs[at + 1..]))
-  prove xs == xs[..at + 1] + xs[at + 1..]
-  prove fold(operation, xs[..at + 1]) == operation.apply(before, xs[at])
   fold_of_joined(operation, xs[..at + 1], xs[at + 1..])
-  fold_of_joined(operation, xs[..at], xs[at + 1..])
   last_two_swap(operation, before, xs[at], after)
 }
 
@@ -39,10 +35,8 @@ pub proof fn last_two_swap(operation: Operation, x: Rational, y: Rational, z: Ra
 
   plus_associates(x, y, z)
   plus_associates(x, z, y)
-  plus_commutes(y, z)
   times_associates(x, y, z)
   times_associates(x, z, y)
-  times_commutes(y, z)
 }
 
 pub proof fn fold_of_reordered(operation: Operation, xs: [Rational], ys: [Rational]) {
@@ -50,12 +44,9 @@ pub proof fn fold_of_reordered(operation: Operation, xs: [Rational], ys: [Ration
   decreases xs.size
   claim fold(operation, xs) == fold(operation, ys)
 
-  permutation_size(xs, ys)
   if xs.last() is some(last) {
-    prove ys.has(last)
     if ys.find(last) is some(at) {
       fold_without(operation, ys, at)
-      prove is_permutation(xs[..xs.size - 1], ys[..at] + ys[at + 1..])
       fold_of_reordered(operation, xs[..xs.size - 1], ys[..at] + ys[at + 1..])
     }
   }
@@ -83,7 +74,6 @@ pub proof fn product_of_reciprocals(xs: [Rational], flipped: [Rational]) {
   claim every x in xs { x != whole(0) }
   claim fold(:multiply, flipped) == fold(:multiply, xs).reciprocal()
 
-  flip_fraction(1, 1)
   if xs.last() is some(last) {
     reciprocal_of_product(fold(:multiply, xs[..xs.size - 1]), last)
     product_of_reciprocals(xs[..xs.size - 1], flipped[..xs.size - 1])

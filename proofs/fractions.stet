@@ -22,7 +22,6 @@ proof fn lowest_terms_are_unique(a: Int, b: Int, c: Int, d: Int) {
   claim lowest_terms(a, b) == lowest_terms(c, d)
 
   prove b * c.floor_mod(d) == d * a.floor_mod(b)
-  prove (a.floor_mod(b) == 0) == (c.floor_mod(d) == 0)
 
   if a.floor_mod(b) != 0 {
     lowest_terms_are_unique(b, a.floor_mod(b), d, c.floor_mod(d))
@@ -38,16 +37,7 @@ proof fn lowest_terms_are_kept(top: Int, bottom: Int) {
   lowest_terms_are_unique(pair.top, pair.bottom, top, bottom)
 }
 
-proof fn cancel(factor: Int, a: Int, b: Int) {
-  require factor != 0, factor * a == factor * b
-  claim a == b
-}
-
-pub proof fn is_its_own_fraction(x: Rational) {
-  claim fraction(x.top, x.bottom) == x
-
-  unfold fraction(x.top, x.bottom)
-}
+pub proof fn is_its_own_fraction(x: Rational) { claim fraction(x.top, x.bottom) == x }
 
 pub proof fn equal_fractions(a: Int, b: Int, c: Int, d: Int) {
   require b != 0, d != 0
@@ -55,12 +45,7 @@ pub proof fn equal_fractions(a: Int, b: Int, c: Int, d: Int) {
 
   (x, y) = (fraction(a, b), fraction(c, d))
   prove b * d * (x.top * y.bottom - y.top * x.bottom) == x.bottom * y.bottom * (a * d - c * b)
-  if a * d == c * b {
-    cancel(b * d, x.top * y.bottom, y.top * x.bottom)
-    lowest_terms_are_unique(x.top, x.bottom, y.top, y.bottom)
-  }
-
-  if x == y { cancel(x.bottom * y.bottom, a * d, c * b) }
+  if a * d == c * b { lowest_terms_are_unique(x.top, x.bottom, y.top, y.bottom) }
 }
 
 pub proof fn add_fractions(a: Int, b: Int, c: Int, d: Int) {
@@ -68,7 +53,6 @@ pub proof fn add_fractions(a: Int, b: Int, c: Int, d: Int) {
   claim fraction(a, b).plus(fraction(c, d)) == fraction(a * d + c * b, b * d)
 
   (x, y) = (fraction(a, b), fraction(c, d))
-  unfold x.plus(y)
   equal_fractions(x.top * y.bottom + y.top * x.bottom, x.bottom * y.bottom, a * d + c * b, b * d)
 }
 
@@ -77,7 +61,6 @@ pub proof fn multiply_fractions(a: Int, b: Int, c: Int, d: Int) {
   claim fraction(a, b).times(fraction(c, d)) == fraction(a * c, b * d)
 
   (x, y) = (fraction(a, b), fraction(c, d))
-  unfold x.times(y)
   equal_fractions(x.top * y.top, x.bottom * y.bottom, a * c, b * d)
 }
 
@@ -86,21 +69,10 @@ pub proof fn flip_fraction(a: Int, b: Int) {
   claim fraction(a, b).reciprocal() == fraction(b, a)
 
   x = fraction(a, b)
-  unfold x.reciprocal()
   equal_fractions(x.bottom, x.top, b, a)
 }
 
 pub proof fn order_fractions(a: Int, b: Int, c: Int, d: Int) {
   require b > 0, d > 0
   claim fraction(a, b).is_at_most(fraction(c, d)) == (a * d <= c * b)
-
-  (x, y) = (fraction(a, b), fraction(c, d))
-  unfold x.is_at_most(y)
-  prove b * d * (x.top * y.bottom - y.top * x.bottom) == x.bottom * y.bottom * (a * d - c * b)
-  same_sign(b * d, x.top * y.bottom - y.top * x.bottom, x.bottom * y.bottom, a * d - c * b)
-}
-
-proof fn same_sign(p: Int, a: Int, q: Int, b: Int) {
-  require p > 0, q > 0, p * a == q * b
-  claim (a <= 0) == (b <= 0)
 }

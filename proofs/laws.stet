@@ -2,27 +2,14 @@
 
 part of rational
 
-pub proof fn plus_commutes(x: Rational, y: Rational) {
-  claim x.plus(y) == y.plus(x)
+pub proof fn plus_commutes(x: Rational, y: Rational) { claim x.plus(y) == y.plus(x) }
 
-  unfold x.plus(y)
-  unfold y.plus(x)
-}
-
-pub proof fn times_commutes(x: Rational, y: Rational) {
-  claim x.times(y) == y.times(x)
-
-  unfold x.times(y)
-  unfold y.times(x)
-}
+pub proof fn times_commutes(x: Rational, y: Rational) { claim x.times(y) == y.times(x) }
 
 pub proof fn plus_associates(x: Rational, y: Rational, z: Rational) {
   claim x.plus(y).plus(z) == x.plus(y.plus(z))
 
-  is_its_own_fraction(x)
   is_its_own_fraction(z)
-  unfold x.plus(y)
-  unfold y.plus(z)
   add_fractions(x.top * y.bottom + y.top * x.bottom, x.bottom * y.bottom, z.top, z.bottom)
   add_fractions(x.top, x.bottom, y.top * z.bottom + z.top * y.bottom, y.bottom * z.bottom)
 }
@@ -32,8 +19,6 @@ pub proof fn times_associates(x: Rational, y: Rational, z: Rational) {
 
   is_its_own_fraction(x)
   is_its_own_fraction(z)
-  unfold x.times(y)
-  unfold y.times(z)
   multiply_fractions(x.top * y.top, x.bottom * y.bottom, z.top, z.bottom)
   multiply_fractions(x.top, x.bottom, y.top * z.top, y.bottom * z.bottom)
 }
@@ -43,9 +28,6 @@ pub proof fn times_distributes(x: Rational, y: Rational, z: Rational) {
 
   (top, bottom) = (y.top * z.bottom + z.top * y.bottom, y.bottom * z.bottom)
   is_its_own_fraction(x)
-  unfold y.plus(z)
-  unfold x.times(y)
-  unfold x.times(z)
   multiply_fractions(x.top, x.bottom, top, bottom)
   add_fractions(x.top * y.top, x.bottom * y.bottom, x.top * z.top, x.bottom * z.bottom)
   equal_fractions(
@@ -66,16 +48,6 @@ pub proof fn zero_and_one(x: Rational) {
   multiply_fractions(x.top, x.bottom, 1, 1)
   multiply_fractions(x.top, x.bottom, 0, 1)
   equal_fractions(0, x.bottom, 0, 1)
-  plus_commutes(x, whole(0))
-  times_commutes(x, whole(0))
-  times_commutes(x, whole(1))
-}
-
-proof fn is_zero_by_its_top(x: Rational) {
-  claim (x == whole(0)) == (x.top == 0)
-
-  is_its_own_fraction(x)
-  equal_fractions(x.top, x.bottom, 0, 1)
 }
 
 pub proof fn reciprocal_cancels(x: Rational) {
@@ -84,13 +56,9 @@ pub proof fn reciprocal_cancels(x: Rational) {
   claim x.reciprocal() != whole(0) and x.reciprocal().reciprocal() == x
 
   is_its_own_fraction(x)
-  is_zero_by_its_top(x)
-  unfold x.reciprocal()
   multiply_fractions(x.top, x.bottom, x.bottom, x.top)
   equal_fractions(x.top * x.bottom, x.bottom * x.top, 1, 1)
-  equal_fractions(x.bottom, x.top, 0, 1)
   flip_fraction(x.bottom, x.top)
-  times_commutes(x, x.reciprocal())
 }
 
 pub proof fn reciprocal_of_product(x: Rational, y: Rational) {
@@ -100,11 +68,6 @@ pub proof fn reciprocal_of_product(x: Rational, y: Rational) {
 
   zero_and_one(x)
   zero_and_one(y)
-  is_zero_by_its_top(x)
-  is_zero_by_its_top(y)
-  unfold x.times(y)
-  unfold x.reciprocal()
-  unfold y.reciprocal()
   flip_fraction(x.top * y.top, x.bottom * y.bottom)
   multiply_fractions(x.bottom, x.top, y.bottom, y.top)
 }
@@ -113,24 +76,11 @@ pub proof fn order_is_total(x: Rational, y: Rational) {
   claim x.is_at_most(y) or y.is_at_most(x)
   claim if x.is_at_most(y) and y.is_at_most(x) { x == y }
 
-  unfold x.is_at_most(y)
-  unfold y.is_at_most(x)
-  is_its_own_fraction(x)
-  is_its_own_fraction(y)
   equal_fractions(x.top, x.bottom, y.top, y.bottom)
 }
 
 pub proof fn order_is_transitive(x: Rational, y: Rational, z: Rational) {
   claim if x.is_at_most(y) and y.is_at_most(z) { x.is_at_most(z) }
-
-  unfold x.is_at_most(y)
-  unfold y.is_at_most(z)
-  unfold x.is_at_most(z)
-  if x.is_at_most(y) and y.is_at_most(z) {
-    mul_monotonic(x.top * y.bottom, y.top * x.bottom, z.bottom)
-    mul_monotonic(y.top * z.bottom, z.top * y.bottom, x.bottom)
-    prove y.bottom * (x.top * z.bottom - z.top * x.bottom) <= 0
-  }
 }
 
 pub proof fn plus_keeps_order(x: Rational, y: Rational, z: Rational) {
@@ -146,5 +96,4 @@ pub proof fn plus_keeps_order(x: Rational, y: Rational, z: Rational) {
     x.top * z.bottom + z.top * x.bottom,
     x.bottom * z.bottom,
   )
-  mul_monotonic(y.top * z.bottom, z.top * y.bottom, x.bottom * x.bottom)
 }

@@ -13,8 +13,6 @@ proof fn sum_is_exact(left: Ratio, right: Ratio, common: Int, mine: Int, theirs:
   claim left.exact().plus(right.exact()) == fraction(top, bottom * (mine * theirs))
 
   rational.add_fractions(a, b, c, d)
-  big.multiply_both_sides(mine * theirs * common, top * common, (a * theirs + c * mine) * bottom)
-  prove top * (b * d) == (a * d + c * b) * (bottom * (mine * theirs))
   rational.equal_fractions(top, bottom * (mine * theirs), a * d + c * b, b * d)
 }
 
@@ -29,6 +27,5 @@ proof fn product_is_exact(left: Ratio, right: Ratio, x: Ratio, y: Ratio) {
   claim left.exact().times(right.exact()) == fraction(p * r, q * s)
 
   rational.multiply_fractions(a, b, c, d)
-  rational.multiply_fractions(a, d, c, b)
   rational.multiply_fractions(p, q, r, s)
 }

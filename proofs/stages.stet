@@ -20,6 +20,5 @@ pub proof fn an_answer_rules_out_failure(
   require answered.original == other.original, are_merged(answered.supplied, other.supplied, values)
   claim if answered.value() is not none { not (other.supply_all(values) fails _) }
 
-  prove agrees(answered.supplied, answered.supplied)
   prove agrees(answered.supplied, other.supplied) and agrees(answered.supplied, values)
 }
