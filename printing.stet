@@ -9,11 +9,7 @@ import ./ratio { Ratio }
 import ./units { Units }
 
 pub fn sum_text(sum: Sum, dimension: Dimension, units: Units) -> Text {
-  claim terminates
-
   var layouts = List<Layout>()
-
-  // allow(deep-input): a formula is no deeper than its text, which max_nesting limits.
   for term in sum.terms { layouts.push(lay_out(term, dimension, units)) }
   if sum.is_constant() or not sum.constant.is_zero() {
     layouts.push(Layout { amount: sum.constant }.with_base_units(dimension, units))
