@@ -16,3 +16,14 @@
 4. My result is exact. Nothing is rounded, and nothing overflows.
 5. Once I've supplied what a formula says that it needs, I get its result, unless it divides by zero.
 6. The simplified formula that I'm shown can be parsed again, and means the same.
+
+## Other rules
+- A unit's name has only letters and `%`, and case matters. It follows its number with no space.
+- A unit's size has to be more than 0, and a name can be declared only once.
+- Numbers have no exponents, and `5.` isn't one. Spaces around `+` and `-` are optional.
+- A value that a formula doesn't need is accepted. One that's supplied twice has to be the same.
+- A syntax error is reported before a mismatch, and a mismatch before a division by zero.
+- If several divisors are zero, which one is reported may depend on the order of the values.
+- A formula is shown in the base unit and in the first unit that was declared for each value, with
+  positive terms first. An amount that has no exact decimal is shown as a division, as in `100% / 3`.
+- Products of sums aren't multiplied out, so two formulas that are equal may be shown differently.
