@@ -104,7 +104,7 @@ pub fn parse(text: Str, units: Units, kind: Kind = :length) -> Formula fails For
   }
 }
 
-// Returns the names of the context values that are still needed, in order. That includes any that
+// Returns the names of the context values that are still needed, sorted. That includes any that
 // could make the formula divide by zero, even if they've cancelled, as in 2em / 1em.
 pub fn Formula.needs(self) -> List<Text> {
   var names = Set<Text>()
@@ -119,6 +119,14 @@ pub fn Formula.supply(self, name: Str, value: Ratio) -> Formula
   claim if succeeds {
     result.original == @original and result.supplied.get(name) == value and every other: Text {
       other == name or result.supplied.get(other) == @supplied.get(other)
+    }
+  }
+
+  claim every context: Context {
+    if agrees(context, @supplied)
+        and context.get(name) == value
+        and has_result(@original, context) {
+      never fails FormulaError
     }
   }
 

@@ -109,11 +109,11 @@ pub fn Ratio.negated(self) -> Ratio {
   Ratio { numerator: @numerator.neg(), denominator: @denominator }
 }
 
-// This and `times` look for common factors before they multiply, as in Knuth's section 4.5.1.
-// Reducing the result instead makes a long chain of operations take cubic time.
 pub fn Ratio.plus(self, other: Ratio) -> Ratio {
   claim result.exact() == @exact().plus(other.exact())
 
+  // This and `times` look for common factors before they multiply, as in Knuth's section 4.5.1.
+  // Reducing the result instead makes a long chain of operations take cubic time.
   common = greatest_common_factor(@denominator, other.denominator)
   (mine, theirs) = (without(common, @denominator), without(common, other.denominator))
   part = in_lowest_terms(@numerator.mul(theirs).add(other.numerator.mul(mine)), common)

@@ -11,14 +11,13 @@ pub proof fn stages_do_not_matter(a: Formula, b: Formula) {
   prove agrees(a.supplied, a.supplied) and agrees(a.supplied, b.supplied)
 }
 
-// If one way of supplying the values has given an answer, no other way finds a division by zero.
+// If some values have given an answer, no stage of supplying them another way divides by zero.
 pub proof fn an_answer_rules_out_failure(
   answered: Formula,
   other: Formula,
-  values: Map<Text, Ratio>,
+  stage: Map<Text, Ratio>,
 ) {
-  require answered.original == other.original, are_merged(answered.supplied, other.supplied, values)
-  claim if answered.value() is not none { not (other.supply_all(values) fails _) }
-
-  prove agrees(answered.supplied, other.supplied) and agrees(answered.supplied, values)
+  require answered.original == other.original
+  require agrees(answered.supplied, other.supplied), agrees(answered.supplied, stage)
+  claim if answered.value() is not none { not (other.supply_all(stage) fails FormulaError) }
 }
