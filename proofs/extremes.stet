@@ -34,6 +34,8 @@ proof fn bound_of_extreme(function: Function, bound: Rational, numbers: [Rationa
   if numbers.size > 1 {
     (rest, last) = (numbers[..numbers.size - 1], numbers[numbers.size - 1])
     bound_of_extreme(function, bound, rest)
+
+    // One of the two wins, and a bound of the winner is a bound of the other.
     rational.order_is_total(extreme(function, rest), last)
   }
 }
@@ -141,6 +143,8 @@ proof fn low_wins_a_clamp(low: Sum, preferred: Sum, high: Sum) {
     }
   } by {
     (x, y, z) = (low.value_in(context), preferred.value_in(context), high.value_in(context))
+
+    // The lesser of preferred and high is at most low if either of them is.
     rational.order_is_transitive(y, z, x)
     rational.order_is_transitive(z, y, x)
   }

@@ -44,7 +44,6 @@ pub proof fn equal_fractions(a: Int, b: Int, c: Int, d: Int) {
   claim (fraction(a, b) == fraction(c, d)) == (a * d == c * b)
 
   (x, y) = (fraction(a, b), fraction(c, d))
-  prove b * d * (x.top * y.bottom - y.top * x.bottom) == x.bottom * y.bottom * (a * d - c * b)
   if a * d == c * b { lowest_terms_are_unique(x.top, x.bottom, y.top, y.bottom) }
 }
 

@@ -87,9 +87,6 @@ pub proof fn plus_keeps_order(x: Rational, y: Rational, z: Rational) {
   require y.is_at_most(z)
   claim x.plus(y).is_at_most(x.plus(z))
 
-  unfold y.is_at_most(z)
-  unfold x.plus(y)
-  unfold x.plus(z)
   order_fractions(
     x.top * y.bottom + y.top * x.bottom,
     x.bottom * y.bottom,
