@@ -6,7 +6,7 @@
 part proofs/extremes
 
 import ./algebra { Sum, are_defined, values_of }
-import ./meaning { Context, applied, extreme, wins }
+import ./meaning { Context, applied, extreme, winner, wins }
 import ./order
 import ./rational { Rational }
 import ./syntax { Function }
@@ -37,11 +37,23 @@ fn clamp_of(take low: Sum, take preferred: Sum, take high: Sum) -> Sum {
 
   proof low_wins_a_clamp(low, preferred, high)
   if is_always_at_most(preferred, low) or is_always_at_most(high, low) { return low }
-  if preferred.terms == high.terms {
-    return extreme_of(:max, [low, extreme_of(:min, [preferred, high])])
+  if preferred.terms == high.terms { return extreme_of(:max, [low, lesser_of(preferred, high)]) }
+  Sum.of_base(:call(:clamp, [low, preferred, high]))
+}
+
+// `extreme_of` could make a call of these two, which would be nested deeper than the clamp was.
+fn lesser_of(take a: Sum, take b: Sum) -> Sum {
+  proved require a.terms == b.terms
+  claim result == old a or result == old b
+  claim every context: Context {
+    result.value_in(context) == winner(:min, (old a).value_in(context), (old b).value_in(context))
+  } by {
+    rational.order_is_total((old a).value_in(context), (old b).value_in(context))
   }
 
-  Sum.of_base(:call(:clamp, [low, preferred, high]))
+  proof rational.order_is_total(a.constant.exact(), b.constant.exact())
+  proof constants_decide(b, a)
+  if is_always_at_most(a, b) { a } else { b }
 }
 
 fn extreme_of(function: Function, take arguments: List<Sum>) -> Sum {
@@ -110,6 +122,7 @@ fn always_wins(function: Function, a: Sum, b: Sum) -> Bool {
 
 fn is_always_at_most(a: Sum, b: Sum) -> Bool {
   claim if result { wins_everywhere(:min, a, b) }
+  claim result == (a.terms == b.terms and a.constant.exact().is_at_most(b.constant.exact()))
 
   proof constants_decide(a, b)
   a.terms == b.terms and a.constant.compare(b.constant) <= 0

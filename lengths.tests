@@ -78,3 +78,9 @@ test "a value can be repeated, but not changed" {
   expect "{formula.supply("width", Ratio(800))}" == "1em + 400px"
   expect formula.supply("width", Ratio(400)) fails AlreadySupplied { name: "width" }
 }
+
+test "a formula that's as deep as can be is shown no deeper" {
+  deep = "{"max(1vh, 2 * ".repeat(98)}1%{")".repeat(98)}"
+  shown = "{length("clamp(1vh, min(1em, {deep}), min(1em, {deep}) + 5px)")}"
+  expect "{length(shown)}" == shown
+}

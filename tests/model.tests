@@ -172,12 +172,23 @@ test "what a formula needs is enough for its result" (seed: u64) {
   })
 }
 
+fn nesting(text: Str) -> Int {
+  var depth = 0, deepest = 0
+  for byte in text.bytes {
+    if byte == '(' { depth += 1 } else if byte == ')' { depth -= 1 }
+    deepest = max(deepest, depth)
+  }
+
+  deepest
+}
+
 test "the text that's shown means the same, and is as simple as it gets" (seed: u64) {
   for_many_formulas(seed, (sample, kind, context, names) => {
     for known in 0..=2 {
       formula = staged(sample.text, kind, [copy names[..known]], context) else continue
       text = "{formula}"
       expect "{parse(text, screen_units(), kind)}" == text
+      expect nesting(text) <= nesting(sample.text)
       if sample.value is some(value) {
         expect staged(text, kind, [names], context)?.value() == value
       }
