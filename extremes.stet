@@ -11,7 +11,12 @@ import ./order
 import ./rational { Rational }
 import ./syntax { Function }
 
-pub fn call_of(function: Function, take arguments: List<Sum>) -> Sum {
+// Whether min(a, min(b, c)) becomes min(a, b, c). Supplying values keeps it as it is, since once
+// min(b, c) is opened, it can't be compared with a min(b, c) + 1px that a later value leaves. The
+// order of the values would then decide how far a formula is simplified.
+pub type NestedCalls = opened | kept
+
+pub fn call_of(function: Function, take arguments: List<Sum>, nested_calls: NestedCalls) -> Sum {
   require function.accepts(arguments.size)
   claim every context: Context {
     if are_defined(old arguments, context) {
@@ -19,15 +24,15 @@ pub fn call_of(function: Function, take arguments: List<Sum>) -> Sum {
     }
   }
 
-  if function != :clamp { return extreme_of(function, arguments) }
+  if function != :clamp { return extreme_of(function, arguments, nested_calls) }
 
   high = arguments.remove(2)
   preferred = arguments.remove(1)
-  clamp_of(arguments.remove(0), preferred, high)
+  clamp_of(arguments.remove(0), preferred, high, nested_calls)
 }
 
 // As in CSS, this means max(low, min(preferred, high)), so low wins if it's above high.
-fn clamp_of(take low: Sum, take preferred: Sum, take high: Sum) -> Sum {
+fn clamp_of(take low: Sum, take preferred: Sum, take high: Sum, nested_calls: NestedCalls) -> Sum {
   spec arguments = [old low, old preferred, old high]
   claim every context: Context {
     if are_defined(arguments, context) {
@@ -37,7 +42,10 @@ fn clamp_of(take low: Sum, take preferred: Sum, take high: Sum) -> Sum {
 
   proof low_wins_a_clamp(low, preferred, high)
   if is_always_at_most(preferred, low) or is_always_at_most(high, low) { return low }
-  if preferred.terms == high.terms { return extreme_of(:max, [low, lesser_of(preferred, high)]) }
+  if preferred.terms == high.terms {
+    return extreme_of(:max, [low, lesser_of(preferred, high)], nested_calls)
+  }
+
   Sum.of_base(:call(:clamp, [low, preferred, high]))
 }
 
@@ -56,7 +64,7 @@ fn lesser_of(take a: Sum, take b: Sum) -> Sum {
   if is_always_at_most(a, b) { a } else { b }
 }
 
-fn extreme_of(function: Function, take arguments: List<Sum>) -> Sum {
+fn extreme_of(function: Function, take arguments: List<Sum>, nested_calls: NestedCalls) -> Sum {
   require function != :clamp, arguments.size > 0
   claim every context: Context {
     if are_defined(old arguments, context) {
@@ -68,7 +76,12 @@ fn extreme_of(function: Function, take arguments: List<Sum>) -> Sum {
   for at, argument in take arguments {
     invariant have_same_bounds(function, candidates, (old arguments)[..at])
 
-    more = candidates_in(function, argument)
+    more: List<Sum> = if nested_calls == :opened {
+      candidates_in(function, argument)
+    } else {
+      [argument]
+    }
+
     proof join_candidates(function, candidates, more, old arguments, at)
     candidates.append(more)
   }

@@ -62,7 +62,10 @@ pub type Formula {
 
 // Shows the simplified formula, as text that `parse` accepts.
 pub Formula is Shown {
-  fn text(self) -> Text { printing.sum_text(@sum, @kind.dimension, @units) }
+  fn text(self) -> Text {
+    if @supplied.is_empty() { return printing.sum_text(@sum, @kind.dimension, @units) }
+    printing.sum_text(substitute(@sum, Map(), :opened), @kind.dimension, @units)
+  }
 }
 
 // Reads a formula, checks its dimensions and simplifies it.
@@ -162,7 +165,7 @@ pub fn Formula.supply_all(self, values: Map<Text, Ratio>) -> Formula
   divisors = remaining_divisors(@divisors, values)
   Formula {
     kind: @kind,
-    sum: substitute(@sum, values),
+    sum: substitute(@sum, values, :kept),
     divisors,
     supplied,
     units: @units,

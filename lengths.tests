@@ -84,3 +84,19 @@ test "a formula that's as deep as can be is shown no deeper" {
   shown = "{length("clamp(1vh, min(1em, {deep}), min(1em, {deep}) + 5px)")}"
   expect "{length(shown)}" == shown
 }
+
+test "an answer doesn't come early in stages and late together" {
+  var units = screen_units()
+  units.add_deferred("gap", "gap")
+  formula = parse("min(min(1em, 1%) + 1gap + 1vh, min(1em, 1%) + 1gap + 2vh) - min(1em, 1%)", units)
+
+  gap = each(-10, -5, 1)
+  expected = Ratio(gap + 5)
+  expect formula.supply("height", Ratio(500)).supply("gap", Ratio(gap)).value() == expected
+  expect formula.supply("gap", Ratio(gap)).supply("height", Ratio(500)).value() == expected
+  expect formula.supply_all(values([("height", 500), ("gap", gap)])).value() == expected
+}
+
+test "a call that a value leaves bare is shown opened up" {
+  expect "{length("min(min(1em, 5px) + 1vh, 3px)").supply("height", Ratio(0))}" == "min(1em, 3px)"
+}

@@ -32,7 +32,7 @@ pub fn simplify(expression: Expression, edit divisors: List<Divisor>) -> Sum fai
     :deferred(share, name) => Sum.of_base(:value(name)).scaled(share)
     :sum(operands) => sum_of(parts_to_add(operands, edit divisors))
     :product(operands) => product_of(parts_to_multiply(operands, edit divisors))
-    :call(call) => call_of(call.function, arguments_of(call, edit divisors))
+    :call(call) => call_of(call.function, arguments_of(call, edit divisors), :opened)
   }
 }
 

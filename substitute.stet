@@ -2,7 +2,7 @@
 
 import ./algebra { Base, Sum, Term, product_of, sum_of }
 import ./errors { FormulaError }
-import ./extremes { call_of }
+import ./extremes { NestedCalls, call_of }
 import ./meaning { Context, agrees }
 import ./ratio { Ratio }
 import ./rational { Rational }
@@ -25,7 +25,7 @@ pub fn remaining_divisors(divisors: [Divisor], values: Values) -> List<Divisor> 
 
   var remaining = List<Divisor>()
   for divisor in divisors {
-    check_divisor(divisor.offset, substitute(divisor.sum, values), edit remaining)
+    check_divisor(divisor.offset, substitute(divisor.sum, values, :kept), edit remaining)
   }
 
   remaining
@@ -34,7 +34,7 @@ pub fn remaining_divisors(divisors: [Divisor], values: Values) -> List<Divisor> 
 // The sum's divisors have to be checked first. Each inverse factor is a factor of one of them, so
 // none can then be zero here. That's true of a divisor's own inverse factors too, since the inner
 // divisors come before it.
-pub fn substitute(sum: Sum, values: Values) -> Sum {
+pub fn substitute(sum: Sum, values: Values, nested_calls: NestedCalls) -> Sum {
   claim every context: Context {
     if agrees(context, values) and sum.is_defined(context) {
       result.equals(sum.value_in(context), context)
@@ -49,14 +49,14 @@ pub fn substitute(sum: Sum, values: Values) -> Sum {
       }
     }
 
-    parts.push(substitute_in_term(term, values))
+    parts.push(substitute_in_term(term, values, nested_calls))
   }
 
   parts.push(Sum.of_constant(sum.constant))
   sum_of(parts)
 }
 
-fn substitute_in_term(term: Term, values: Values) -> Sum {
+fn substitute_in_term(term: Term, values: Values, nested_calls: NestedCalls) -> Sum {
   claim every context: Context {
     if agrees(context, values) and term.is_defined(context) {
       result.equals(term.value_in(context), context)
@@ -71,7 +71,7 @@ fn substitute_in_term(term: Term, values: Values) -> Sum {
       }
     }
 
-    part = substitute_in_base(factor.base, values).into_term()
+    part = substitute_in_base(factor.base, values, nested_calls).into_term()
     parts.push(if factor.is_inverse { part.reciprocal() } else { part })
   }
 
@@ -83,7 +83,7 @@ fn substitute_in_term(term: Term, values: Values) -> Sum {
   product_of(parts)
 }
 
-fn substitute_in_base(base: Base, values: Values) -> Sum {
+fn substitute_in_base(base: Base, values: Values, nested_calls: NestedCalls) -> Sum {
   claim every context: Context {
     if agrees(context, values) and base.is_defined(context) {
       result.equals(base.value_in(context), context)
@@ -96,7 +96,7 @@ fn substitute_in_base(base: Base, values: Values) -> Sum {
     } else {
       Sum.of_base(base)
     }
-    :group(sum) => substitute(sum, values)
+    :group(sum) => substitute(sum, values, nested_calls)
     :call(function, arguments) => {
       var parts = List<Sum>()
       for at, argument in arguments {
@@ -106,10 +106,10 @@ fn substitute_in_base(base: Base, values: Values) -> Sum {
           }
         }
 
-        parts.push(substitute(argument, values))
+        parts.push(substitute(argument, values, nested_calls))
       }
 
-      call_of(function, parts)
+      call_of(function, parts, nested_calls)
     }
   }
 }

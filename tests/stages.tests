@@ -1,0 +1,64 @@
+// Supplies only some of a formula's values, in different ways. What's left has to be the same, or
+// one way could give an early answer that another doesn't.
+
+import lengths { Formula, FormulaError, Ratio, Units, parse }
+import random { Rng }
+
+const names: List<Text> = ["a", "b", "c", "d", "e"]
+
+fn pick(edit rng: Rng, choices: [Text]) -> Text { choices[rng.below(choices.size)] }
+
+// Builds each part out of earlier ones, so that whole calls and groups tie and cancel.
+fn formula_text(edit rng: Rng) -> Text {
+  var parts: List<Text> = names.map(name => "1{name}") + ["1px"]
+  for _ in 0..2 + rng.below(5) {
+    x = parts[parts.size - 1]
+    (y, z) = (pick(edit rng, parts), pick(edit rng, parts))
+    function = pick(edit rng, ["min", "min", "max"])
+    parts.push(match rng.below(8) {
+      0 => "({x} + {y})"
+      1 => "({x} - {y})"
+      2 => "({x} * {y} / {z})"
+      3 => "clamp({y}, {x}, {z})"
+      4 => "clamp({y}, {x}, {x} + {z})"
+      5 => "({function}({x} + {y}, {x} + {y} + {z}) - {x})"
+      else => "{function}({x}, {y})"
+    })
+  }
+
+  parts[parts.size - 1]
+}
+
+fn outcome(formula: Formula, stages: [List<Text>], values: Map<Text, Ratio>) -> Text {
+  var rest = copy formula
+  for stage in stages {
+    rest = rest.supply_all(Map.of(stage, name => (name, values[name]))) catch FormulaError(_) {
+      return "refused"
+    }
+  }
+
+  "{rest} needs {rest.needs()}"
+}
+
+test "some of the values leave the same formula, in stages or together" (seed: u64) {
+  var units = Units.new("px"), rng = random.new(seed)
+  for name in names { units.add_deferred(name, name) }
+
+  for _ in 0..20 {
+    formula = parse(formula_text(edit rng), units) catch FormulaError {
+      problem: :division_by_zero,
+      ..,
+    } {
+      continue
+    }
+
+    values = Map.of(names, name => (name, Ratio(rng.below(3) - 1)))
+    var order = copy names
+    rng.shuffle(edit order)
+    for count in 2..=3 {
+      given = copy order[..count]
+      expect outcome(formula, given.map(name => [name]), values)
+        == outcome(formula, [given], values)
+    }
+  }
+}
