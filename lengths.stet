@@ -7,7 +7,7 @@ part proofs/stages
 import ./algebra { Sum }
 import ./dimensions
 import ./errors
-import ./meaning { Context, agrees, has_result, result_of }
+import ./meaning { Context, agrees, has_result, look_up, result_of }
 import ./printing
 import ./ratio
 import ./simplify { Divisor, are_inner_first, none_is_zero, simplify }
@@ -120,14 +120,19 @@ pub fn Formula.needs(self) -> List<Text> {
 pub fn Formula.supply(self, name: Str, value: Ratio) -> Formula
     fails FormulaError | AlreadySupplied {
   claim if succeeds {
-    result.original == @original and result.supplied.get(name) == value and every other: Text {
-      other == name or result.supplied.get(other) == @supplied.get(other)
-    }
+    result.original == @original
+      and agrees(result.supplied, @supplied)
+      and look_up(result.supplied, name) == value.exact()
+      and every other: Text {
+        result.supplied.has(other) == (other == name or @supplied.has(other))
+      }
   }
+
+  claim fails AlreadySupplied == @was_given_another(name, value)
 
   claim every context: Context {
     if agrees(context, @supplied)
-        and context.get(name) == value
+        and look_up(context, name) == value.exact()
         and has_result(@original, context) {
       never fails FormulaError
     }
@@ -146,8 +151,7 @@ pub fn Formula.supply_all(self, values: Map<Text, Ratio>) -> Formula
     result.original == @original and are_merged(result.supplied, @supplied, values)
   }
 
-  claim fails AlreadySupplied
-    == any name, value in values { @supplied.get(name) is some(earlier) and earlier != value }
+  claim fails AlreadySupplied == any name, value in values { @was_given_another(name, value) }
 
   // It only finds a division by zero if the original has one, whatever the other values are.
   claim every context: Context {
@@ -158,7 +162,11 @@ pub fn Formula.supply_all(self, values: Map<Text, Ratio>) -> Formula
 
   var supplied = copy @supplied
   for name, value in values {
-    if @supplied.get(name) is some(earlier) and earlier != value { fail AlreadySupplied { name } }
+    // `compare` is proved to go by value, and `==` relies on lowest terms, which are only tested.
+    if @supplied.get(name) is some(earlier) and earlier.compare(value) != 0 {
+      fail AlreadySupplied { name }
+    }
+
     supplied[name] = value
   }
 
@@ -187,11 +195,14 @@ pub fn Formula.value(self) -> Ratio? {
   if @sum.is_constant() and @divisors.is_empty() { @sum.constant } else { none }
 }
 
-// `merged` has all the entries of the other two maps, and no others.
+// The name already stands for a different number.
+spec fn Formula.was_given_another(self, name: Str, value: Ratio) -> Bool {
+  @supplied.get(name) is some(earlier) and earlier.exact() != value.exact()
+}
+
+// `merged` has all the values of the other two maps, and no others.
 spec fn are_merged(merged: Map<Text, Ratio>, a: Map<Text, Ratio>, b: Map<Text, Ratio>) -> Bool {
-  every name: Text {
-    (if a.has(name) { merged.get(name) == a.get(name) })
-      and (if b.has(name) { merged.get(name) == b.get(name) })
-      and (if merged.has(name) { a.has(name) or b.has(name) })
-  }
+  agrees(merged, a)
+    and agrees(merged, b)
+    and every name: Text { merged.has(name) == (a.has(name) or b.has(name)) }
 }

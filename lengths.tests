@@ -100,3 +100,9 @@ test "an answer doesn't come early in stages and late together" {
 test "a call that a value leaves bare is shown opened up" {
   expect "{length("min(min(1em, 5px) + 1vh, 3px)").supply("height", Ratio(0))}" == "min(1em, 3px)"
 }
+
+test "a value is the same however it was made" {
+  formula = length("50% + 1em").supply("width", Ratio(1, 2))
+  same = each(Ratio(-3, -6), Ratio(1, 6).plus(Ratio(1, 3)), Ratio(2, 3).times(Ratio(3, 4)))
+  expect "{formula.supply("width", same)}" == "1em + 0.25px"
+}

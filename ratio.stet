@@ -88,7 +88,13 @@ pub fn Ratio.is_zero(self) -> Bool {
   @numerator.is_zero()
 }
 
-pub fn Ratio.is_negative(self) -> Bool { @numerator.negative }
+pub fn Ratio.is_negative(self) -> Bool {
+  claim result == not whole(0).is_at_most(@exact())
+
+  proof rational.order_fractions(0, 1, @numerator.value(), @denominator.value())
+  proof @numerator.magnitude.equals_by_value(Nat.zero())
+  @numerator.negative
+}
 
 // Returns -1, 0 or 1, as this number is less than, equal to or greater than the other.
 pub fn Ratio.compare(self, other: Ratio) -> Int {

@@ -16,6 +16,34 @@ test "arithmetic agrees with school fractions" (a: i16, b: Denominator, c: i16, 
   expect x.is_negative() == (a * b < 0)
 }
 
+// Euclid's algorithm, which shares nothing with the library's gcd.
+fn Ratio.is_in_lowest_terms(self) -> Bool {
+  var a = copy @numerator.magnitude, b = copy @denominator.magnitude
+  while a.div_rem(b) is some(division) { (a, b) = (b, division.remainder) }
+  a == Nat.from_u64(1)
+}
+
+type Step = add(u8) | subtract(u8) | multiply(u8) | divide(u8)
+type Steps = List<Step> where it.size <= 10
+
+// Each step uses an earlier number again, so that the two have large factors in common.
+test "numbers of many limbs stay in lowest terms" (a: Int, b: Int, c: Int, steps: Steps) {
+  var numbers: List<Ratio> = [Ratio(a, b | 1), Ratio(b, c | 1), Ratio(c, a | 1)]
+  for step in steps {
+    last = numbers[numbers.size - 1]
+    next = match step {
+      :add(i) => last.plus(numbers[i % numbers.size])
+      :subtract(i) => last.minus(numbers[i % numbers.size])
+      :multiply(i) => last.times(numbers[i % numbers.size])
+      :divide(i) => last.divided_by(numbers[i % numbers.size]) else continue
+    }
+
+    numbers.push(next)
+  }
+
+  expect numbers.all(number => number.is_in_lowest_terms())
+}
+
 test "numbers may outgrow an Int" {
   large = Ratio(Int.min_value(), -1)
   expect "{large.times(large)}" == "85070591730234615865843651857942052864"

@@ -5,10 +5,10 @@ part of lengths
 // Two formulas that were parsed alike and have been given the same values can't disagree, however
 // those values were split up and ordered.
 pub proof fn stages_do_not_matter(a: Formula, b: Formula) {
-  require a.original == b.original, a.supplied == b.supplied
+  require a.original == b.original, agrees(a.supplied, b.supplied)
   claim if a.value() is some(x) and b.value() is some(y) { x.compare(y) == 0 }
 
-  prove agrees(a.supplied, a.supplied) and agrees(a.supplied, b.supplied)
+  prove agrees(a.supplied, a.supplied)
 }
 
 // If some values have given an answer, no stage of supplying them another way divides by zero.
