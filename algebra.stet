@@ -11,17 +11,32 @@ import ./ratio { Ratio }
 import ./rational { Rational, fold, whole }
 import ./syntax { Function }
 
-// The terms are in order, and no two have the same factors. None is zero or has no factors.
-pub data Sum { terms: List<Term>, constant: Ratio }
+// The terms are in order, and no two have the same factors.
+pub type Sum { pub readonly terms: List<Term>, pub readonly constant: Ratio }
+  claim every term in @terms { term.varies() }
 
 // The factors are in order, and none is the inverse of another.
 pub data Term { coefficient: Ratio, factors: List<Factor> }
 
 // An inverse factor divides its term.
-pub data Factor { base: Base, is_inverse: Bool }
+pub type Factor { pub readonly base: Base, pub readonly is_inverse: Bool }
+  claim @base.is_unknown()
 
 // Something that can't be worked out until more of the context is known.
 pub type Base = value(Text) | group(Sum) | call(Function, List<Sum>)
+
+// It isn't zero, and isn't just a number.
+pub spec fn Term.varies(self) -> Bool { @coefficient.exact() != whole(0) and @factors.size > 0 }
+
+// A group or a call of constants has been worked out.
+pub spec fn Base.is_unknown(self) -> Bool {
+  match self {
+    :value(_) => true
+    :group(sum) => sum.terms.size > 0
+    :call(function, arguments) => (function != :clamp or arguments.size == 3)
+      and any sum in arguments { sum.terms.size > 0 }
+  }
+}
 
 pub fn Sum.of_constant(take constant: Ratio) -> Sum {
   claim every context: Context { result.equals(old constant.exact(), context) }
@@ -31,11 +46,13 @@ pub fn Sum.of_constant(take constant: Ratio) -> Sum {
 }
 
 pub fn Sum.of_base(take base: Base) -> Sum {
+  proved require base.is_unknown()
   claim every context: Context {
     if (old base).is_defined(context) { result.equals((old base).value_in(context), context) }
   }
 
   proof lone_parts_keep_their_values()
+  proof rational.equal_fractions(1, 1, 0, 1)
   term = Term { coefficient: Ratio(1), factors: [Factor { base, is_inverse: false }] }
   Sum { terms: [term], constant: Ratio(0) }
 }
@@ -82,6 +99,7 @@ pub fn Sum.add_names_to(self, edit names: Set<Text>) {
 }
 
 pub fn Sum.scaled(take self, scale: Ratio) -> Sum {
+  claim if scale.exact() != whole(0) { result.terms.size == (old self).terms.size }
   claim every context: Context {
     if (old self).is_defined(context) {
       result.equals(scale.exact().times((old self).value_in(context)), context)
@@ -91,6 +109,7 @@ pub fn Sum.scaled(take self, scale: Ratio) -> Sum {
   proof zero_times_anything()
   if scale.is_zero() { return Sum.of_constant(scale) }
 
+  proof nonzero_times_nonzero()
   var terms = List<Term>()
   for term in take @terms {
     terms.push(Term { coefficient: term.coefficient.times(scale), factors: term.factors })
@@ -103,6 +122,7 @@ pub fn Sum.scaled(take self, scale: Ratio) -> Sum {
 
 // Returns the sum in a form that can be multiplied. A constant gives a term with no factors.
 pub fn Sum.into_term(take self) -> Term {
+  claim (result.coefficient.exact() == whole(0)) == (old self).is_zero()
   claim every context: Context {
     if (old self).is_defined(context) { result.equals((old self).value_in(context), context) }
   }
@@ -115,6 +135,7 @@ pub fn Sum.into_term(take self) -> Term {
   coefficient = @terms[0].coefficient
   scale = coefficient.reciprocal() else panic("a sum has no term that's zero")
   proof scaling_is_undone(coefficient.exact())
+  proof rational.reciprocal_cancels(coefficient.exact())
   Term { coefficient, factors: [Factor { base: :group(@scaled(scale)), is_inverse: false }] }
 }
 
@@ -161,6 +182,8 @@ pub fn sum_of(take parts: List<Sum>) -> Sum {
 }
 
 fn with_like_terms_collected(take sorted: List<Term>) -> List<Term> {
+  proved require every term in sorted { term.varies() }
+  claim every term in result { term.varies() }
   claim have_same_total(result, old sorted)
 
   var terms = List<Term>()

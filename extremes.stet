@@ -97,7 +97,7 @@ fn extreme_of(function: Function, take arguments: List<Sum>, nested_calls: Neste
 // Opens up a nested call of the same function, as min(a, min(b, c)) is min(a, b, c).
 fn candidates_in(function: Function, take argument: Sum) -> List<Sum> {
   require function != :clamp
-  claim have_same_bounds(function, result, [old argument])
+  claim result.size > 0 and have_same_bounds(function, result, [old argument])
 
   if argument.lone_base() is some(:call(inner, nested)) and inner == function {
     proof open_up_call(function, nested, argument)
@@ -108,6 +108,8 @@ fn candidates_in(function: Function, take argument: Sum) -> List<Sum> {
 }
 
 fn without_losers(function: Function, take sorted: List<Sum>) -> List<Sum> {
+  claim (result.size > 0) == ((old sorted).size > 0)
+  claim every i in 1..result.size { result[i - 1].terms != result[i].terms }
   claim have_same_bounds(function, result, old sorted)
 
   var kept = List<Sum>()
@@ -117,6 +119,7 @@ fn without_losers(function: Function, take sorted: List<Sum>) -> List<Sum> {
 
     if kept.last() is some(last) {
       proof drop_a_loser(function, kept, old sorted, at)
+      proof rational.order_is_total(last.constant.exact(), candidate.constant.exact())
       if always_wins(function, last, candidate) { continue }
       if always_wins(function, candidate, last) { _ = kept.pop() }
     }

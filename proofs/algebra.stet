@@ -18,6 +18,16 @@ proof fn zero_times_anything() {
   claim every x: Rational { whole(0).times(x) == whole(0) }
 }
 
+proof fn nonzero_times_nonzero() {
+  claim every x: Rational {
+    every y: Rational {
+      if x != whole(0) and y != whole(0) { x.times(y) != whole(0) }
+    }
+  } by {
+    rational.product_is_zero(x, y)
+  }
+}
+
 proof fn lone_parts_keep_their_values() {
   claim every x: Rational {
     x.plus(whole(0)) == x

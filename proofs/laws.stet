@@ -50,6 +50,16 @@ pub proof fn zero_and_one(x: Rational) {
   equal_fractions(0, x.bottom, 0, 1)
 }
 
+pub proof fn product_is_zero(x: Rational, y: Rational) {
+  claim (x.times(y) == whole(0)) == (x == whole(0) or y == whole(0))
+
+  is_its_own_fraction(x)
+  is_its_own_fraction(y)
+  equal_fractions(x.top, x.bottom, 0, 1)
+  equal_fractions(y.top, y.bottom, 0, 1)
+  equal_fractions(x.top * y.top, x.bottom * y.bottom, 0, 1)
+}
+
 pub proof fn reciprocal_cancels(x: Rational) {
   require x != whole(0)
   claim x.times(x.reciprocal()) == whole(1) and x.reciprocal().times(x) == whole(1)
