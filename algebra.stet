@@ -47,6 +47,10 @@ pub fn Sum.of_constant(take constant: Ratio) -> Sum {
 
 pub fn Sum.of_base(take base: Base) -> Sum {
   proved require base.is_unknown()
+  claim every name: Text {
+    if (old base).lacks(name) { result.lacks(name) }
+  }
+
   claim every context: Context {
     if (old base).is_defined(context) { result.equals((old base).value_in(context), context) }
   }
@@ -59,6 +63,12 @@ pub fn Sum.of_base(take base: Base) -> Sum {
 
 // Undoes `of_base`.
 pub fn Sum.lone_base(self) -> read Base? {
+  claim if result is some(base) {
+    base.is_unknown() and every name: Text {
+      if @lacks(name) { base.lacks(name) }
+    }
+  }
+
   claim if result is some(base) {
     every context: Context {
       if @is_defined(context) {
@@ -87,18 +97,56 @@ pub fn Sum.is_zero(self) -> Bool { @is_constant() and @constant.is_zero() }
 
 // Adds the name of each context value that the sum has.
 pub fn Sum.add_names_to(self, edit names: Set<Text>) {
-  for term in @terms {
-    for factor in term.factors {
-      match factor.base {
-        :value(name) => names.add(name)
-        :group(sum) => sum.add_names_to(edit names)
-        :call(_, arguments) => for argument in arguments { argument.add_names_to(edit names) }
+  claim every name: Text {
+    names.has(name) == ((old names).has(name) or not @lacks(name))
+  }
+
+  for at, term in @terms {
+    invariant every name: Text {
+      names.has(name) == ((old names).has(name) or not terms_lack(@terms[..at], name))
+    }
+
+    term.add_names_to(edit names)
+  }
+}
+
+fn Term.add_names_to(self, edit names: Set<Text>) {
+  claim every name: Text {
+    names.has(name) == ((old names).has(name) or not @lacks(name))
+  }
+
+  for at, factor in @factors {
+    invariant every name: Text {
+      names.has(name) == ((old names).has(name) or not factors_lack(@factors[..at], name))
+    }
+
+    factor.base.add_names_to(edit names)
+  }
+}
+
+fn Base.add_names_to(self, edit names: Set<Text>) {
+  claim every name: Text {
+    names.has(name) == ((old names).has(name) or not @lacks(name))
+  }
+
+  match self {
+    :value(name) => names.add(name)
+    :group(sum) => sum.add_names_to(edit names)
+    :call(_, arguments) => for at, argument in arguments {
+      invariant every name: Text {
+        names.has(name) == ((old names).has(name) or not sums_lack(arguments[..at], name))
       }
+
+      argument.add_names_to(edit names)
     }
   }
 }
 
 pub fn Sum.scaled(take self, scale: Ratio) -> Sum {
+  claim every name: Text {
+    if (old self).lacks(name) { result.lacks(name) }
+  }
+
   claim if scale.exact() != whole(0) { result.terms.size == (old self).terms.size }
   claim every context: Context {
     if (old self).is_defined(context) {
@@ -122,6 +170,10 @@ pub fn Sum.scaled(take self, scale: Ratio) -> Sum {
 
 // Returns the sum in a form that can be multiplied. A constant gives a term with no factors.
 pub fn Sum.into_term(take self) -> Term {
+  claim every name: Text {
+    if (old self).lacks(name) { result.lacks(name) }
+  }
+
   claim (result.coefficient.exact() == whole(0)) == (old self).is_zero()
   claim every context: Context {
     if (old self).is_defined(context) { result.equals((old self).value_in(context), context) }
@@ -140,6 +192,10 @@ pub fn Sum.into_term(take self) -> Term {
 }
 
 pub fn Term.reciprocal(take self) -> Term {
+  claim every name: Text {
+    if (old self).lacks(name) { result.lacks(name) }
+  }
+
   claim every context: Context {
     if (old self).is_defined(context) and (old self).value_in(context) != whole(0) {
       result.equals((old self).value_in(context).reciprocal(), context)
@@ -158,6 +214,10 @@ pub fn Term.reciprocal(take self) -> Term {
 }
 
 pub fn sum_of(take parts: List<Sum>) -> Sum {
+  claim every name: Text {
+    if sums_lack(old parts, name) { result.lacks(name) }
+  }
+
   claim every context: Context {
     if are_defined(old parts, context) {
       result.equals(fold(:add, values_of(old parts, context)), context)
@@ -184,6 +244,10 @@ pub fn sum_of(take parts: List<Sum>) -> Sum {
 fn with_like_terms_collected(take sorted: List<Term>) -> List<Term> {
   proved require every term in sorted { term.varies() }
   claim every term in result { term.varies() }
+  claim every name: Text {
+    if terms_lack(old sorted, name) { terms_lack(result, name) }
+  }
+
   claim have_same_total(result, old sorted)
 
   var terms = List<Term>()
@@ -208,6 +272,10 @@ fn with_like_terms_collected(take sorted: List<Term>) -> List<Term> {
 }
 
 pub fn product_of(take parts: List<Term>) -> Sum {
+  claim every name: Text {
+    if terms_lack(old parts, name) { result.lacks(name) }
+  }
+
   claim every context: Context {
     if every part in old parts { part.is_defined(context) } {
       result.equals(total_of(:multiply, old parts, context), context)
@@ -218,6 +286,9 @@ pub fn product_of(take parts: List<Term>) -> Sum {
   proof rational.zero_and_one(whole(1))
   for at, part in take parts {
     invariant multiply_to(coefficient.exact(), factors, (old parts)[..at])
+    invariant every name: Text {
+      if terms_lack(old parts, name) { factors_lack(factors, name) }
+    }
 
     proof multiply_one_part(coefficient.exact(), factors, old parts, at)
     coefficient = coefficient.times(part.coefficient)
@@ -227,10 +298,21 @@ pub fn product_of(take parts: List<Term>) -> Sum {
   spec unsorted = factors
   factors.sort_with(order.is_factor_before)
   proof reorder_factors(factors, unsorted)
-  Term { coefficient, factors: with_inverses_cancelled(factors) }.into_sum()
+  term = Term { coefficient, factors: with_inverses_cancelled(factors) }
+  prove every context: Context {
+    if are_terms_defined(old parts, context) {
+      term.equals(total_of(:multiply, old parts, context), context)
+    }
+  }
+
+  term.into_sum()
 }
 
 fn with_inverses_cancelled(take sorted: List<Factor>) -> List<Factor> {
+  claim every name: Text {
+    if factors_lack(old sorted, name) { factors_lack(result, name) }
+  }
+
   claim have_same_product(result, old sorted)
 
   var factors = List<Factor>()
@@ -257,6 +339,10 @@ fn Factor.is_inverse_of(self, other: Factor) -> Bool {
 }
 
 fn Term.into_sum(take self) -> Sum {
+  claim every name: Text {
+    if (old self).lacks(name) { result.lacks(name) }
+  }
+
   claim every context: Context {
     if (old self).is_defined(context) { result.equals((old self).value_in(context), context) }
   }
@@ -333,4 +419,34 @@ pub spec fn values_of(sums: [Sum], context: Context) -> [Rational] {
 
 pub spec fn total_of(operation: rational.Operation, terms: [Term], context: Context) -> Rational {
   fold(operation, terms.map(term => term.value_in(context)))
+}
+
+// Whether the simplified form is free of a context value, for claims.
+
+pub spec fn Sum.lacks(self, name: Str) -> Bool {
+  every term in @terms { term.lacks(name) }
+}
+
+pub spec fn Term.lacks(self, name: Str) -> Bool {
+  every factor in @factors { factor.base.lacks(name) }
+}
+
+pub spec fn Base.lacks(self, name: Str) -> Bool {
+  match self {
+    :value(own) => own != name
+    :group(sum) => sum.lacks(name)
+    :call(_, arguments) => every sum in arguments { sum.lacks(name) }
+  }
+}
+
+pub spec fn sums_lack(sums: [Sum], name: Str) -> Bool {
+  every sum in sums { sum.lacks(name) }
+}
+
+pub spec fn terms_lack(terms: [Term], name: Str) -> Bool {
+  every term in terms { term.lacks(name) }
+}
+
+spec fn factors_lack(factors: [Factor], name: Str) -> Bool {
+  every factor in factors { factor.base.lacks(name) }
 }

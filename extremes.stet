@@ -5,7 +5,7 @@
 
 part proofs/extremes
 
-import ./algebra { Sum, are_defined, values_of }
+import ./algebra { Sum, are_defined, sums_lack, values_of }
 import ./meaning { Context, applied, extreme, winner, wins }
 import ./order
 import ./rational { Rational }
@@ -18,6 +18,10 @@ pub type NestedCalls = opened | kept
 
 pub fn call_of(function: Function, take arguments: List<Sum>, nested_calls: NestedCalls) -> Sum {
   require function.accepts(arguments.size)
+  claim every name: Text {
+    if sums_lack(old arguments, name) { result.lacks(name) }
+  }
+
   claim every context: Context {
     if are_defined(old arguments, context) {
       result.equals(applied(function, values_of(old arguments, context)), context)
@@ -34,6 +38,10 @@ pub fn call_of(function: Function, take arguments: List<Sum>, nested_calls: Nest
 // As in CSS, this means max(low, min(preferred, high)), so low wins if it's above high.
 fn clamp_of(take low: Sum, take preferred: Sum, take high: Sum, nested_calls: NestedCalls) -> Sum {
   spec arguments = [old low, old preferred, old high]
+  claim every name: Text {
+    if sums_lack(arguments, name) { result.lacks(name) }
+  }
+
   claim every context: Context {
     if are_defined(arguments, context) {
       result.equals(applied(:clamp, values_of(arguments, context)), context)
@@ -66,6 +74,10 @@ fn lesser_of(take a: Sum, take b: Sum) -> Sum {
 
 fn extreme_of(function: Function, take arguments: List<Sum>, nested_calls: NestedCalls) -> Sum {
   require function != :clamp, arguments.size > 0
+  claim every name: Text {
+    if sums_lack(old arguments, name) { result.lacks(name) }
+  }
+
   claim every context: Context {
     if are_defined(old arguments, context) {
       result.equals(extreme(function, values_of(old arguments, context)), context)
@@ -75,6 +87,9 @@ fn extreme_of(function: Function, take arguments: List<Sum>, nested_calls: Neste
   var candidates = List<Sum>()
   for at, argument in take arguments {
     invariant have_same_bounds(function, candidates, (old arguments)[..at])
+    invariant every name: Text {
+      if sums_lack(old arguments, name) { sums_lack(candidates, name) }
+    }
 
     more: List<Sum> = if nested_calls == :opened {
       candidates_in(function, argument)
@@ -98,6 +113,9 @@ fn extreme_of(function: Function, take arguments: List<Sum>, nested_calls: Neste
 fn candidates_in(function: Function, take argument: Sum) -> List<Sum> {
   require function != :clamp
   claim result.size > 0 and have_same_bounds(function, result, [old argument])
+  claim every name: Text {
+    if (old argument).lacks(name) { sums_lack(result, name) }
+  }
 
   if argument.lone_base() is some(:call(inner, nested)) and inner == function {
     proof open_up_call(function, nested, argument)
@@ -111,6 +129,9 @@ fn without_losers(function: Function, take sorted: List<Sum>) -> List<Sum> {
   claim (result.size > 0) == ((old sorted).size > 0)
   claim every i in 1..result.size { result[i - 1].terms != result[i].terms }
   claim have_same_bounds(function, result, old sorted)
+  claim every name: Text {
+    if sums_lack(old sorted, name) { sums_lack(result, name) }
+  }
 
   var kept = List<Sum>()
   for at, candidate in take sorted {

@@ -10,7 +10,7 @@ import ./errors
 import ./meaning { Context, agrees, has_result, look_up, result_of }
 import ./printing
 import ./ratio
-import ./simplify { Divisor, are_inner_first, none_is_zero, simplify }
+import ./simplify { Divisor, are_inner_first, divisors_lack, none_is_zero, simplify }
 import ./substitute { remaining_divisors, substitute }
 import ./syntax
 import ./units as unit_table
@@ -58,6 +58,10 @@ pub type Formula {
       are_inner_first(@divisors, context)
         and none_is_zero(@divisors, context) == has_result(@original, context)
     }
+  }
+  // It never asks for a value that it's been given.
+  claim every name: Text {
+    if @supplied.has(name) { @sum.lacks(name) and divisors_lack(@divisors, name) }
   }
 
 // Shows the simplified formula, as text that `parse` accepts.
@@ -110,9 +114,18 @@ pub fn parse(text: Str, units: Units, kind: Kind = :length) -> Formula fails For
 // Returns the names of the context values that are still needed, sorted. That includes any that
 // could make the formula divide by zero, even if they've cancelled, as in 2em / 1em.
 pub fn Formula.needs(self) -> List<Text> {
+  claim every name: Text { result.has(name) == @waits_for(name) }
+
   var names = Set<Text>()
   @sum.add_names_to(edit names)
-  for divisor in @divisors { divisor.sum.add_names_to(edit names) }
+  for at, divisor in @divisors {
+    invariant every name: Text {
+      names.has(name) == not (@sum.lacks(name) and divisors_lack(@divisors[..at], name))
+    }
+
+    divisor.sum.add_names_to(edit names)
+  }
+
   names.keys().sorted()
 }
 
@@ -120,7 +133,7 @@ pub fn Formula.needs(self) -> List<Text> {
 pub fn Formula.supply(self, name: Str, value: Ratio) -> Formula
     fails FormulaError | AlreadySupplied {
   claim if succeeds {
-    result.original == @original
+    result.follows(self)
       and agrees(result.supplied, @supplied)
       and look_up(result.supplied, name) == value.exact()
       and every other: Text {
@@ -148,7 +161,7 @@ pub fn Formula.supply(self, name: Str, value: Ratio) -> Formula
 pub fn Formula.supply_all(self, values: Map<Text, Ratio>) -> Formula
     fails FormulaError | AlreadySupplied {
   claim if succeeds {
-    result.original == @original and are_merged(result.supplied, @supplied, values)
+    result.follows(self) and are_merged(result.supplied, @supplied, values)
   }
 
   claim fails AlreadySupplied == any name, value in values { @was_given_another(name, value) }
@@ -192,7 +205,22 @@ pub fn Formula.value(self) -> Ratio? {
     }
   }
 
+  claim (result is none) == any name: Text { @waits_for(name) }
+
+  proof an_unknown_has_a_name(self)
   if @sum.is_constant() and @divisors.is_empty() { @sum.constant } else { none }
+}
+
+// The names that `needs` lists.
+spec fn Formula.waits_for(self, name: Str) -> Bool {
+  not (@sum.lacks(name) and divisors_lack(@divisors, name))
+}
+
+// It's the same formula as the earlier one, and needs nothing that that one didn't.
+spec fn Formula.follows(self, earlier: Formula) -> Bool {
+  @original == earlier.original and every name: Text {
+    if @waits_for(name) { earlier.waits_for(name) }
+  }
 }
 
 // The name already stands for a different number.

@@ -11,7 +11,8 @@ import ./syntax { Call, Expression, Operand }
 // Something that the formula divides by, which could still turn out to be zero. `offset` is where
 // its / is. It's kept even if it cancels, so that a division by zero is refused whichever order the
 // context's values arrive in.
-pub data Divisor { offset: Size, sum: Sum }
+pub type Divisor { pub readonly offset: Size, pub readonly sum: Sum }
+  claim @sum.terms.size > 0
 
 // Adds the expression's unknown divisors to the list, with inner ones first.
 pub fn simplify(expression: Expression, edit divisors: List<Divisor>) -> Sum fails FormulaError {
@@ -105,6 +106,10 @@ fn arguments_of(call: Call, edit divisors: List<Divisor>) -> List<Sum> fails For
 
 // Refuses a divisor that's zero, and keeps one that isn't known yet.
 pub fn check_divisor(offset: Size, sum: Sum, edit divisors: List<Divisor>) fails FormulaError {
+  claim every name: Text {
+    if sum.lacks(name) and divisors_lack(old divisors, name) { divisors_lack(divisors, name) }
+  }
+
   claim every context: Context {
     spec is_nonzero = sum.value_in(context) != whole(0)
     if fails {
@@ -123,6 +128,10 @@ pub fn check_divisor(offset: Size, sum: Sum, edit divisors: List<Divisor>) fails
 
   if sum.is_zero() { fail refusal(offset, :division_by_zero) }
   if not sum.is_constant() { divisors.push(Divisor { offset, sum }) }
+}
+
+pub spec fn divisors_lack(divisors: [Divisor], name: Str) -> Bool {
+  every divisor in divisors { divisor.sum.lacks(name) }
 }
 
 pub spec fn none_is_zero(divisors: [Divisor], context: Context) -> Bool {

@@ -6,13 +6,19 @@ import ./extremes { NestedCalls, call_of }
 import ./meaning { Context, agrees }
 import ./ratio { Ratio }
 import ./rational { Rational }
-import ./simplify { Divisor, are_inner_first, check_divisor, none_is_zero }
+import ./simplify { Divisor, are_inner_first, check_divisor, divisors_lack, none_is_zero }
 
 // Lengths in base units, by the names that deferred units were declared with.
 pub type Values = Map<Text, Ratio>
 
 // Refuses a divisor that has become zero, and returns those that are still unknown.
 pub fn remaining_divisors(divisors: [Divisor], values: Values) -> List<Divisor> fails FormulaError {
+  claim every name: Text {
+    if succeeds and (values.has(name) or divisors_lack(divisors, name)) {
+      divisors_lack(result, name)
+    }
+  }
+
   claim every context: Context {
     if agrees(context, values) and are_inner_first(divisors, context) {
       if fails {
@@ -35,6 +41,10 @@ pub fn remaining_divisors(divisors: [Divisor], values: Values) -> List<Divisor> 
 // none can then be zero here. That's true of a divisor's own inverse factors too, since the inner
 // divisors come before it.
 pub fn substitute(sum: Sum, values: Values, nested_calls: NestedCalls) -> Sum {
+  claim every name: Text {
+    if values.has(name) or sum.lacks(name) { result.lacks(name) }
+  }
+
   claim every context: Context {
     if agrees(context, values) and sum.is_defined(context) {
       result.equals(sum.value_in(context), context)
@@ -57,6 +67,10 @@ pub fn substitute(sum: Sum, values: Values, nested_calls: NestedCalls) -> Sum {
 }
 
 fn substitute_in_term(term: Term, values: Values, nested_calls: NestedCalls) -> Sum {
+  claim every name: Text {
+    if values.has(name) or term.lacks(name) { result.lacks(name) }
+  }
+
   claim every context: Context {
     if agrees(context, values) and term.is_defined(context) {
       result.equals(term.value_in(context), context)
@@ -69,6 +83,10 @@ fn substitute_in_term(term: Term, values: Values, nested_calls: NestedCalls) -> 
       if agrees(context, values) and term.is_defined(context) {
         every i in 0..at { parts[i].equals(term.factors[i].value_in(context), context) }
       }
+    }
+
+    invariant every name: Text {
+      if values.has(name) or term.lacks(name) { algebra.terms_lack(parts, name) }
     }
 
     part = substitute_in_base(factor.base, values, nested_calls).into_term()
@@ -84,6 +102,11 @@ fn substitute_in_term(term: Term, values: Values, nested_calls: NestedCalls) -> 
 }
 
 fn substitute_in_base(base: Base, values: Values, nested_calls: NestedCalls) -> Sum {
+  proved require base.is_unknown()
+  claim every name: Text {
+    if values.has(name) or base.lacks(name) { result.lacks(name) }
+  }
+
   claim every context: Context {
     if agrees(context, values) and base.is_defined(context) {
       result.equals(base.value_in(context), context)

@@ -268,6 +268,9 @@ spec fn have_same_product(factors: [Factor], original: [Factor]) -> Bool {
 proof fn reorder_factors(factors: [Factor], original: [Factor]) {
   require is_permutation(factors, original)
   claim have_same_product(factors, original)
+  claim every name: Text {
+    if factors_lack(original, name) { factors_lack(factors, name) }
+  }
 
   prove every context: Context {
     product_in(factors, context) == product_in(original, context)
@@ -309,4 +312,19 @@ proof fn take_one_factor(factors: [Factor], before: [Factor], all: [Factor], at:
     have_same_product(before, all[..at]),
     have_same_product(factors, before + [all[at]])
   claim have_same_product(factors, all[..at + 1])
+}
+
+// A sum that isn't constant has a context value somewhere in it.
+pub proof fn Sum.has_a_name(self) {
+  require @terms.size > 0
+  claim any name: Text { not @lacks(name) }
+
+  base = @terms[0].factors[0].base
+  if base is :value(name) { prove not base.lacks(name) }
+  if base is :group(sum) { sum.has_a_name() }
+  if base is :call(_, arguments) {
+    if arguments.find_where(sum => sum.terms.size > 0) is some(at) { arguments[at].has_a_name() }
+  }
+
+  prove any name: Text { not base.lacks(name) }
 }

@@ -97,6 +97,9 @@ proof fn join_candidates(function: Function, candidates: [Sum], more: [Sum], all
 proof fn reorder_candidates(function: Function, sums: [Sum], original: [Sum]) {
   require is_permutation(sums, original)
   claim have_same_bounds(function, sums, original)
+  claim every name: Text {
+    if sums_lack(original, name) { sums_lack(sums, name) }
+  }
 }
 
 proof fn drop_a_loser(function: Function, kept: [Sum], all: [Sum], at: Int) {
