@@ -4,6 +4,7 @@ part proofs/ratio
 
 import big { Integer, Nat }
 import system
+import ./notation { signed_value, unsigned_value }
 import ./rational { Rational, fraction, whole }
 
 // It's kept in lowest terms, with a positive denominator, so `==` compares values.
@@ -31,14 +32,21 @@ pub fn Ratio.new(numerator: Int, denominator: Int = 1) -> Ratio {
 
 // Reads a decimal such as 12, -0.5 or .25, of any length.
 pub fn Ratio.parse(text: Str) -> Ratio? {
-  (whole, after_point) = text.cut('.')
-  if after_point is some(digits) and Nat.parse_decimal(digits, system.no_limit) is none {
-    return none
-  }
+  claim result?.exact() == signed_value(text)
 
-  fraction = after_point else ""
-  numerator = try Integer.parse_decimal(whole + fraction, system.no_limit)
-  in_lowest_terms(numerator, Integer.from_int(10).pow(fraction.size))
+  if text.strip_prefix("-") is some(rest) { return Ratio.parse_unsigned(rest)?.negated() }
+  Ratio.parse_unsigned(text.trim_prefix("+"))
+}
+
+internal fn Ratio.parse_unsigned(text: Str) -> Ratio? {
+  claim result?.exact() == unsigned_value(text)
+
+  (whole, after_point) = text.cut('.')
+  places = after_point else ""
+  if after_point is not none and places.is_empty() { return none }
+
+  digits = try Nat.parse_decimal(whole + places, system.no_limit)
+  in_lowest_terms(digits.to_integer(), Integer.from_int(10).pow(places.size))
 }
 
 // Returns exactly the value that the float holds, so 0.1 is slightly more than a tenth. Returns

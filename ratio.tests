@@ -64,7 +64,9 @@ test "a decimal reads back" (digits: Int, twos: u8, fives: u8) {
 test "only decimals are read" {
   expect Ratio.parse("-.25") == Ratio(-1, 4)
   expect Ratio.parse("+007.50") == Ratio(15, 2)
-  expect Ratio.parse(each("", ".", "-", "5.", ".-5", "1.2.3", " 1", "1e3", "1/2")) is none
+  expect Ratio.parse(
+    each("", ".", "-", "5.", ".-5", "1.2.3", " 1", "1e3", "1/2", "--1", "-+1", "+-1")
+  ) is none
 }
 
 test "rounding follows the mode that's asked for" {

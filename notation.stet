@@ -1,0 +1,38 @@
+// How numbers and names are spelled, for claims.
+
+import big
+import ./rational { Rational, fraction }
+import ./units { is_letter_or_percent }
+
+spec fn are_digits(bytes: [u8]) -> Bool {
+  every byte in bytes { '0' <= byte <= '9' }
+}
+
+// The number that a decimal such as 12, 0.5 or .25 stands for.
+pub spec fn unsigned_value(bytes: [u8]) -> Rational? {
+  (whole, after_point) = bytes.cut('.')
+  places = after_point else []
+  if not are_digits(whole + places) or (after_point else whole).is_empty() { return none }
+  fraction(value_of_digits(whole + places, 10), big.power(10, places.size))
+}
+
+pub spec fn signed_value(bytes: [u8]) -> Rational? {
+  match bytes.first() {
+    some('-') => (try unsigned_value(bytes[1..])).negated()
+    some('+') => unsigned_value(bytes[1..])
+    else => unsigned_value(bytes)
+  }
+}
+
+// Where the run of letters and % signs that starts at `at` ends.
+pub spec fn name_end(text: [u8], at: Int) -> Int {
+  require 0 <= at <= text.size
+  decreases text.size - at
+  claim at <= result <= text.size
+
+  if at == text.size { return at }
+  next = at + utf8_width(text[at])
+  if next <= text.size and is_letter_or_percent(text[at..next]) { name_end(text, next) } else { at }
+}
+
+pub spec fn is_name(bytes: [u8]) -> Bool { bytes.size > 0 and name_end(bytes, 0) == bytes.size }
