@@ -15,6 +15,8 @@ pub table Kind | dimension: Dimension {
 pub fn check(expression: Expression, kind: Kind) fails FormulaError {
   claim succeeds == (makes_sense(expression) and power(expression) == kind.dimension)
   claim if not makes_sense(expression) { fails error and points_at_mismatch(error, expression) }
+  claim makes_sense(expression) == (first_mismatch(expression) is none)
+  claim if first_mismatch(expression) is some(offset) { fails error and error.offset == offset }
 
   found = dimension_of(expression)
   if found != kind.dimension {
@@ -29,16 +31,27 @@ fn dimension_of(expression: Expression) -> Dimension fails FormulaError {
     fails error and points_at_mismatch(error, expression)
   }
 
+  claim if fails error {
+    first_mismatch(expression) == error.offset
+  } else {
+    first_mismatch(expression) is none
+  }
+
   match expression {
     :number(_) => 0
     :fixed(_) | :deferred(_, _) => 1
     :sum(operands) => {
+      spec parts = operands.map(operand => as_compared(operand.offset, operand.expression))
+      proof later_parts_do_not_matter(parts, 0)
       first = dimension_of(operands[0].expression)
       for at in 1..operands.size {
         invariant every earlier in operands[..at] {
           makes_sense(earlier.expression) and power(earlier.expression) == first
         }
 
+        invariant first_mismatch_among(parts[..at]) is none
+
+        proof later_parts_do_not_matter(parts, at)
         operand = operands[at]
         other = dimension_of(operand.expression)
         if other != first { fail refusal(operand.offset, :cannot_add(first, other)) }
@@ -47,10 +60,13 @@ fn dimension_of(expression: Expression) -> Dimension fails FormulaError {
       first
     }
     :product(operands) => {
+      spec parts = operands.map(operand => as_factor(operand.expression))
       var total = 0
       for at, operand in operands {
         invariant total == operands[..at].sum(earlier => power_in_product(earlier))
+        invariant first_mismatch_among(parts[..at]) is none
 
+        proof later_parts_do_not_matter(parts, at)
         dimension = dimension_of(operand.expression)
         total += if operand.is_inverse { -dimension } else { dimension }
       }
@@ -58,8 +74,13 @@ fn dimension_of(expression: Expression) -> Dimension fails FormulaError {
       total
     }
     :call(call) => {
+      spec parts = call.arguments.map(argument => as_compared(call.offset, argument))
+      proof later_parts_do_not_matter(parts, 0)
       first = dimension_of(call.arguments[0])
       for at in 1..call.arguments.size {
+        invariant first_mismatch_among(parts[..at]) is none
+
+        proof later_parts_do_not_matter(parts, at)
         other = dimension_of(call.arguments[at])
         if other != first { fail refusal(call.offset, :cannot_compare(first, other)) }
       }
@@ -150,4 +171,54 @@ pub spec fn points_at_mismatch(error: FormulaError, expression: Expression) -> B
           and first != other)
     }
   }
+}
+
+// The offset of the first operator or function whose operands differ, working from left to right.
+pub spec fn first_mismatch(expression: Expression) -> Int? {
+  match expression {
+    :number(_) | :fixed(_) | :deferred(_, _) => none
+    :sum(operands) =>
+      first_mismatch_among(operands.map(operand => as_compared(operand.offset, operand.expression)))
+    :product(operands) =>
+      first_mismatch_among(operands.map(operand => as_factor(operand.expression)))
+    :call(call) =>
+      first_mismatch_among(call.arguments.map(argument => as_compared(call.offset, argument)))
+  }
+}
+
+// An operand that's blamed on `offset` if its dimension isn't the first one's. `mismatch` is the
+// first one inside it.
+pub spec data Part { offset: Int, dimension: Int, mismatch: Int? }
+
+pub spec fn as_compared(offset: Int, expression: Expression) -> Part {
+  Part { offset, dimension: power(expression), mismatch: first_mismatch(expression) }
+}
+
+// Factors never differ.
+pub spec fn as_factor(expression: Expression) -> Part {
+  Part { offset: 0, dimension: 0, mismatch: first_mismatch(expression) }
+}
+
+pub spec fn first_mismatch_among(parts: [Part]) -> Int? {
+  claim (result is none) == every part in parts {
+    part.mismatch is none and part.dimension == parts[0].dimension
+  }
+
+  last = parts.last() else return none
+  here: Int? = if last.dimension != parts[0].dimension { last.offset } else { none }
+  first_mismatch_among(parts[..parts.size - 1]) else last.mismatch else here
+}
+
+proof fn later_parts_do_not_matter(parts: [Part], at: Int) {
+  require 0 <= at < parts.size
+  decreases parts.size
+  claim if first_mismatch_among(parts[..at]) is none {
+    if parts[at].mismatch is some(offset) {
+      first_mismatch_among(parts) == offset
+    } else if parts[at].dimension != parts[0].dimension {
+      first_mismatch_among(parts) == parts[at].offset
+    }
+  }
+
+  if at < parts.size - 1 { later_parts_do_not_matter(parts[..parts.size - 1], at) }
 }
