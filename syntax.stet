@@ -5,10 +5,9 @@
 //     signed  = { "+" | "-" } atom
 //     atom    = decimal [unit] | ["calc"] "(" sum ")" | function "(" sum { "," sum } ")"
 
-import scan { Scanner }
 import ./errors { FormulaError, max_nesting, refusal }
 import ./ratio { Ratio }
-import ./units { Units, is_in_name }
+import ./units { Units, skip_name }
 
 // Units are already converted: `fixed` holds base units, and `deferred` a share of a named value.
 // A chain such as a + b - c is one list, so only parentheses make the tree deep.
@@ -35,105 +34,157 @@ pub fn Function.accepts(self, count: Size) -> Bool {
   if self == :clamp { count == 3 } else { count >= 1 }
 }
 
+// How many more levels of parentheses may be opened.
+type Room = Int where 0 <= it <= max_nesting
+
 const decimal_characters = ascii_set("0123456789.")
 
-pub fn parse(text: Str, units: Units) -> Expression fails FormulaError {
-  var input = scan.new(text)
-  expression = parse_sum(edit input, units) catch TooDeep(_) {
-    // The scanner has just passed the parenthesis that was one too many.
-    fail refusal(input.offset() - 1, :nested_too_deeply)
-  }
+const blanks = ascii_set(" \t\n\r\u{c}")
 
-  if input.skip_to_token() is not none { fail refusal(input.offset(), :expected("an operator")) }
+pub fn parse(text: Str, units: Units) -> Expression fails FormulaError {
+  var at = skip_blanks(text, 0)
+  expression = parse_sum(text, edit at, units, max_nesting)
+  if at < text.size { fail refusal(at, :expected("an operator")) }
   expression
 }
 
-fn parse_sum(edit input: Scanner, units: Units) -> Expression {
-  max_depth max_nesting + 1
-  claim input.remaining() <= (old input).remaining()
+// This and the functions below move `at` from the start of one token to the start of a later one.
+fn parse_sum(text: Str, edit at: Size, units: Units, room: Room) -> Expression fails FormulaError {
+  require at <= text.size
+  decreases (room, 3)
+  claim old at <= at <= text.size
 
-  var operands = List<Operand>(), offset = next_offset(edit input), is_inverse = false
-  loop {
-    operands.push(Operand { offset, is_inverse, expression: parse_product(edit input, units) })
-    offset = next_offset(edit input)
-    is_inverse = input.eat("-")
-    if not is_inverse and not input.eat("+") { break }
+  start = at
+
+  // allow(deep-input): each level takes one from `room`
+  first = parse_product(text, edit at, units, room)
+  var operands: List<Operand> = [Operand { offset: start, is_inverse: false, expression: first }]
+  while text.get(at) is some('+' | '-') {
+    offset = at
+    at = skip_blanks(text, at + 1)
+    expression = parse_product(text, edit at, units, room)
+    operands.push(Operand { offset, is_inverse: text[offset] == '-', expression })
   }
 
   if operands.size == 1 { operands.remove(0).expression } else { :sum(operands) }
 }
 
-fn parse_product(edit input: Scanner, units: Units) -> Expression {
-  claim input.remaining() <= (old input).remaining()
+fn parse_product(text: Str, edit at: Size, units: Units, room: Room) -> Expression
+    fails FormulaError {
+  require at <= text.size
+  decreases (room, 2)
+  claim old at <= at <= text.size
 
-  var operands = List<Operand>(), offset = next_offset(edit input), is_inverse = false
-  loop {
-    operands.push(Operand { offset, is_inverse, expression: parse_signed(edit input, units) })
-    offset = next_offset(edit input)
-    is_inverse = input.eat("/")
-    if not is_inverse and not input.eat("*") { break }
+  start = at
+  first = parse_signed(text, edit at, units, room)
+  var operands: List<Operand> = [Operand { offset: start, is_inverse: false, expression: first }]
+  while text.get(at) is some('*' | '/') {
+    offset = at
+    at = skip_blanks(text, at + 1)
+    expression = parse_signed(text, edit at, units, room)
+    operands.push(Operand { offset, is_inverse: text[offset] == '/', expression })
   }
 
   if operands.size == 1 { operands.remove(0).expression } else { :product(operands) }
 }
 
-fn parse_signed(edit input: Scanner, units: Units) -> Expression {
-  claim input.remaining() <= (old input).remaining()
+fn parse_signed(text: Str, edit at: Size, units: Units, room: Room) -> Expression
+    fails FormulaError {
+  require at <= text.size
+  decreases (room, 1)
+  claim old at <= at <= text.size
 
-  offset = next_offset(edit input)
+  offset = at
   var is_inverse = false
-  loop {
-    if input.eat_token("-") { is_inverse = not is_inverse } else if not input.eat("+") { break }
+  while text.get(at) is some('+' | '-') {
+    if text[at] == '-' { is_inverse = not is_inverse }
+    at = skip_blanks(text, at + 1)
   }
 
-  expression = parse_atom(edit input, units)
+  expression = parse_atom(text, edit at, units, room)
   if is_inverse { :sum([Operand { offset, is_inverse, expression }]) } else { expression }
 }
 
-fn parse_atom(edit input: Scanner, units: Units) -> Expression {
-  claim input.remaining() <= (old input).remaining()
+fn parse_atom(text: Str, edit at: Size, units: Units, room: Room) -> Expression fails FormulaError {
+  require at <= text.size
+  decreases (room, 0)
+  claim old at <= at <= text.size
 
-  offset = next_offset(edit input)
-  if input.peek_byte() is some('0'..='9' | '.') { return parse_quantity(edit input, units) }
+  if text.get(at) is some('0'..='9' | '.') { return parse_quantity(text, edit at, units) }
 
-  name: Text = input.eat_chars_while(is_in_name)
-  if not input.eat_token("(") { fail refusal(offset, :expected("a number, a function or (")) }
-  if name == "" or name == "calc" {
-    inside = parse_sum(edit input, units)
-    if not input.eat_token(")") { fail refusal(input.offset(), :expected("an operator or )")) }
-    return inside
+  offset = at
+  name = text[offset..skip_name(text, offset)]
+  at = skip_blanks(text, offset + name.size)
+  open = at
+  if not eat(text, edit at, '(') { fail refusal(offset, :expected("a number, a function or (")) }
+
+  function = function_for(name, offset)
+  if room == 0 { fail refusal(open, :nested_too_deeply) }
+  first = parse_sum(text, edit at, units, room - 1)
+  if function is some(called) {
+    return parse_call(text, edit at, units, room - 1, called, offset, first)
   }
 
-  function = Function.from_name(name) else fail refusal(offset, :unknown_function(name))
-  var arguments: List<Expression> = [parse_sum(edit input, units)]
-  while input.eat_token(",") { arguments.push(parse_sum(edit input, units)) }
-  if not input.eat_token(")") {
-    fail refusal(input.offset(), :expected("an operator, a comma or )"))
-  }
+  if not eat(text, edit at, ')') { fail refusal(at, :expected("an operator or )")) }
+  first
+}
 
+// Returns none for what only groups.
+fn function_for(name: Str, offset: Size) -> Function? fails FormulaError {
+  match name {
+    "" | "calc" => none
+    "min" => :min
+    "max" => :max
+    "clamp" => :clamp
+    else => fail refusal(offset, :unknown_function(name))
+  }
+}
+
+// Reads the rest of a call that starts at `offset`, from after its first argument.
+fn parse_call(
+  text: Str,
+  edit at: Size,
+  units: Units,
+  room: Room,
+  function: Function,
+  offset: Size,
+  take first: Expression,
+) -> Expression fails FormulaError {
+  require at <= text.size
+  decreases (room, 4)
+  claim old at <= at <= text.size
+
+  var arguments: List<Expression> = [first]
+  while eat(text, edit at, ',') { arguments.push(parse_sum(text, edit at, units, room)) }
+  if not eat(text, edit at, ')') { fail refusal(at, :expected("an operator, a comma or )")) }
   if not function.accepts(arguments.size) { fail refusal(offset, :clamp_needs_three_arguments) }
   :call(Call { offset, function, arguments })
 }
 
-fn parse_quantity(edit input: Scanner, units: Units) -> Expression {
-  claim input.remaining() <= (old input).remaining()
+fn parse_quantity(text: Str, edit at: Size, units: Units) -> Expression fails FormulaError {
+  require at <= text.size
+  claim old at <= at <= text.size
 
-  offset = input.offset()
-  amount = Ratio.parse(input.eat_while(decimal_characters))
-    else fail refusal(offset, :expected("a number"))
+  start = Size(text.bytes.skip(at, decimal_characters))
+  amount = Ratio.parse_unsigned(text[at..start]) else fail refusal(at, :expected("a number"))
 
-  unit_offset = input.offset()
-  name = input.eat_chars_while(is_in_name)
+  name = text[start..skip_name(text, start)]
+  at = skip_blanks(text, start + name.size)
   if name.is_empty() { return :number(amount) }
-  unit = units.find(name) else fail refusal(unit_offset, :unknown_unit(name))
+  unit = units.find(name) else fail refusal(start, :unknown_unit(name))
   size = amount.times(unit.size)
   if unit.value_name is some(value_name) { :deferred(size, value_name) } else { :fixed(size) }
 }
 
-// Skips whitespace, and returns where the next token starts.
-fn next_offset(edit input: Scanner) -> Size {
-  claim input.remaining() <= (old input).remaining()
+// Moves on to the next token, if this one is `symbol`.
+inline fn eat(text: Str, edit at: Size, symbol: Ascii) -> Bool {
+  if text.get(at) != symbol { return false }
+  at = skip_blanks(text, at + 1)
+  true
+}
 
-  _ = input.skip_to_token()
-  input.offset()
+inline fn skip_blanks(text: Str, at: Size) -> Size {
+  require at <= text.size
+
+  Size(text.bytes.skip(at, blanks))
 }

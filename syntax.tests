@@ -39,7 +39,7 @@ test "products bind tighter than sums, and signs tighter still" {
 }
 
 test "whitespace between tokens doesn't matter" {
-  expect parsed(each("1px-2px", "1px -2px", "\t1px\r\n- 2px ")) == "(+1px -2px)"
+  expect parsed(each("1px-2px", "1px -2px", "\t1px\r\n- 2px \u{c}")) == "(+1px -2px)"
   expect parsed("clamp (1,2 , 3 )") == "clamp[1 2 3]"
 }
 
@@ -53,6 +53,7 @@ test "an error says where it is, and what was expected" {
   expect error_in("calc(1, 2)") == "at offset 6: expected an operator or )"
   expect error_in("max(1px, 2px") == "at offset 12: expected an operator, a comma or )"
   expect error_in("1px + 2µm") == "at offset 7: the unit µm isn't declared"
+  expect error_in("1px×2") == "at offset 3: expected an operator"
   expect error_in(" abs(1px)") == "at offset 1: abs isn't min, max, clamp or calc"
 }
 

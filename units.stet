@@ -136,5 +136,3 @@ spec fn Units.adds_to(self, before: Units, name: Str, size: Ratio, value_name: S
     and (@find(name) is some(unit) and unit.size == size and unit.value_name == value_name)
     and every other: Text { other == name or @find(other) == before.find(other) }
 }
-
-internal fn is_in_name(character: Char) -> Bool { character == '%' or unicode.is_letter(character) }
