@@ -16,7 +16,11 @@ pub fn check(expression: Expression, kind: Kind) fails FormulaError {
   claim succeeds == (makes_sense(expression) and power(expression) == kind.dimension)
   claim if not makes_sense(expression) { fails error and points_at_mismatch(error, expression) }
   claim makes_sense(expression) == (first_mismatch(expression) is none)
-  claim if first_mismatch(expression) is some(offset) { fails error and error.offset == offset }
+  claim if first_mismatch(expression) is some(offset) {
+    fails error
+      and error.offset == offset
+      and error.problem is :cannot_add(_, _) | :cannot_compare(_, _)
+  }
 
   found = dimension_of(expression)
   if found != kind.dimension {
@@ -31,6 +35,7 @@ fn dimension_of(expression: Expression) -> Dimension fails FormulaError {
     fails error and points_at_mismatch(error, expression)
   }
 
+  claim if fails error { error.problem is :cannot_add(_, _) | :cannot_compare(_, _) }
   claim if fails error {
     first_mismatch(expression) == error.offset
   } else {
@@ -130,7 +135,7 @@ pub spec fn power(expression: Expression) -> Int {
   }
 }
 
-spec fn power_in_product(operand: Operand) -> Int {
+pub spec fn power_in_product(operand: Operand) -> Int {
   if operand.is_inverse { -power(operand.expression) } else { power(operand.expression) }
 }
 

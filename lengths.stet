@@ -10,6 +10,7 @@ import ./errors
 import ./meaning { Context, agrees, has_result, look_up, result_of }
 import ./printing
 import ./ratio
+import ./reading { read_formula }
 import ./simplify { Divisor, are_inner_first, divisors_lack, none_is_zero, simplify }
 import ./substitute { remaining_divisors, substitute }
 import ./syntax
@@ -93,6 +94,24 @@ pub fn parse(text: Str, units: Units, kind: Kind = :length) -> Formula fails For
       every context: Context {
         if has_result(written, context) { succeeds }
       }
+    }
+  }
+
+  // The same, of the text itself, as a plain calculator reads it.
+  claim every context: Context {
+    if read_formula(text, units, context) is some(written) {
+      if written.mismatch is some(offset) {
+        fails error
+          and error.offset == offset
+          and error.problem is :cannot_add(_, _) | :cannot_compare(_, _)
+      } else if written.dimension != kind.dimension {
+        fails
+      } else {
+        (succeeds or written.divides_by_zero)
+          and if succeeds { syntax.meaning_of(result.original, context) == written }
+      }
+    } else {
+      fails
     }
   }
 

@@ -29,6 +29,17 @@ pub spec fn has_result(expression: Expression, context: Context) -> Bool {
   }
 }
 
+pub spec fn can_add(operands: [Operand], context: Context) -> Bool {
+  every operand in operands { has_result(operand.expression, context) }
+}
+
+pub spec fn can_multiply(operands: [Operand], context: Context) -> Bool {
+  every operand in operands {
+    has_result(operand.expression, context)
+      and not (operand.is_inverse and result_of(operand.expression, context) == whole(0))
+  }
+}
+
 pub spec fn result_of(expression: Expression, context: Context) -> Rational {
   match expression {
     :number(amount) | :fixed(amount) => amount.exact()

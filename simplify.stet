@@ -3,7 +3,7 @@
 import ./algebra { Sum, Term, product_of, sum_of }
 import ./errors { FormulaError, refusal }
 import ./extremes { call_of }
-import ./meaning { Context, as_added, as_multiplied, has_result, result_of }
+import ./meaning { Context, as_added, as_multiplied, can_add, can_multiply, has_result, result_of }
 import ./ratio { Ratio }
 import ./rational { whole }
 import ./syntax { Call, Expression, Operand }
@@ -156,20 +156,9 @@ spec fn now_test(
     and if are_inner_first(before, context) { are_inner_first(divisors, context) }
 }
 
-spec fn can_add(operands: [Operand], context: Context) -> Bool {
-  every operand in operands { has_result(operand.expression, context) }
-}
-
 spec fn are_added(parts: [Sum], operands: [Operand], context: Context) -> Bool {
   parts.size == operands.size
     and every i in 0..parts.size { parts[i].equals(as_added(operands[i], context), context) }
-}
-
-spec fn can_multiply(operands: [Operand], context: Context) -> Bool {
-  every operand in operands {
-    has_result(operand.expression, context)
-      and not (operand.is_inverse and result_of(operand.expression, context) == whole(0))
-  }
 }
 
 spec fn are_multiplied(parts: [Term], operands: [Operand], context: Context) -> Bool {

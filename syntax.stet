@@ -5,7 +5,18 @@
 //     signed  = { "+" | "-" } atom
 //     atom    = decimal [unit] | ["calc"] "(" sum ")" | function "(" sum { "," sum } ")"
 
+part proofs/syntax
+
+import ./dimensions {
+  Part, as_compared, as_factor, first_mismatch, first_mismatch_among, power, power_in_product,
+}
+import ./meaning { Context, as_added, as_multiplied, can_add, can_multiply, has_result, result_of }
+import ./rational { Rational, fold }
+import ./reading {
+  Meaning, Reading, Source, called, function_named, only_groups, read_formula, token_at,
+}
 import ./errors { FormulaError, max_nesting, refusal }
+import ./notation { name_end }
 import ./ratio { Ratio }
 import ./units { Units, skip_name }
 
@@ -42,6 +53,12 @@ const decimal_characters = ascii_set("0123456789.")
 const blanks = ascii_set(" \t\n\r\u{c}")
 
 pub fn parse(text: Str, units: Units) -> Expression fails FormulaError {
+  // It accepts just the texts that the calculator does, and the tree means what the text does.
+  claim every context: Context {
+    spec expected = read_formula(text, units, context)
+    if succeeds { expected == meaning_of(result, context) } else { expected is none }
+  }
+
   var at = skip_blanks(text, 0)
   expression = parse_sum(text, edit at, units, max_nesting)
   if at < text.size { fail refusal(at, :expected("an operator")) }
@@ -53,19 +70,41 @@ fn parse_sum(text: Str, edit at: Size, units: Units, room: Room) -> Expression f
   require at <= text.size
   decreases (room, 3)
   claim old at <= at <= text.size
+  claim every context: Context {
+    spec expected = Source { text, units, context }.sum(old at, room)
+    if succeeds { expected == reading_of(result, at, context) } else { expected is none }
+  }
 
   start = at
 
   // allow(deep-input): each level takes one from `room`
   first = parse_product(text, edit at, units, room)
   var operands: List<Operand> = [Operand { offset: start, is_inverse: false, expression: first }]
+  proof lone_operand(operands[0])
   while text.get(at) is some('+' | '-') {
+    invariant start <= at <= text.size and operands.size > 0 and not operands[0].is_inverse
+    invariant every context: Context {
+      spec source = Source { text, units, context }
+      source.sum(start, room)
+        == source.more_terms(Reading { meaning: sum_meaning(operands, context), next: at }, room)
+    }
+
     offset = at
     at = skip_blanks(text, at + 1)
     expression = parse_product(text, edit at, units, room)
-    operands.push(Operand { offset, is_inverse: text[offset] == '-', expression })
+    operand = Operand { offset, is_inverse: text[offset] == '-', expression }
+    proof one_more_term(operands, operand)
+    spec before = operands
+    operands.push(operand)
+    prove every context: Context {
+      spec source = Source { text, units, context }
+      source.more_terms(Reading { meaning: sum_meaning(before, context), next: offset }, room)
+        == source.more_terms(Reading { meaning: sum_meaning(operands, context), next: at }, room)
+    }
   }
 
+  proof lone_operand(operands[0])
+  proof whole_chain(:sum(operands))
   if operands.size == 1 { operands.remove(0).expression } else { :sum(operands) }
 }
 
@@ -74,17 +113,44 @@ fn parse_product(text: Str, edit at: Size, units: Units, room: Room) -> Expressi
   require at <= text.size
   decreases (room, 2)
   claim old at <= at <= text.size
+  claim every context: Context {
+    spec expected = Source { text, units, context }.product(old at, room)
+    if succeeds { expected == reading_of(result, at, context) } else { expected is none }
+  }
 
   start = at
   first = parse_signed(text, edit at, units, room)
   var operands: List<Operand> = [Operand { offset: start, is_inverse: false, expression: first }]
+  proof lone_operand(operands[0])
   while text.get(at) is some('*' | '/') {
+    invariant start <= at <= text.size and operands.size > 0 and not operands[0].is_inverse
+    invariant every context: Context {
+      spec source = Source { text, units, context }
+      source.product(start, room) == source.more_factors(
+        Reading { meaning: product_meaning(operands, context), next: at },
+        room,
+      )
+    }
+
     offset = at
     at = skip_blanks(text, at + 1)
     expression = parse_signed(text, edit at, units, room)
-    operands.push(Operand { offset, is_inverse: text[offset] == '/', expression })
+    operand = Operand { offset, is_inverse: text[offset] == '/', expression }
+    proof one_more_factor(operands, operand)
+    spec before = operands
+    operands.push(operand)
+    prove every context: Context {
+      spec source = Source { text, units, context }
+      source.more_factors(Reading { meaning: product_meaning(before, context), next: offset }, room)
+        == source.more_factors(
+          Reading { meaning: product_meaning(operands, context), next: at },
+          room,
+        )
+    }
   }
 
+  proof lone_operand(operands[0])
+  proof whole_chain(:product(operands))
   if operands.size == 1 { operands.remove(0).expression } else { :product(operands) }
 }
 
@@ -93,22 +159,42 @@ fn parse_signed(text: Str, edit at: Size, units: Units, room: Room) -> Expressio
   require at <= text.size
   decreases (room, 1)
   claim old at <= at <= text.size
+  claim every context: Context {
+    spec expected = Source { text, units, context }.signed(old at, room)
+    if succeeds { expected == reading_of(result, at, context) } else { expected is none }
+  }
 
   offset = at
   var is_inverse = false
   while text.get(at) is some('+' | '-') {
+    invariant offset <= at <= text.size
+    invariant every context: Context {
+      spec source = Source { text, units, context }
+      source.signed(offset, room) == negated_if(is_inverse, source.signed(at, room))
+    }
+
+    proof two_signs_cancel()
     if text[at] == '-' { is_inverse = not is_inverse }
     at = skip_blanks(text, at + 1)
   }
 
   expression = parse_atom(text, edit at, units, room)
-  if is_inverse { :sum([Operand { offset, is_inverse, expression }]) } else { expression }
+  if not is_inverse { return expression }
+
+  operand = Operand { offset, is_inverse, expression }
+  proof lone_operand(operand)
+  proof whole_chain(:sum([operand]))
+  :sum([operand])
 }
 
 fn parse_atom(text: Str, edit at: Size, units: Units, room: Room) -> Expression fails FormulaError {
   require at <= text.size
   decreases (room, 0)
   claim old at <= at <= text.size
+  claim every context: Context {
+    spec expected = Source { text, units, context }.atom(old at, room)
+    if succeeds { expected == reading_of(result, at, context) } else { expected is none }
+  }
 
   if text.get(at) is some('0'..='9' | '.') { return parse_quantity(text, edit at, units) }
 
@@ -116,13 +202,28 @@ fn parse_atom(text: Str, edit at: Size, units: Units, room: Room) -> Expression 
   name = text[offset..skip_name(text, offset)]
   at = skip_blanks(text, offset + name.size)
   open = at
+  prove name == text.bytes[offset..name_end(text, offset)]
+  prove open == token_at(text, name_end(text, offset))
   if not eat(text, edit at, '(') { fail refusal(offset, :expected("a number, a function or (")) }
 
   function = function_for(name, offset)
   if room == 0 { fail refusal(open, :nested_too_deeply) }
   first = parse_sum(text, edit at, units, room - 1)
-  if function is some(called) {
-    return parse_call(text, edit at, units, room - 1, called, offset, first)
+  prove only_groups(text.bytes[offset..name_end(text, offset)]) == (function is none)
+  if function is some(named) {
+    prove function_named(text.bytes[offset..name_end(text, offset)]) == named
+    prove every context: Context {
+      spec source = Source { text, units, context }
+      source.atom(offset, room)
+        == source.more_arguments(named, offset, [meaning_of(first, context)], at, room - 1)
+    }
+
+    return parse_call(text, edit at, units, room - 1, named, offset, first)
+  }
+
+  prove every context: Context {
+    spec source = Source { text, units, context }
+    source.atom(offset, room) == source.closed(meaning_of(first, context), at)
   }
 
   if not eat(text, edit at, ')') { fail refusal(at, :expected("an operator or )")) }
@@ -131,6 +232,14 @@ fn parse_atom(text: Str, edit at: Size, units: Units, room: Room) -> Expression 
 
 // Returns none for what only groups.
 fn function_for(name: Str, offset: Size) -> Function? fails FormulaError {
+  claim if only_groups(name) {
+    succeeds and result is none
+  } else if function_named(name) is some(function) {
+    succeeds and result == function
+  } else {
+    fails
+  }
+
   match name {
     "" | "calc" => none
     "min" => :min
@@ -153,17 +262,55 @@ fn parse_call(
   require at <= text.size
   decreases (room, 4)
   claim old at <= at <= text.size
+  claim every context: Context {
+    spec expected = Source { text, units, context }.more_arguments(
+      function,
+      offset,
+      [meaning_of(old first, context)],
+      old at,
+      room,
+    )
+    if succeeds { expected == reading_of(result, at, context) } else { expected is none }
+  }
 
   var arguments: List<Expression> = [first]
-  while eat(text, edit at, ',') { arguments.push(parse_sum(text, edit at, units, room)) }
+  while text.get(at) == ',' {
+    invariant old at <= at <= text.size and arguments.size > 0
+    invariant every context: Context {
+      spec source = Source { text, units, context }
+      source.more_arguments(function, offset, [meaning_of(old first, context)], old at, room)
+        == source.more_arguments(function, offset, meanings_of(arguments, context), at, room)
+    }
+
+    at = skip_blanks(text, at + 1)
+    arguments.push(parse_sum(text, edit at, units, room))
+  }
+
+  spec close = at
   if not eat(text, edit at, ')') { fail refusal(at, :expected("an operator, a comma or )")) }
   if not function.accepts(arguments.size) { fail refusal(offset, :clamp_needs_three_arguments) }
-  :call(Call { offset, function, arguments })
+  call = Call { offset, function, arguments }
+  proof whole_call(call)
+  prove every context: Context {
+    Source { text, units, context }.more_arguments(
+      function,
+      offset,
+      meanings_of(call.arguments, context),
+      close,
+      room,
+    ) == reading_of(:call(call), at, context)
+  }
+
+  :call(call)
 }
 
 fn parse_quantity(text: Str, edit at: Size, units: Units) -> Expression fails FormulaError {
   require at <= text.size
   claim old at <= at <= text.size
+  claim every context: Context {
+    spec expected = Source { text, units, context }.quantity(old at)
+    if succeeds { expected == reading_of(result, at, context) } else { expected is none }
+  }
 
   start = Size(text.bytes.skip(at, decimal_characters))
   amount = Ratio.parse_unsigned(text[at..start]) else fail refusal(at, :expected("a number"))
@@ -172,6 +319,7 @@ fn parse_quantity(text: Str, edit at: Size, units: Units) -> Expression fails Fo
   at = skip_blanks(text, start + name.size)
   if name.is_empty() { return :number(amount) }
   unit = units.find(name) else fail refusal(start, :unknown_unit(name))
+  prove units.named(text.bytes[start..name_end(text, start)]) == unit
   size = amount.times(unit.size)
   if unit.value_name is some(value_name) { :deferred(size, value_name) } else { :fixed(size) }
 }
@@ -183,8 +331,24 @@ inline fn eat(text: Str, edit at: Size, symbol: Ascii) -> Bool {
   true
 }
 
-inline fn skip_blanks(text: Str, at: Size) -> Size {
+fn skip_blanks(text: Str, at: Size) -> Size {
   require at <= text.size
+  claim at <= result <= text.size and result == token_at(text, at)
 
   Size(text.bytes.skip(at, blanks))
+}
+
+// What a tree means, in the calculator's terms.
+pub spec fn meaning_of(expression: Expression, context: Context) -> Meaning {
+  opaque
+  Meaning {
+    value: result_of(expression, context),
+    divides_by_zero: not has_result(expression, context),
+    dimension: power(expression),
+    mismatch: first_mismatch(expression),
+  }
+}
+
+spec fn reading_of(expression: Expression, next: Int, context: Context) -> Reading {
+  Reading { meaning: meaning_of(expression, context), next }
 }

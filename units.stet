@@ -116,6 +116,10 @@ internal fn Units.first_for(self, value_name: Str) -> read Unit? {
 
 // What has been declared, for claims.
 
+internal spec fn Units.named(self, name: [u8]) -> Unit? {
+  if name.size <= Size.max_items() and is_utf8(name) { @by_name.get(name) } else { none }
+}
+
 internal spec fn Units.declares(self, name: Str) -> Bool { @by_name.has(name) }
 
 internal spec fn Units.has_unit_for(self, value_name: Str) -> Bool {

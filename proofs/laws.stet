@@ -50,6 +50,14 @@ pub proof fn zero_and_one(x: Rational) {
   equal_fractions(0, x.bottom, 0, 1)
 }
 
+pub proof fn negation_cancels(x: Rational) {
+  claim x.negated().negated() == x
+
+  times_associates(whole(-1), whole(-1), x)
+  multiply_fractions(-1, 1, -1, 1)
+  zero_and_one(x)
+}
+
 pub proof fn product_is_zero(x: Rational, y: Rational) {
   claim (x.times(y) == whole(0)) == (x == whole(0) or y == whole(0))
 
