@@ -10,6 +10,7 @@ import ./order
 import ./ratio { Ratio }
 import ./rational { Rational, fold, whole }
 import ./syntax { Function }
+import ./units { Units }
 
 // The terms are in order, and no two have the same factors.
 pub type Sum { pub readonly terms: List<Term>, pub readonly constant: Ratio }
@@ -192,6 +193,7 @@ pub fn Sum.into_term(take self) -> Term {
 }
 
 pub fn Term.reciprocal(take self) -> Term {
+  proved require @coefficient.exact() != whole(0)
   claim every name: Text {
     if (old self).lacks(name) { result.lacks(name) }
   }
@@ -449,4 +451,17 @@ pub spec fn terms_lack(terms: [Term], name: Str) -> Bool {
 
 spec fn factors_lack(factors: [Factor], name: Str) -> Bool {
   every factor in factors { factor.base.lacks(name) }
+}
+
+// Each of its context values has a unit.
+pub spec fn Sum.is_in(self, units: Units) -> Bool {
+  every name: Text { units.has_unit_for(name) or @lacks(name) }
+}
+
+pub spec fn Term.is_in(self, units: Units) -> Bool {
+  every name: Text { units.has_unit_for(name) or @lacks(name) }
+}
+
+pub spec fn Base.is_in(self, units: Units) -> Bool {
+  every name: Text { units.has_unit_for(name) or @lacks(name) }
 }

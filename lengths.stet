@@ -64,6 +64,11 @@ pub type Formula {
   claim every name: Text {
     if @supplied.has(name) { @sum.lacks(name) and divisors_lack(@divisors, name) }
   }
+  // It only has values that the original does, and each of those has a unit to be shown in.
+  claim every name: Text {
+    if @original.lacks(name) { @sum.lacks(name) and divisors_lack(@divisors, name) }
+  }
+  claim @original.is_in(@units)
 
 // Shows the simplified formula, as text that `parse` accepts.
 pub Formula is Shown {
@@ -135,6 +140,8 @@ pub fn parse(text: Str, units: Units, kind: Kind = :length) -> Formula fails For
 pub fn Formula.needs(self) -> List<Text> {
   claim every name: Text { result.has(name) == @waits_for(name) }
 
+  claim never panics except ["deep recursion"]
+
   var names = Set<Text>()
   @sum.add_names_to(edit names)
   for at, divisor in @divisors {
@@ -170,6 +177,8 @@ pub fn Formula.supply(self, name: Str, value: Ratio) -> Formula
     }
   }
 
+  claim never panics except [ratio.without, "deep recursion", "deep values"]
+
   var values = Map<Text, Ratio>()
   values[name] = value
   @supply_all(values)
@@ -191,6 +200,8 @@ pub fn Formula.supply_all(self, values: Map<Text, Ratio>) -> Formula
       never fails FormulaError
     }
   }
+
+  claim never panics except [ratio.without, "deep recursion", "deep values"]
 
   var supplied = copy @supplied
   for name, value in values {
@@ -225,6 +236,8 @@ pub fn Formula.value(self) -> Ratio? {
   }
 
   claim (result is none) == any name: Text { @waits_for(name) }
+
+  claim never panics
 
   proof an_unknown_has_a_name(self)
   if @sum.is_constant() and @divisors.is_empty() { @sum.constant } else { none }

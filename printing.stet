@@ -9,6 +9,8 @@ import ./ratio { Ratio }
 import ./units { Units }
 
 pub fn sum_text(sum: Sum, dimension: Dimension, units: Units) -> Text {
+  proved require sum.is_in(units)
+
   var layouts = List<Layout>()
   for term in sum.terms { layouts.push(lay_out(term, dimension, units)) }
   if sum.is_constant() or not sum.constant.is_zero() {
@@ -38,6 +40,8 @@ data Layout { amount: Ratio, above: List<Operand> = [], below: List<Operand> = [
 type Operand = unit(Text) | nested(Text)
 
 fn lay_out(term: Term, dimension: Dimension, units: Units) -> Layout {
+  proved require term.is_in(units)
+
   var layout = Layout { amount: term.coefficient }, missing = dimension
   for factor in term.factors {
     // A call that's alone takes the term's dimension, so min(1em / 1px, 2) * 1px is min(1em, 2px).
@@ -57,6 +61,8 @@ fn Layout.with_base_units(take self, power: Dimension, units: Units) -> Layout {
 }
 
 fn Layout.add(edit self, factor: Factor, dimension: Dimension, units: Units) {
+  proved require factor.base.is_in(units)
+
   operand: Operand = match factor.base {
     :value(name) => {
       unit = units.first_for(name) else panic("a formula's values come from its units")
@@ -105,6 +111,9 @@ fn Operand.text(self) -> Text {
 
 // Chooses whether a factor reads best as a plain number or as a length. Either would be correct.
 fn natural_dimension(base: Base) -> Dimension {
+  proved require base.is_unknown()
+  claim 0 <= result <= 1
+
   sum = match base {
     :value(_) => return 1
     :group(inside) => inside

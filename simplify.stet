@@ -1,6 +1,6 @@
 // Simplifies a formula as it was written.
 
-import ./algebra { Sum, Term, product_of, sum_of }
+import ./algebra { Sum, Term, product_of, sum_of, sums_lack, terms_lack }
 import ./errors { FormulaError, refusal }
 import ./extremes { call_of }
 import ./meaning { Context, as_added, as_multiplied, can_add, can_multiply, has_result, result_of }
@@ -28,6 +28,13 @@ pub fn simplify(expression: Expression, edit divisors: List<Divisor>) -> Sum fai
     }
   }
 
+  claim every name: Text {
+    if succeeds and expression.lacks(name) {
+      result.lacks(name)
+        and (if divisors_lack(old divisors, name) { divisors_lack(divisors, name) })
+    }
+  }
+
   match expression {
     :number(amount) | :fixed(amount) => Sum.of_constant(amount)
     :deferred(share, name) => Sum.of_base(:value(name)).scaled(share)
@@ -48,8 +55,22 @@ fn parts_to_add(operands: [Operand], edit divisors: List<Divisor>) -> List<Sum> 
     }
   }
 
+  claim every name: Text {
+    if succeeds and operands_lack(operands, name) {
+      sums_lack(result, name)
+        and (if divisors_lack(old divisors, name) { divisors_lack(divisors, name) })
+    }
+  }
+
   var parts = List<Sum>()
   for at, operand in operands {
+    invariant every name: Text {
+      if operands_lack(operands, name) {
+        sums_lack(parts, name)
+          and (if divisors_lack(old divisors, name) { divisors_lack(divisors, name) })
+      }
+    }
+
     invariant every context: Context {
       now_test(divisors, old divisors, can_add(operands[..at], context), context)
         and if can_add(operands[..at], context) { are_added(parts, operands[..at], context) }
@@ -74,8 +95,22 @@ fn parts_to_multiply(operands: [Operand], edit divisors: List<Divisor>) -> List<
     }
   }
 
+  claim every name: Text {
+    if succeeds and operands_lack(operands, name) {
+      terms_lack(result, name)
+        and (if divisors_lack(old divisors, name) { divisors_lack(divisors, name) })
+    }
+  }
+
   var parts = List<Term>()
   for operand in operands {
+    invariant every name: Text {
+      if operands_lack(operands, name) {
+        terms_lack(parts, name)
+          and (if divisors_lack(old divisors, name) { divisors_lack(divisors, name) })
+      }
+    }
+
     part = simplify(operand.expression, edit divisors)
     if operand.is_inverse { check_divisor(operand.offset, part, edit divisors) }
     term = part.into_term()
@@ -95,6 +130,13 @@ fn arguments_of(call: Call, edit divisors: List<Divisor>) -> List<Sum> fails For
   claim if succeeds {
     every context: Context {
       now_test(divisors, old divisors, have_results(call.arguments, context), context)
+    }
+  }
+
+  claim every name: Text {
+    if succeeds and call.arguments.all(argument => argument.lacks(name)) {
+      sums_lack(result, name)
+        and (if divisors_lack(old divisors, name) { divisors_lack(divisors, name) })
     }
   }
 
@@ -125,6 +167,8 @@ pub fn check_divisor(offset: Size, sum: Sum, edit divisors: List<Divisor>) fails
       are_inner_first(divisors, context)
     }
   }
+
+  claim fails == sum.is_zero()
 
   if sum.is_zero() { fail refusal(offset, :division_by_zero) }
   if not sum.is_constant() { divisors.push(Divisor { offset, sum }) }
@@ -174,4 +218,8 @@ spec fn have_results(arguments: [Expression], context: Context) -> Bool {
 spec fn are_results(parts: [Sum], arguments: [Expression], context: Context) -> Bool {
   parts.size == arguments.size
     and every i in 0..parts.size { parts[i].equals(result_of(arguments[i], context), context) }
+}
+
+spec fn operands_lack(operands: [Operand], name: Str) -> Bool {
+  every operand in operands { operand.expression.lacks(name) }
 }

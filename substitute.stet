@@ -37,9 +37,6 @@ pub fn remaining_divisors(divisors: [Divisor], values: Values) -> List<Divisor> 
   remaining
 }
 
-// The sum's divisors have to be checked first. Each inverse factor is a factor of one of them, so
-// none can then be zero here. That's true of a divisor's own inverse factors too, since the inner
-// divisors come before it.
 pub fn substitute(sum: Sum, values: Values, nested_calls: NestedCalls) -> Sum {
   claim every name: Text {
     if values.has(name) or sum.lacks(name) { result.lacks(name) }
@@ -90,6 +87,11 @@ fn substitute_in_term(term: Term, values: Values, nested_calls: NestedCalls) -> 
     }
 
     part = substitute_in_base(factor.base, values, nested_calls).into_term()
+
+    // The divisors are checked first, and should have refused this. That isn't proved, but nothing
+    // relies on it: the formula then has no result in any context, so they'll never allow an
+    // answer.
+    if factor.is_inverse and part.coefficient.is_zero() { return Sum.of_constant(part.coefficient) }
     parts.push(if factor.is_inverse { part.reciprocal() } else { part })
   }
 

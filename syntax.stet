@@ -53,6 +53,8 @@ const decimal_characters = ascii_set("0123456789.")
 const blanks = ascii_set(" \t\n\r\u{c}")
 
 pub fn parse(text: Str, units: Units) -> Expression fails FormulaError {
+  claim if succeeds { result.is_in(units) }
+
   // It accepts just the texts that the calculator does, and the tree means what the text does.
   claim every context: Context {
     spec expected = read_formula(text, units, context)
@@ -70,6 +72,7 @@ fn parse_sum(text: Str, edit at: Size, units: Units, room: Room) -> Expression f
   require at <= text.size
   decreases (room, 3)
   claim old at <= at <= text.size
+  claim if succeeds { result.is_in(units) }
   claim every context: Context {
     spec expected = Source { text, units, context }.sum(old at, room)
     if succeeds { expected == reading_of(result, at, context) } else { expected is none }
@@ -83,6 +86,7 @@ fn parse_sum(text: Str, edit at: Size, units: Units, room: Room) -> Expression f
   proof lone_operand(operands[0])
   while text.get(at) is some('+' | '-') {
     invariant start <= at <= text.size and operands.size > 0 and not operands[0].is_inverse
+    invariant every operand in operands { operand.expression.is_in(units) }
     invariant every context: Context {
       spec source = Source { text, units, context }
       source.sum(start, room)
@@ -113,6 +117,7 @@ fn parse_product(text: Str, edit at: Size, units: Units, room: Room) -> Expressi
   require at <= text.size
   decreases (room, 2)
   claim old at <= at <= text.size
+  claim if succeeds { result.is_in(units) }
   claim every context: Context {
     spec expected = Source { text, units, context }.product(old at, room)
     if succeeds { expected == reading_of(result, at, context) } else { expected is none }
@@ -124,6 +129,7 @@ fn parse_product(text: Str, edit at: Size, units: Units, room: Room) -> Expressi
   proof lone_operand(operands[0])
   while text.get(at) is some('*' | '/') {
     invariant start <= at <= text.size and operands.size > 0 and not operands[0].is_inverse
+    invariant every operand in operands { operand.expression.is_in(units) }
     invariant every context: Context {
       spec source = Source { text, units, context }
       source.product(start, room) == source.more_factors(
@@ -159,6 +165,7 @@ fn parse_signed(text: Str, edit at: Size, units: Units, room: Room) -> Expressio
   require at <= text.size
   decreases (room, 1)
   claim old at <= at <= text.size
+  claim if succeeds { result.is_in(units) }
   claim every context: Context {
     spec expected = Source { text, units, context }.signed(old at, room)
     if succeeds { expected == reading_of(result, at, context) } else { expected is none }
@@ -191,6 +198,7 @@ fn parse_atom(text: Str, edit at: Size, units: Units, room: Room) -> Expression 
   require at <= text.size
   decreases (room, 0)
   claim old at <= at <= text.size
+  claim if succeeds { result.is_in(units) }
   claim every context: Context {
     spec expected = Source { text, units, context }.atom(old at, room)
     if succeeds { expected == reading_of(result, at, context) } else { expected is none }
@@ -261,7 +269,9 @@ fn parse_call(
 ) -> Expression fails FormulaError {
   require at <= text.size
   decreases (room, 4)
+  proved require first.is_in(units)
   claim old at <= at <= text.size
+  claim if succeeds { result.is_in(units) }
   claim every context: Context {
     spec expected = Source { text, units, context }.more_arguments(
       function,
@@ -276,6 +286,7 @@ fn parse_call(
   var arguments: List<Expression> = [first]
   while text.get(at) == ',' {
     invariant old at <= at <= text.size and arguments.size > 0
+    invariant every argument in arguments { argument.is_in(units) }
     invariant every context: Context {
       spec source = Source { text, units, context }
       source.more_arguments(function, offset, [meaning_of(old first, context)], old at, room)
@@ -307,6 +318,7 @@ fn parse_call(
 fn parse_quantity(text: Str, edit at: Size, units: Units) -> Expression fails FormulaError {
   require at <= text.size
   claim old at <= at <= text.size
+  claim if succeeds { result.is_in(units) }
   claim every context: Context {
     spec expected = Source { text, units, context }.quantity(old at)
     if succeeds { expected == reading_of(result, at, context) } else { expected is none }
@@ -351,4 +363,20 @@ pub spec fn meaning_of(expression: Expression, context: Context) -> Meaning {
 
 spec fn reading_of(expression: Expression, next: Int, context: Context) -> Reading {
   Reading { meaning: meaning_of(expression, context), next }
+}
+
+// No unit in it is a share of this context value.
+pub spec fn Expression.lacks(self, name: Str) -> Bool {
+  match self {
+    :number(_) | :fixed(_) => true
+    :deferred(_, own) => own != name
+    :sum(operands) | :product(operands) => every operand in operands {
+      operand.expression.lacks(name)
+    }
+    :call(call) => every argument in call.arguments { argument.lacks(name) }
+  }
+}
+
+pub spec fn Expression.is_in(self, units: Units) -> Bool {
+  every name: Text { units.has_unit_for(name) or @lacks(name) }
 }
