@@ -52,6 +52,11 @@ pub fn Sum.of_base(take base: Base) -> Sum {
     if (old base).lacks(name) { result.lacks(name) }
   }
 
+  claim result.is_tight()
+  claim every room: Int {
+    if (old base).fits(room) { result.fits(room) }
+  }
+
   claim every context: Context {
     if (old base).is_defined(context) { result.equals((old base).value_in(context), context) }
   }
@@ -64,6 +69,12 @@ pub fn Sum.of_base(take base: Base) -> Sum {
 
 // Undoes `of_base`.
 pub fn Sum.lone_base(self) -> read Base? {
+  claim if result is some(base) {
+    every room: Int {
+      if @fits(room) { base.fits(room) }
+    }
+  }
+
   claim if result is some(base) {
     base.is_unknown() and every name: Text {
       if @lacks(name) { base.lacks(name) }
@@ -148,6 +159,11 @@ pub fn Sum.scaled(take self, scale: Ratio) -> Sum {
     if (old self).lacks(name) { result.lacks(name) }
   }
 
+  claim if (old self).is_tight() { result.is_tight() }
+  claim every room: Int {
+    if (old self).fits(room) { result.fits(room) }
+  }
+
   claim if scale.exact() != whole(0) { result.terms.size == (old self).terms.size }
   claim every context: Context {
     if (old self).is_defined(context) {
@@ -175,6 +191,10 @@ pub fn Sum.into_term(take self) -> Term {
     if (old self).lacks(name) { result.lacks(name) }
   }
 
+  claim every room: Int {
+    if (old self).fits_as_factor(room) { result.fits(room) }
+  }
+
   claim (result.coefficient.exact() == whole(0)) == (old self).is_zero()
   claim every context: Context {
     if (old self).is_defined(context) { result.equals((old self).value_in(context), context) }
@@ -196,6 +216,10 @@ pub fn Term.reciprocal(take self) -> Term {
   proved require @coefficient.exact() != whole(0)
   claim every name: Text {
     if (old self).lacks(name) { result.lacks(name) }
+  }
+
+  claim every room: Int {
+    if (old self).fits(room) { result.fits(room) }
   }
 
   claim every context: Context {
@@ -220,6 +244,11 @@ pub fn sum_of(take parts: List<Sum>) -> Sum {
     if sums_lack(old parts, name) { result.lacks(name) }
   }
 
+  claim if old parts is [only] and only.is_tight() { result.is_tight() }
+  claim every room: Int {
+    if sums_fit(old parts, room) { result.fits(room) }
+  }
+
   claim every context: Context {
     if are_defined(old parts, context) {
       result.equals(fold(:add, values_of(old parts, context)), context)
@@ -232,6 +261,17 @@ pub fn sum_of(take parts: List<Sum>) -> Sum {
     // The terms and the constant add up to the parts so far.
     invariant add_up_to(terms, constant.exact(), (old parts)[..at])
 
+    invariant every room: Int {
+      if sums_fit(old parts, room) { terms_fit(terms, room) }
+    }
+
+    invariant if at == 1 {
+      terms == (old parts)[0].terms and constant.exact() == (old parts)[0].constant.exact()
+    }
+
+    invariant if at == 0 { terms.size == 0 and constant.exact() == whole(0) }
+
+    proof rational.zero_and_one(part.constant.exact())
     proof add_one_part(terms, constant.exact(), old parts, at)
     constant = constant.plus(part.constant)
     terms.append(part.terms)
@@ -248,6 +288,11 @@ fn with_like_terms_collected(take sorted: List<Term>) -> List<Term> {
   claim every term in result { term.varies() }
   claim every name: Text {
     if terms_lack(old sorted, name) { terms_lack(result, name) }
+  }
+
+  claim result.size <= (old sorted).size
+  claim every room: Int {
+    if terms_fit(old sorted, room) { terms_fit(result, room) }
   }
 
   claim have_same_total(result, old sorted)
@@ -278,6 +323,10 @@ pub fn product_of(take parts: List<Term>) -> Sum {
     if terms_lack(old parts, name) { result.lacks(name) }
   }
 
+  claim every room: Int {
+    if terms_fit(old parts, room) { result.fits_as_factor(room) }
+  }
+
   claim every context: Context {
     if every part in old parts { part.is_defined(context) } {
       result.equals(total_of(:multiply, old parts, context), context)
@@ -290,6 +339,10 @@ pub fn product_of(take parts: List<Term>) -> Sum {
     invariant multiply_to(coefficient.exact(), factors, (old parts)[..at])
     invariant every name: Text {
       if terms_lack(old parts, name) { factors_lack(factors, name) }
+    }
+
+    invariant every room: Int {
+      if terms_fit(old parts, room) { factors_fit(factors, room) }
     }
 
     proof multiply_one_part(coefficient.exact(), factors, old parts, at)
@@ -313,6 +366,10 @@ pub fn product_of(take parts: List<Term>) -> Sum {
 fn with_inverses_cancelled(take sorted: List<Factor>) -> List<Factor> {
   claim every name: Text {
     if factors_lack(old sorted, name) { factors_lack(result, name) }
+  }
+
+  claim every room: Int {
+    if factors_fit(old sorted, room) { factors_fit(result, room) }
   }
 
   claim have_same_product(result, old sorted)
@@ -345,6 +402,10 @@ fn Term.into_sum(take self) -> Sum {
     if (old self).lacks(name) { result.lacks(name) }
   }
 
+  claim every room: Int {
+    if (old self).fits(room) { result.fits_as_factor(room) }
+  }
+
   claim every context: Context {
     if (old self).is_defined(context) { result.equals((old self).value_in(context), context) }
   }
@@ -355,6 +416,7 @@ fn Term.into_sum(take self) -> Sum {
 
   // A lone group is multiplied out, so that its terms can be collected with others.
   if @factors is [Factor { base: :group(sum), is_inverse: false }] {
+    proof more_room_does_no_harm()
     return sum.scaled(@coefficient)
   }
 
@@ -464,4 +526,43 @@ pub spec fn Term.is_in(self, units: Units) -> Bool {
 
 pub spec fn Base.is_in(self, units: Units) -> Bool {
   every name: Text { units.has_unit_for(name) or @lacks(name) }
+}
+
+// Whether the simplified form can be shown in `room` levels of parentheses, for claims.
+
+pub spec fn Sum.fits(self, room: Int) -> Bool {
+  every term in @terms { term.fits(room) }
+}
+
+pub spec fn Term.fits(self, room: Int) -> Bool {
+  every factor in @factors { factor.base.fits(room) }
+}
+
+pub spec fn Base.fits(self, room: Int) -> Bool {
+  match self {
+    :value(_) => true
+    :group(sum) => room > 0 and sum.fits(room - 1)
+    :call(_, arguments) => room > 0 and every sum in arguments { sum.fits(room - 1) }
+  }
+}
+
+// It can be multiplied without becoming a group.
+pub spec fn Sum.is_tight(self) -> Bool {
+  @terms.size == 0 or (@terms.size == 1 and @constant.exact() == whole(0))
+}
+
+pub spec fn Sum.fits_as_factor(self, room: Int) -> Bool {
+  @fits(room) and (@is_tight() or (room > 0 and @fits(room - 1)))
+}
+
+pub spec fn sums_fit(sums: [Sum], room: Int) -> Bool {
+  every sum in sums { sum.fits(room) }
+}
+
+pub spec fn terms_fit(terms: [Term], room: Int) -> Bool {
+  every term in terms { term.fits(room) }
+}
+
+spec fn factors_fit(factors: [Factor], room: Int) -> Bool {
+  every factor in factors { factor.base.fits(room) }
 }

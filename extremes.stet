@@ -5,7 +5,7 @@
 
 part proofs/extremes
 
-import ./algebra { Sum, are_defined, sums_lack, values_of }
+import ./algebra { Sum, are_defined, sums_fit, sums_lack, values_of }
 import ./meaning { Context, applied, extreme, winner, wins }
 import ./order
 import ./rational { Rational }
@@ -20,6 +20,10 @@ pub fn call_of(function: Function, take arguments: List<Sum>, nested_calls: Nest
   require function.accepts(arguments.size)
   claim every name: Text {
     if sums_lack(old arguments, name) { result.lacks(name) }
+  }
+
+  claim every room: Int {
+    if room > 0 and sums_fit(old arguments, room - 1) { result.fits_as_factor(room) }
   }
 
   claim every context: Context {
@@ -42,12 +46,17 @@ fn clamp_of(take low: Sum, take preferred: Sum, take high: Sum, nested_calls: Ne
     if sums_lack(arguments, name) { result.lacks(name) }
   }
 
+  claim every room: Int {
+    if room > 0 and sums_fit(arguments, room - 1) { result.fits_as_factor(room) }
+  }
+
   claim every context: Context {
     if are_defined(arguments, context) {
       result.equals(applied(:clamp, values_of(arguments, context)), context)
     }
   }
 
+  proof algebra.more_room_does_no_harm()
   proof low_wins_a_clamp(low, preferred, high)
   if is_always_at_most(preferred, low) or is_always_at_most(high, low) { return low }
   if preferred.terms == high.terms {
@@ -78,6 +87,10 @@ fn extreme_of(function: Function, take arguments: List<Sum>, nested_calls: Neste
     if sums_lack(old arguments, name) { result.lacks(name) }
   }
 
+  claim every room: Int {
+    if room > 0 and sums_fit(old arguments, room - 1) { result.fits_as_factor(room) }
+  }
+
   claim every context: Context {
     if are_defined(old arguments, context) {
       result.equals(extreme(function, values_of(old arguments, context)), context)
@@ -89,6 +102,10 @@ fn extreme_of(function: Function, take arguments: List<Sum>, nested_calls: Neste
     invariant have_same_bounds(function, candidates, (old arguments)[..at])
     invariant every name: Text {
       if sums_lack(old arguments, name) { sums_lack(candidates, name) }
+    }
+
+    invariant every room: Int {
+      if sums_fit(old arguments, room) { sums_fit(candidates, room) }
     }
 
     more: List<Sum> = if nested_calls == :opened {
@@ -105,6 +122,7 @@ fn extreme_of(function: Function, take arguments: List<Sum>, nested_calls: Neste
   candidates.sort_with(order.is_sum_before)
   proof reorder_candidates(function, candidates, unsorted)
   var kept = without_losers(function, candidates)
+  proof algebra.more_room_does_no_harm()
   proof same_bounds_give_same_extreme(function, kept, old arguments)
   if kept.size == 1 { kept.remove(0) } else { Sum.of_base(:call(function, kept)) }
 }
@@ -117,7 +135,12 @@ fn candidates_in(function: Function, take argument: Sum) -> List<Sum> {
     if (old argument).lacks(name) { sums_lack(result, name) }
   }
 
+  claim every room: Int {
+    if (old argument).fits(room) { sums_fit(result, room) }
+  }
+
   if argument.lone_base() is some(:call(inner, nested)) and inner == function {
+    proof algebra.more_room_does_no_harm()
     proof open_up_call(function, nested, argument)
     return nested
   }
@@ -131,6 +154,10 @@ fn without_losers(function: Function, take sorted: List<Sum>) -> List<Sum> {
   claim have_same_bounds(function, result, old sorted)
   claim every name: Text {
     if sums_lack(old sorted, name) { sums_lack(result, name) }
+  }
+
+  claim every room: Int {
+    if sums_fit(old sorted, room) { sums_fit(result, room) }
   }
 
   var kept = List<Sum>()

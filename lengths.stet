@@ -69,6 +69,8 @@ pub type Formula {
     if @original.lacks(name) { @sum.lacks(name) and divisors_lack(@divisors, name) }
   }
   claim @original.is_in(@units)
+  // It's nested no more deeply than `parse` allows.
+  claim @sum.fits(errors.max_nesting)
 
 // Shows the simplified formula, as text that `parse` accepts.
 pub Formula is Shown {

@@ -1,9 +1,10 @@
 // Simplifies a formula as it was written.
 
-import ./algebra { Sum, Term, product_of, sum_of, sums_lack, terms_lack }
+import ./algebra { Sum, Term, product_of, sum_of, sums_fit, sums_lack, terms_fit, terms_lack }
 import ./errors { FormulaError, refusal }
 import ./extremes { call_of }
 import ./meaning { Context, as_added, as_multiplied, can_add, can_multiply, has_result, result_of }
+import ./nesting { fits, fits_as_factor, is_tight }
 import ./ratio { Ratio }
 import ./rational { whole }
 import ./syntax { Call, Expression, Operand }
@@ -35,6 +36,12 @@ pub fn simplify(expression: Expression, edit divisors: List<Divisor>) -> Sum fai
     }
   }
 
+  claim every room: Int {
+    if succeeds and fits(expression, room) {
+      result.fits(room) and if is_tight(expression) { result.fits_as_factor(room) }
+    }
+  }
+
   match expression {
     :number(amount) | :fixed(amount) => Sum.of_constant(amount)
     :deferred(share, name) => Sum.of_base(:value(name)).scaled(share)
@@ -62,6 +69,10 @@ fn parts_to_add(operands: [Operand], edit divisors: List<Divisor>) -> List<Sum> 
     }
   }
 
+  claim if succeeds {
+    result.size == operands.size and every room: Int { are_as_shallow(result, operands, room) }
+  }
+
   var parts = List<Sum>()
   for at, operand in operands {
     invariant every name: Text {
@@ -75,6 +86,8 @@ fn parts_to_add(operands: [Operand], edit divisors: List<Divisor>) -> List<Sum> 
       now_test(divisors, old divisors, can_add(operands[..at], context), context)
         and if can_add(operands[..at], context) { are_added(parts, operands[..at], context) }
     }
+
+    invariant parts.size == at and every room: Int { are_as_shallow(parts, operands[..at], room) }
 
     part = simplify(operand.expression, edit divisors)
     parts.push(if operand.is_inverse { part.scaled(Ratio(-1)) } else { part })
@@ -102,12 +115,24 @@ fn parts_to_multiply(operands: [Operand], edit divisors: List<Divisor>) -> List<
     }
   }
 
+  claim every room: Int {
+    if succeeds and operands.all(operand => fits_as_factor(operand.expression, room)) {
+      terms_fit(result, room)
+    }
+  }
+
   var parts = List<Term>()
   for operand in operands {
     invariant every name: Text {
       if operands_lack(operands, name) {
         terms_lack(parts, name)
           and (if divisors_lack(old divisors, name) { divisors_lack(divisors, name) })
+      }
+    }
+
+    invariant every room: Int {
+      if operands.all(operand => fits_as_factor(operand.expression, room)) {
+        terms_fit(parts, room)
       }
     }
 
@@ -138,6 +163,11 @@ fn arguments_of(call: Call, edit divisors: List<Divisor>) -> List<Sum> fails For
       sums_lack(result, name)
         and (if divisors_lack(old divisors, name) { divisors_lack(divisors, name) })
     }
+  }
+
+  claim if succeeds { result.size == call.arguments.size }
+  claim every room: Int {
+    if succeeds and call.arguments.all(argument => fits(argument, room)) { sums_fit(result, room) }
   }
 
   var parts = List<Sum>()
@@ -222,4 +252,12 @@ spec fn are_results(parts: [Sum], arguments: [Expression], context: Context) -> 
 
 spec fn operands_lack(operands: [Operand], name: Str) -> Bool {
   every operand in operands { operand.expression.lacks(name) }
+}
+
+spec fn are_as_shallow(parts: [Sum], operands: [Operand], room: Int) -> Bool {
+  parts.size == operands.size and every i in 0..parts.size {
+    if fits(operands[i].expression, room) {
+      parts[i].fits(room) and if is_tight(operands[i].expression) { parts[i].fits_as_factor(room) }
+    }
+  }
 }

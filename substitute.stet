@@ -42,6 +42,10 @@ pub fn substitute(sum: Sum, values: Values, nested_calls: NestedCalls) -> Sum {
     if values.has(name) or sum.lacks(name) { result.lacks(name) }
   }
 
+  claim every room: Int {
+    if sum.fits(room) { result.fits(room) }
+  }
+
   claim every context: Context {
     if agrees(context, values) and sum.is_defined(context) {
       result.equals(sum.value_in(context), context)
@@ -56,6 +60,10 @@ pub fn substitute(sum: Sum, values: Values, nested_calls: NestedCalls) -> Sum {
       }
     }
 
+    invariant every room: Int {
+      if sum.fits(room) { algebra.sums_fit(parts, room) }
+    }
+
     parts.push(substitute_in_term(term, values, nested_calls))
   }
 
@@ -66,6 +74,10 @@ pub fn substitute(sum: Sum, values: Values, nested_calls: NestedCalls) -> Sum {
 fn substitute_in_term(term: Term, values: Values, nested_calls: NestedCalls) -> Sum {
   claim every name: Text {
     if values.has(name) or term.lacks(name) { result.lacks(name) }
+  }
+
+  claim every room: Int {
+    if term.fits(room) { result.fits(room) }
   }
 
   claim every context: Context {
@@ -84,6 +96,10 @@ fn substitute_in_term(term: Term, values: Values, nested_calls: NestedCalls) -> 
 
     invariant every name: Text {
       if values.has(name) or term.lacks(name) { algebra.terms_lack(parts, name) }
+    }
+
+    invariant every room: Int {
+      if term.fits(room) { algebra.terms_fit(parts, room) }
     }
 
     part = substitute_in_base(factor.base, values, nested_calls).into_term()
@@ -109,12 +125,17 @@ fn substitute_in_base(base: Base, values: Values, nested_calls: NestedCalls) -> 
     if values.has(name) or base.lacks(name) { result.lacks(name) }
   }
 
+  claim every room: Int {
+    if base.fits(room) { result.fits_as_factor(room) }
+  }
+
   claim every context: Context {
     if agrees(context, values) and base.is_defined(context) {
       result.equals(base.value_in(context), context)
     }
   }
 
+  proof algebra.more_room_does_no_harm()
   match base {
     :value(name) => if values.get(name) is some(value) {
       Sum.of_constant(value)
@@ -129,6 +150,10 @@ fn substitute_in_base(base: Base, values: Values, nested_calls: NestedCalls) -> 
           if agrees(context, values) and base.is_defined(context) {
             every i in 0..at { parts[i].equals(arguments[i].value_in(context), context) }
           }
+        }
+
+        invariant every room: Int {
+          if base.fits(room) { algebra.sums_fit(parts, room - 1) }
         }
 
         parts.push(substitute(argument, values, nested_calls))

@@ -16,6 +16,7 @@ import ./reading {
   Meaning, Reading, Source, called, function_named, only_groups, read_formula, token_at,
 }
 import ./errors { FormulaError, max_nesting, refusal }
+import ./nesting { fits, fits_as_factor, more_room_does_no_harm }
 import ./notation { name_end }
 import ./ratio { Ratio }
 import ./units { Units, skip_name }
@@ -53,7 +54,7 @@ const decimal_characters = ascii_set("0123456789.")
 const blanks = ascii_set(" \t\n\r\u{c}")
 
 pub fn parse(text: Str, units: Units) -> Expression fails FormulaError {
-  claim if succeeds { result.is_in(units) }
+  claim if succeeds { result.is_in(units) and fits(result, max_nesting) }
 
   // It accepts just the texts that the calculator does, and the tree means what the text does.
   claim every context: Context {
@@ -72,7 +73,7 @@ fn parse_sum(text: Str, edit at: Size, units: Units, room: Room) -> Expression f
   require at <= text.size
   decreases (room, 3)
   claim old at <= at <= text.size
-  claim if succeeds { result.is_in(units) }
+  claim if succeeds { result.is_in(units) and fits(result, room) }
   claim every context: Context {
     spec expected = Source { text, units, context }.sum(old at, room)
     if succeeds { expected == reading_of(result, at, context) } else { expected is none }
@@ -86,7 +87,10 @@ fn parse_sum(text: Str, edit at: Size, units: Units, room: Room) -> Expression f
   proof lone_operand(operands[0])
   while text.get(at) is some('+' | '-') {
     invariant start <= at <= text.size and operands.size > 0 and not operands[0].is_inverse
-    invariant every operand in operands { operand.expression.is_in(units) }
+    invariant every operand in operands {
+      operand.expression.is_in(units) and fits(operand.expression, room)
+    }
+
     invariant every context: Context {
       spec source = Source { text, units, context }
       source.sum(start, room)
@@ -117,7 +121,7 @@ fn parse_product(text: Str, edit at: Size, units: Units, room: Room) -> Expressi
   require at <= text.size
   decreases (room, 2)
   claim old at <= at <= text.size
-  claim if succeeds { result.is_in(units) }
+  claim if succeeds { result.is_in(units) and fits(result, room) }
   claim every context: Context {
     spec expected = Source { text, units, context }.product(old at, room)
     if succeeds { expected == reading_of(result, at, context) } else { expected is none }
@@ -129,7 +133,10 @@ fn parse_product(text: Str, edit at: Size, units: Units, room: Room) -> Expressi
   proof lone_operand(operands[0])
   while text.get(at) is some('*' | '/') {
     invariant start <= at <= text.size and operands.size > 0 and not operands[0].is_inverse
-    invariant every operand in operands { operand.expression.is_in(units) }
+    invariant every operand in operands {
+      operand.expression.is_in(units) and fits_as_factor(operand.expression, room)
+    }
+
     invariant every context: Context {
       spec source = Source { text, units, context }
       source.product(start, room) == source.more_factors(
@@ -165,7 +172,7 @@ fn parse_signed(text: Str, edit at: Size, units: Units, room: Room) -> Expressio
   require at <= text.size
   decreases (room, 1)
   claim old at <= at <= text.size
-  claim if succeeds { result.is_in(units) }
+  claim if succeeds { result.is_in(units) and fits_as_factor(result, room) }
   claim every context: Context {
     spec expected = Source { text, units, context }.signed(old at, room)
     if succeeds { expected == reading_of(result, at, context) } else { expected is none }
@@ -198,7 +205,7 @@ fn parse_atom(text: Str, edit at: Size, units: Units, room: Room) -> Expression 
   require at <= text.size
   decreases (room, 0)
   claim old at <= at <= text.size
-  claim if succeeds { result.is_in(units) }
+  claim if succeeds { result.is_in(units) and fits_as_factor(result, room) }
   claim every context: Context {
     spec expected = Source { text, units, context }.atom(old at, room)
     if succeeds { expected == reading_of(result, at, context) } else { expected is none }
@@ -235,6 +242,7 @@ fn parse_atom(text: Str, edit at: Size, units: Units, room: Room) -> Expression 
   }
 
   if not eat(text, edit at, ')') { fail refusal(at, :expected("an operator or )")) }
+  proof more_room_does_no_harm(first, room)
   first
 }
 
@@ -269,9 +277,9 @@ fn parse_call(
 ) -> Expression fails FormulaError {
   require at <= text.size
   decreases (room, 4)
-  proved require first.is_in(units)
+  proved require first.is_in(units), fits(first, room)
   claim old at <= at <= text.size
-  claim if succeeds { result.is_in(units) }
+  claim if succeeds { result.is_in(units) and fits_as_factor(result, room + 1) }
   claim every context: Context {
     spec expected = Source { text, units, context }.more_arguments(
       function,
@@ -286,7 +294,7 @@ fn parse_call(
   var arguments: List<Expression> = [first]
   while text.get(at) == ',' {
     invariant old at <= at <= text.size and arguments.size > 0
-    invariant every argument in arguments { argument.is_in(units) }
+    invariant every argument in arguments { argument.is_in(units) and fits(argument, room) }
     invariant every context: Context {
       spec source = Source { text, units, context }
       source.more_arguments(function, offset, [meaning_of(old first, context)], old at, room)
@@ -318,7 +326,10 @@ fn parse_call(
 fn parse_quantity(text: Str, edit at: Size, units: Units) -> Expression fails FormulaError {
   require at <= text.size
   claim old at <= at <= text.size
-  claim if succeeds { result.is_in(units) }
+  claim if succeeds {
+    result.is_in(units) and every room: Int { fits_as_factor(result, room) }
+  }
+
   claim every context: Context {
     spec expected = Source { text, units, context }.quantity(old at)
     if succeeds { expected == reading_of(result, at, context) } else { expected is none }

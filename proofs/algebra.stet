@@ -163,6 +163,9 @@ spec fn have_same_total(terms: [Term], original: [Term]) -> Bool {
 proof fn reorder_terms(terms: [Term], original: [Term]) {
   require is_permutation(terms, original)
   claim have_same_total(terms, original)
+  claim every room: Int {
+    if terms_fit(original, room) { terms_fit(terms, room) }
+  }
 
   prove every context: Context {
     total_of(:add, terms, context) == total_of(:add, original, context)
@@ -268,6 +271,10 @@ spec fn have_same_product(factors: [Factor], original: [Factor]) -> Bool {
 proof fn reorder_factors(factors: [Factor], original: [Factor]) {
   require is_permutation(factors, original)
   claim have_same_product(factors, original)
+  claim every room: Int {
+    if factors_fit(original, room) { factors_fit(factors, room) }
+  }
+
   claim every name: Text {
     if factors_lack(original, name) { factors_lack(factors, name) }
   }
@@ -327,4 +334,35 @@ pub proof fn Sum.has_a_name(self) {
   }
 
   prove any name: Text { not base.lacks(name) }
+}
+
+pub proof fn Sum.fits_with_more_room(self, room: Int) {
+  claim if @fits(room - 1) { @fits(room) }
+
+  prove every term in @terms {
+    if term.fits(room - 1) { term.fits(room) }
+  } by {
+    prove every factor in term.factors {
+      if factor.base.fits(room - 1) { factor.base.fits(room) }
+    } by {
+      if factor.base is :group(sum) { sum.fits_with_more_room(room - 1) }
+      if factor.base is :call(_, arguments) {
+        prove every sum in arguments {
+          if sum.fits(room - 2) { sum.fits(room - 1) }
+        } by {
+          sum.fits_with_more_room(room - 1)
+        }
+      }
+    }
+  }
+}
+
+pub proof fn more_room_does_no_harm() {
+  claim every sum: Sum {
+    every room: Int {
+      if room > 0 and sum.fits(room - 1) { sum.fits_as_factor(room) }
+    }
+  } by {
+    sum.fits_with_more_room(room)
+  }
 }

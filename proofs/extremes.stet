@@ -97,6 +97,10 @@ proof fn join_candidates(function: Function, candidates: [Sum], more: [Sum], all
 proof fn reorder_candidates(function: Function, sums: [Sum], original: [Sum]) {
   require is_permutation(sums, original)
   claim have_same_bounds(function, sums, original)
+  claim every room: Int {
+    if sums_fit(original, room) { sums_fit(sums, room) }
+  }
+
   claim every name: Text {
     if sums_lack(original, name) { sums_lack(sums, name) }
   }

@@ -1,0 +1,51 @@
+// How deeply a formula nests parentheses, for claims. Simplifying never deepens it, so what's shown
+// is within the limit on what's parsed. `room` is the number of levels that are allowed.
+
+import ./syntax { Expression }
+
+pub spec fn fits(expression: Expression, room: Int) -> Bool {
+  match expression {
+    :number(_) | :fixed(_) | :deferred(_, _) => true
+    :sum(operands) => every operand in operands { fits(operand.expression, room) }
+    :product(operands) => every operand in operands {
+      fits(operand.expression, room)
+        and (is_tight(operand.expression) or (room > 0 and fits(operand.expression, room - 1)))
+    }
+    :call(call) => room > 0 and every argument in call.arguments { fits(argument, room - 1) }
+  }
+}
+
+// It can be multiplied without parentheses.
+pub spec fn is_tight(expression: Expression) -> Bool {
+  if expression is :sum(operands) {
+    operands.size == 1 and is_tight(operands[0].expression)
+  } else {
+    true
+  }
+}
+
+pub spec fn fits_as_factor(expression: Expression, room: Int) -> Bool {
+  fits(expression, room) and (is_tight(expression) or (room > 0 and fits(expression, room - 1)))
+}
+
+pub proof fn more_room_does_no_harm(expression: Expression, room: Int) {
+  claim if fits(expression, room - 1) { fits(expression, room) }
+
+  if expression is :sum(operands) | :product(operands) {
+    prove every operand in operands {
+      (if fits(operand.expression, room - 1) { fits(operand.expression, room) })
+        and (if fits(operand.expression, room - 2) { fits(operand.expression, room - 1) })
+    } by {
+      more_room_does_no_harm(operand.expression, room)
+      more_room_does_no_harm(operand.expression, room - 1)
+    }
+  }
+
+  if expression is :call(call) {
+    prove every argument in call.arguments {
+      if fits(argument, room - 2) { fits(argument, room - 1) }
+    } by {
+      more_room_does_no_harm(argument, room - 1)
+    }
+  }
+}
