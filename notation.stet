@@ -1,10 +1,12 @@
 // How numbers and names are spelled, for claims.
 
+part proofs/notation
+
 import big
 import ./rational { Rational, fraction }
 import ./units { is_letter_or_percent }
 
-spec fn are_digits(bytes: [u8]) -> Bool {
+pub spec fn are_digits(bytes: [u8]) -> Bool {
   every byte in bytes { '0' <= byte <= '9' }
 }
 
@@ -13,7 +15,12 @@ pub spec fn unsigned_value(bytes: [u8]) -> Rational? {
   (whole, after_point) = bytes.cut('.')
   places = after_point else []
   if not are_digits(whole + places) or (after_point else whole).is_empty() { return none }
-  fraction(value_of_digits(whole + places, 10), big.power(10, places.size))
+  with_point(whole + places, places.size)
+}
+
+// The number that some digits stand for, if the last `places` of them come after the point.
+pub spec fn with_point(digits: [u8], places: Int) -> Rational {
+  fraction(value_of_digits(digits, 10), big.power(10, places))
 }
 
 pub spec fn signed_value(bytes: [u8]) -> Rational? {

@@ -76,6 +76,27 @@ pub fn Ratio.round(self, rounding: Round) -> Int? {
 
 // Returns the number as a decimal, or none if its digits would go on forever.
 pub fn Ratio.decimal(self) -> Text? {
+  claim if result is some(text) { signed_value(text) == @exact() }
+  claim never panics except ["deep recursion"]
+
+  digits = try @abs().unsigned_decimal()
+  proof rational.negation_cancels(@exact())
+  if @is_negative() { "-{digits}" } else { digits }
+}
+
+internal fn Ratio.abs(self) -> Ratio {
+  claim result.numerator.value() >= 0
+  claim result.exact() == if @is_negative() { @exact().negated() } else { @exact() }
+
+  proof rational.multiply_fractions(-1, 1, @numerator.value(), @denominator.value())
+  Ratio { numerator: @numerator.abs(), denominator: @denominator }
+}
+
+internal fn Ratio.unsigned_decimal(self) -> Text? {
+  proved require @numerator.value() >= 0
+  claim if result is some(text) { unsigned_value(text) == @exact() }
+
+  proof notation.digits_read_back(@numerator.value())
   if @denominator.to_int() == 1 { return @numerator.decimal() }
 
   // A denominator of 2^a * 5^b needs max(a, b) places, which is less than its number of bits.
@@ -84,10 +105,34 @@ pub fn Ratio.decimal(self) -> Text? {
   division = shifted.div_rem(@denominator.magnitude) else panic("a denominator isn't zero")
   if not division.remainder.is_zero() { return none }
 
-  digits = division.quotient.decimal().pad_start(places + 1, '0')
+  proof rational.equal_fractions(
+    division.quotient.value(),
+    big.power(10, places),
+    @numerator.value(),
+    @denominator.value(),
+  )
+  with_places(division.quotient, places)
+}
+
+// Writes `number` over 10^places, with no zeros at the end of its fraction.
+fn with_places(number: Nat, places: Size) -> Text {
+  claim unsigned_value(result) == fraction(number.value(), big.power(10, places))
+
+  digits = number.decimal().pad_start(places + 1, '0')
+  proof notation.padded_digits_read_back(number.value(), places + 1)
   point = digits.size - places
-  last = digits.bytes.find_last_where(digit => digit != '0') else panic("zero is a whole number")
-  "{if @is_negative() { "-" } else { "" }}{digits[..point]}.{digits[point..=last]}"
+  var end = digits.size
+  while end > point and digits[end - 1] == '0' {
+    invariant point <= end <= digits.size
+    invariant notation.with_point(digits.bytes[..end], end - point)
+      == notation.with_point(digits, places)
+
+    proof notation.last_zero_is_dropped(digits.bytes[..end], end - point)
+    end -= 1
+  }
+
+  proof notation.point_reads_back(digits.bytes[..point], digits.bytes[point..end])
+  if end == point { digits[..point] } else { "{digits[..point]}.{digits[point..end]}" }
 }
 
 pub fn Ratio.is_zero(self) -> Bool {
