@@ -140,3 +140,7 @@ spec fn Units.adds_to(self, before: Units, name: Str, size: Ratio, value_name: S
     and (@find(name) is some(unit) and unit.size == size and unit.value_name == value_name)
     and every other: Text { other == name or @find(other) == before.find(other) }
 }
+
+internal proof fn Units.has_only_names(self, name: [u8]) {
+  claim if @named(name) is not none { is_name(name) }
+}

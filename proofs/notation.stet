@@ -56,3 +56,15 @@ pub proof fn point_reads_back(whole: [u8], places: [u8]) {
   prove whole.find('.') is none
   prove (whole + "." + places).find('.') == whole.size
 }
+
+pub proof fn has_only_digits_and_a_point(number: [u8]) {
+  require unsigned_value(number) is not none
+  claim number.size > 0 and every byte in number { byte is '0'..='9' | '.' }
+
+  if number.find('.') is some(point) {
+    (whole, places) = (number[..point], number[point + 1..])
+    prove are_digits(whole + places)
+    prove are_digits(whole) and are_digits(places)
+    prove number == whole + "." + places
+  }
+}

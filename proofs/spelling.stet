@@ -1,0 +1,425 @@
+// Why pieces of text that are put together are read as one.
+
+part of spelling
+
+proof fn parts_appear(text: [u8], first: [u8], second: [u8], at: Int) {
+  require appears_at(text, first + second, at)
+  claim appears_at(text, first, at) and appears_at(text, second, at + first.size)
+  claim text[at..at + first.size] == first
+
+  prove every k in 0..second.size { text[at + first.size + k] == second[k] } by {
+    prove (first + second)[first.size + k] == second[k]
+  }
+}
+
+// Takes apart `left + between + right`, where `between` is a few bytes.
+proof fn three_parts_appear(spot: Spot, left: [u8], between: [u8], right: [u8]) {
+  require appears_at(spot.text, left + between + right, spot.at)
+  claim appears_at(spot.text, left, spot.at)
+  claim appears_at(spot.text, between, spot.at + left.size)
+  claim appears_at(spot.text, right, spot.at + left.size + between.size)
+
+  parts_appear(spot.text, left + between, right, spot.at)
+  parts_appear(spot.text, left, between, spot.at)
+}
+
+proof fn token_starts_here(text: [u8], at: Int) {
+  require 0 <= at < text.size, text[at] > ' '
+  claim token_at(text, at) == at
+  claim if at > 0 and text[at - 1] == ' ' { token_at(text, at - 1) == at }
+}
+
+proof fn name_ends_as_it_does_alone(spot: Spot, name: [u8], from: Int) {
+  require spot.has(name), 0 <= from <= name.size, name_end(name, from) == name.size
+  decreases name.size - from
+  claim name_end(spot.text, spot.at + from) == spot.at + name.size
+
+  if from < name.size {
+    next = from + utf8_width(name[from])
+    prove next <= name.size
+    prove spot.text[spot.at + from] == name[from]
+    prove spot.text[spot.at + from..spot.at + next] == name[from..next]
+    name_ends_as_it_does_alone(spot, name, next)
+  }
+}
+
+proof fn number_ends(text: [u8], at: Int, number: [u8]) {
+  require unsigned_value(number) is not none, appears_at(text, number, at)
+  require not (text.get(at + number.size) is some('0'..='9' | '.'))
+  claim text.get(at) is some('0'..='9' | '.') and number.size > 0 and number[0] is '0'..='9' | '.'
+  claim text.skip(at, ascii_set("0123456789.")) == at + number.size
+  claim text[at..at + number.size] == number
+
+  notation.has_only_digits_and_a_point(number)
+  prove every i in at..at + number.size { text[i] is '0'..='9' | '.' } by {
+    prove text[at + (i - at)] == number[i - at]
+  }
+}
+
+pub proof fn number_is_an_atom(number: [u8], setting: Setting, value: Rational) {
+  require unsigned_value(number) == value
+  claim is_atom(number, setting, value, 0)
+
+  number_ends(number, 0, number)
+  prove every spot: Spot {
+    if spot.has(number) {
+      spot.source(setting).atom(spot.at, setting.room)
+        == Reading { meaning: plain(value, 0), next: spot.after(number) }
+    }
+  } by {
+    number_ends(spot.text, spot.at, number)
+    name_ends_as_it_does_alone(Spot { text: spot.text, at: spot.at + number.size }, [], 0)
+  }
+}
+
+pub proof fn quantity_is_an_atom(number: [u8], name: [u8], setting: Setting, amount: Rational) {
+  require unsigned_value(number) == amount, setting.units.named(name) is not none
+
+  spec (piece, value) = (number + name, amount.times(unit_value(name, setting)))
+  claim is_atom(piece, setting, value, 1)
+
+  setting.units.has_only_names(name)
+  prove not (name[0] is '0'..='9' | '.')
+  number_ends(number, 0, number)
+  prove every spot: Spot {
+    if spot.has(piece) {
+      spot.source(setting).atom(spot.at, setting.room)
+        == Reading { meaning: plain(value, 1), next: spot.after(piece) }
+    }
+  } by {
+    start = spot.at + number.size
+    parts_appear(spot.text, number, name, spot.at)
+    prove spot.text[start] == name[0]
+    prove spot.text[start..start + name.size] == name
+    number_ends(spot.text, spot.at, number)
+    name_ends_as_it_does_alone(Spot { text: spot.text, at: start }, name, 0)
+    if setting.units.named(name) is some(unit) and unit.value_name is some(value_name) {
+      rational.times_associates(amount, unit.size.exact(), look_up(setting.context, value_name))
+    }
+  }
+}
+
+pub proof fn atom_is_a_product(atom: [u8], setting: Setting, value: Rational, dimension: Int) {
+  require is_atom(atom, setting, value, dimension)
+  claim is_product(atom, setting, value, dimension)
+
+  prove every spot: Spot {
+    if spot.has(atom) {
+      spot.source(setting).signed(spot.at, setting.room)
+        == Reading { meaning: plain(value, dimension), next: spot.after(atom) }
+    }
+  } by {
+    prove spot.text[spot.at] == atom[0]
+  }
+}
+
+pub proof fn negated_atom_is_a_product(
+  atom: [u8],
+  setting: Setting,
+  value: Rational,
+  dimension: Int,
+) {
+  require is_atom(atom, setting, value, dimension)
+
+  spec piece = "-" + atom
+  claim is_product(piece, setting, value.negated(), dimension)
+
+  prove every spot: Spot {
+    if spot.has(piece) {
+      spot.source(setting).signed(spot.at, setting.room)
+        == Reading { meaning: plain(value.negated(), dimension), next: spot.after(piece) }
+    }
+  } by {
+    rest = Spot { text: spot.text, at: spot.at + 1 }
+    parts_appear(spot.text, "-", atom, spot.at)
+    prove rest.has(atom) and spot.text[spot.at] == '-' and spot.text[rest.at] == atom[0]
+    token_starts_here(spot.text, rest.at)
+    prove rest.source(setting).atom(rest.at, setting.room)
+      == Reading { meaning: plain(value, dimension), next: rest.after(atom) }
+  }
+}
+
+// Finds the tokens of `left + " * " + right`, for any operator.
+proof fn operator_is_between(spot: Spot, left: [u8], operator: u8, right: [u8]) {
+  spec piece = left + [' ', operator, ' '] + right
+  spec rest = Spot { text: spot.text, at: spot.at + left.size + 3 }
+
+  require spot.has(piece), operator > ' ', starts_a_token(right)
+
+  claim spot.has(left) and rest.has(right) and rest.after(right) == spot.after(piece)
+  claim spot.after(left) == rest.at - 2 and spot.text[rest.at - 2] == operator
+  claim token_at(spot.text, rest.at - 1) == rest.at and spot.text[rest.at] == right[0]
+
+  three_parts_appear(spot, left, [' ', operator, ' '], right)
+  prove spot.text[rest.at - 3] == ' '
+    and spot.text[rest.at - 2] == operator
+    and spot.text[rest.at - 1] == ' '
+  prove spot.text[rest.at] == right[0]
+  token_starts_here(spot.text, rest.at - 2)
+  token_starts_here(spot.text, rest.at)
+}
+
+pub proof fn one_more_factor(
+  product: [u8],
+  is_inverse: Bool,
+  atom: [u8],
+  setting: Setting,
+  x: Rational,
+  x_dimension: Int,
+  y: Rational,
+  y_dimension: Int,
+) {
+  require is_product(product, setting, x, x_dimension), is_atom(atom, setting, y, y_dimension)
+  require not (is_inverse and y == whole(0))
+
+  spec operator = u8(if is_inverse { '/' } else { '*' })
+  spec piece = product + [' ', operator, ' '] + atom
+  spec value = x.times(if is_inverse { y.reciprocal() } else { y })
+  spec dimension = if is_inverse { x_dimension - y_dimension } else { x_dimension + y_dimension }
+  claim is_product(piece, setting, value, dimension)
+
+  prove starts_a_token(product) and starts_a_token(atom) and atom[0] != '+' and atom[0] != '-'
+  prove every spot: Spot {
+    if spot.has(piece) {
+      spec so_far = Reading { meaning: plain(value, dimension), next: spot.after(piece) }
+      spot.source(setting).product(spot.at, setting.room)
+        == spot.source(setting).more_factors(so_far, setting.room)
+    }
+  } by {
+    (source, rest) =
+      (spot.source(setting), Spot { text: spot.text, at: spot.at + product.size + 3 })
+    operator_is_between(spot, product, operator, atom)
+    left = Reading { meaning: plain(x, x_dimension), next: spot.after(product) }
+    right = Reading { meaning: plain(y, y_dimension), next: rest.after(atom) }
+    prove source.product(spot.at, setting.room) == source.more_factors(left, setting.room)
+    prove rest.source(setting).atom(rest.at, setting.room) == right
+    prove source.signed(rest.at, setting.room) == right
+    prove left.meaning.times(if is_inverse { right.meaning.reciprocal() } else { right.meaning })
+      == plain(value, dimension)
+  }
+}
+
+proof fn product_ends(
+  spot: Spot,
+  product: [u8],
+  setting: Setting,
+  value: Rational,
+  dimension: Int,
+) {
+  require is_product(product, setting, value, dimension), spot.has_all_of(product)
+  claim spot.source(setting).product(spot.at, setting.room)
+    == Reading { meaning: plain(value, dimension), next: spot.after(product) }
+}
+
+pub proof fn product_is_a_sum(product: [u8], setting: Setting, value: Rational, dimension: Int) {
+  require is_product(product, setting, value, dimension)
+  claim is_sum(product, setting, value, dimension)
+
+  prove every spot: Spot {
+    if spot.has_all_of(product) {
+      spec so_far = Reading { meaning: plain(value, dimension), next: spot.after(product) }
+      spot.source(setting).sum(spot.at, setting.room)
+        == spot.source(setting).more_terms(so_far, setting.room)
+    }
+  } by {
+    product_ends(spot, product, setting, value, dimension)
+  }
+}
+
+pub proof fn one_more_term(
+  sum: [u8],
+  is_inverse: Bool,
+  product: [u8],
+  setting: Setting,
+  x: Rational,
+  y: Rational,
+  dimension: Int,
+) {
+  require is_sum(sum, setting, x, dimension), is_product(product, setting, y, dimension)
+
+  spec operator = u8(if is_inverse { '-' } else { '+' })
+  spec piece = sum + [' ', operator, ' '] + product
+  spec value = x.plus(if is_inverse { y.negated() } else { y })
+  claim is_sum(piece, setting, value, dimension)
+
+  prove starts_a_token(sum) and starts_a_token(product)
+  prove every spot: Spot {
+    if spot.has_all_of(piece) {
+      spec so_far = Reading { meaning: plain(value, dimension), next: spot.after(piece) }
+      spot.source(setting).sum(spot.at, setting.room)
+        == spot.source(setting).more_terms(so_far, setting.room)
+    }
+  } by {
+    (source, rest) = (spot.source(setting), Spot { text: spot.text, at: spot.at + sum.size + 3 })
+    operator_is_between(spot, sum, operator, product)
+    prove spot.has_all_of(sum)
+    left = Reading { meaning: plain(x, dimension), next: spot.after(sum) }
+    prove source.sum(spot.at, setting.room) == source.more_terms(left, setting.room)
+    product_ends(rest, product, setting, y, dimension)
+    right = plain(y, dimension)
+    prove left.meaning.plus(if is_inverse { right.negated() } else { right }, left.next)
+      == plain(value, dimension)
+  }
+}
+
+proof fn sum_ends(spot: Spot, sum: [u8], setting: Setting, value: Rational, dimension: Int) {
+  require is_sum(sum, setting, value, dimension), appears_at(spot.text, sum, spot.at)
+  require spot.text.get(spot.at + sum.size) is none | some(',' | ')')
+  claim spot.source(setting).sum(spot.at, setting.room)
+    == Reading { meaning: plain(value, dimension), next: spot.at + sum.size }
+  claim starts_a_token(sum) and token_at(spot.text, spot.at) == spot.at
+
+  prove starts_a_token(sum) and spot.text[spot.at] == sum[0]
+  prove spot.after(sum) == spot.at + sum.size
+  prove spot.has_all_of(sum)
+}
+
+pub proof fn sum_is_a_formula(sum: [u8], setting: Setting, value: Rational, dimension: Int) {
+  require is_sum(sum, setting, value, dimension), setting.room == errors.max_nesting
+  claim read_formula(sum, setting.units, setting.context) == plain(value, dimension)
+
+  sum_ends(Spot { text: sum, at: 0 }, sum, setting, value, dimension)
+}
+
+pub proof fn group_is_an_atom(sum: [u8], setting: Setting, value: Rational, dimension: Int) {
+  require setting.room > 0, is_sum(sum, setting.inner(), value, dimension)
+
+  spec piece = "(" + sum + ")"
+  claim is_atom(piece, setting, value, dimension)
+
+  prove every spot: Spot {
+    if spot.has(piece) {
+      spot.source(setting).atom(spot.at, setting.room)
+        == Reading { meaning: plain(value, dimension), next: spot.after(piece) }
+    }
+  } by {
+    three_parts_appear(spot, "(", sum, ")")
+    prove spot.text[spot.at] == '(' and spot.text[spot.at + 1 + sum.size] == ')'
+    prove name_end(spot.text, spot.at) == spot.at
+    prove only_groups(spot.text[spot.at..spot.at])
+    token_starts_here(spot.text, spot.at)
+    sum_ends(Spot { text: spot.text, at: spot.at + 1 }, sum, setting.inner(), value, dimension)
+  }
+}
+
+proof fn function_name_ends(text: [u8], at: Int, name: [u8]) {
+  require every byte in name { 'a' <= byte <= 'z' }
+  require appears_at(text, name, at), text.get(at + name.size) == '('
+  decreases name.size
+  claim name_end(text, at) == at + name.size
+
+  if name.size > 0 {
+    parts_appear(text, name[..1], name[1..], at)
+    function_name_ends(text, at + 1, name[1..])
+  }
+}
+
+pub proof fn first_argument(
+  name: [u8],
+  sum: [u8],
+  setting: Setting,
+  function: Function,
+  value: Rational,
+  dimension: Int,
+) {
+  require function_named(name) == function
+  require setting.room > 0, is_sum(sum, setting.inner(), value, dimension)
+
+  spec piece = name + "(" + sum
+  claim is_open_call(piece, setting, function, [value], dimension)
+
+  prove name.size > 0 and name[0] is 'c' | 'm' and not only_groups(name)
+  prove every byte in name { 'a' <= byte <= 'z' }
+  prove [value].map(each_value => plain(each_value, dimension)) == [plain(value, dimension)]
+  prove every spot: Spot {
+    if spot.has(piece) and spot.text.get(spot.at + piece.size) is some(',' | ')') {
+      spot.source(setting).atom(spot.at, setting.room) == spot.source(setting).more_arguments(
+        function,
+        spot.at,
+        [plain(value, dimension)],
+        spot.at + piece.size,
+        setting.room - 1,
+      )
+    }
+  } by {
+    open = spot.at + name.size
+    three_parts_appear(spot, name, "(", sum)
+    prove spot.text[open] == '(' and spot.text[spot.at] == name[0]
+    prove spot.text[spot.at..open] == name
+    function_name_ends(spot.text, spot.at, name)
+    token_starts_here(spot.text, open)
+    sum_ends(Spot { text: spot.text, at: open + 1 }, sum, setting.inner(), value, dimension)
+  }
+}
+
+pub proof fn one_more_argument(
+  call: [u8],
+  sum: [u8],
+  setting: Setting,
+  function: Function,
+  values: [Rational],
+  value: Rational,
+  dimension: Int,
+) {
+  require is_open_call(call, setting, function, values, dimension),
+    is_sum(sum, setting.inner(), value, dimension)
+
+  spec piece = call + ", " + sum
+  claim is_open_call(piece, setting, function, values + [value], dimension)
+
+  arguments = values.map(earlier => plain(earlier, dimension))
+  prove (values + [value]).map(each_value => plain(each_value, dimension))
+    == arguments + [plain(value, dimension)]
+  prove setting.room > 0 and values.size > 0 and starts_a_token(sum)
+  prove every spot: Spot {
+    if spot.has(piece) and spot.text.get(spot.at + piece.size) is some(',' | ')') {
+      spot.source(setting).atom(spot.at, setting.room) == spot.source(setting).more_arguments(
+        function,
+        spot.at,
+        arguments + [plain(value, dimension)],
+        spot.at + piece.size,
+        setting.room - 1,
+      )
+    }
+  } by {
+    comma = spot.at + call.size
+    three_parts_appear(spot, call, ", ", sum)
+    prove spot.text[comma] == ',' and spot.text[comma + 1] == ' ' and spot.text[comma + 2] == sum[0]
+    prove spot.has(call)
+    prove spot.source(setting).atom(spot.at, setting.room)
+      == spot.source(setting).more_arguments(function, spot.at, arguments, comma, setting.room - 1)
+    token_starts_here(spot.text, comma + 2)
+    sum_ends(Spot { text: spot.text, at: comma + 2 }, sum, setting.inner(), value, dimension)
+  }
+}
+
+pub proof fn call_is_an_atom(
+  call: [u8],
+  setting: Setting,
+  function: Function,
+  values: [Rational],
+  dimension: Int,
+) {
+  require is_open_call(call, setting, function, values, dimension),
+    function != :clamp or values.size == 3
+
+  spec (piece, value) = (call + ")", applied(function, values))
+  claim is_atom(piece, setting, value, dimension)
+
+  arguments = values.map(each_value => plain(each_value, dimension))
+  prove arguments.map(argument => argument.value) == values
+  prove setting.room > 0 and values.size > 0
+  prove every spot: Spot {
+    if spot.has(piece) {
+      spot.source(setting).atom(spot.at, setting.room)
+        == Reading { meaning: plain(value, dimension), next: spot.after(piece) }
+    }
+  } by {
+    close = spot.at + call.size
+    parts_appear(spot.text, call, ")", spot.at)
+    prove spot.text[close] == ')' and spot.has(call)
+    prove spot.source(setting).atom(spot.at, setting.room)
+      == spot.source(setting).more_arguments(function, spot.at, arguments, close, setting.room - 1)
+    prove called(function, spot.at, arguments) == plain(value, dimension)
+  }
+}
