@@ -2,7 +2,7 @@
 
 pub module
 
-part proofs/stages
+part proofs/stages, proofs/round_trip
 
 import ./algebra { Sum }
 import ./dimensions
@@ -10,7 +10,7 @@ import ./errors
 import ./meaning { Context, agrees, has_result, look_up, result_of }
 import ./printing
 import ./ratio
-import ./reading { read_formula }
+import ./reading { plain, read_formula }
 import ./simplify { Divisor, are_inner_first, divisors_lack, none_is_zero, simplify }
 import ./substitute { remaining_divisors, substitute }
 import ./syntax
@@ -75,8 +75,18 @@ pub type Formula {
 // Shows the simplified formula, as text that `parse` accepts.
 pub Formula is Shown {
   fn text(self) -> Text {
-    if @supplied.is_empty() { return printing.sum_text(@sum, @kind.dimension, @units) }
-    printing.sum_text(substitute(@sum, Map(), :opened), @kind.dimension, @units)
+    // Read by a plain calculator, it's of the right kind, and has the original's result.
+    claim every context: Context {
+      if agrees(context, @supplied) and has_result(@original, context) {
+        read_formula(result, @units, context)
+          == plain(result_of(@original, context), @kind.dimension)
+      }
+    }
+
+    claim never panics except [ratio.without, "deep recursion", "deep values"]
+
+    if @supplied.is_empty() { return printing.formula_text(@sum, @kind.dimension, @units) }
+    printing.formula_text(substitute(@sum, Map(), :opened), @kind.dimension, @units)
   }
 }
 
@@ -86,6 +96,8 @@ pub fn parse(text: Str, units: Units, kind: Kind = :length) -> Formula fails For
     syntax.parse(text, units) returns written
       and result.original == written
       and result.supplied.is_empty()
+      and result.kind == kind
+      and result.is_in(units)
   }
 
   // A formula whose dimensions don't make sense is refused at the operator responsible.
@@ -245,6 +257,8 @@ pub fn Formula.value(self) -> Ratio? {
   if @sum.is_constant() and @divisors.is_empty() { @sum.constant } else { none }
 }
 
+spec fn Formula.is_in(self, units: Units) -> Bool { identical(@units, units) }
+
 // The names that `needs` lists.
 spec fn Formula.waits_for(self, name: Str) -> Bool {
   not (@sum.lacks(name) and divisors_lack(@divisors, name))
@@ -252,9 +266,12 @@ spec fn Formula.waits_for(self, name: Str) -> Bool {
 
 // It's the same formula as the earlier one, and needs nothing that that one didn't.
 spec fn Formula.follows(self, earlier: Formula) -> Bool {
-  @original == earlier.original and every name: Text {
-    if @waits_for(name) { earlier.waits_for(name) }
-  }
+  @original == earlier.original
+    and @kind == earlier.kind
+    and identical(@units, earlier.units)
+    and every name: Text {
+      if @waits_for(name) { earlier.waits_for(name) }
+    }
 }
 
 // The name already stands for a different number.

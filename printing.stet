@@ -3,116 +3,313 @@
 // A simplified formula has no dimensions, so each term is multiplied or divided by the base unit as
 // often as it takes to give it the one that's wanted there.
 
+part proofs/printing
+
 import ./algebra { Base, Factor, Sum, Term }
-import ./errors { Dimension }
+import ./errors { max_nesting }
+import ./meaning { Context }
+import ./notation { unsigned_value }
 import ./ratio { Ratio }
+import ./rational { Rational, fold, whole }
+import ./reading { plain, read_formula }
+import ./spelling { Setting, alone, is_atom, is_open_call, is_product, is_sum, unit_value }
+import ./syntax { Function }
 import ./units { Units }
 
-pub fn sum_text(sum: Sum, dimension: Dimension, units: Units) -> Text {
+// Every sum is shown as a plain number or as a length.
+pub type Dimension = Int where 0 <= it <= 1
+
+pub fn formula_text(sum: Sum, dimension: Dimension, units: Units) -> Text {
+  proved require sum.is_in(units), sum.fits(max_nesting)
+  claim every context: Context {
+    if sum.is_defined(context) {
+      read_formula(result, units, context) == plain(sum.value_in(context), dimension)
+    }
+  }
+
+  text = sum_text(sum, dimension, units)
+  proof whole_formula(text, sum, dimension, units)
+  text
+}
+
+fn sum_text(sum: Sum, dimension: Dimension, units: Units) -> Text {
   proved require sum.is_in(units)
+  claim every setting: Setting {
+    if setting.has(units) and sum.is_defined(setting.context) and sum.fits(setting.room) {
+      is_sum(result, setting, sum.value_in(setting.context), dimension)
+    }
+  }
+
+  var layouts = lay_out_sum(sum, dimension, units)
+
+  // People write 100% - 2em, and not -2em + 100%.
+  spec unsorted = layouts
+  layouts.sort_by(layout => layout.amount.is_negative())
+  proof reorder_layouts(layouts, unsorted, dimension)
+  chain_text(layouts, dimension)
+}
+
+fn lay_out_sum(sum: Sum, dimension: Dimension, units: Units) -> List<Layout> {
+  proved require sum.is_in(units)
+  claim result.size > 0
+  claim every setting: Setting {
+    if setting.has(units) and sum.is_defined(setting.context) and sum.fits(setting.room) {
+      are_sound(result, dimension, setting)
+        and total(result, setting) == sum.value_in(setting.context)
+    }
+  }
 
   var layouts = List<Layout>()
-  for term in sum.terms { layouts.push(lay_out(term, dimension, units)) }
+  for at, term in sum.terms {
+    invariant layouts.size == at and every setting: Setting {
+      if setting.has(units) and sum.is_defined(setting.context) and sum.fits(setting.room) {
+        are_sound(layouts, dimension, setting)
+          and total(layouts, setting) == algebra.total_of(:add, sum.terms[..at], setting.context)
+      }
+    }
+
+    layouts.push(lay_out(term, dimension, units))
+  }
+
+  proof ones_and_zeros_change_nothing()
   if sum.is_constant() or not sum.constant.is_zero() {
     layouts.push(Layout { amount: sum.constant }.with_base_units(dimension, units))
   }
 
-  // People write 100% - 2em, and not -2em + 100%.
-  layouts.sort_by(layout => layout.amount.is_negative())
+  layouts
+}
 
-  var text = ""
-  for index, layout in layouts {
-    if layout.amount.is_negative() {
-      text.add(if index == 0 { "-" } else { " - " })
-    } else if index > 0 {
-      text.add(" + ")
+fn chain_text(layouts: [Layout], dimension: Dimension) -> Text {
+  require layouts.size > 0
+  claim every setting: Setting {
+    if are_sound(layouts, dimension, setting) {
+      is_sum(result, setting, total(layouts, setting), dimension)
+    }
+  }
+
+  var text = layouts[0].text(is_negated: false)
+  proof first_term(text, layouts, dimension)
+  for at in 1..layouts.size {
+    invariant every setting: Setting {
+      if are_sound(layouts, dimension, setting) {
+        is_sum(text, setting, total(layouts[..at], setting), dimension)
+      }
     }
 
-    text.add(layout.unsigned_text())
+    is_subtracted = layouts[at].amount.is_negative()
+    term = layouts[at].text(is_negated: is_subtracted)
+    proof next_term(text, is_subtracted, term, layouts, at, dimension)
+    text.add(if is_subtracted { " - " } else { " + " })
+    text.add(term)
   }
 
   text
 }
 
-// A term as it's written: a number, times and over its operands.
-data Layout { amount: Ratio, above: List<Operand> = [], below: List<Operand> = [] }
+// A term as it's written: a number, times or over each of its operands.
+data Layout { amount: Ratio, operands: List<Operand> = [] }
 
-type Operand = unit(Text) | nested(Text)
+data Operand { form: Form, is_inverse: Bool }
+
+type Form = unit(Text) | nested(Text)
 
 fn lay_out(term: Term, dimension: Dimension, units: Units) -> Layout {
   proved require term.is_in(units)
+  claim every setting: Setting {
+    if setting.has(units) and term.is_defined(setting.context) and term.fits(setting.room) {
+      result.stands_for(term.value_in(setting.context), dimension, setting)
+    }
+  }
 
-  var layout = Layout { amount: term.coefficient }, missing = dimension
-  for factor in term.factors {
+  var layout = Layout { amount: term.coefficient }, missing: Int = dimension
+  for at, factor in term.factors {
+    invariant -at <= missing <= at + 1
+    invariant every setting: Setting {
+      if setting.has(units) and term.is_defined(setting.context) and term.fits(setting.room) {
+        layout.stands_for(value_so_far(term, at, setting.context), dimension - missing, setting)
+      }
+    }
+
     // A call that's alone takes the term's dimension, so min(1em / 1px, 2) * 1px is min(1em, 2px).
     is_alone = term.factors.size == 1 and factor.base is :call(_, _) and not factor.is_inverse
     own = if is_alone { dimension } else { natural_dimension(factor.base) }
+    proof next_factor(term, at)
     layout.add(factor, own, units)
     missing -= if factor.is_inverse { -own } else { own }
   }
 
-  layout.with_base_units(missing, units)
+  layout.with_base_units(missing, units).with_divisors_last()
 }
 
-fn Layout.with_base_units(take self, power: Dimension, units: Units) -> Layout {
-  for _ in 0..power { @above.push(:unit(units.base)) }
-  for _ in power..0 { @below.push(:unit(units.base)) }
+fn Layout.with_base_units(take self, power: Int, units: Units) -> Layout {
+  require power > Int.min_value()
+  claim every setting: Setting {
+    if setting.has(units) and (old self).is_sound(setting) {
+      result.stands_for((old self).value(setting), (old self).dimension(setting) + power, setting)
+    }
+  }
+
+  for count in 0..power.abs() {
+    invariant every setting: Setting {
+      if setting.has(units) and (old self).is_sound(setting) {
+        @stands_for(
+          (old self).value(setting),
+          (old self).dimension(setting) + if power < 0 { -count } else { count },
+          setting,
+        )
+      }
+    }
+
+    operand = Operand { form: :unit(units.base), is_inverse: power < 0 }
+    proof base_unit_changes_no_value(self, operand, units)
+    @operands.push(operand)
+  }
+
+  self
+}
+
+fn Layout.with_divisors_last(take self) -> Layout {
+  claim every setting: Setting {
+    if (old self).is_sound(setting) {
+      result.stands_for((old self).value(setting), (old self).dimension(setting), setting)
+    }
+  }
+
+  @operands.sort_by(operand => operand.is_inverse)
+  proof reorder_operands(self, old self)
   self
 }
 
 fn Layout.add(edit self, factor: Factor, dimension: Dimension, units: Units) {
-  proved require factor.base.is_in(units)
-
-  operand: Operand = match factor.base {
-    :value(name) => {
-      unit = units.first_for(name) else panic("a formula's values come from its units")
-      @amount = if factor.is_inverse {
-        @amount.times(unit.size)
-      } else {
-        @amount.divided_by(unit.size) else panic("a unit's size isn't zero")
-      }
-
-      :unit(unit.name)
-    }
-    :group(sum) => :nested("({sum_text(sum, dimension, units)})")
-    :call(function, arguments) => {
-      texts = arguments.map(argument => sum_text(argument, dimension, units))
-      :nested("{function.name}({texts.join(", ")})")
+  proved require factor.base.is_in(units), dimension == 1 or factor.base is not :value(_)
+  claim every setting: Setting {
+    if setting.has(units)
+        and (old self).is_sound(setting)
+        and factor.is_defined(setting.context)
+        and factor.base.fits(setting.room) {
+      @stands_for(
+        (old self).value(setting).times(factor.value_in(setting.context)),
+        (old self).dimension(setting) + if factor.is_inverse { -dimension } else { dimension },
+        setting,
+      )
     }
   }
 
-  if factor.is_inverse { @below.push(operand) } else { @above.push(operand) }
+  is_inverse = factor.is_inverse
+  if factor.base is :value(name) {
+    unit = units.first_for(name) else panic("a formula's values come from its units")
+    scale = if is_inverse {
+      unit.size
+    } else {
+      unit.size.reciprocal() else panic("a unit's size isn't zero")
+    }
+
+    operand = Operand { form: :unit(unit.name), is_inverse }
+    proof unit_and_scale_make_the_value(self, operand, scale, factor, units)
+    @amount = @amount.times(scale)
+    @operands.push(operand)
+  } else {
+    operand = Operand { form: :nested(nested_text(factor.base, dimension, units)), is_inverse }
+    proof nested_text_makes_the_value(self, operand, factor, dimension)
+    @operands.push(operand)
+  }
 }
 
-fn Layout.unsigned_text(self) -> Text {
-  // A third of the width is written 100% / 3, since no decimal is exact.
-  decimal = @amount.decimal()
-  signed = decimal else "{@amount.numerator}"
-  number = signed.trim_prefix("-")
-
-  var text = match @above.first() {
-    none => number
-    some(:unit(name)) => "{number}{name}"
-    some(:nested(inside)) => if number == "1" { inside } else { "{number} * {inside}" }
+fn nested_text(base: Base, dimension: Dimension, units: Units) -> Text {
+  proved require base.is_in(units), base.is_unknown(), base is not :value(_)
+  claim every setting: Setting {
+    if setting.has(units) and base.is_defined(setting.context) and base.fits(setting.room) {
+      is_atom(result, setting, base.value_in(setting.context), dimension)
+    }
   }
 
-  for index in 1..@above.size { text.add(" * {@above[index].text()}") }
-  for operand in @below { text.add(" / {operand.text()}") }
-  if decimal is none { text.add(" / {@amount.denominator}") }
+  match base {
+    :value(_) => panic("a value is shown as a unit")
+    :group(sum) => {
+      inside = sum_text(sum, dimension, units)
+      proof group_in_parentheses(inside, sum, dimension, units)
+      "({inside})"
+    }
+    :call(function, arguments) => {
+      first = sum_text(arguments[0], dimension, units)
+      proof first_argument(function.name, first, function, arguments, dimension, units)
+      var text = "{function.name}({first}"
+      for at in 1..arguments.size {
+        invariant has_arguments(text, function, arguments, at, dimension, units)
+
+        argument = sum_text(arguments[at], dimension, units)
+        proof next_argument(text, argument, function, arguments, at, dimension, units)
+        text.add(", ")
+        text.add(argument)
+      }
+
+      proof last_argument(text, function, arguments, dimension, units)
+      text + ")"
+    }
+  }
+}
+
+// Writes the term, or else the term with the other sign.
+fn Layout.text(self, is_negated: Bool) -> Text {
+  claim every setting: Setting {
+    if @is_sound(setting) {
+      is_product(result, setting, negated_if(is_negated, @value(setting)), @dimension(setting))
+    }
+  }
+
+  // A third of the width is written 100% / 3, since no decimal is exact.
+  size = @amount.abs()
+  decimal = size.unsigned_decimal()
+  number = decimal else size.numerator.decimal()
+  has_minus = @amount.is_negative() != is_negated
+  proof notation.digits_read_back(size.numerator.value())
+
+  var text = product_text(has_minus, number, @operands)
+  if decimal is none {
+    divisor = size.denominator.decimal()
+    proof divide_by_denominator(text, divisor, has_minus, size, @operands)
+    text.add(" / ")
+    text.add(divisor)
+  }
+
+  proof signs_add_up(self, is_negated, size)
   text
 }
 
-fn Operand.text(self) -> Text {
-  match self {
-    :unit(name) => "1{name}"
-    :nested(inside) => inside
+fn product_text(has_minus: Bool, number: Str, operands: [Operand]) -> Text {
+  proved require unsigned_value(number) is not none
+  spec amount = negated_if(has_minus, unsigned_value(number) else whole(0))
+  claim is_written(result, amount, operands, operands.size)
+
+  // The number joins the first operand where it can, as in 2em, or is left out if it's 1.
+  var first: Text = number, done: Size = 0
+  if operands.first() is some(Operand { form, is_inverse: false }) {
+    match form {
+      :unit(name) => (first, done) = ("{number}{name}", 1)
+      :nested(inside) => if number == "1" { (first, done) = (inside, 1) }
+    }
   }
+
+  proof start_of_product(has_minus, number, first, operands, done)
+  var text = if has_minus { "-{first}" } else { first }
+  for at in done..operands.size {
+    invariant is_written(text, amount, operands, at)
+
+    operand = operands[at]
+    proof next_operand(text, amount, operands, at)
+    text.add(if operand.is_inverse { " / " } else { " * " })
+    match operand.form {
+      :unit(name) => text.add("1{name}")
+      :nested(inside) => text.add(inside)
+    }
+  }
+
+  text
 }
 
 // Chooses whether a factor reads best as a plain number or as a length. Either would be correct.
 fn natural_dimension(base: Base) -> Dimension {
   proved require base.is_unknown()
-  claim 0 <= result <= 1
 
   sum = match base {
     :value(_) => return 1

@@ -18,6 +18,8 @@ pub spec data Setting { units: Units, context: Context, room: Int } where room >
 
 pub spec fn Setting.inner(self) -> Setting { Setting { ..self, room: max(@room - 1, 0) } }
 
+pub spec fn Setting.has(self, units: Units) -> Bool { identical(@units, units) }
+
 // A position in a text.
 spec data Spot { text: List<u8>, at: Int }
 
@@ -98,6 +100,12 @@ pub spec fn is_open_call(
           .more_arguments(function, spot.at, arguments, spot.at + piece.size, setting.room - 1)
       }
     }
+}
+
+// What a piece means when it's the whole text.
+pub spec fn alone(atom: [u8], setting: Setting) -> Meaning {
+  opaque
+  Spot { text: atom, at: 0 }.source(setting).atom(0, setting.room)?.meaning else plain(whole(0), 0)
 }
 
 // What one of a declared unit is worth.

@@ -105,7 +105,7 @@ internal fn Units.find(self, name: Str) -> read Unit? { @by_name.get(name) }
 // Returns the unit that a context value is shown in.
 internal fn Units.first_for(self, value_name: Str) -> read Unit? {
   claim (result is not none) == @has_unit_for(value_name)
-  claim if result is some(unit) { unit.value_name == value_name and @find(unit.name) == unit }
+  claim if result is some(unit) { unit.value_name == value_name and @named(unit.name) == unit }
 
   for _, unit in @by_name {
     if unit.value_name == value_name { return unit }
@@ -143,4 +143,8 @@ spec fn Units.adds_to(self, before: Units, name: Str, size: Ratio, value_name: S
 
 internal proof fn Units.has_only_names(self, name: [u8]) {
   claim if @named(name) is not none { is_name(name) }
+}
+
+internal proof fn Units.has_its_base(self) {
+  claim @named(@base) is some(unit) and unit.size.exact() == whole(1) and unit.value_name is none
 }

@@ -2,7 +2,7 @@
 
 part of algebra
 
-spec fn product_in(factors: [Factor], context: Context) -> Rational {
+pub spec fn product_in(factors: [Factor], context: Context) -> Rational {
   fold(:multiply, factors.map(factor => factor.value_in(context)))
 }
 

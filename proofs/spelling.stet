@@ -423,3 +423,10 @@ pub proof fn call_is_an_atom(
     prove called(function, spot.at, arguments) == plain(value, dimension)
   }
 }
+
+pub proof fn atom_alone(atom: [u8], setting: Setting, value: Rational, dimension: Int) {
+  require is_atom(atom, setting, value, dimension)
+  claim alone(atom, setting) == plain(value, dimension)
+
+  prove Spot { text: atom, at: 0 }.has(atom)
+}
