@@ -17,7 +17,7 @@ import ./reading {
 }
 import ./errors { FormulaError, max_nesting, refusal }
 import ./nesting { fits, fits_as_factor, more_room_does_no_harm }
-import ./notation { name_end }
+import ./notation { name_end, unsigned_value }
 import ./ratio { Ratio }
 import ./units { Units, skip_name }
 
@@ -72,7 +72,8 @@ pub fn parse(text: Str, units: Units) -> Expression fails FormulaError {
 fn parse_sum(text: Str, edit at: Size, units: Units, room: Room) -> Expression fails FormulaError {
   require at <= text.size
   decreases (room, 3)
-  claim old at <= at <= text.size
+  proved require text.is_boundary(at)
+  claim old at <= at <= text.size and if succeeds { text.is_boundary(at) }
   claim if succeeds { result.is_in(units) and fits(result, room) }
   claim every context: Context {
     spec expected = Source { text, units, context }.sum(old at, room)
@@ -86,7 +87,10 @@ fn parse_sum(text: Str, edit at: Size, units: Units, room: Room) -> Expression f
   var operands: List<Operand> = [Operand { offset: start, is_inverse: false, expression: first }]
   proof lone_operand(operands[0])
   while text.get(at) is some('+' | '-') {
-    invariant start <= at <= text.size and operands.size > 0 and not operands[0].is_inverse
+    invariant start <= at <= text.size
+      and text.is_boundary(at)
+      and operands.size > 0
+      and not operands[0].is_inverse
     invariant every operand in operands {
       operand.expression.is_in(units) and fits(operand.expression, room)
     }
@@ -120,7 +124,8 @@ fn parse_product(text: Str, edit at: Size, units: Units, room: Room) -> Expressi
     fails FormulaError {
   require at <= text.size
   decreases (room, 2)
-  claim old at <= at <= text.size
+  proved require text.is_boundary(at)
+  claim old at <= at <= text.size and if succeeds { text.is_boundary(at) }
   claim if succeeds { result.is_in(units) and fits(result, room) }
   claim every context: Context {
     spec expected = Source { text, units, context }.product(old at, room)
@@ -132,7 +137,10 @@ fn parse_product(text: Str, edit at: Size, units: Units, room: Room) -> Expressi
   var operands: List<Operand> = [Operand { offset: start, is_inverse: false, expression: first }]
   proof lone_operand(operands[0])
   while text.get(at) is some('*' | '/') {
-    invariant start <= at <= text.size and operands.size > 0 and not operands[0].is_inverse
+    invariant start <= at <= text.size
+      and text.is_boundary(at)
+      and operands.size > 0
+      and not operands[0].is_inverse
     invariant every operand in operands {
       operand.expression.is_in(units) and fits_as_factor(operand.expression, room)
     }
@@ -171,7 +179,8 @@ fn parse_signed(text: Str, edit at: Size, units: Units, room: Room) -> Expressio
     fails FormulaError {
   require at <= text.size
   decreases (room, 1)
-  claim old at <= at <= text.size
+  proved require text.is_boundary(at)
+  claim old at <= at <= text.size and if succeeds { text.is_boundary(at) }
   claim if succeeds { result.is_in(units) and fits_as_factor(result, room) }
   claim every context: Context {
     spec expected = Source { text, units, context }.signed(old at, room)
@@ -181,7 +190,7 @@ fn parse_signed(text: Str, edit at: Size, units: Units, room: Room) -> Expressio
   offset = at
   var is_inverse = false
   while text.get(at) is some('+' | '-') {
-    invariant offset <= at <= text.size
+    invariant offset <= at <= text.size and text.is_boundary(at)
     invariant every context: Context {
       spec source = Source { text, units, context }
       source.signed(offset, room) == negated_if(is_inverse, source.signed(at, room))
@@ -204,7 +213,8 @@ fn parse_signed(text: Str, edit at: Size, units: Units, room: Room) -> Expressio
 fn parse_atom(text: Str, edit at: Size, units: Units, room: Room) -> Expression fails FormulaError {
   require at <= text.size
   decreases (room, 0)
-  claim old at <= at <= text.size
+  proved require text.is_boundary(at)
+  claim old at <= at <= text.size and if succeeds { text.is_boundary(at) }
   claim if succeeds { result.is_in(units) and fits_as_factor(result, room) }
   claim every context: Context {
     spec expected = Source { text, units, context }.atom(old at, room)
@@ -278,7 +288,8 @@ fn parse_call(
   require at <= text.size
   decreases (room, 4)
   proved require first.is_in(units), fits(first, room)
-  claim old at <= at <= text.size
+  proved require text.is_boundary(at)
+  claim old at <= at <= text.size and if succeeds { text.is_boundary(at) }
   claim if succeeds { result.is_in(units) and fits_as_factor(result, room + 1) }
   claim every context: Context {
     spec expected = Source { text, units, context }.more_arguments(
@@ -293,7 +304,7 @@ fn parse_call(
 
   var arguments: List<Expression> = [first]
   while text.get(at) == ',' {
-    invariant old at <= at <= text.size and arguments.size > 0
+    invariant old at <= at <= text.size and text.is_boundary(at) and arguments.size > 0
     invariant every argument in arguments { argument.is_in(units) and fits(argument, room) }
     invariant every context: Context {
       spec source = Source { text, units, context }
@@ -325,7 +336,8 @@ fn parse_call(
 
 fn parse_quantity(text: Str, edit at: Size, units: Units) -> Expression fails FormulaError {
   require at <= text.size
-  claim old at <= at <= text.size
+  proved require text.is_boundary(at)
+  claim old at <= at <= text.size and if succeeds { text.is_boundary(at) }
   claim if succeeds {
     result.is_in(units) and every room: Int { fits_as_factor(result, room) }
   }
@@ -340,11 +352,22 @@ fn parse_quantity(text: Str, edit at: Size, units: Units) -> Expression fails Fo
 
   name = text[start..skip_name(text, start)]
   at = skip_blanks(text, start + name.size)
+  prove start == text.bytes.skip(old at, ascii_set("0123456789."))
+  prove unsigned_value(text.bytes[old at..start]) == amount.exact()
+  prove name == text.bytes[start..name_end(text, start)]
+    and at == token_at(text, name_end(text, start))
   if name.is_empty() { return :number(amount) }
   unit = units.find(name) else fail refusal(start, :unknown_unit(name))
   prove units.named(text.bytes[start..name_end(text, start)]) == unit
   size = amount.times(unit.size)
-  if unit.value_name is some(value_name) { :deferred(size, value_name) } else { :fixed(size) }
+  quantity: Expression = if unit.value_name is some(value_name) {
+    :deferred(size, value_name)
+  } else {
+    :fixed(size)
+  }
+
+  proof a_length_is_plain(quantity)
+  quantity
 }
 
 // Moves on to the next token, if this one is `symbol`.
@@ -357,6 +380,7 @@ inline fn eat(text: Str, edit at: Size, symbol: Ascii) -> Bool {
 fn skip_blanks(text: Str, at: Size) -> Size {
   require at <= text.size
   claim at <= result <= text.size and result == token_at(text, at)
+  claim if text.is_boundary(at) { text.is_boundary(result) }
 
   Size(text.bytes.skip(at, blanks))
 }

@@ -80,6 +80,7 @@ fn check_name(name: Str) {
 internal fn skip_name(text: [u8], start: Size) -> Size {
   require start <= text.size
   claim result == name_end(text, start)
+  claim if is_utf8(text) and text.is_boundary(start) { text.is_boundary(result) }
 
   var at = start
   while text.decode_char(at) is some((_, size)) and is_letter_or_percent(text[at..at + size]) {

@@ -78,7 +78,10 @@ pub proof fn two_stages_end_as_one_does(
   if formula.supply_all(first) returns halfway and halfway.supply_all(second) returns staged {
     prove agrees(staged.supplied, staged.supplied)
     prove agrees(staged.supplied, formula.supplied) and agrees(staged.supplied, first)
-    prove agrees(staged.supplied, both)
+    prove agrees(staged.supplied, both) by {
+      merged_maps_agree(staged.supplied, both, first, second)
+    }
+
     prove staged.sum.terms.size == 0 and staged.divisors.size == 0 by {
       an_unknown_has_a_name(staged)
     }
@@ -97,4 +100,15 @@ proof fn an_unknown_has_a_name(formula: Formula) {
 
   if formula.sum.terms.size > 0 { formula.sum.has_a_name() }
   if formula.divisors.size > 0 { formula.divisors[0].sum.has_a_name() }
+}
+
+proof fn merged_maps_agree(context: Context, both: Context, first: Context, second: Context) {
+  require are_merged(both, first, second), agrees(context, first), agrees(context, second)
+  claim agrees(context, both)
+
+  prove every name: Text {
+    if both.has(name) { look_up(context, name) == look_up(both, name) }
+  } by {
+    cases first.has(name)
+  }
 }

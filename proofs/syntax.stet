@@ -109,3 +109,10 @@ proof fn whole_call(call: Call) {
 proof fn two_signs_cancel() {
   claim every x: Rational { x.negated().negated() == x } by { rational.negation_cancels(x) }
 }
+
+proof fn a_length_is_plain(quantity: Expression) {
+  require quantity is :fixed(_) | :deferred(_, _)
+  claim every context: Context {
+    meaning_of(quantity, context) == reading.plain(result_of(quantity, context), 1)
+  }
+}
