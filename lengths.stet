@@ -162,6 +162,7 @@ pub fn parse(text: Str, units: Units, kind: Kind = :length) -> Formula fails For
 // could make the formula divide by zero, even if they've cancelled, as in 2em / 1em.
 pub fn Formula.needs(self) -> List<Text> {
   claim every name: Text { result.has(name) == @waits_for(name) }
+  claim result.is_sorted()
 
   claim never panics except ["deep recursion"]
 

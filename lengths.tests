@@ -106,3 +106,26 @@ test "a value is the same however it was made" {
   same = each(Ratio(-3, -6), Ratio(1, 6).plus(Ratio(1, 3)), Ratio(2, 3).times(Ratio(3, 4)))
   expect "{formula.supply("width", same)}" == "1em + 0.25px"
 }
+
+test "a formula in awkward units is shown as text that means the same" {
+  var units = Units.new(each("%", "min", "µm"))
+  units.add_deferred("calc", "a", Ratio(3, 7))
+  units.add_deferred("度", "b", Ratio(1, 3))
+
+  formula = parse("-min(1calc, 1{units.base}) * 1度 / (1calc - 2度) / 3", units)
+  context = values([("a", 7), ("b", 3)])
+  expect parse("{formula}", units).supply_all(context).value() == Ratio(-1, 3)
+}
+
+test "of two nested divisors, the one that's zero is reported" {
+  formula = length("1px * 1px / (1% * 1px / 1em)")
+  expect formula.supply("font_size", Ratio(0)) fails FormulaError {
+    offset: 22,
+    problem: :division_by_zero,
+  }
+
+  expect formula.supply("width", Ratio(0)) fails FormulaError {
+    offset: 10,
+    problem: :division_by_zero,
+  }
+}

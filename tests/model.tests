@@ -120,6 +120,33 @@ fn ascending(values: [Ratio]) -> List<Ratio> {
   sorted
 }
 
+// Returns the operand after the / at `offset`, in a text that has a space on each side of it.
+fn divisor_after(text: Str, offset: Size) -> Str {
+  var depth = 0
+  for end in offset + 2..text.size {
+    if depth == 0 and text[end] is ' ' | ',' | ')' { return text[offset + 2..end] }
+    if text[end] == '(' { depth += 1 } else if text[end] == ')' { depth -= 1 }
+  }
+
+  text[offset + 2..]
+}
+
+// One that has no result counts too, since 0 / 1em is refused before it's known whether 1em is
+// zero.
+fn is_zero(divisor: Str, context: Context) -> Bool {
+  // Only the whole formula's kind is limited, so this finds the factor that makes a number of it.
+  for factor in ["", " * 1px", " / 1px"] {
+    formula = parse("({divisor}){factor}", screen_units(), :number) catch FormulaError(error) {
+      if error.problem is :wrong_kind(_, _) { continue }
+      return error.problem == :division_by_zero
+    }
+
+    return (formula.supply_all(context).value() == Ratio(0)) catch FormulaError(_) { true }
+  }
+
+  false
+}
+
 // Supplies each stage's names in turn. Returns none if the formula is found to divide by zero.
 fn staged(text: Str, kind: Kind, stages: [List<Text>], context: Context) -> Formula? {
   {
@@ -131,6 +158,7 @@ fn staged(text: Str, kind: Kind, stages: [List<Text>], context: Context) -> Form
     some(formula)
   } catch FormulaError(error) {
     expect error.problem == :division_by_zero and text[error.offset] == '/'
+    expect is_zero(divisor_after(text, error.offset), context)
     none
   }
 }
