@@ -62,7 +62,6 @@ pub fn Sum.of_base(take base: Base) -> Sum {
   }
 
   proof lone_parts_keep_their_values()
-  proof rational.equal_fractions(1, 1, 0, 1)
   term = Term { coefficient: Ratio(1), factors: [Factor { base, is_inverse: false }] }
   Sum { terms: [term], constant: Ratio(0) }
 }
@@ -127,13 +126,7 @@ fn Term.add_names_to(self, edit names: Set<Text>) {
     names.has(name) == ((old names).has(name) or not @lacks(name))
   }
 
-  for at, factor in @factors {
-    invariant every name: Text {
-      names.has(name) == ((old names).has(name) or not factors_lack(@factors[..at], name))
-    }
-
-    factor.base.add_names_to(edit names)
-  }
+  for factor in @factors { factor.base.add_names_to(edit names) }
 }
 
 fn Base.add_names_to(self, edit names: Set<Text>) {
@@ -171,7 +164,6 @@ pub fn Sum.scaled(take self, scale: Ratio) -> Sum {
     }
   }
 
-  proof zero_times_anything()
   if scale.is_zero() { return Sum.of_constant(scale) }
 
   proof nonzero_times_nonzero()
@@ -261,14 +253,6 @@ pub fn sum_of(take parts: List<Sum>) -> Sum {
     // The terms and the constant add up to the parts so far.
     invariant add_up_to(terms, constant.exact(), (old parts)[..at])
 
-    invariant every room: Int {
-      if sums_fit(old parts, room) { terms_fit(terms, room) }
-    }
-
-    invariant if at == 1 {
-      terms == (old parts)[0].terms and constant.exact() == (old parts)[0].constant.exact()
-    }
-
     invariant if at == 0 { terms.size == 0 and constant.exact() == whole(0) }
 
     proof rational.zero_and_one(part.constant.exact())
@@ -354,11 +338,6 @@ pub fn product_of(take parts: List<Term>) -> Sum {
   factors.sort_with(order.is_factor_before)
   proof reorder_factors(factors, unsorted)
   term = Term { coefficient, factors: with_inverses_cancelled(factors) }
-  prove every context: Context {
-    if are_terms_defined(old parts, context) {
-      term.equals(total_of(:multiply, old parts, context), context)
-    }
-  }
 
   term.into_sum()
 }

@@ -50,13 +50,8 @@ fn dimension_of(expression: Expression) -> Dimension fails FormulaError {
       proof later_parts_do_not_matter(parts, 0)
       first = dimension_of(operands[0].expression)
       for at in 1..operands.size {
-        invariant every earlier in operands[..at] {
-          makes_sense(earlier.expression) and power(earlier.expression) == first
-        }
-
         invariant first_mismatch_among(parts[..at]) is none
 
-        proof later_parts_do_not_matter(parts, at)
         operand = operands[at]
         other = dimension_of(operand.expression)
         if other != first { fail refusal(operand.offset, :cannot_add(first, other)) }
@@ -85,7 +80,6 @@ fn dimension_of(expression: Expression) -> Dimension fails FormulaError {
       for at in 1..call.arguments.size {
         invariant first_mismatch_among(parts[..at]) is none
 
-        proof later_parts_do_not_matter(parts, at)
         other = dimension_of(call.arguments[at])
         if other != first { fail refusal(call.offset, :cannot_compare(first, other)) }
       }

@@ -76,7 +76,6 @@ fn lesser_of(take a: Sum, take b: Sum) -> Sum {
     rational.order_is_total((old a).value_in(context), (old b).value_in(context))
   }
 
-  proof rational.order_is_total(a.constant.exact(), b.constant.exact())
   proof constants_decide(b, a)
   if is_always_at_most(a, b) { a } else { b }
 }

@@ -90,12 +90,6 @@ fn chain_text(layouts: [Layout], dimension: Dimension) -> Text {
   var text = layouts[0].text(is_negated: false)
   proof first_term(text, layouts, dimension)
   for at in 1..layouts.size {
-    invariant every setting: Setting {
-      if are_sound(layouts, dimension, setting) {
-        is_sum(text, setting, total(layouts[..at], setting), dimension)
-      }
-    }
-
     is_subtracted = layouts[at].amount.is_negative()
     term = layouts[at].text(is_negated: is_subtracted)
     proof next_term(text, is_subtracted, term, layouts, at, dimension)
@@ -123,7 +117,6 @@ fn lay_out(term: Term, dimension: Dimension, units: Units) -> Layout {
 
   var layout = Layout { amount: term.coefficient }, missing: Int = dimension
   for at, factor in term.factors {
-    invariant -at <= missing <= at + 1
     invariant every setting: Setting {
       if setting.has(units) and term.is_defined(setting.context) and term.fits(setting.room) {
         layout.stands_for(value_so_far(term, at, setting.context), dimension - missing, setting)
@@ -235,8 +228,6 @@ fn nested_text(base: Base, dimension: Dimension, units: Units) -> Text {
       proof first_argument(function.name, first, function, arguments, dimension, units)
       var text = "{function.name}({first}"
       for at in 1..arguments.size {
-        invariant has_arguments(text, function, arguments, at, dimension, units)
-
         argument = sum_text(arguments[at], dimension, units)
         proof next_argument(text, argument, function, arguments, at, dimension, units)
         text.add(", ")
@@ -293,8 +284,6 @@ fn product_text(has_minus: Bool, number: Str, operands: [Operand]) -> Text {
   proof start_of_product(has_minus, number, first, operands, done)
   var text = if has_minus { "-{first}" } else { first }
   for at in done..operands.size {
-    invariant is_written(text, amount, operands, at)
-
     operand = operands[at]
     proof next_operand(text, amount, operands, at)
     text.add(if operand.is_inverse { " / " } else { " * " })

@@ -123,7 +123,6 @@ fn with_places(number: Nat, places: Size) -> Text {
   point = digits.size - places
   var end = digits.size
   while end > point and digits[end - 1] == '0' {
-    invariant point <= end <= digits.size
     invariant notation.with_point(digits.bytes[..end], end - point)
       == notation.with_point(digits, places)
 
@@ -144,7 +143,6 @@ pub fn Ratio.is_zero(self) -> Bool {
 pub fn Ratio.is_negative(self) -> Bool {
   claim result == not whole(0).is_at_most(@exact())
 
-  proof rational.order_fractions(0, 1, @numerator.value(), @denominator.value())
   proof @numerator.magnitude.equals_by_value(Nat.zero())
   @numerator.negative
 }

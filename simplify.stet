@@ -75,19 +75,10 @@ fn parts_to_add(operands: [Operand], edit divisors: List<Divisor>) -> List<Sum> 
 
   var parts = List<Sum>()
   for at, operand in operands {
-    invariant every name: Text {
-      if operands_lack(operands, name) {
-        sums_lack(parts, name)
-          and (if divisors_lack(old divisors, name) { divisors_lack(divisors, name) })
-      }
-    }
-
     invariant every context: Context {
       now_test(divisors, old divisors, can_add(operands[..at], context), context)
         and if can_add(operands[..at], context) { are_added(parts, operands[..at], context) }
     }
-
-    invariant parts.size == at and every room: Int { are_as_shallow(parts, operands[..at], room) }
 
     part = simplify(operand.expression, edit divisors)
     parts.push(if operand.is_inverse { part.scaled(Ratio(-1)) } else { part })
@@ -123,19 +114,6 @@ fn parts_to_multiply(operands: [Operand], edit divisors: List<Divisor>) -> List<
 
   var parts = List<Term>()
   for operand in operands {
-    invariant every name: Text {
-      if operands_lack(operands, name) {
-        terms_lack(parts, name)
-          and (if divisors_lack(old divisors, name) { divisors_lack(divisors, name) })
-      }
-    }
-
-    invariant every room: Int {
-      if operands.all(operand => fits_as_factor(operand.expression, room)) {
-        terms_fit(parts, room)
-      }
-    }
-
     part = simplify(operand.expression, edit divisors)
     if operand.is_inverse { check_divisor(operand.offset, part, edit divisors) }
     term = part.into_term()

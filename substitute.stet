@@ -60,10 +60,6 @@ pub fn substitute(sum: Sum, values: Values, nested_calls: NestedCalls) -> Sum {
       }
     }
 
-    invariant every room: Int {
-      if sum.fits(room) { algebra.sums_fit(parts, room) }
-    }
-
     parts.push(substitute_in_term(term, values, nested_calls))
   }
 

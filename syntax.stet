@@ -87,14 +87,6 @@ fn parse_sum(text: Str, edit at: Size, units: Units, room: Room) -> Expression f
   var operands: List<Operand> = [Operand { offset: start, is_inverse: false, expression: first }]
   proof lone_operand(operands[0])
   while text.get(at) is some('+' | '-') {
-    invariant start <= at <= text.size
-      and text.is_boundary(at)
-      and operands.size > 0
-      and not operands[0].is_inverse
-    invariant every operand in operands {
-      operand.expression.is_in(units) and fits(operand.expression, room)
-    }
-
     invariant every context: Context {
       spec source = Source { text, units, context }
       source.sum(start, room)
@@ -106,16 +98,9 @@ fn parse_sum(text: Str, edit at: Size, units: Units, room: Room) -> Expression f
     expression = parse_product(text, edit at, units, room)
     operand = Operand { offset, is_inverse: text[offset] == '-', expression }
     proof one_more_term(operands, operand)
-    spec before = operands
     operands.push(operand)
-    prove every context: Context {
-      spec source = Source { text, units, context }
-      source.more_terms(Reading { meaning: sum_meaning(before, context), next: offset }, room)
-        == source.more_terms(Reading { meaning: sum_meaning(operands, context), next: at }, room)
-    }
   }
 
-  proof lone_operand(operands[0])
   proof whole_chain(:sum(operands))
   if operands.size == 1 { operands.remove(0).expression } else { :sum(operands) }
 }
@@ -137,14 +122,6 @@ fn parse_product(text: Str, edit at: Size, units: Units, room: Room) -> Expressi
   var operands: List<Operand> = [Operand { offset: start, is_inverse: false, expression: first }]
   proof lone_operand(operands[0])
   while text.get(at) is some('*' | '/') {
-    invariant start <= at <= text.size
-      and text.is_boundary(at)
-      and operands.size > 0
-      and not operands[0].is_inverse
-    invariant every operand in operands {
-      operand.expression.is_in(units) and fits_as_factor(operand.expression, room)
-    }
-
     invariant every context: Context {
       spec source = Source { text, units, context }
       source.product(start, room) == source.more_factors(
@@ -158,19 +135,9 @@ fn parse_product(text: Str, edit at: Size, units: Units, room: Room) -> Expressi
     expression = parse_signed(text, edit at, units, room)
     operand = Operand { offset, is_inverse: text[offset] == '/', expression }
     proof one_more_factor(operands, operand)
-    spec before = operands
     operands.push(operand)
-    prove every context: Context {
-      spec source = Source { text, units, context }
-      source.more_factors(Reading { meaning: product_meaning(before, context), next: offset }, room)
-        == source.more_factors(
-          Reading { meaning: product_meaning(operands, context), next: at },
-          room,
-        )
-    }
   }
 
-  proof lone_operand(operands[0])
   proof whole_chain(:product(operands))
   if operands.size == 1 { operands.remove(0).expression } else { :product(operands) }
 }
@@ -227,28 +194,13 @@ fn parse_atom(text: Str, edit at: Size, units: Units, room: Room) -> Expression 
   name = text[offset..skip_name(text, offset)]
   at = skip_blanks(text, offset + name.size)
   open = at
-  prove name == text.bytes[offset..name_end(text, offset)]
-  prove open == token_at(text, name_end(text, offset))
   if not eat(text, edit at, '(') { fail refusal(offset, :expected("a number, a function or (")) }
 
   function = function_for(name, offset)
   if room == 0 { fail refusal(open, :nested_too_deeply) }
   first = parse_sum(text, edit at, units, room - 1)
-  prove only_groups(text.bytes[offset..name_end(text, offset)]) == (function is none)
   if function is some(named) {
-    prove function_named(text.bytes[offset..name_end(text, offset)]) == named
-    prove every context: Context {
-      spec source = Source { text, units, context }
-      source.atom(offset, room)
-        == source.more_arguments(named, offset, [meaning_of(first, context)], at, room - 1)
-    }
-
     return parse_call(text, edit at, units, room - 1, named, offset, first)
-  }
-
-  prove every context: Context {
-    spec source = Source { text, units, context }
-    source.atom(offset, room) == source.closed(meaning_of(first, context), at)
   }
 
   if not eat(text, edit at, ')') { fail refusal(at, :expected("an operator or )")) }
@@ -304,7 +256,6 @@ fn parse_call(
 
   var arguments: List<Expression> = [first]
   while text.get(at) == ',' {
-    invariant old at <= at <= text.size and text.is_boundary(at) and arguments.size > 0
     invariant every argument in arguments { argument.is_in(units) and fits(argument, room) }
     invariant every context: Context {
       spec source = Source { text, units, context }
@@ -316,20 +267,10 @@ fn parse_call(
     arguments.push(parse_sum(text, edit at, units, room))
   }
 
-  spec close = at
   if not eat(text, edit at, ')') { fail refusal(at, :expected("an operator, a comma or )")) }
   if not function.accepts(arguments.size) { fail refusal(offset, :clamp_needs_three_arguments) }
   call = Call { offset, function, arguments }
   proof whole_call(call)
-  prove every context: Context {
-    Source { text, units, context }.more_arguments(
-      function,
-      offset,
-      meanings_of(call.arguments, context),
-      close,
-      room,
-    ) == reading_of(:call(call), at, context)
-  }
 
   :call(call)
 }

@@ -36,8 +36,6 @@ pub fn Units.new(base: Str) -> Units fails UnitError {
   }
 
   check_name(base)
-  proof rational.order_fractions(0, 1, 1, 1)
-  proof rational.equal_fractions(1, 1, 0, 1)
   var by_name = Map<Text, Unit>()
   by_name[base] = Unit { name: base, size: Ratio(1), value_name: none }
   Units { base, by_name }
@@ -84,8 +82,6 @@ internal fn skip_name(text: [u8], start: Size) -> Size {
 
   var at = start
   while text.decode_char(at) is some((_, size)) and is_letter_or_percent(text[at..at + size]) {
-    invariant at <= text.size and name_end(text, at) == name_end(text, start)
-
     at += size
   }
 

@@ -54,7 +54,6 @@ pub proof fn negation_cancels(x: Rational) {
   claim x.negated().negated() == x
 
   times_associates(whole(-1), whole(-1), x)
-  multiply_fractions(-1, 1, -1, 1)
   zero_and_one(x)
 }
 
@@ -62,7 +61,6 @@ pub proof fn product_is_zero(x: Rational, y: Rational) {
   claim (x.times(y) == whole(0)) == (x == whole(0) or y == whole(0))
 
   is_its_own_fraction(x)
-  is_its_own_fraction(y)
   equal_fractions(x.top, x.bottom, 0, 1)
   equal_fractions(y.top, y.bottom, 0, 1)
   equal_fractions(x.top * y.top, x.bottom * y.bottom, 0, 1)

@@ -7,8 +7,6 @@ pub proof fn digits_read_back(number: Int) {
   claim are_digits(decimal(number)) and unsigned_value(decimal(number)) == fraction(number, 1)
 
   decimal_back(number)
-  prove are_digits(decimal(number))
-  point_reads_back(decimal(number), [])
 }
 
 proof fn leading_zeros_are_ignored(count: Int, digits: [u8]) {
@@ -29,8 +27,6 @@ pub proof fn padded_digits_read_back(number: Int, width: Int) {
   spec digits = decimal(number).pad_start(width, '0')
   claim are_digits(digits) and value_of_digits(digits, 10) == number
 
-  decimal_back(number)
-  digits_read_back(number)
   leading_zeros_are_ignored(max(width - decimal(number).char_count(), 0), decimal(number))
 }
 
@@ -52,19 +48,4 @@ pub proof fn point_reads_back(whole: [u8], places: [u8]) {
   require whole.size > 0, are_digits(whole), are_digits(places)
   claim unsigned_value(if places.is_empty() { whole } else { whole + "." + places })
     == with_point(whole + places, places.size)
-
-  prove whole.find('.') is none
-  prove (whole + "." + places).find('.') == whole.size
-}
-
-pub proof fn has_only_digits_and_a_point(number: [u8]) {
-  require unsigned_value(number) is not none
-  claim number.size > 0 and every byte in number { byte is '0'..='9' | '.' }
-
-  if number.find('.') is some(point) {
-    (whole, places) = (number[..point], number[point + 1..])
-    prove are_digits(whole + places)
-    prove are_digits(whole) and are_digits(places)
-    prove number == whole + "." + places
-  }
 }

@@ -275,12 +275,7 @@ spec fn is_written(text: [u8], amount: Rational, operands: [Operand], count: Int
   }
 }
 
-proof fn one_is_one() {
-  claim unsigned_value("1") == whole(1)
-
-  notation.digits_read_back(1)
-  prove decimal(1) == "1"
-}
+proof fn one_is_one() { claim unsigned_value("1") == whole(1) }
 
 proof fn operand_is_an_atom(operand: Operand, setting: Setting) {
   require operand.is_sound(setting)
@@ -292,7 +287,6 @@ proof fn operand_is_an_atom(operand: Operand, setting: Setting) {
   )
 
   if operand.form is :unit(name) {
-    one_is_one()
     spelling.quantity_is_an_atom("1", name, setting, whole(1))
     rational.zero_and_one(unit_value(name, setting))
   }
@@ -406,7 +400,6 @@ proof fn divide_by_denominator(
   )
 
   notation.digits_read_back(bottom)
-  rational.equal_fractions(bottom, 1, 0, 1)
   rational.flip_fraction(bottom, 1)
   rational.multiply_fractions(top, 1, 1, bottom)
   rational.times_associates(whole(-1), whole(top), whole(bottom).reciprocal())
@@ -546,7 +539,6 @@ proof fn group_in_parentheses(text: [u8], sum: Sum, dimension: Int, units: Units
       is_atom("(" + text + ")", setting, sum.value_in(setting.context), dimension)
     }
   } by {
-    prove setting.inner().has(units)
     spelling.group_is_an_atom(text, setting, sum.value_in(setting.context), dimension)
   }
 }
@@ -598,9 +590,7 @@ proof fn first_argument(
     }
   } by {
     value = arguments[0].value_in(setting.context)
-    prove setting.inner().has(units)
     spelling.first_argument(name, text, setting, function, value, dimension)
-    prove algebra.values_of(arguments[..1], setting.context) == [value]
   }
 }
 
@@ -630,9 +620,7 @@ proof fn next_argument(
   } by {
     (values, value) =
       (algebra.values_of(arguments[..at], setting.context), arguments[at].value_in(setting.context))
-    prove setting.inner().has(units)
     spelling.one_more_argument(call, text, setting, function, values, value, dimension)
-    prove algebra.values_of(arguments[..at + 1], setting.context) == values + [value]
   }
 }
 

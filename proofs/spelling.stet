@@ -6,10 +6,6 @@ proof fn parts_appear(text: [u8], first: [u8], second: [u8], at: Int) {
   require appears_at(text, first + second, at)
   claim appears_at(text, first, at) and appears_at(text, second, at + first.size)
   claim text[at..at + first.size] == first
-
-  prove every k in 0..second.size { text[at + first.size + k] == second[k] } by {
-    prove (first + second)[first.size + k] == second[k]
-  }
 }
 
 // Takes apart `left + between + right`, where `between` is a few bytes.
@@ -18,9 +14,6 @@ proof fn three_parts_appear(spot: Spot, left: [u8], between: [u8], right: [u8]) 
   claim appears_at(spot.text, left, spot.at)
   claim appears_at(spot.text, between, spot.at + left.size)
   claim appears_at(spot.text, right, spot.at + left.size + between.size)
-
-  parts_appear(spot.text, left + between, right, spot.at)
-  parts_appear(spot.text, left, between, spot.at)
 }
 
 proof fn token_starts_here(text: [u8], at: Int) {
@@ -36,9 +29,6 @@ proof fn name_ends_as_it_does_alone(spot: Spot, name: [u8], from: Int) {
 
   if from < name.size {
     next = from + utf8_width(name[from])
-    prove next <= name.size
-    prove spot.text[spot.at + from] == name[from]
-    prove spot.text[spot.at + from..spot.at + next] == name[from..next]
     name_ends_as_it_does_alone(spot, name, next)
   }
 }
@@ -49,18 +39,12 @@ proof fn number_ends(text: [u8], at: Int, number: [u8]) {
   claim text.get(at) is some('0'..='9' | '.') and number.size > 0 and number[0] is '0'..='9' | '.'
   claim text.skip(at, ascii_set("0123456789.")) == at + number.size
   claim text[at..at + number.size] == number
-
-  notation.has_only_digits_and_a_point(number)
-  prove every i in at..at + number.size { text[i] is '0'..='9' | '.' } by {
-    prove text[at + (i - at)] == number[i - at]
-  }
 }
 
 pub proof fn number_is_an_atom(number: [u8], setting: Setting, value: Rational) {
   require unsigned_value(number) == value
   claim is_atom(number, setting, value, 0)
 
-  number_ends(number, 0, number)
   prove every spot: Spot {
     if spot.has(number) {
       spot.source(setting).atom(spot.at, setting.room)
@@ -88,9 +72,7 @@ pub proof fn quantity_is_an_atom(number: [u8], name: [u8], setting: Setting, amo
     }
   } by {
     start = spot.at + number.size
-    parts_appear(spot.text, number, name, spot.at)
     prove spot.text[start] == name[0]
-    prove spot.text[start..start + name.size] == name
     number_ends(spot.text, spot.at, number)
     name_ends_as_it_does_alone(Spot { text: spot.text, at: start }, name, 0)
     if setting.units.named(name) is some(unit) and unit.value_name is some(value_name) {
@@ -108,8 +90,6 @@ pub proof fn atom_is_a_product(atom: [u8], setting: Setting, value: Rational, di
       spot.source(setting).signed(spot.at, setting.room)
         == Reading { meaning: plain(value, dimension), next: spot.after(atom) }
     }
-  } by {
-    prove spot.text[spot.at] == atom[0]
   }
 }
 
@@ -132,10 +112,7 @@ pub proof fn negated_atom_is_a_product(
   } by {
     rest = Spot { text: spot.text, at: spot.at + 1 }
     parts_appear(spot.text, "-", atom, spot.at)
-    prove rest.has(atom) and spot.text[spot.at] == '-' and spot.text[rest.at] == atom[0]
     token_starts_here(spot.text, rest.at)
-    prove rest.source(setting).atom(rest.at, setting.room)
-      == Reading { meaning: plain(value, dimension), next: rest.after(atom) }
   }
 }
 
@@ -150,13 +127,10 @@ proof fn operator_is_between(spot: Spot, left: [u8], operator: u8, right: [u8]) 
   claim spot.after(left) == rest.at - 2 and spot.text[rest.at - 2] == operator
   claim token_at(spot.text, rest.at - 1) == rest.at and spot.text[rest.at] == right[0]
 
-  three_parts_appear(spot, left, [' ', operator, ' '], right)
   prove spot.text[rest.at - 3] == ' '
     and spot.text[rest.at - 2] == operator
     and spot.text[rest.at - 1] == ' '
-  prove spot.text[rest.at] == right[0]
   token_starts_here(spot.text, rest.at - 2)
-  token_starts_here(spot.text, rest.at)
 }
 
 pub proof fn one_more_factor(
@@ -252,7 +226,6 @@ pub proof fn one_more_term(
   } by {
     (source, rest) = (spot.source(setting), Spot { text: spot.text, at: spot.at + sum.size + 3 })
     operator_is_between(spot, sum, operator, product)
-    prove spot.has_all_of(sum)
     left = Reading { meaning: plain(x, dimension), next: spot.after(sum) }
     prove source.sum(spot.at, setting.room) == source.more_terms(left, setting.room)
     product_ends(rest, product, setting, y, dimension)
@@ -293,10 +266,6 @@ pub proof fn group_is_an_atom(sum: [u8], setting: Setting, value: Rational, dime
         == Reading { meaning: plain(value, dimension), next: spot.after(piece) }
     }
   } by {
-    three_parts_appear(spot, "(", sum, ")")
-    prove spot.text[spot.at] == '(' and spot.text[spot.at + 1 + sum.size] == ')'
-    prove name_end(spot.text, spot.at) == spot.at
-    prove only_groups(spot.text[spot.at..spot.at])
     token_starts_here(spot.text, spot.at)
     sum_ends(Spot { text: spot.text, at: spot.at + 1 }, sum, setting.inner(), value, dimension)
   }
@@ -308,10 +277,7 @@ proof fn function_name_ends(text: [u8], at: Int, name: [u8]) {
   decreases name.size
   claim name_end(text, at) == at + name.size
 
-  if name.size > 0 {
-    parts_appear(text, name[..1], name[1..], at)
-    function_name_ends(text, at + 1, name[1..])
-  }
+  if name.size > 0 { function_name_ends(text, at + 1, name[1..]) }
 }
 
 pub proof fn first_argument(
@@ -328,9 +294,6 @@ pub proof fn first_argument(
   spec piece = name + "(" + sum
   claim is_open_call(piece, setting, function, [value], dimension)
 
-  prove name.size > 0 and name[0] is 'c' | 'm' and not only_groups(name)
-  prove every byte in name { 'a' <= byte <= 'z' }
-  prove [value].map(each_value => plain(each_value, dimension)) == [plain(value, dimension)]
   prove every spot: Spot {
     if spot.has(piece) and spot.text.get(spot.at + piece.size) is some(',' | ')') {
       spot.source(setting).atom(spot.at, setting.room) == spot.source(setting).more_arguments(
@@ -343,9 +306,6 @@ pub proof fn first_argument(
     }
   } by {
     open = spot.at + name.size
-    three_parts_appear(spot, name, "(", sum)
-    prove spot.text[open] == '(' and spot.text[spot.at] == name[0]
-    prove spot.text[spot.at..open] == name
     function_name_ends(spot.text, spot.at, name)
     token_starts_here(spot.text, open)
     sum_ends(Spot { text: spot.text, at: open + 1 }, sum, setting.inner(), value, dimension)
@@ -370,7 +330,6 @@ pub proof fn one_more_argument(
   arguments = values.map(earlier => plain(earlier, dimension))
   prove (values + [value]).map(each_value => plain(each_value, dimension))
     == arguments + [plain(value, dimension)]
-  prove setting.room > 0 and values.size > 0 and starts_a_token(sum)
   prove every spot: Spot {
     if spot.has(piece) and spot.text.get(spot.at + piece.size) is some(',' | ')') {
       spot.source(setting).atom(spot.at, setting.room) == spot.source(setting).more_arguments(
@@ -384,10 +343,6 @@ pub proof fn one_more_argument(
   } by {
     comma = spot.at + call.size
     three_parts_appear(spot, call, ", ", sum)
-    prove spot.text[comma] == ',' and spot.text[comma + 1] == ' ' and spot.text[comma + 2] == sum[0]
-    prove spot.has(call)
-    prove spot.source(setting).atom(spot.at, setting.room)
-      == spot.source(setting).more_arguments(function, spot.at, arguments, comma, setting.room - 1)
     token_starts_here(spot.text, comma + 2)
     sum_ends(Spot { text: spot.text, at: comma + 2 }, sum, setting.inner(), value, dimension)
   }
@@ -408,7 +363,6 @@ pub proof fn call_is_an_atom(
 
   arguments = values.map(each_value => plain(each_value, dimension))
   prove arguments.map(argument => argument.value) == values
-  prove setting.room > 0 and values.size > 0
   prove every spot: Spot {
     if spot.has(piece) {
       spot.source(setting).atom(spot.at, setting.room)
@@ -416,17 +370,12 @@ pub proof fn call_is_an_atom(
     }
   } by {
     close = spot.at + call.size
-    parts_appear(spot.text, call, ")", spot.at)
-    prove spot.text[close] == ')' and spot.has(call)
     prove spot.source(setting).atom(spot.at, setting.room)
       == spot.source(setting).more_arguments(function, spot.at, arguments, close, setting.room - 1)
-    prove called(function, spot.at, arguments) == plain(value, dimension)
   }
 }
 
 pub proof fn atom_alone(atom: [u8], setting: Setting, value: Rational, dimension: Int) {
   require is_atom(atom, setting, value, dimension)
   claim alone(atom, setting) == plain(value, dimension)
-
-  prove Spot { text: atom, at: 0 }.has(atom)
 }

@@ -63,16 +63,12 @@ pub proof fn two_stages_end_as_one_does(
   }
 
   if formula.supply_all(both) returns together {
-    prove agrees(together.supplied, together.supplied)
     prove agrees(together.supplied, first) and agrees(together.supplied, second)
     prove together.sum.terms.size == 0 and together.divisors.size == 0 by {
       an_unknown_has_a_name(together)
     }
 
     prove has_result(formula.original, together.supplied)
-    if formula.supply_all(first) returns halfway {
-      prove agrees(together.supplied, halfway.supplied)
-    }
   }
 
   if formula.supply_all(first) returns halfway and halfway.supply_all(second) returns staged {
@@ -84,11 +80,6 @@ pub proof fn two_stages_end_as_one_does(
 
     prove staged.sum.terms.size == 0 and staged.divisors.size == 0 by {
       an_unknown_has_a_name(staged)
-    }
-
-    prove has_result(formula.original, staged.supplied)
-    if formula.supply_all(both) returns together {
-      prove agrees(staged.supplied, together.supplied)
     }
   }
 }
