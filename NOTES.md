@@ -23,6 +23,9 @@
 - Numbers have no exponents, and `5.` isn't one. Spaces around `+` and `-` are optional.
 - A value that a formula doesn't need is accepted. One that's supplied twice has to be the same.
 - A syntax error is reported before a mismatch, and a mismatch before a division by zero.
+- A `min` that a supplied value leaves directly inside another `min` is shown merged with it, and so
+  is a `max` in a `max`. If that makes something cancel, its values are still needed, so that what's
+  needed doesn't depend on the order of the values.
 - If several divisors are zero, which one is reported may depend on the order of the values.
 - A formula is shown in the base unit and in the first unit that was declared for each value, with
   positive terms first. An amount that has no exact decimal is shown as a division, as in `100% / 3`.

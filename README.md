@@ -65,25 +65,43 @@ takes about a second. But exact numbers grow in a long chain such as `1.1 * 1.1 
 quadratic time, so limit the size of text that strangers send.
 
 ## What's proved
-These start from the tree that the parser makes of your text, and hold for every formula and context,
-in calls that return.
-- Simplifying and supplying values never change the result, in any context in which the original
-  has one.
+These hold for every text, set of units and context, in calls that return. "The original" is your
+text as a plain calculator works it out, from left to right. That calculator is reading.stet.
+- A unit has the size or share that you declared. A new, well-spelled name with a size above 0 is
+  accepted, and a unit that's refused changes nothing.
+- Text that breaks the grammar, uses an unknown unit or nests too deeply is refused.
+- A formula that adds, subtracts or compares different dimensions, such as a length and a plain
+  number, is refused with the offset of the first operator or function that does so. One of the
+  right kind that makes sense is accepted if any context gives it a result.
+- Simplifying and supplying values never change the result, in any context in which the original has
+  one.
 - A result that you're given is exactly the original's, whatever the values that you didn't supply
   are. A division by zero is only reported if the original has no result for any of them.
-- If the same values give an answer both in stages and together, it's the same number. If one way
-  gives an answer, the other doesn't report a division by zero.
-- A formula that adds, subtracts or compares different dimensions, such as a length and a plain
-  number, is refused at an operator or function that does so. One of the right kind that makes
-  sense is accepted if any context gives it a result.
-- Adding, subtracting, multiplying and dividing Ratios is exact. That relies on common factors
-  dividing evenly, which is checked on every call.
+- `value()` is none exactly while `needs()` lists something. Supplying never adds to that list, and
+  takes off what you supplied, so those values give a result unless they're refused.
+- If you supply all that a formula needs, stages and one go both give the same number, or are both
+  refused. With fewer values, they never give different numbers, and if one way gives an answer, the
+  other doesn't report a division by zero.
+- A value is refused as already supplied exactly when it's a different number.
+- In any context in which a formula has a result, the text that's shown parses with the same units
+  and kind, and has that result.
+- Parsing, supplying, showing, `needs()` and `value()` don't panic, with three exceptions that are
+  checked as they run: the stack could run out, a dimension could overflow an Int, and the common
+  factor that the `big` library finds has to divide evenly.
+- Adding, subtracting, multiplying, dividing and comparing Ratios is exact, given that last check.
+  So are reading a decimal and writing one.
 
 ## What's only tested
-- Reading text into that tree, with its units and its operators' offsets, and showing a formula as text.
-- That supplying everything in `needs()` is enough for a result, and that like terms are collected.
-- Where a division by zero or the wrong kind of result is reported.
-- That Ratios are in lowest terms, so that `==` compares their values, and their conversions.
-- That no input makes a call panic or run forever.
+- That with only some of the values, stages and one go leave the same text and the same needs.
+- How far a formula is simplified, such as that like terms are collected, and how its text is laid
+  out.
+- Where a syntax error, a division by zero or the wrong kind of result is reported, and the
+  messages.
+- Which characters count as letters in a name. The calculator uses the package's own test for that.
+- That Ratios are in lowest terms, so that `==` compares their values. No result depends on it, but
+  collecting like terms does, and so does your own use of `==`. `compare` is proved.
+- Rounding a Ratio, converting one to or from a float, and showing one as a fraction.
+- That 100 levels of nesting fit on the stack, and that every call ends.
 
-tests/model.tests tries random formulas against plain evaluation, and test/large.stet very large ones.
+tests/model.tests tries random formulas against plain evaluation, tests/stages.tests supplies some
+of their values in different ways, and test/large.stet tries very large ones.

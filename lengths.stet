@@ -85,6 +85,7 @@ pub Formula is Shown {
 
     claim never panics except [ratio.without, "deep recursion", "deep values"]
 
+    // Supplying values leaves a min inside a min closed, so that's opened up here.
     if @supplied.is_empty() { return printing.formula_text(@sum, @kind.dimension, @units) }
     printing.formula_text(substitute(@sum, Map(), :opened), @kind.dimension, @units)
   }
