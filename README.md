@@ -66,7 +66,7 @@ quadratic time, so limit the size of text that strangers send.
 
 ## What's proved
 These hold for every text, set of units and context, in calls that return. "The original" is your
-text as a plain calculator works it out, from left to right. That calculator is reading.stet.
+text as a plain calculator works it out. That calculator is reading.stet.
 - A unit has the size or share that you declared. A new, well-spelled name with a size above 0 is
   accepted, and a unit that's refused changes nothing.
 - Text that breaks the grammar, uses an unknown unit or nests too deeply is refused.
