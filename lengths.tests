@@ -101,6 +101,13 @@ test "a call that a value leaves bare is shown opened up" {
   expect "{length("min(min(1em, 5px) + 1vh, 3px)").supply("height", Ratio(0))}" == "min(1em, 3px)"
 }
 
+test "a term that always divides by zero isn't left out of what's shown" {
+  formula = length("5px + 1px * 1px / (min(min(1em, 1%) + 1vh, 3px) - min(1em, 1%, 3px))")
+  shown = "{formula.supply("height", Ratio(0))}"
+  expect shown == "5px - 1px * 1px / (min(1em, 1%, 3px) - min(min(1em, 1%), 3px))"
+  expect length(shown) fails FormulaError { offset: 16, problem: :division_by_zero }
+}
+
 test "a value is the same however it was made" {
   formula = length("50% + 1em").supply("width", Ratio(1, 2))
   same = each(Ratio(-3, -6), Ratio(1, 6).plus(Ratio(1, 3)), Ratio(2, 3).times(Ratio(3, 4)))
