@@ -62,3 +62,29 @@ test "some of the values leave the same formula, in stages or together" (seed: u
     }
   }
 }
+
+// Returns the result of a formula's text, or none if it's refused for dividing by zero.
+fn result_of(text: Str, units: Units, values: Map<Text, Ratio>) -> Ratio? {
+  parse(text, units).supply_all(values).value() catch FormulaError {
+    problem: :division_by_zero,
+    ..,
+  } {
+    none
+  }
+}
+
+// The divisor is a formula less itself with one value written in, so that value makes it zero.
+// Nothing around it can cancel it.
+test "a formula that a value leaves with no result isn't shown as one that has one" (seed: u64) {
+  var units = Units.new("px"), rng = random.new(seed)
+  for name in names { units.add_deferred(name, name) }
+
+  for _ in 0..20 {
+    values = Map.of(names, name => (name, Ratio(rng.below(3) - 1)))
+    (part, name) = (formula_text(edit rng), pick(edit rng, names))
+    quotient = "1px * 1px / ({part} - {part.replace("1{name}", "{values[name]}px")})"
+    text = pick(edit rng, ["5px + #", "max(1a, #)", "1px * 1px / (1b + #)"]).replace("#", quotient)
+    formula = parse(text, units).supply(name, values[name]) catch FormulaError(_) { continue }
+    expect result_of("{formula}", units, values) is none
+  }
+}
