@@ -15,7 +15,8 @@
 3. I get the same answer whether I supply the context's values in stages or together.
 4. My result is exact. Nothing is rounded, and nothing overflows.
 5. Once I've supplied what a formula says that it needs, I get its result, unless it divides by zero.
-6. The simplified formula that I'm shown can be parsed again, and means the same.
+6. The simplified formula that I'm shown means the same when it's parsed again. It's only refused if
+   my formula can never have a result.
 
 ## Other rules
 - A unit's name has only letters and `%`, and case matters. It follows its number with no space.
@@ -25,7 +26,8 @@
 - A syntax error is reported before a mismatch, and a mismatch before a division by zero.
 - A `min` that a supplied value leaves directly inside another `min` is shown merged with it, and so
   is a `max` in a `max`. If that makes something cancel, its values are still needed, so that what's
-  needed doesn't depend on the order of the values.
+  needed doesn't depend on the order of the values. If it makes a divisor zero, the formula is shown
+  unmerged, and parsing that text reports the division by zero.
 - If several divisors are zero, which one is reported may depend on the order of the values.
 - A formula is shown in the base unit and in the first unit that was declared for each value, with
   positive terms first. An amount that has no exact decimal is shown as a division, as in `100% / 3`.

@@ -41,7 +41,7 @@ demo/main.stet is a longer example.
 | `units.add_fixed(name, size)` | Declares a unit of `size` base units. |
 | `units.add_deferred(name, value_name, share)` | Declares a unit that's `share` times a context value. The share is 1 if it's left out. |
 | `parse(text, units)` | Returns a simplified `Formula` for a length. For a plain number, such as `100% / 1em`, pass `:number` too. |
-| `"{formula}"` | Shows it as text that `parse` accepts. |
+| `"{formula}"` | Shows it as text that `parse` reads back. If it can never have a result, `parse` may refuse that text for dividing by zero. |
 | `formula.needs()` | Lists the context values that it still needs, sorted by name. |
 | `formula.supply(name, value)`, `formula.supply_all(map)` | Returns a new formula with those values worked in. Keep the old one to try other values, since a value that's been supplied can't be changed. |
 | `formula.value()` | Returns the exact result, or none while it needs values. |

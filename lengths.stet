@@ -72,7 +72,8 @@ pub type Formula {
   // It's nested no more deeply than `parse` allows.
   claim @sum.fits(errors.max_nesting)
 
-// Shows the simplified formula, as text that `parse` accepts.
+// Shows the simplified formula, as text that `parse` reads back. If the formula can never have a
+// result, `parse` may refuse that text for dividing by zero.
 pub Formula is Shown {
   fn text(self) -> Text {
     // Read by a plain calculator, it's of the right kind, and has the original's result.
@@ -85,9 +86,12 @@ pub Formula is Shown {
 
     claim never panics except [ratio.without, "deep recursion", "deep values"]
 
-    // Supplying values leaves a min inside a min closed, so that's opened up here.
     if @supplied.is_empty() { return printing.formula_text(@sum, @kind.dimension, @units) }
-    printing.formula_text(substitute(@sum, Map(), :opened), @kind.dimension, @units)
+
+    // Supplying values leaves a min inside a min closed, so that's opened up here. If that makes a
+    // divisor zero, the formula has no simpler form, and is shown as it is.
+    shown = substitute(@sum, Map(), :opened) catch _ { @sum }
+    printing.formula_text(shown, @kind.dimension, @units)
   }
 }
 

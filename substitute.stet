@@ -1,7 +1,7 @@
 // Puts values from the context into a simplified formula, and simplifies it again.
 
 import ./algebra { Base, Sum, Term, product_of, sum_of }
-import ./errors { FormulaError }
+import ./errors { FormulaError, refusal }
 import ./extremes { NestedCalls, call_of }
 import ./meaning { Context, agrees }
 import ./ratio { Ratio }
@@ -37,18 +37,20 @@ pub fn remaining_divisors(divisors: [Divisor], values: Values) -> List<Divisor> 
   remaining
 }
 
-pub fn substitute(sum: Sum, values: Values, nested_calls: NestedCalls) -> Sum {
+// Fails if something that the sum divides by becomes zero. A sum doesn't know where its operators
+// were, so to have the error point at one, call `remaining_divisors` first.
+pub fn substitute(sum: Sum, values: Values, nested_calls: NestedCalls) -> Sum fails FormulaError {
   claim every name: Text {
-    if values.has(name) or sum.lacks(name) { result.lacks(name) }
+    if succeeds and (values.has(name) or sum.lacks(name)) { result.lacks(name) }
   }
 
   claim every room: Int {
-    if sum.fits(room) { result.fits(room) }
+    if succeeds and sum.fits(room) { result.fits(room) }
   }
 
   claim every context: Context {
     if agrees(context, values) and sum.is_defined(context) {
-      result.equals(sum.value_in(context), context)
+      succeeds and result.equals(sum.value_in(context), context)
     }
   }
 
@@ -67,18 +69,19 @@ pub fn substitute(sum: Sum, values: Values, nested_calls: NestedCalls) -> Sum {
   sum_of(parts)
 }
 
-fn substitute_in_term(term: Term, values: Values, nested_calls: NestedCalls) -> Sum {
+fn substitute_in_term(term: Term, values: Values, nested_calls: NestedCalls) -> Sum
+    fails FormulaError {
   claim every name: Text {
-    if values.has(name) or term.lacks(name) { result.lacks(name) }
+    if succeeds and (values.has(name) or term.lacks(name)) { result.lacks(name) }
   }
 
   claim every room: Int {
-    if term.fits(room) { result.fits(room) }
+    if succeeds and term.fits(room) { result.fits(room) }
   }
 
   claim every context: Context {
     if agrees(context, values) and term.is_defined(context) {
-      result.equals(term.value_in(context), context)
+      succeeds and result.equals(term.value_in(context), context)
     }
   }
 
@@ -99,11 +102,7 @@ fn substitute_in_term(term: Term, values: Values, nested_calls: NestedCalls) -> 
     }
 
     part = substitute_in_base(factor.base, values, nested_calls).into_term()
-
-    // The divisors are checked first, and should have refused this. That isn't proved, but nothing
-    // relies on it: the formula then has no result in any context, so they'll never allow an
-    // answer.
-    if factor.is_inverse and part.coefficient.is_zero() { return Sum.of_constant(part.coefficient) }
+    if factor.is_inverse and part.coefficient.is_zero() { fail refusal(0, :division_by_zero) }
     parts.push(if factor.is_inverse { part.reciprocal() } else { part })
   }
 
@@ -115,19 +114,20 @@ fn substitute_in_term(term: Term, values: Values, nested_calls: NestedCalls) -> 
   product_of(parts)
 }
 
-fn substitute_in_base(base: Base, values: Values, nested_calls: NestedCalls) -> Sum {
+fn substitute_in_base(base: Base, values: Values, nested_calls: NestedCalls) -> Sum
+    fails FormulaError {
   proved require base.is_unknown()
   claim every name: Text {
-    if values.has(name) or base.lacks(name) { result.lacks(name) }
+    if succeeds and (values.has(name) or base.lacks(name)) { result.lacks(name) }
   }
 
   claim every room: Int {
-    if base.fits(room) { result.fits_as_factor(room) }
+    if succeeds and base.fits(room) { result.fits_as_factor(room) }
   }
 
   claim every context: Context {
     if agrees(context, values) and base.is_defined(context) {
-      result.equals(base.value_in(context), context)
+      succeeds and result.equals(base.value_in(context), context)
     }
   }
 

@@ -83,7 +83,7 @@ test "a formula that a value leaves with no result isn't shown as one that has o
     values = Map.of(names, name => (name, Ratio(rng.below(3) - 1)))
     (part, name) = (formula_text(edit rng), pick(edit rng, names))
     quotient = "1px * 1px / ({part} - {part.replace("1{name}", "{values[name]}px")})"
-    text = pick(edit rng, ["5px + #", "max(1a, #)", "1px * 1px / (1b + #)"]).replace("#", quotient)
+    text = pick(edit rng, ["5px + #", "max(1a, #)", "1px * 1px / (2px + #)"]).replace("#", quotient)
     formula = parse(text, units).supply(name, values[name]) catch FormulaError(_) { continue }
     expect result_of("{formula}", units, values) is none
   }
