@@ -8,6 +8,12 @@
   in its divisors, even when its simplified text no longer shows them.
 - **May a context value be negative?** SPEC.md doesn't say, so it may. That's why `min(1em, 2em)`
   isn't simplified to `1em`.
+- **May a formula need a value that can't affect it?** It does where simplifying can't see that.
+  `min(max(1em, 5px), 3px)` is always 3px, but needs the font size. With a height of 0,
+  `min(min(1em, 1%) + 1vh, 3px) - min(1em, 1%, 3px)` is even shown as `0px`, but has no value until
+  the other two come. Answering that one early would make what's needed depend on the values' order.
+- **Should the size of a formula's numbers be limited?** It isn't, since results are exact. So 65 KB
+  of hostile text can take 10 seconds (README.md), and the caller has to limit what it accepts.
 
 ## Rules that must always hold
 1. Simplifying never changes my result, in any context in which my formula has one.
@@ -19,7 +25,8 @@
    my formula can never have a result.
 
 ## Other rules
-- A unit's name has only letters and `%`, and case matters. It follows its number with no space.
+- A unit's name has only letters and `%`, and case matters. It follows its number with no space. A
+  combining accent or vowel sign isn't a letter, so a name such as `सेमी` is refused.
 - A unit's size has to be more than 0, and a name can be declared only once.
 - Numbers have no exponents, and `5.` isn't one. Spaces around `+` and `-` are optional.
 - A value that a formula doesn't need is accepted. One that's supplied twice has to be the same.

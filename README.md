@@ -61,8 +61,12 @@ number. Anything can be multiplied or divided, as in `8px * (100% - 320px) / 800
 whole formula is of the kind that you asked for.
 
 Parentheses and calls can be nested 100 deep. Length isn't limited, and a megabyte of ordinary terms
-takes about a second. But exact numbers grow in a long chain such as `1.1 * 1.1 * …`, which takes
-quadratic time, so limit the size of text that strangers send.
+takes about a second. But limit the size of text that strangers send, since some shapes cost far
+more:
+- Exact numbers grow in a long chain such as `1.1 * 1.1 * …`, which takes quadratic time.
+- A long sum times a very long decimal takes cubic time. 65 KB of that takes about 10 seconds to
+  supply or to show, and is shown as 60 MB.
+- Supplying values works through a divisor again for each divisor that it's inside.
 
 ## What's proved
 These hold for every text, set of units and context, in calls that return. "The original" is your
@@ -95,12 +99,14 @@ text as a plain calculator works it out. That calculator is reading.stet.
 - That with only some of the values, stages and one go leave the same text and the same needs.
 - How far a formula is simplified, such as that like terms are collected, and how its text is laid
   out.
+- What the text that's shown means where the original divides by zero. If the divisor has cancelled,
+  that text has a result there, as `2` does for `2em / 1em`.
 - Where a syntax error, a division by zero or the wrong kind of result is reported, and the
   messages.
 - Which characters count as letters in a name. The calculator uses the package's own test for that.
 - That Ratios are in lowest terms, so that `==` compares their values. No result depends on it, but
   collecting like terms does, and so does your own use of `==`. `compare` is proved.
-- Rounding a Ratio, converting one to or from a float, and showing one as a fraction.
+- Rounding a Ratio, converting one to or from a float, and when and how one is shown as a fraction.
 - That 100 levels of nesting fit on the stack, and that every call ends.
 
 tests/model.tests tries random formulas against plain evaluation, tests/stages.tests supplies some
