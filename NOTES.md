@@ -1,19 +1,10 @@
 # Notes
 
 ## Open questions
-- **May a divisor be forgotten once it has cancelled?** `2em / 1em` simplifies to `2`, but the
-  original has no result if the font size is 0. SPEC.md lets the simplified formula have one there.
-  But then `1em / 1% * 1px` would give 0 when a font size of 0 comes first, and a division by zero
-  when a width of 0 comes with it. To keep stages and one go alike, a formula still needs the values
-  in its divisors, even when its simplified text no longer shows them.
-- **May a context value be negative?** SPEC.md doesn't say, so it may. That's why `min(1em, 2em)`
-  isn't simplified to `1em`.
-- **May a formula need a value that can't affect it?** It does where simplifying can't see that.
-  `min(max(1em, 5px), 3px)` is always 3px, but needs the font size. With a height of 0,
-  `min(min(1em, 1%) + 1vh, 3px) - min(1em, 1%, 3px)` is even shown as `0px`, but has no value until
-  the other two come. Answering that one early would make what's needed depend on the values' order.
-- **Should the size of a formula's numbers be limited?** It isn't, since results are exact. So 65 KB
-  of hostile text can take 10 seconds (README.md), and the caller has to limit what it accepts.
+- **Is a setting at fault if it's over a limit, and also uses one that's wrong in another way?** It
+  is, if nothing that it uses is over a limit too. A sheet is measured before any of it is worked
+  out, so that size is refused promptly. So a setting that's too large or too deep is reported before
+  a mismatch or a division by zero, even one in a setting that it uses.
 
 ## Rules that must always hold
 1. Simplifying never changes my result, in any context in which my formula has one.
@@ -23,12 +14,22 @@
 5. Once I've supplied what a formula says that it needs, I get its result, unless it divides by zero.
 6. The simplified formula that I'm shown means the same when it's parsed again. It's only refused if
    my formula can never have a result.
+7. A setting has exactly the result of its written-out text, in every context, and none where that
+   has none, however the list is ordered.
+8. I get the same answer whether I supply values to the sheet, to the formula that I take out, or
+   some to each.
 
 ## Other rules
 - A unit's name has only letters and `%`, and case matters. It follows its number with no space. A
   combining accent or vowel sign isn't a letter, so a name such as `सेमी` is refused.
 - A unit's size has to be more than 0, and a name can be declared only once.
 - Numbers have no exponents, and `5.` isn't one. Spaces around `+` and `-` are optional.
+- Numbers have no size limit, and a context value may be negative. That's why `min(1em, 2em)` isn't
+  simplified to `1em`.
+- A formula still needs the values in a divisor that has cancelled. `2em / 1em` is shown as `2`, but
+  needs the font size, and divides by zero if that's 0.
+- A formula may need a value that can't affect it, where simplifying can't see that.
+  `min(max(1em, 5px), 3px)` is always 3px, but needs the font size.
 - A value that a formula doesn't need is accepted. One that's supplied twice has to be the same.
 - A syntax error is reported before a mismatch, and a mismatch before a division by zero.
 - A `min` that a supplied value leaves directly inside another `min` is shown merged with it, and so
@@ -39,3 +40,12 @@
 - A formula is shown in the base unit and in the first unit that was declared for each value, with
   positive terms first. An amount that has no exact decimal is shown as a division, as in `100% / 3`.
 - Products of sums aren't multiplied out, so two formulas that are equal may be shown differently.
+- A reference may have spaces between `var` and `(`, as any call may. They're part of what's replaced
+  when it's written out. It has no fallback, so `var(--a, 1px)` is a syntax error.
+- A sheet's faults are looked for in this order: bad or repeated names, then syntax errors and
+  missing names, then circles, then nesting and size, then dimensions and divisions by zero.
+- A setting that divides by zero before any value is supplied, as parsing would find of its
+  written-out text, has the whole sheet refused. One that a value makes do so only fails when it, or
+  something that uses it, is taken out or parsed.
+- A formula that comes from a sheet has had all of the sheet's values, even those that it doesn't
+  need, so it refuses a different one for any of them.
