@@ -28,6 +28,13 @@ pub fn check(expression: Expression, kind: Kind) fails FormulaError {
   }
 }
 
+// Checks a formula that may be of either kind, and returns the one that it is.
+pub fn kind_of(expression: Expression) -> Kind fails FormulaError {
+  found = dimension_of(expression)
+  Kind.all.first_where(kind => kind.dimension == found)
+    else fail refusal(cause_of_dimension(expression) else 0, :neither_kind(found))
+}
+
 fn dimension_of(expression: Expression) -> Dimension fails FormulaError {
   claim if makes_sense(expression) {
     succeeds and result == power(expression)
@@ -45,6 +52,7 @@ fn dimension_of(expression: Expression) -> Dimension fails FormulaError {
   match expression {
     :number(_) => 0
     :fixed(_) | :deferred(_, _) => 1
+    :reference(reference) => reference.definition.kind.dimension
     :sum(operands) => {
       spec parts = operands.map(operand => as_compared(operand.offset, operand.expression))
       proof later_parts_do_not_matter(parts, 0)
@@ -92,7 +100,7 @@ fn dimension_of(expression: Expression) -> Dimension fails FormulaError {
 // Finds the last * or / that made a new dimension, as opposed to scaling by a plain number.
 fn cause_of_dimension(expression: Expression) -> Size? fails FormulaError {
   match expression {
-    :number(_) | :fixed(_) | :deferred(_, _) => none
+    :number(_) | :fixed(_) | :deferred(_, _) | :reference(_) => none
     :sum(operands) => cause_of_dimension(operands[0].expression)
     :call(call) => cause_of_dimension(call.arguments[0])
     :product(operands) => cause_in_product(operands)
@@ -123,6 +131,7 @@ pub spec fn power(expression: Expression) -> Int {
   match expression {
     :number(_) => 0
     :fixed(_) | :deferred(_, _) => 1
+    :reference(reference) => reference.definition.kind.dimension
     :sum(operands) => power(operands[0].expression)
     :product(operands) => operands.sum(operand => power_in_product(operand))
     :call(call) => power(call.arguments[0])
@@ -136,7 +145,7 @@ pub spec fn power_in_product(operand: Operand) -> Int {
 // Only things of the same dimension are added, subtracted or compared.
 pub spec fn makes_sense(expression: Expression) -> Bool {
   match expression {
-    :number(_) | :fixed(_) | :deferred(_, _) => true
+    :number(_) | :fixed(_) | :deferred(_, _) | :reference(_) => true
     :sum(operands) => every operand in operands {
       makes_sense(operand.expression) and power(operand.expression) == power(expression)
     }
@@ -150,7 +159,7 @@ pub spec fn makes_sense(expression: Expression) -> Bool {
 // The error is at a + or - whose two sides differ, or at a function whose arguments do.
 pub spec fn points_at_mismatch(error: FormulaError, expression: Expression) -> Bool {
   match expression {
-    :number(_) | :fixed(_) | :deferred(_, _) => false
+    :number(_) | :fixed(_) | :deferred(_, _) | :reference(_) => false
     :sum(operands) => any at in 0..operands.size {
       points_at_mismatch(error, operands[at].expression)
         or (at > 0
@@ -175,7 +184,7 @@ pub spec fn points_at_mismatch(error: FormulaError, expression: Expression) -> B
 // The offset of the first operator or function whose operands differ, working from left to right.
 pub spec fn first_mismatch(expression: Expression) -> Int? {
   match expression {
-    :number(_) | :fixed(_) | :deferred(_, _) => none
+    :number(_) | :fixed(_) | :deferred(_, _) | :reference(_) => none
     :sum(operands) =>
       first_mismatch_among(operands.map(operand => as_compared(operand.offset, operand.expression)))
     :product(operands) =>

@@ -1,7 +1,8 @@
 // Why a formula is refused.
 
-// `offset` counts bytes from the start of the formula's text.
-pub data FormulaError { offset: Size, problem: Problem }
+// `offset` counts bytes from the start of the formula's text. If that's the text of one of a
+// sheet's settings, `setting` is its name.
+pub data FormulaError { offset: Size, problem: Problem, setting: Text? = none }
 
 pub type Problem =
   | expected(Text)
@@ -16,6 +17,9 @@ pub type Problem =
   // The dimension that the caller asked for, and the one that the formula has.
   | wrong_kind(Dimension, Dimension)
   | division_by_zero
+  // The dimension of a setting that's neither a length nor a plain number.
+  | neither_kind(Dimension)
+  | unknown_setting(Text)
 
 // A power of length: 0 for a plain number, 1 for a length and 2 for an area.
 pub type Dimension = Int
@@ -24,7 +28,10 @@ pub type Dimension = Int
 pub const max_nesting = 100
 
 pub FormulaError is Shown {
-  fn text(self) -> Text { "at offset {@offset}: {@problem}" }
+  fn text(self) -> Text {
+    place = if @setting is some(name) { "in {name} at" } else { "at" }
+    "{place} offset {@offset}: {@problem}"
+  }
 }
 
 pub Problem is Shown {
@@ -39,6 +46,8 @@ pub Problem is Shown {
       :cannot_compare(first, other) => "can't compare {in_words(first)} with {in_words(other)}"
       :wrong_kind(wanted, found) => "expected {in_words(wanted)}, but this is {in_words(found)}"
       :division_by_zero => "division by zero"
+      :neither_kind(found) => "expected a length or a plain number, but this is {in_words(found)}"
+      :unknown_setting(name) => "there's no setting named {name}"
     }
   }
 }
@@ -54,4 +63,10 @@ fn in_words(dimension: Dimension) -> Text {
 
 internal fn refusal(offset: Size, take problem: Problem) -> FormulaError {
   FormulaError { offset, problem }
+}
+
+// Runs a step that works on one setting's text, and names that setting if the step is refused.
+internal fn in_setting<T: Owned>(name: Str, step: fn() -> T fails FormulaError) -> T
+    fails FormulaError {
+  step() catch error { fail FormulaError { ..error, setting: name } }
 }

@@ -23,14 +23,27 @@ test "a value that could cause a division by zero is needed" {
 }
 
 test "each kind of mistake is refused where it is" {
-  expect length("min(50% - 2, 300px)") fails FormulaError { offset: 8, problem: :cannot_add(1, 0) }
-  expect length("50% -") fails FormulaError { offset: 5, problem: :expected(_) }
-  expect length("12") fails FormulaError { offset: 0, problem: :wrong_kind(1, 0) }
-  expect length("1px / (2 - 2)") fails FormulaError { offset: 4, problem: :division_by_zero }
+  expect length("min(50% - 2, 300px)") fails FormulaError {
+    offset: 8,
+    problem: :cannot_add(1, 0),
+    setting: none,
+  }
+
+  expect length("50% -") fails FormulaError { offset: 5, problem: :expected(_), setting: none }
+  expect length("12") fails FormulaError { offset: 0, problem: :wrong_kind(1, 0), setting: none }
+  expect length("1px / (2 - 2)") fails FormulaError {
+    offset: 4,
+    problem: :division_by_zero,
+    setting: none,
+  }
 }
 
 test "a mismatch is reported even if a division by zero comes first" {
-  expect length("1px / 0 + 2") fails FormulaError { offset: 8, problem: :cannot_add(1, 0) }
+  expect length("1px / 0 + 2") fails FormulaError {
+    offset: 8,
+    problem: :cannot_add(1, 0),
+    setting: none,
+  }
 }
 
 fn values(pairs: [(Str, Int)]) -> Map<Text, Ratio> {
@@ -105,7 +118,7 @@ test "a term that always divides by zero isn't left out of what's shown" {
   formula = length("5px + 1px * 1px / (min(min(1em, 1%) + 1vh, 3px) - min(1em, 1%, 3px))")
   shown = "{formula.supply("height", Ratio(0))}"
   expect shown == "5px - 1px * 1px / (min(1em, 1%, 3px) - min(min(1em, 1%), 3px))"
-  expect length(shown) fails FormulaError { offset: 16, problem: :division_by_zero }
+  expect length(shown) fails FormulaError { offset: 16, problem: :division_by_zero, setting: none }
 }
 
 test "a value is the same however it was made" {
@@ -129,10 +142,12 @@ test "of two nested divisors, the one that's zero is reported" {
   expect formula.supply("font_size", Ratio(0)) fails FormulaError {
     offset: 22,
     problem: :division_by_zero,
+    setting: none,
   }
 
   expect formula.supply("width", Ratio(0)) fails FormulaError {
     offset: 10,
     problem: :division_by_zero,
+    setting: none,
   }
 }

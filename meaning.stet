@@ -26,6 +26,7 @@ pub spec fn has_result(expression: Expression, context: Context) -> Bool {
         and not (operand.is_inverse and result_of(operand.expression, context) == whole(0))
     }
     :call(call) => every argument in call.arguments { has_result(argument, context) }
+    :reference(reference) => reference.definition.has_result(context)
   }
 }
 
@@ -48,6 +49,7 @@ pub spec fn result_of(expression: Expression, context: Context) -> Rational {
     :product(operands) => fold(:multiply, operands.map(operand => as_multiplied(operand, context)))
     :call(call) =>
       applied(call.function, call.arguments.map(argument => result_of(argument, context)))
+    :reference(reference) => reference.definition.sum.value_in(context)
   }
 }
 

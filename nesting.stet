@@ -12,6 +12,7 @@ pub spec fn fits(expression: Expression, room: Int) -> Bool {
         and (is_tight(operand.expression) or (room > 0 and fits(operand.expression, room - 1)))
     }
     :call(call) => room > 0 and every argument in call.arguments { fits(argument, room - 1) }
+    :reference(reference) => reference.definition.sum.fits(room)
   }
 }
 
@@ -20,7 +21,7 @@ pub spec fn is_tight(expression: Expression) -> Bool {
   if expression is :sum(operands) {
     operands.size == 1 and is_tight(operands[0].expression)
   } else {
-    true
+    expression is not :reference(_)
   }
 }
 

@@ -48,6 +48,10 @@ pub fn simplify(expression: Expression, edit divisors: List<Divisor>) -> Sum fai
     :sum(operands) => sum_of(parts_to_add(operands, edit divisors))
     :product(operands) => product_of(parts_to_multiply(operands, edit divisors))
     :call(call) => call_of(call.function, arguments_of(call, edit divisors), :opened)
+    :reference(reference) => {
+      divisors.extend(reference.definition.divisors)
+      reference.definition.sum
+    }
   }
 }
 

@@ -48,6 +48,7 @@ test "a divisor that's always zero is refused at its operator" {
   expect simplified(each("1px / 0", "0px / (1em - 2ex)")) fails FormulaError {
     offset: 4,
     problem: :division_by_zero,
+    setting: none,
   }
 }
 

@@ -4,9 +4,12 @@
 //     product = signed { ("*" | "/") signed }
 //     signed  = { "+" | "-" } atom
 //     atom    = decimal [unit] | ["calc"] "(" sum ")" | function "(" sum { "," sum } ")"
+//
+// In a sheet, an atom may also be a reference: "var" "(" setting ")".
 
 part proofs/syntax
 
+import ./definitions { Definition, Scope, skip_setting_name }
 import ./dimensions {
   Part, as_compared, as_factor, first_mismatch, first_mismatch_among, power, power_in_product,
 }
@@ -30,6 +33,7 @@ pub type Expression =
   | sum(Chain)
   | product(Chain)
   | call(Call)
+  | reference(Reference)
 
 pub type Chain = List<Operand> where it.size > 0
 
@@ -39,6 +43,15 @@ pub data Operand { offset: Size, is_inverse: Bool, expression: Expression }
 
 pub data Call { offset: Size, function: Function, arguments: List<Expression> }
   where function.accepts(arguments.size)
+
+// It runs from `offset` to just after its ), and is inside `depth` levels of parentheses.
+pub data Reference {
+  offset: Size,
+  end: Size,
+  depth: Int,
+  name: Text,
+  definition: Frozen<Definition>,
+}
 
 pub type Function = min | max | clamp
 
@@ -53,7 +66,8 @@ const decimal_characters = ascii_set("0123456789.")
 
 const blanks = ascii_set(" \t\n\r\u{c}")
 
-pub fn parse(text: Str, units: Units) -> Expression fails FormulaError {
+pub fn parse(text: Str, units: Units, scope: Scope = Scope.without_sheet()) -> Expression
+    fails FormulaError {
   claim if succeeds { result.is_in(units) and fits(result, max_nesting) }
 
   // It accepts just the texts that the calculator does, and the tree means what the text does.
@@ -63,13 +77,14 @@ pub fn parse(text: Str, units: Units) -> Expression fails FormulaError {
   }
 
   var at = skip_blanks(text, 0)
-  expression = parse_sum(text, edit at, units, max_nesting)
+  expression = parse_sum(text, edit at, units, scope, max_nesting)
   if at < text.size { fail refusal(at, :expected("an operator")) }
   expression
 }
 
 // This and the functions below move `at` from the start of one token to the start of a later one.
-fn parse_sum(text: Str, edit at: Size, units: Units, room: Room) -> Expression fails FormulaError {
+fn parse_sum(text: Str, edit at: Size, units: Units, scope: Scope, room: Room) -> Expression
+    fails FormulaError {
   require at <= text.size
   decreases (room, 3)
   proved require text.is_boundary(at)
@@ -83,7 +98,7 @@ fn parse_sum(text: Str, edit at: Size, units: Units, room: Room) -> Expression f
   start = at
 
   // allow(deep-input): each level takes one from `room`
-  first = parse_product(text, edit at, units, room)
+  first = parse_product(text, edit at, units, scope, room)
   var operands: List<Operand> = [Operand { offset: start, is_inverse: false, expression: first }]
   proof lone_operand(operands[0])
   while text.get(at) is some('+' | '-') {
@@ -95,7 +110,7 @@ fn parse_sum(text: Str, edit at: Size, units: Units, room: Room) -> Expression f
 
     offset = at
     at = skip_blanks(text, at + 1)
-    expression = parse_product(text, edit at, units, room)
+    expression = parse_product(text, edit at, units, scope, room)
     operand = Operand { offset, is_inverse: text[offset] == '-', expression }
     proof one_more_term(operands, operand)
     operands.push(operand)
@@ -105,7 +120,7 @@ fn parse_sum(text: Str, edit at: Size, units: Units, room: Room) -> Expression f
   if operands.size == 1 { operands.remove(0).expression } else { :sum(operands) }
 }
 
-fn parse_product(text: Str, edit at: Size, units: Units, room: Room) -> Expression
+fn parse_product(text: Str, edit at: Size, units: Units, scope: Scope, room: Room) -> Expression
     fails FormulaError {
   require at <= text.size
   decreases (room, 2)
@@ -118,7 +133,7 @@ fn parse_product(text: Str, edit at: Size, units: Units, room: Room) -> Expressi
   }
 
   start = at
-  first = parse_signed(text, edit at, units, room)
+  first = parse_signed(text, edit at, units, scope, room)
   var operands: List<Operand> = [Operand { offset: start, is_inverse: false, expression: first }]
   proof lone_operand(operands[0])
   while text.get(at) is some('*' | '/') {
@@ -132,7 +147,7 @@ fn parse_product(text: Str, edit at: Size, units: Units, room: Room) -> Expressi
 
     offset = at
     at = skip_blanks(text, at + 1)
-    expression = parse_signed(text, edit at, units, room)
+    expression = parse_signed(text, edit at, units, scope, room)
     operand = Operand { offset, is_inverse: text[offset] == '/', expression }
     proof one_more_factor(operands, operand)
     operands.push(operand)
@@ -142,7 +157,7 @@ fn parse_product(text: Str, edit at: Size, units: Units, room: Room) -> Expressi
   if operands.size == 1 { operands.remove(0).expression } else { :product(operands) }
 }
 
-fn parse_signed(text: Str, edit at: Size, units: Units, room: Room) -> Expression
+fn parse_signed(text: Str, edit at: Size, units: Units, scope: Scope, room: Room) -> Expression
     fails FormulaError {
   require at <= text.size
   decreases (room, 1)
@@ -168,7 +183,7 @@ fn parse_signed(text: Str, edit at: Size, units: Units, room: Room) -> Expressio
     at = skip_blanks(text, at + 1)
   }
 
-  expression = parse_atom(text, edit at, units, room)
+  expression = parse_atom(text, edit at, units, scope, room)
   if not is_inverse { return expression }
 
   operand = Operand { offset, is_inverse, expression }
@@ -177,7 +192,8 @@ fn parse_signed(text: Str, edit at: Size, units: Units, room: Room) -> Expressio
   :sum([operand])
 }
 
-fn parse_atom(text: Str, edit at: Size, units: Units, room: Room) -> Expression fails FormulaError {
+fn parse_atom(text: Str, edit at: Size, units: Units, scope: Scope, room: Room) -> Expression
+    fails FormulaError {
   require at <= text.size
   decreases (room, 0)
   proved require text.is_boundary(at)
@@ -196,11 +212,13 @@ fn parse_atom(text: Str, edit at: Size, units: Units, room: Room) -> Expression 
   open = at
   if not eat(text, edit at, '(') { fail refusal(offset, :expected("a number, a function or (")) }
 
+  if name == "var" and scope.is_sheet { return parse_reference(text, edit at, scope, room, offset) }
+
   function = function_for(name, offset)
   if room == 0 { fail refusal(open, :nested_too_deeply) }
-  first = parse_sum(text, edit at, units, room - 1)
+  first = parse_sum(text, edit at, units, scope, room - 1)
   if function is some(named) {
-    return parse_call(text, edit at, units, room - 1, named, offset, first)
+    return parse_call(text, edit at, units, scope, room - 1, named, offset, first)
   }
 
   if not eat(text, edit at, ')') { fail refusal(at, :expected("an operator or )")) }
@@ -232,6 +250,7 @@ fn parse_call(
   text: Str,
   edit at: Size,
   units: Units,
+  scope: Scope,
   room: Room,
   function: Function,
   offset: Size,
@@ -264,7 +283,7 @@ fn parse_call(
     }
 
     at = skip_blanks(text, at + 1)
-    arguments.push(parse_sum(text, edit at, units, room))
+    arguments.push(parse_sum(text, edit at, units, scope, room))
   }
 
   if not eat(text, edit at, ')') { fail refusal(at, :expected("an operator, a comma or )")) }
@@ -273,6 +292,21 @@ fn parse_call(
   proof whole_call(call)
 
   :call(call)
+}
+
+// Reads the rest of a reference that starts at `offset`, from after its (.
+fn parse_reference(text: Str, edit at: Size, scope: Scope, room: Room, offset: Size) -> Expression
+    fails FormulaError {
+  require at <= text.size
+
+  name = text[at..skip_setting_name(text, at)]
+  if name.is_empty() { fail refusal(at, :expected("a setting's name")) }
+  close = skip_blanks(text, at + name.size)
+  at = close
+  if not eat(text, edit at, ')') { fail refusal(at, :expected(")")) }
+
+  definition = scope.definitions.get(name) else fail refusal(offset, :unknown_setting(name))
+  :reference(Reference { offset, end: close + 1, depth: max_nesting - room, name, definition })
 }
 
 fn parse_quantity(text: Str, edit at: Size, units: Units) -> Expression fails FormulaError {
@@ -350,6 +384,7 @@ pub spec fn Expression.lacks(self, name: Str) -> Bool {
       operand.expression.lacks(name)
     }
     :call(call) => every argument in call.arguments { argument.lacks(name) }
+    :reference(reference) => reference.definition.lacks(name)
   }
 }
 

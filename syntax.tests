@@ -9,6 +9,7 @@ fn outline(expression: Expression) -> Text {
     :sum(operands) => chain(operands, "+", "-")
     :product(operands) => chain(operands, "*", "/")
     :call(call) => "{call.function.name}[{call.arguments.map(outline).join(" ")}]"
+    :reference(reference) => reference.name
   }
 }
 
@@ -61,7 +62,7 @@ test "clamp has three arguments" {
   expect parse(
     each("2 * clamp(1, 2)", "2 * clamp(1, 2, 3, 4)"),
     screen_units(),
-  ) fails FormulaError { offset: 4, problem: :clamp_needs_three_arguments }
+  ) fails FormulaError { offset: 4, problem: :clamp_needs_three_arguments, setting: none }
 }
 
 test "nesting is limited, and length isn't" {
@@ -69,6 +70,7 @@ test "nesting is limited, and length isn't" {
   expect parse("( ".repeat(100_000), screen_units()) fails FormulaError {
     offset: 200,
     problem: :nested_too_deeply,
+    setting: none,
   }
 
   expect parsed("-".repeat(100_000) + "1") == "1"

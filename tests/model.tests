@@ -250,5 +250,5 @@ test "a length plus a number is refused at its operator, wherever that is" (seed
   expect parse(
     sample.text.replace("#", writer.pick(["+", "-"])),
     screen_units(),
-  ) fails FormulaError { offset: at, problem: :cannot_add(_, _) } and at == offset
+  ) fails FormulaError { offset: at, problem: :cannot_add(_, _), setting: none } and at == offset
 }
