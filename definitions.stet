@@ -5,6 +5,7 @@ import ./algebra { Sum }
 import ./dimensions { Kind }
 import ./errors { FormulaError, in_setting }
 import ./meaning { Context }
+import ./ratio { Ratio }
 import ./simplify { Divisor, divisors_lack, none_is_zero, simplify }
 import ./syntax
 import ./units { Units }
@@ -14,6 +15,11 @@ pub type Definition {
   pub readonly kind: Kind,
   pub readonly sum: Sum,
   pub readonly divisors: List<Divisor>,
+}
+
+// Stands in for a setting that hasn't been worked out yet.
+pub fn Definition.blank() -> Definition {
+  Definition { kind: :number, sum: Sum.of_constant(Ratio(0)), divisors: [] }
 }
 
 // The settings that a text may refer to. Outside a sheet, `var` is just an unknown function.
@@ -34,6 +40,10 @@ pub fn define(name: Str, text: Str, units: Units, scope: Scope) -> Definition fa
 }
 
 const name_characters = ascii_set_where(c => c is 'a'..='z' | 'A'..='Z' | '0'..='9' | '-' | '_')
+
+pub fn is_setting_name(name: Str) -> Bool {
+  not name.is_empty() and skip_setting_name(name, 0) == name.size
+}
 
 // Returns where the setting's name that starts at `start` ends, which is `start` if there's none.
 pub fn skip_setting_name(text: [u8], start: Size) -> Size {

@@ -20,6 +20,8 @@ pub type Problem =
   // The dimension of a setting that's neither a length nor a plain number.
   | neither_kind(Dimension)
   | unknown_setting(Text)
+  // Each of these settings refers to the next, and the last to the first.
+  | circle(List<Text>)
 
 // A power of length: 0 for a plain number, 1 for a length and 2 for an area.
 pub type Dimension = Int
@@ -48,6 +50,8 @@ pub Problem is Shown {
       :division_by_zero => "division by zero"
       :neither_kind(found) => "expected a length or a plain number, but this is {in_words(found)}"
       :unknown_setting(name) => "there's no setting named {name}"
+      :circle(names) =>
+        "a setting refers to itself: {(names + names.first_items(1)).join(" uses ")}"
     }
   }
 }

@@ -2,15 +2,17 @@
 
 pub module
 
-part proofs/stages, proofs/round_trip
+part sheet, proofs/stages, proofs/round_trip
 
 import ./algebra { Sum }
+import ./definitions { Scope, define, is_setting_name }
 import ./dimensions
 import ./errors
 import ./meaning { Context, agrees, has_result, look_up, result_of }
 import ./printing
 import ./ratio
 import ./reading { plain, read_formula }
+import ./references
 import ./simplify { Divisor, are_inner_first, divisors_lack, none_is_zero, simplify }
 import ./substitute { remaining_divisors, substitute }
 import ./syntax
