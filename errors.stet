@@ -22,12 +22,16 @@ pub type Problem =
   | unknown_setting(Text)
   // Each of these settings refers to the next, and the last to the first.
   | circle(List<Text>)
+  | too_large_when_written_out
 
 // A power of length: 0 for a plain number, 1 for a length and 2 for an area.
 pub type Dimension = Int
 
 // Everything that walks a formula recurses, so its nesting is limited to what fits on the stack.
 pub const max_nesting = 100
+
+// Each reference can double a formula, so a few short settings could stand for an enormous one.
+pub const max_written_size = 1_000_000
 
 pub FormulaError is Shown {
   fn text(self) -> Text {
@@ -52,6 +56,8 @@ pub Problem is Shown {
       :unknown_setting(name) => "there's no setting named {name}"
       :circle(names) =>
         "a setting refers to itself: {(names + names.first_items(1)).join(" uses ")}"
+      :too_large_when_written_out =>
+        "with its references written out, this would be over {max_written_size.with_commas()} bytes"
     }
   }
 }

@@ -2,12 +2,16 @@
 
 import graph { Graph }
 import ./definitions { Definition, Scope }
-import ./errors { FormulaError, in_setting }
+import ./errors { FormulaError, in_setting, max_nesting, max_written_size, refusal }
 import ./syntax { Expression, Reference }
 import ./units { Units }
 
-// Returns the settings' names, each after those that it refers to. `texts` has them by name.
-pub fn in_order_of_use(texts: Map<Text, Text>, units: Units) -> List<Text> fails FormulaError {
+// The levels of parentheses and the bytes that a text would have, with its references written out.
+pub data Extent { depth: Int, size: Int }
+
+// Measures each setting, and lists it after those that it refers to. `texts` has them by name.
+// This does no arithmetic on their formulas, so a sheet that's over a limit is refused promptly.
+pub fn measure_all(texts: Map<Text, Text>, units: Units) -> Map<Text, Extent> fails FormulaError {
   // This reading only finds the references, so it doesn't matter what they stand for.
   blank = Frozen.of(Definition.blank())
   scope = Scope { definitions: Map.of(texts.keys(), name => (name, blank)) }
@@ -25,7 +29,45 @@ pub fn in_order_of_use(texts: Map<Text, Text>, units: Units) -> List<Text> fails
     fail circle_error(cycle.nodes.map(at => Text(texts.key_at(at))), references[cycle.nodes[0]])
   }
 
-  order.map(at => Text(texts.key_at(at)))
+  var extents = Map<Text, Extent>()
+  for at in order {
+    name = texts.key_at(at)
+    extent =
+      in_setting(name, () => measure(texts[name], references[at], used => extents[used.name]))
+    extents[name] = extent
+  }
+
+  extents
+}
+
+// Refuses a text that would be too deep or too large with these references of its written out.
+fn measure(text: Str, references: [Reference], extent_of: fn(Reference) -> Extent) -> Extent
+    fails FormulaError {
+  var depth = depth_of(text), size: Int = text.size
+  for reference in references {
+    inner = extent_of(reference)
+    reached = reference.depth + 1 + inner.depth
+    if reached > max_nesting { fail refusal(reference.offset, :nested_too_deeply) }
+    depth = max(depth, reached)
+    size += "()".size + inner.size - (reference.end - reference.offset)
+  }
+
+  if size > max_written_size and not references.is_empty() {
+    fail refusal(0, :too_large_when_written_out)
+  }
+
+  Extent { depth, size }
+}
+
+// This goes by the text, since a tree leaves out parentheses that change nothing.
+fn depth_of(text: Str) -> Int {
+  var depth = 0, deepest = 0
+  for byte in text.bytes {
+    if byte == '(' { depth += 1 } else if byte == ')' { depth -= 1 }
+    deepest = max(deepest, depth)
+  }
+
+  deepest
 }
 
 // Blames the circle's first setting, whose references these are.

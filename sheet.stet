@@ -33,7 +33,7 @@ pub fn Sheet.new(units: Units, settings: [(Text, Text)]) -> Sheet fails NameErro
 
   // In this order, a setting is refused before any that merely refers to it.
   var scope = Scope {}
-  for name in references.in_order_of_use(texts, units) {
+  for name, _ in references.measure_all(texts, units) {
     scope.definitions[name] = Frozen.of(define(name, texts[name], units, scope))
   }
 

@@ -94,3 +94,57 @@ test "what only looks like a reference doesn't make a circle" {
   expect error_in([("--a", "var(--b)"), ("--b", "1var(--a)")])
     == "in --b at offset 1: the unit var isn't declared"
 }
+
+// The first setting is 1em, and in each of the others, # is a reference to the one before.
+fn chain(prefix: Str, last: Int, step: Str) -> List<(Text, Text)> {
+  List.filled_by(last + 1, i => {
+    ("--{prefix}{i}", if i == 0 { "1em" } else { step.replace("#", "var(--{prefix}{i - 1})") })
+  })
+}
+
+test "references may be nested 100 deep" {
+  expect "{sheet_of(chain("s", 100, "# + 1px")).formula("--s100")}" == "1em + 100px"
+
+  settings = chain("s", 5000, "# + 1px")
+  expect sheet_of(each(settings, settings.reversed())) fails FormulaError {
+    offset: 0,
+    problem: :nested_too_deeply,
+    setting: some("--s101"),
+  }
+}
+
+fn wrapped(text: Str, levels: Int) -> Text { "{"(".repeat(levels)}{text}{")".repeat(levels)}" }
+
+test "a setting's own parentheses count toward nesting, even those that change nothing" {
+  outer = each(0, 40, 99)
+  user = ("--user", "(1px) + {wrapped("var(--deep)", outer)}")
+  expect error_in([user, ("--deep", wrapped("1em", 99 - outer))]) == "no error"
+  expect error_in([user, ("--deep", wrapped("1em", 100 - outer))])
+    == "in --user at offset {8 + outer}: parentheses can't be nested more than 100 deep"
+}
+
+test "a reference has no room inside 100 parentheses" {
+  expect error_in([("--a", wrapped("var(--b)", 100)), ("--b", "1")])
+    == "in --a at offset 100: parentheses can't be nested more than 100 deep"
+}
+
+test "a setting that keeps doubling is refused where it first gets too large" {
+  expect "{sheet_of(chain("d", 16, "# + #")).formula("--d16")}" == "65536em"
+
+  settings = chain("d", each(17, 80, 200), "# + #")
+  expect error_in(each(settings, settings.reversed()))
+    == "in --d17 at offset 0: with its references written out, this would be over 1,000,000 bytes"
+}
+
+fn padded(size: Int) -> Text { "1px".pad_end(size) }
+
+test "a setting with a reference may be exactly 1,000,000 bytes when written out" {
+  user = ("--user", "2 * var(   --big   )")
+  expect error_in([user, ("--big", padded(999_994))]) == "no error"
+  expect error_in([user, ("--big", padded(999_995))]).starts_with("in --user at offset 0: with its")
+}
+
+test "only what's written out counts toward size, and only if there's a reference" {
+  expect error_in([("--a", padded(1_000_001))]) == "no error"
+  expect error_in([("--a", "var({" ".repeat(1_000_000)}--b)"), ("--b", "1px")]) == "no error"
+}
