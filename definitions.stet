@@ -35,7 +35,7 @@ pub fn define(name: Str, text: Str, units: Units, scope: Scope) -> Definition fa
 
     var divisors = List<Divisor>()
     sum = simplify(expression, edit divisors)
-    Definition { kind, sum, divisors }
+    Definition { kind, sum, divisors: divisors.map(divisor => divisor.placed_in(name)) }
   })
 }
 

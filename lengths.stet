@@ -5,7 +5,7 @@ pub module
 part sheet, proofs/stages, proofs/round_trip
 
 import ./algebra { Sum }
-import ./definitions { Scope, define, is_setting_name }
+import ./definitions { Definition, Scope, define, is_setting_name }
 import ./dimensions
 import ./errors
 import ./meaning { Context, agrees, has_result, look_up, result_of }
@@ -14,7 +14,7 @@ import ./ratio
 import ./reading { plain, read_formula }
 import ./references
 import ./simplify { Divisor, are_inner_first, divisors_lack, none_is_zero, simplify }
-import ./substitute { remaining_divisors, substitute }
+import ./substitute { Values, remaining_divisors, substitute }
 import ./syntax
 import ./units as unit_table
 
@@ -45,7 +45,7 @@ pub type Formula {
   pub readonly kind: Kind,
   sum: Sum,
   divisors: List<Divisor>,
-  supplied: Map<Text, Ratio>,
+  supplied: Frozen<Values>,
   units: Frozen<Units>,
   original: ProofOnly<syntax.Expression>,
 }
@@ -159,7 +159,7 @@ pub fn parse(text: Str, units: Units, kind: Kind = :length) -> Formula fails For
     kind,
     sum,
     divisors,
-    supplied: Map(),
+    supplied: Frozen.of(Map()),
     units: Frozen.of(units),
     original: proof_only(expression),
   }
@@ -216,7 +216,7 @@ pub fn Formula.supply(self, name: Str, value: Ratio) -> Formula
 }
 
 // Returns the formula with these values worked in. It may be given values that it doesn't need.
-// If they make it divide by zero, the error points at that / in the text that was parsed.
+// If they make it divide by zero, the error points at that / in the text or setting that has it.
 pub fn Formula.supply_all(self, values: Map<Text, Ratio>) -> Formula
     fails FormulaError | AlreadySupplied {
   claim if succeeds {
@@ -234,16 +234,27 @@ pub fn Formula.supply_all(self, values: Map<Text, Ratio>) -> Formula
 
   claim never panics except [ratio.without, "deep recursion", "deep values"]
 
-  var supplied = copy @supplied
+  @with_values(values, Frozen.of(merge(@supplied, values)))
+}
+
+// Adds values to those that were supplied earlier.
+fn merge(earlier: Values, values: Values) -> Values fails AlreadySupplied {
+  var supplied = copy earlier
   for name, value in values {
     // `compare` is proved to go by value, and `==` relies on lowest terms, which are only tested.
-    if @supplied.get(name) is some(earlier) and earlier.compare(value) != 0 {
+    if earlier.get(name) is some(first) and first.compare(value) != 0 {
       fail AlreadySupplied { name }
     }
 
     supplied[name] = value
   }
 
+  supplied
+}
+
+// `supplied` has both these values and the earlier ones.
+fn Formula.with_values(self, values: Values, take supplied: Frozen<Values>) -> Formula
+    fails FormulaError {
   divisors = remaining_divisors(@divisors, values)
   Formula {
     kind: @kind,

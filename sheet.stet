@@ -16,7 +16,9 @@ pub NameError is Shown {
   }
 }
 
-pub type Sheet { contents: Frozen<Contents> }
+// A sheet only keeps its values, and works them into a setting as that's taken out. So it doesn't
+// matter which of the two gets a value, and a setting that divides by zero spoils no other.
+pub type Sheet { contents: Frozen<Contents>, supplied: Frozen<Values> }
 
 // `names` are in the order that they were given.
 type Contents { names: List<Text>, scope: Scope, units: Frozen<Units> }
@@ -37,23 +39,56 @@ pub fn Sheet.new(units: Units, settings: [(Text, Text)]) -> Sheet fails NameErro
     scope.definitions[name] = Frozen.of(define(name, texts[name], units, scope))
   }
 
-  Sheet { contents: Frozen.of(Contents { names: texts.keys(), scope, units: Frozen.of(units) }) }
+  contents = Contents { names: texts.keys(), scope, units: Frozen.of(units) }
+  Sheet { contents: Frozen.of(contents), supplied: Frozen.of(Map()) }
 }
 
 // Returns the settings' names, in the order that they were given.
 pub fn Sheet.names(self) -> List<Text> { @contents.names }
 
-// Takes out a setting, as an ordinary formula.
-pub fn Sheet.formula(self, name: Str) -> Formula fails NameError {
+// Returns the names of the context values that its settings still need, sorted. A setting that
+// divides by zero needs none.
+pub fn Sheet.needs(self) -> List<Text> {
+  var needed = Set<Text>()
+  for name, definition in @contents.scope.definitions {
+    formula = @formula_for(name, definition) catch _ { continue }
+    needed.extend(formula.needs())
+  }
+
+  needed.keys().sorted()
+}
+
+// Returns the sheet with one more value from the context. The value is in base units.
+pub fn Sheet.supply(self, name: Str, value: Ratio) -> Sheet fails AlreadySupplied {
+  var values = Map<Text, Ratio>()
+  values[name] = value
+  @supply_all(values)
+}
+
+// Returns the sheet with these values too. If they make a setting divide by zero, that's only
+// reported when the setting is used.
+pub fn Sheet.supply_all(self, values: Map<Text, Ratio>) -> Sheet fails AlreadySupplied {
+  Sheet { contents: @contents, supplied: Frozen.of(merge(@supplied, values)) }
+}
+
+// Takes out a setting, as an ordinary formula that has had the sheet's values.
+pub fn Sheet.formula(self, name: Str) -> Formula fails NameError | FormulaError {
   definition = @contents.scope.definitions.get(name) else fail NameError.unknown(name)
-  Formula {
+  @formula_for(name, definition)
+}
+
+fn Sheet.formula_for(self, name: Str, definition: Frozen<Definition>) -> Formula
+    fails FormulaError {
+  formula = Formula {
     kind: definition.kind,
     sum: definition.sum,
     divisors: definition.divisors,
-    supplied: Map(),
+    supplied: Frozen.of(Map()),
     units: @contents.units,
     original: proof_only(
       :reference(syntax.Reference { offset: 0, end: 0, depth: 0, name, definition })
     ),
   }
+
+  formula.with_values(@supplied, @supplied)
 }

@@ -1,7 +1,7 @@
 // Simplifies a formula as it was written.
 
 import ./algebra { Sum, Term, product_of, sum_of, sums_fit, sums_lack, terms_fit, terms_lack }
-import ./errors { FormulaError, refusal }
+import ./errors { FormulaError }
 import ./extremes { call_of }
 import ./meaning { Context, as_added, as_multiplied, can_add, can_multiply, has_result, result_of }
 import ./nesting { fits, fits_as_factor, is_tight }
@@ -10,10 +10,19 @@ import ./rational { whole }
 import ./syntax { Call, Expression, Operand }
 
 // Something that the formula divides by, which could still turn out to be zero. `offset` is where
-// its / is. It's kept even if it cancels, so that a division by zero is refused whichever order the
-// context's values arrive in.
-pub type Divisor { pub readonly offset: Size, pub readonly sum: Sum }
+// its / is, in the text of `setting` if there's one. It's kept even if it cancels, so that a
+// division by zero is refused whichever order the context's values arrive in.
+pub type Divisor {
+  pub readonly offset: Size,
+  pub readonly sum: Sum,
+  pub readonly setting: Text? = none,
+}
   claim @sum.terms.size > 0
+
+// Says that it's in this setting's text, unless it came from another's.
+pub fn Divisor.placed_in(take self, name: Str) -> Divisor {
+  Divisor { offset: @offset, setting: @setting else Text(name), sum: @sum }
+}
 
 // Adds the expression's unknown divisors to the list, with inner ones first.
 pub fn simplify(expression: Expression, edit divisors: List<Divisor>) -> Sum fails FormulaError {
@@ -159,7 +168,8 @@ fn arguments_of(call: Call, edit divisors: List<Divisor>) -> List<Sum> fails For
 }
 
 // Refuses a divisor that's zero, and keeps one that isn't known yet.
-pub fn check_divisor(offset: Size, sum: Sum, edit divisors: List<Divisor>) fails FormulaError {
+pub fn check_divisor(offset: Size, sum: Sum, edit divisors: List<Divisor>, setting: Str? = none)
+    fails FormulaError {
   claim every name: Text {
     if sum.lacks(name) and divisors_lack(old divisors, name) { divisors_lack(divisors, name) }
   }
@@ -182,8 +192,11 @@ pub fn check_divisor(offset: Size, sum: Sum, edit divisors: List<Divisor>) fails
 
   claim fails == sum.is_zero()
 
-  if sum.is_zero() { fail refusal(offset, :division_by_zero) }
-  if not sum.is_constant() { divisors.push(Divisor { offset, sum }) }
+  if sum.is_zero() {
+    fail FormulaError { offset, problem: :division_by_zero, setting }
+  }
+
+  if not sum.is_constant() { divisors.push(Divisor { offset, sum, setting }) }
 }
 
 pub spec fn divisors_lack(divisors: [Divisor], name: Str) -> Bool {

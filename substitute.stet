@@ -31,7 +31,8 @@ pub fn remaining_divisors(divisors: [Divisor], values: Values) -> List<Divisor> 
 
   var remaining = List<Divisor>()
   for divisor in divisors {
-    check_divisor(divisor.offset, substitute(divisor.sum, values, :kept), edit remaining)
+    sum = substitute(divisor.sum, values, :kept)
+    check_divisor(divisor.offset, sum, edit remaining, divisor.setting)
   }
 
   remaining

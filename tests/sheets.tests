@@ -1,6 +1,6 @@
 // Uses sheets as a caller would.
 
-import lengths { FormulaError, NameError, Ratio, Sheet, Units }
+import lengths { AlreadySupplied, FormulaError, NameError, Ratio, Sheet, Units }
 
 fn layout_units() -> Units {
   var units = Units.new("px")
@@ -45,7 +45,9 @@ test "a bad or repeated name is refused" {
     == 4
 }
 
-test "a sheet may be empty" { expect sheet_of([]).names().is_empty() }
+test "a sheet may be empty" {
+  expect sheet_of([]).names().is_empty() and sheet_of([]).needs().is_empty()
+}
 
 test "the setting at fault is named, and not one that refers to it" {
   pad = ("--pad", "1em + var(--gap)")
@@ -147,4 +149,55 @@ test "a setting with a reference may be exactly 1,000,000 bytes when written out
 test "only what's written out counts toward size, and only if there's a reference" {
   expect error_in([("--a", padded(1_000_001))]) == "no error"
   expect error_in([("--a", "var({" ".repeat(1_000_000)}--b)"), ("--b", "1px")]) == "no error"
+}
+
+test "values are supplied to the whole sheet, which stays as it was" {
+  sheet = cards()
+  sized = sheet.supply("font", Ratio(16))
+  expect sheet.needs() == ["font", "width"] and sized.needs() == ["width"]
+  expect sized.formula("--gutter").value() == Ratio(20)
+  expect "{sized.formula("--card")}" == "50% - 10px"
+
+  both: Map<Text, Ratio> = Map.of_pairs([("font", Ratio(16)), ("width", Ratio(1000))])
+  finished =
+    each(sized.supply("width", Ratio(1000)), sized.supply_all(both), sheet.supply_all(both))
+  expect finished.needs().is_empty()
+  expect finished.formula("--column").value() == Ratio(235)
+  expect finished.formula("--card").value() == Ratio(490)
+}
+
+test "a value can't be changed, in the sheet or in what's taken out of it" {
+  sized = cards().supply("font", Ratio(16))
+  expect sized.supply("font", Ratio(12)) fails AlreadySupplied { name: "font" }
+  expect sized.formula(each("--card", "--count")).supply("font", Ratio(12)) fails AlreadySupplied {
+    name: "font",
+  }
+}
+
+fn scales() -> Sheet {
+  sheet_of([("--scale", "100% / 1em"), ("--bar", "3px + 0px * var(--scale)"), ("--rule", "1in")])
+}
+
+fn is_in_scale(error: FormulaError) -> Bool {
+  error == FormulaError { offset: 5, problem: :division_by_zero, setting: "--scale" }
+}
+
+test "a division by zero only spoils the settings that use it" {
+  flat = scales().supply("font", Ratio(0))
+  expect flat.needs().is_empty()
+  expect flat.formula("--rule").value() == Ratio(96)
+  expect flat.formula(each("--scale", "--bar")) fails FormulaError(error) and is_in_scale(error)
+}
+
+test "a formula that's taken out still knows which setting has its /" {
+  bar = scales().formula("--bar")
+  expect "{bar}" == "3px" and bar.needs() == ["font"]
+  expect each(bar, bar.supply("width", Ratio(1))).supply("font", Ratio(0)) fails FormulaError(error)
+    and is_in_scale(error)
+}
+
+test "dividing by a setting that's zero is the fault of the one that divides" {
+  sheet = sheet_of([("--a", "2 * var(--b)"), ("--b", "1% / var(--c)"), ("--c", "1em - 1px")])
+  expect sheet.supply("font", Ratio(1)).formula("--a") fails FormulaError(error)
+    and "{error}" == "in --b at offset 3: division by zero"
 }
