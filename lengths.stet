@@ -150,7 +150,11 @@ pub fn parse(text: Str, units: Units, kind: Kind = :length) -> Formula fails For
     "deep values",
   ]
 
-  expression = syntax.parse(text, units)
+  formula_of(syntax.parse(text, units), Frozen.of(units), kind)
+}
+
+fn formula_of(expression: syntax.Expression, take units: Frozen<Units>, kind: Kind) -> Formula
+    fails FormulaError {
   dimensions.check(expression, kind)
 
   var divisors = List<Divisor>()
@@ -160,7 +164,7 @@ pub fn parse(text: Str, units: Units, kind: Kind = :length) -> Formula fails For
     sum,
     divisors,
     supplied: Frozen.of(Map()),
-    units: Frozen.of(units),
+    units,
     original: proof_only(expression),
   }
 }

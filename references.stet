@@ -32,20 +32,25 @@ pub fn measure_all(texts: Map<Text, Text>, units: Units) -> Map<Text, Extent> fa
   var extents = Map<Text, Extent>()
   for at in order {
     name = texts.key_at(at)
-    extent =
-      in_setting(name, () => measure(texts[name], references[at], used => extents[used.name]))
+    extent = in_setting(name, () => measure(texts[name], references[at], extents))
     extents[name] = extent
   }
 
   extents
 }
 
+// Holds a text that isn't a setting to the same limits.
+pub fn check_limits(text: Str, expression: Expression, extents: Map<Text, Extent>)
+    fails FormulaError {
+  _ = measure(text, references_in(expression), extents)
+}
+
 // Refuses a text that would be too deep or too large with these references of its written out.
-fn measure(text: Str, references: [Reference], extent_of: fn(Reference) -> Extent) -> Extent
+fn measure(text: Str, references: [Reference], extents: Map<Text, Extent>) -> Extent
     fails FormulaError {
   var depth = depth_of(text), size: Int = text.size
   for reference in references {
-    inner = extent_of(reference)
+    inner = extents[reference.name]
     reached = reference.depth + 1 + inner.depth
     if reached > max_nesting { fail refusal(reference.offset, :nested_too_deeply) }
     depth = max(depth, reached)

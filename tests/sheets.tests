@@ -201,3 +201,50 @@ test "dividing by a setting that's zero is the fault of the one that divides" {
   expect sheet.supply("font", Ratio(1)).formula("--a") fails FormulaError(error)
     and "{error}" == "in --b at offset 3: division by zero"
 }
+
+fn one_off_error(sheet: Sheet, text: Str) -> Text {
+  _ = sheet.parse(text) catch error { return "{error}" }
+  "no error"
+}
+
+test "a one-off formula may use references, and has had the sheet's values" {
+  sized = cards().supply("font", Ratio(16))
+  formula = sized.parse("min(var( --card ), 3in)")
+  expect "{formula}" == "min(50% - 10px, 288px)"
+  expect formula.supply("font", Ratio(12)) fails AlreadySupplied { name: "font" }
+  expect sized.parse("2em / var(--gutter)", :number).value() == Ratio(8, 5)
+}
+
+test "an error in a one-off formula's own text names no setting" {
+  sized = cards().supply("font", Ratio(16))
+  expect sized.parse("1px + var(--count)") fails FormulaError {
+    offset: 4,
+    problem: :cannot_add(1, 0),
+    setting: none,
+  }
+
+  expect one_off_error(sized, "1px + var(--gap)") == "at offset 6: there's no setting named --gap"
+  expect one_off_error(sized, "1px * 1% / (var(--gutter) - 20px)")
+    == "at offset 9: division by zero"
+  expect one_off_error(scales(), " var(--scale)")
+    == "at offset 0: expected a length, but this is a plain number"
+}
+
+test "a one-off formula only fails with a setting that it uses" {
+  flat = scales().supply("font", Ratio(0))
+  expect flat.parse("var(--rule) / 2").value() == Ratio(48)
+  expect flat.parse("1px + 0 * var(--bar)") fails error and is_in_scale(error)
+}
+
+test "a one-off formula has the same limits" {
+  sheet = sheet_of(chain("s", 100, "# + 1px") + chain("d", 16, "# + #"))
+  expect "{sheet.parse("var(--s99) + var(--d16)")}" == "65537em + 99px"
+  expect one_off_error(sheet, "1px + var(--s100)").starts_with("at offset 6: parentheses can't")
+  expect one_off_error(sheet, " var(--d16) + var(--d16)").starts_with("at offset 0: with its")
+  expect one_off_error(sheet, padded(1_000_001)) == "no error"
+}
+
+test "parsing without a sheet still refuses a reference" {
+  expect lengths.parse("var(--card)", layout_units()) fails FormulaError(error)
+    and "{error}" == "at offset 0: var isn't min, max, clamp or calc"
+}
