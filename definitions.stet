@@ -6,7 +6,7 @@ import ./dimensions { Kind }
 import ./errors { FormulaError, in_setting }
 import ./meaning { Context }
 import ./ratio { Ratio }
-import ./simplify { Divisor, divisors_lack, none_is_zero, simplify }
+import ./simplify { Divisor, divisors_lack, none_is_zero, placed_in, simplify, without_repeats }
 import ./syntax
 import ./units { Units }
 
@@ -35,7 +35,7 @@ pub fn define(name: Str, text: Str, units: Units, scope: Scope) -> Definition fa
 
     var divisors = List<Divisor>()
     sum = simplify(expression, edit divisors)
-    Definition { kind, sum, divisors: divisors.map(divisor => divisor.placed_in(name)) }
+    Definition { kind, sum, divisors: placed_in(name, without_repeats(divisors)) }
   })
 }
 

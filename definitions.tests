@@ -47,3 +47,8 @@ test "without a sheet, var is an unknown function" {
   expect syntax.parse("var(--gap)", screen_units()) fails error
     and error == FormulaError { offset: 0, problem: :unknown_function("var") }
 }
+
+test "a divisor is kept once, where it first appears" {
+  divisors = defined("1px / var(--gap) + 1px / 1% + 2px / (4px + 1em)").divisors
+  expect divisors.map(divisor => divisor.offset) == [4, 23]
+}

@@ -19,11 +19,6 @@ pub type Divisor {
 }
   claim @sum.terms.size > 0
 
-// Says that it's in this setting's text, unless it came from another's.
-pub fn Divisor.placed_in(take self, name: Str) -> Divisor {
-  Divisor { offset: @offset, setting: @setting else Text(name), sum: @sum }
-}
-
 // Adds the expression's unknown divisors to the list, with inner ones first.
 pub fn simplify(expression: Expression, edit divisors: List<Divisor>) -> Sum fails FormulaError {
   claim every context: Context {
@@ -197,6 +192,24 @@ pub fn check_divisor(offset: Size, sum: Sum, edit divisors: List<Divisor>, setti
   }
 
   if not sum.is_constant() { divisors.push(Divisor { offset, sum, setting }) }
+}
+
+// Says that the divisors are in this setting's text, apart from those that came from another's.
+pub fn placed_in(name: Str, divisors: [Divisor]) -> List<Divisor> {
+  divisors.map(divisor => Divisor { ..divisor, setting: divisor.setting else Text(name) })
+}
+
+// Each reference brings its setting's divisors, so they'd multiply from one setting to the next.
+// Of those that are equal, only the first could be reported.
+pub fn without_repeats(divisors: [Divisor]) -> List<Divisor> {
+  var kept = List<Divisor>(), seen = Set<Sum>()
+  for divisor in divisors {
+    if seen.has(divisor.sum) { continue }
+    seen.add(divisor.sum)
+    kept.push(divisor)
+  }
+
+  kept
 }
 
 pub spec fn divisors_lack(divisors: [Divisor], name: Str) -> Bool {

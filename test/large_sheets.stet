@@ -1,0 +1,90 @@
+// Runs very large sheets of each shape, checks their results and says how long they took.
+import lengths { FormulaError, Ratio, Sheet, Units }
+
+data WrongResult { name: Text }
+data TooSlow { name: Text }
+
+type Settings = List<(Text, Text)>
+
+fn numbered(prefix: Str, count: Int, text: fn(Int) -> Text) -> Settings {
+  List.filled_by(count, i => ("--{prefix}{i}", text(i)))
+}
+
+// In each setting after the first, # is a reference to the one before.
+fn chain(count: Int, first: Str, step: Str) -> Settings {
+  numbered("c", count, i => if i == 0 { first } else { step.replace("#", "var(--c{i - 1})") })
+}
+
+// Five layers of 2,000 settings. In all but the first, each # is a different one of the layer
+// below.
+fn layers(first: fn(Int) -> Text, step: Str) -> Settings {
+  numbered("s", 10_000, i => {
+    if i < 2_000 { return first(i) }
+
+    var text = ""
+    for at, piece in step.split('#').list() {
+      if at > 0 {
+        text.add("var(--s{(i / 2_000 - 1) * 2_000 + (i * 7 + at * 131) % 2_000})")
+      }
+
+      text.add(piece)
+    }
+
+    text
+  })
+}
+
+// Each shape takes a second or two at most, and would take far longer if it were written out.
+fn report(name: Str, start: MonotonicTime) {
+  taken = Clock.monotonic() - start
+  Console.print("{name}: {taken.ms()} ms")
+  if taken > 60s { fail TooSlow { name } }
+}
+
+// Makes the sheet, supplies it and reads all of it. Here 1em is 16px and 1% is 8px.
+fn run(name: Str, units: Units, settings: Settings, last: Ratio) {
+  start = Clock.monotonic()
+  sized = Sheet.new(units, settings.reversed()).supply("font_size", Ratio(16))
+  sheet = sized.supply("width", Ratio(800))
+  values = sheet.names().filter_map(setting => sheet.formula(setting).value())
+  if sized.needs() != ["width"] or values.size != settings.size or values[0] != last {
+    fail WrongResult { name }
+  }
+
+  report(name, start)
+}
+
+fn refuse(name: Str, units: Units, settings: Settings, message: Str) {
+  start = Clock.monotonic()
+  _ = Sheet.new(units, settings) catch FormulaError(error) {
+    if not "{error}".contains(message) { fail WrongResult { name } }
+    return report(name, start)
+  }
+
+  fail WrongResult { name }
+}
+
+fn main() {
+  var units = Units.new("px")
+  units.add_deferred("%", "width", Ratio(1, 100))
+  units.add_deferred("em", "font_size")
+
+  run("sums", units, layers(_ => "1em + 1%", "(# + # + # + # + # + #) / 3"), Ratio(384))
+  run("calls", units, layers(i => "min(1%, 1em + {i}px)", "max(#, # + 1px) + #"), Ratio(143))
+  run("divisors", units, layers(i => "1% * (1em + {i}px) / (1em + {i}px)", "# + # + #"), Ratio(648))
+
+  // Each of these would be most of a megabyte when written out, with 32,768 divisions.
+  doubled = chain(16, "1px * 1% / 1em", "# + #")
+  users = numbered("s", 10_000, i => "var(--c15) + {i}px")
+  run("shared", units, doubled + users, Ratio(16_384 + 9_999))
+
+  parts = numbered("s", 20_000, i => "min(1%, 1em + {i}px)")
+  total = ("--total", parts.map(((name, _)) => "var({name})").join(" + "))
+  run("one long sum", units, parts + [total], Ratio(160_000))
+
+  refuse("deep", units, chain(200_000, "1em", "# + 1px"), "in --c101 at offset 0")
+  refuse("circle", units, chain(200_000, "var(--c199999)", "#"), "refers to itself")
+
+  // Working out the settings that are within the limit would take numbers of half a million digits.
+  refuse("squares", units, chain(80, "1.{"7".repeat(1_000)}", "# * #"), "in --c10 at offset 0")
+}
