@@ -5,8 +5,11 @@ import ./algebra { Sum }
 import ./dimensions { Kind }
 import ./errors { FormulaError, in_setting }
 import ./meaning { Context }
+import ./notation { setting_name_end }
 import ./ratio { Ratio }
-import ./simplify { Divisor, divisors_lack, none_is_zero, placed_in, simplify, without_repeats }
+import ./simplify {
+  Divisor, are_inner_first, divisors_lack, none_is_zero, placed_in, simplify, without_repeats,
+}
 import ./syntax
 import ./units { Units }
 
@@ -15,11 +18,24 @@ pub type Definition {
   pub readonly kind: Kind,
   pub readonly sum: Sum,
   pub readonly divisors: List<Divisor>,
+  pub readonly extent: Extent,
 }
+  claim every context: Context {
+    are_inner_first(@divisors, context) and if @has_result(context) { @sum.is_defined(context) }
+  }
+  claim @sum.fits(@extent.depth)
+
+// The levels of parentheses and the bytes that a text would have, with its references written out.
+pub data Extent { depth: syntax.Room, size: Int }
 
 // Stands in for a setting that hasn't been worked out yet.
 pub fn Definition.blank() -> Definition {
-  Definition { kind: :number, sum: Sum.of_constant(Ratio(0)), divisors: [] }
+  Definition {
+    kind: :number,
+    sum: Sum.of_constant(Ratio(0)),
+    divisors: [],
+    extent: Extent { depth: 0, size: 0 },
+  }
 }
 
 // The settings that a text may refer to. Outside a sheet, `var` is just an unknown function.
@@ -28,18 +44,23 @@ pub data Scope { is_sheet: Bool = true, definitions: Map<Text, Frozen<Definition
 pub fn Scope.without_sheet() -> Scope { Scope { is_sheet: false } }
 
 // Reads a setting whose references are all in the scope, checks its dimensions and simplifies it.
-pub fn define(name: Str, text: Str, units: Units, scope: Scope) -> Definition fails FormulaError {
+pub fn define(name: Str, text: Str, extent: Extent, units: Units, scope: Scope) -> Definition
+    fails FormulaError {
+  proved require scope.is_in(units)
+  claim if succeeds { result.is_in(units) }
+
   in_setting(name, () => {
-    expression = syntax.parse(text, units, scope)
+    expression = syntax.parse(text, units, scope, room: extent.depth)
     kind = dimensions.kind_of(expression)
 
     var divisors = List<Divisor>()
     sum = simplify(expression, edit divisors)
-    Definition { kind, sum, divisors: placed_in(name, without_repeats(divisors)) }
+    Definition { kind, sum, divisors: placed_in(name, without_repeats(divisors)), extent }
   })
 }
 
-const name_characters = ascii_set_where(c => c is 'a'..='z' | 'A'..='Z' | '0'..='9' | '-' | '_')
+const name_characters =
+  ascii_set("abcdefghijklmnopqrstuvwxyzABCDEFGHIJKLMNOPQRSTUVWXYZ0123456789-_")
 
 pub fn is_setting_name(name: Str) -> Bool {
   not name.is_empty() and skip_setting_name(name, 0) == name.size
@@ -48,6 +69,8 @@ pub fn is_setting_name(name: Str) -> Bool {
 // Returns where the setting's name that starts at `start` ends, which is `start` if there's none.
 pub fn skip_setting_name(text: [u8], start: Size) -> Size {
   require start <= text.size
+  claim result == setting_name_end(text, start)
+  claim if is_utf8(text) and text.is_boundary(start) { text.is_boundary(result) }
 
   end = Size(text.skip(start, name_characters))
   if end - start > 2 and text[start] == '-' and text[start + 1] == '-' { end } else { start }
@@ -61,4 +84,29 @@ pub spec fn Definition.has_result(self, context: Context) -> Bool {
 
 pub spec fn Definition.lacks(self, name: Str) -> Bool {
   @sum.lacks(name) and divisors_lack(@divisors, name)
+}
+
+pub spec fn Definition.is_in(self, units: Units) -> Bool {
+  every name: Text { units.has_unit_for(name) or @lacks(name) }
+}
+
+pub spec fn Scope.is_in(self, units: Units) -> Bool {
+  every _, definition in @definitions { definition.is_in(units) }
+}
+
+pub spec fn Scope.named(self, name: [u8]) -> Definition? {
+  if name.size <= Size.max_items() and is_utf8(name) {
+    (try @definitions.get(name)).value
+  } else {
+    none
+  }
+}
+
+pub proof fn Definition.fits_in(self, room: Int) {
+  require room >= @extent.depth
+  decreases room
+  claim @sum.fits(room)
+
+  algebra.more_room_does_no_harm()
+  if room > @extent.depth { @fits_in(room - 1) }
 }

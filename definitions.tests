@@ -4,10 +4,12 @@ import ./samples { screen_units }
 fn defined(text: Str) -> Definition {
   var scope = Scope {}
   for (name, formula) in [("--gap", "1em + 4px"), ("--n_2-b", "3")] {
-    scope.definitions[name] = Frozen.of(define(name, formula, screen_units(), scope))
+    scope.definitions[name] = Frozen.of(
+      define(name, formula, Extent { depth: 0, size: formula.size }, screen_units(), scope)
+    )
   }
 
-  define("--x", text, screen_units(), scope)
+  define("--x", text, Extent { depth: 9, size: 99 }, screen_units(), scope)
 }
 
 fn error_in(text: Str) -> Text {

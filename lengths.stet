@@ -9,6 +9,7 @@ import ./definitions { Definition, Scope, define, is_setting_name }
 import ./dimensions
 import ./errors
 import ./meaning { Context, agrees, has_result, look_up, result_of }
+import ./nesting
 import ./printing
 import ./ratio
 import ./reading { plain, read_formula }
@@ -155,6 +156,8 @@ pub fn parse(text: Str, units: Units, kind: Kind = :length) -> Formula fails For
 
 fn formula_of(expression: syntax.Expression, take units: Frozen<Units>, kind: Kind) -> Formula
     fails FormulaError {
+  proved require expression.is_in(units), nesting.fits(expression, errors.max_nesting)
+
   dimensions.check(expression, kind)
 
   var divisors = List<Divisor>()
@@ -243,6 +246,9 @@ pub fn Formula.supply_all(self, values: Map<Text, Ratio>) -> Formula
 
 // Adds values to those that were supplied earlier.
 fn merge(earlier: Values, values: Values) -> Values fails AlreadySupplied {
+  claim if succeeds { are_merged(result, earlier, values) }
+  claim fails == any name, value in values { has_another(earlier, name, value) }
+
   var supplied = copy earlier
   for name, value in values {
     // `compare` is proved to go by value, and `==` relies on lowest terms, which are only tested.
@@ -259,6 +265,8 @@ fn merge(earlier: Values, values: Values) -> Values fails AlreadySupplied {
 // `supplied` has both these values and the earlier ones.
 fn Formula.with_values(self, values: Values, take supplied: Frozen<Values>) -> Formula
     fails FormulaError {
+  proved require are_merged(supplied, @supplied, values)
+
   divisors = remaining_divisors(@divisors, values)
   Formula {
     kind: @kind,
@@ -306,9 +314,13 @@ spec fn Formula.follows(self, earlier: Formula) -> Bool {
     }
 }
 
-// The name already stands for a different number.
 spec fn Formula.was_given_another(self, name: Str, value: Ratio) -> Bool {
-  @supplied.get(name) is some(earlier) and earlier.exact() != value.exact()
+  has_another(@supplied, name, value)
+}
+
+// The name already stands for a different number.
+spec fn has_another(supplied: Values, name: Str, value: Ratio) -> Bool {
+  supplied.get(name) is some(earlier) and earlier.exact() != value.exact()
 }
 
 // `merged` has all the values of the other two maps, and no others.

@@ -1,6 +1,7 @@
 // How deeply a formula nests parentheses, for claims. Simplifying never deepens it, so what's shown
 // is within the limit on what's parsed. `room` is the number of levels that are allowed.
 
+import ./algebra
 import ./syntax { Expression }
 
 pub spec fn fits(expression: Expression, room: Int) -> Bool {
@@ -32,6 +33,7 @@ pub spec fn fits_as_factor(expression: Expression, room: Int) -> Bool {
 pub proof fn more_room_does_no_harm(expression: Expression, room: Int) {
   claim if fits(expression, room - 1) { fits(expression, room) }
 
+  algebra.more_room_does_no_harm()
   if expression is :sum(operands) | :product(operands) {
     prove every operand in operands {
       (if fits(operand.expression, room - 1) { fits(operand.expression, room) })

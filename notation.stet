@@ -43,3 +43,12 @@ pub spec fn name_end(text: [u8], at: Int) -> Int {
 }
 
 pub spec fn is_name(bytes: [u8]) -> Bool { bytes.size > 0 and name_end(bytes, 0) == bytes.size }
+
+// Where the name such as --gap that starts at `at` ends, which is `at` if there's none.
+pub spec fn setting_name_end(text: [u8], at: Int) -> Int {
+  require 0 <= at <= text.size
+  claim at <= result <= text.size
+
+  end = text.skip(at, ascii_set("abcdefghijklmnopqrstuvwxyzABCDEFGHIJKLMNOPQRSTUVWXYZ0123456789-_"))
+  if end > at + 2 and text[at] == '-' and text[at + 1] == '-' { end } else { at }
+}

@@ -4,15 +4,21 @@
 // Each function starts at a token, and returns none if the text there breaks the grammar in
 // syntax.stet. `room` is how many more levels of parentheses may be opened.
 
+import ./definitions { Definition, Scope }
 import ./dimensions { Part, first_mismatch_among }
 import ./errors { max_nesting }
 import ./meaning { Context, applied, look_up }
-import ./notation { name_end, unsigned_value }
+import ./notation { name_end, setting_name_end, unsigned_value }
 import ./rational { Rational, whole }
 import ./syntax { Function }
 import ./units { Units }
 
-pub spec data Source { text: List<u8>, units: Units, context: Context }
+pub spec data Source {
+  text: List<u8>,
+  units: Units,
+  context: Context,
+  scope: Scope = Scope.without_sheet(),
+}
 
 // `mismatch` is the offset of the first operator or function whose operands differ in dimension.
 pub spec data Meaning { value: Rational, divides_by_zero: Bool, dimension: Int, mismatch: Int? }
@@ -21,8 +27,14 @@ pub spec data Meaning { value: Rational, divides_by_zero: Bool, dimension: Int, 
 pub spec data Reading { meaning: Meaning, next: Int }
 
 pub spec fn read_formula(text: [u8], units: Units, context: Context) -> Meaning? {
-  reading = try Source { text, units, context }.sum(token_at(text, 0), max_nesting)
-  if reading.next == text.size { reading.meaning } else { none }
+  Source { text, units, context }.whole_text(max_nesting)
+}
+
+pub spec fn Source.whole_text(self, room: Int) -> Meaning? {
+  require room >= 0
+
+  reading = try @sum(token_at(@text, 0), room)
+  if reading.next == @text.size { reading.meaning } else { none }
 }
 
 pub spec fn Source.sum(self, at: Int, room: Int) -> Reading? {
@@ -85,6 +97,8 @@ pub spec fn Source.atom(self, at: Int, room: Int) -> Reading? {
   name = @text[at..name_end(@text, at)]
   open = token_at(@text, name_end(@text, at))
   if not @has('(', open) or room == 0 { return none }
+  if @scope.is_sheet and name == "var" { return @reference(token_at(@text, open + 1), room) }
+
   first = try @sum(token_at(@text, open + 1), room - 1)
   if only_groups(name) { return @closed(first.meaning, first.next) }
   @more_arguments(try function_named(name), at, [first.meaning], first.next, room - 1)
@@ -110,6 +124,28 @@ pub spec fn Source.more_arguments(
 
   if function == :clamp and arguments.size != 3 { return none }
   @closed(called(function, offset, arguments), at)
+}
+
+// Starts after the (. A reference is like parentheses around all that its setting nests.
+pub spec fn Source.reference(self, at: Int, room: Int) -> Reading? {
+  opaque
+
+  require 0 <= at <= @text.size
+  claim if result is some(reading) { at <= reading.next <= @text.size }
+
+  end = setting_name_end(@text, at)
+  definition = try @scope.named(@text[at..end])
+  if end == at or 1 + definition.extent.depth > room { return none }
+  @closed(meaning_of_setting(definition, @context), token_at(@text, end))
+}
+
+pub spec fn meaning_of_setting(definition: Definition, context: Context) -> Meaning {
+  Meaning {
+    value: definition.sum.value_in(context),
+    divides_by_zero: not definition.has_result(context),
+    dimension: definition.kind.dimension,
+    mismatch: none,
+  }
 }
 
 pub spec fn Source.closed(self, meaning: Meaning, at: Int) -> Reading? {

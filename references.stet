@@ -1,13 +1,10 @@
 // Follows the references between a sheet's settings, before any of them is worked out.
 
 import graph { Graph }
-import ./definitions { Definition, Scope }
+import ./definitions { Definition, Extent, Scope }
 import ./errors { FormulaError, in_setting, max_nesting, max_written_size, refusal }
 import ./syntax { Expression, Reference }
 import ./units { Units }
-
-// The levels of parentheses and the bytes that a text would have, with its references written out.
-pub data Extent { depth: Int, size: Int }
 
 // Measures each setting, and lists it after those that it refers to. `texts` has them by name.
 // This does no arithmetic on their formulas, so a sheet that's over a limit is refused promptly.
@@ -32,7 +29,8 @@ pub fn measure_all(texts: Map<Text, Text>, units: Units) -> Map<Text, Extent> fa
   var extents = Map<Text, Extent>()
   for at in order {
     name = texts.key_at(at)
-    extent = in_setting(name, () => measure(texts[name], references[at], extents))
+    extent =
+      in_setting(name, () => measure(texts[name], references[at], used => extents[used.name]))
     extents[name] = extent
   }
 
@@ -40,17 +38,16 @@ pub fn measure_all(texts: Map<Text, Text>, units: Units) -> Map<Text, Extent> fa
 }
 
 // Holds a text that isn't a setting to the same limits.
-pub fn check_limits(text: Str, expression: Expression, extents: Map<Text, Extent>)
-    fails FormulaError {
-  _ = measure(text, references_in(expression), extents)
+pub fn check_limits(text: Str, expression: Expression) fails FormulaError {
+  _ = measure(text, references_in(expression), used => used.definition.extent)
 }
 
 // Refuses a text that would be too deep or too large with these references of its written out.
-fn measure(text: Str, references: [Reference], extents: Map<Text, Extent>) -> Extent
+fn measure(text: Str, references: [Reference], extent_of: fn(Reference) -> Extent) -> Extent
     fails FormulaError {
   var depth = depth_of(text), size: Int = text.size
   for reference in references {
-    inner = extents[reference.name]
+    inner = extent_of(reference)
     reached = reference.depth + 1 + inner.depth
     if reached > max_nesting { fail refusal(reference.offset, :nested_too_deeply) }
     depth = max(depth, reached)

@@ -21,12 +21,8 @@ pub NameError is Shown {
 pub type Sheet { contents: Frozen<Contents>, supplied: Frozen<Values> }
 
 // `names` are in the order that they were given.
-type Contents {
-  names: List<Text>,
-  scope: Scope,
-  extents: Map<Text, references.Extent>,
-  units: Frozen<Units>,
-}
+type Contents { names: List<Text>, scope: Scope, units: Frozen<Units> }
+  claim @scope.is_in(@units)
 
 // Makes a sheet from pairs of a name, such as --gap, and a formula's text, in which var(--gap)
 // stands for that setting. They may be in any order.
@@ -38,15 +34,15 @@ pub fn Sheet.new(units: Units, settings: [(Text, Text)]) -> Sheet fails NameErro
     texts[name] = text
   }
 
-  extents = references.measure_all(texts, units)
-
   // In this order, a setting is refused before any that merely refers to it.
   var scope = Scope {}
-  for name, _ in extents {
-    scope.definitions[name] = Frozen.of(define(name, texts[name], units, scope))
+  for name, extent in references.measure_all(texts, units) {
+    invariant scope.is_in(units)
+
+    scope.definitions[name] = Frozen.of(define(name, texts[name], extent, units, scope))
   }
 
-  contents = Contents { names: texts.keys(), scope, extents, units: Frozen.of(units) }
+  contents = Contents { names: texts.keys(), scope, units: Frozen.of(units) }
   Sheet { contents: Frozen.of(contents), supplied: Frozen.of(Map()) }
 }
 
@@ -87,12 +83,15 @@ pub fn Sheet.formula(self, name: Str) -> Formula fails NameError | FormulaError 
 // Reads a formula that may refer to the sheet's settings, and gives it the sheet's values.
 pub fn Sheet.parse(self, text: Str, kind: Kind = :length) -> Formula fails FormulaError {
   expression = syntax.parse(text, @contents.units, @contents.scope)
-  references.check_limits(text, expression, @contents.extents)
+  references.check_limits(text, expression)
   formula_of(expression, @contents.units, kind).with_values(@supplied, @supplied)
 }
 
 fn Sheet.formula_for(self, name: Str, definition: Frozen<Definition>) -> Formula
     fails FormulaError {
+  proved require definition.is_in(@contents.units)
+
+  proof definition.fits_in(errors.max_nesting)
   formula = Formula {
     kind: definition.kind,
     sum: definition.sum,

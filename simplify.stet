@@ -53,6 +53,7 @@ pub fn simplify(expression: Expression, edit divisors: List<Divisor>) -> Sum fai
     :product(operands) => product_of(parts_to_multiply(operands, edit divisors))
     :call(call) => call_of(call.function, arguments_of(call, edit divisors), :opened)
     :reference(reference) => {
+      proof join_divisors(divisors, reference.definition.divisors)
       divisors.extend(reference.definition.divisors)
       reference.definition.sum
     }
@@ -196,14 +197,23 @@ pub fn check_divisor(offset: Size, sum: Sum, edit divisors: List<Divisor>, setti
 
 // Says that the divisors are in this setting's text, apart from those that came from another's.
 pub fn placed_in(name: Str, divisors: [Divisor]) -> List<Divisor> {
+  claim can_stand_for(result, divisors)
+
   divisors.map(divisor => Divisor { ..divisor, setting: divisor.setting else Text(name) })
 }
 
 // Each reference brings its setting's divisors, so they'd multiply from one setting to the next.
 // Of those that are equal, only the first could be reported.
 pub fn without_repeats(divisors: [Divisor]) -> List<Divisor> {
+  claim can_stand_for(result, divisors)
+
   var kept = List<Divisor>(), seen = Set<Sum>()
-  for divisor in divisors {
+  for at, divisor in divisors {
+    invariant can_stand_for(kept, divisors[..at])
+    invariant every sum in seen {
+      any earlier in kept { earlier.sum == sum }
+    }
+
     if seen.has(divisor.sum) { continue }
     seen.add(divisor.sum)
     kept.push(divisor)
@@ -224,6 +234,25 @@ pub spec fn none_is_zero(divisors: [Divisor], context: Context) -> Bool {
 pub spec fn are_inner_first(divisors: [Divisor], context: Context) -> Bool {
   every at in 0..divisors.size {
     if none_is_zero(divisors[..at], context) { divisors[at].sum.is_defined(context) }
+  }
+}
+
+// The two lists are zero in the same contexts, and the first needs no more than the second.
+spec fn can_stand_for(divisors: [Divisor], original: [Divisor]) -> Bool {
+  (every name: Text {
+    if divisors_lack(original, name) { divisors_lack(divisors, name) }
+  })
+    and every context: Context {
+      none_is_zero(divisors, context) == none_is_zero(original, context)
+        and if are_inner_first(original, context) { are_inner_first(divisors, context) }
+    }
+}
+
+proof fn join_divisors(first: [Divisor], second: [Divisor]) {
+  claim every context: Context {
+    if are_inner_first(second, context) {
+      now_test(first + second, first, none_is_zero(second, context), context)
+    }
   }
 }
 

@@ -15,9 +15,7 @@ import ./dimensions {
 }
 import ./meaning { Context, as_added, as_multiplied, can_add, can_multiply, has_result, result_of }
 import ./rational { Rational, fold }
-import ./reading {
-  Meaning, Reading, Source, called, function_named, only_groups, read_formula, token_at,
-}
+import ./reading { Meaning, Reading, Source, called, function_named, only_groups, token_at }
 import ./errors { FormulaError, max_nesting, refusal }
 import ./nesting { fits, fits_as_factor, more_room_does_no_harm }
 import ./notation { name_end, unsigned_value }
@@ -60,24 +58,29 @@ pub fn Function.accepts(self, count: Size) -> Bool {
 }
 
 // How many more levels of parentheses may be opened.
-type Room = Int where 0 <= it <= max_nesting
+pub type Room = Int where 0 <= it <= max_nesting
 
 const decimal_characters = ascii_set("0123456789.")
 
 const blanks = ascii_set(" \t\n\r\u{c}")
 
-pub fn parse(text: Str, units: Units, scope: Scope = Scope.without_sheet()) -> Expression
-    fails FormulaError {
-  claim if succeeds { result.is_in(units) and fits(result, max_nesting) }
+pub fn parse(
+  text: Str,
+  units: Units,
+  scope: Scope = Scope.without_sheet(),
+  room: Room = max_nesting,
+) -> Expression fails FormulaError {
+  proved require scope.is_in(units)
+  claim if succeeds { result.is_in(units) and fits(result, room) }
 
   // It accepts just the texts that the calculator does, and the tree means what the text does.
   claim every context: Context {
-    spec expected = read_formula(text, units, context)
+    spec expected = Source { text, units, context, scope }.whole_text(room)
     if succeeds { expected == meaning_of(result, context) } else { expected is none }
   }
 
   var at = skip_blanks(text, 0)
-  expression = parse_sum(text, edit at, units, scope, max_nesting)
+  expression = parse_sum(text, edit at, units, scope, room)
   if at < text.size { fail refusal(at, :expected("an operator")) }
   expression
 }
@@ -87,11 +90,12 @@ fn parse_sum(text: Str, edit at: Size, units: Units, scope: Scope, room: Room) -
     fails FormulaError {
   require at <= text.size
   decreases (room, 3)
+  proved require scope.is_in(units)
   proved require text.is_boundary(at)
   claim old at <= at <= text.size and if succeeds { text.is_boundary(at) }
   claim if succeeds { result.is_in(units) and fits(result, room) }
   claim every context: Context {
-    spec expected = Source { text, units, context }.sum(old at, room)
+    spec expected = Source { text, units, context, scope }.sum(old at, room)
     if succeeds { expected == reading_of(result, at, context) } else { expected is none }
   }
 
@@ -103,7 +107,7 @@ fn parse_sum(text: Str, edit at: Size, units: Units, scope: Scope, room: Room) -
   proof lone_operand(operands[0])
   while text.get(at) is some('+' | '-') {
     invariant every context: Context {
-      spec source = Source { text, units, context }
+      spec source = Source { text, units, context, scope }
       source.sum(start, room)
         == source.more_terms(Reading { meaning: sum_meaning(operands, context), next: at }, room)
     }
@@ -124,11 +128,12 @@ fn parse_product(text: Str, edit at: Size, units: Units, scope: Scope, room: Roo
     fails FormulaError {
   require at <= text.size
   decreases (room, 2)
+  proved require scope.is_in(units)
   proved require text.is_boundary(at)
   claim old at <= at <= text.size and if succeeds { text.is_boundary(at) }
   claim if succeeds { result.is_in(units) and fits(result, room) }
   claim every context: Context {
-    spec expected = Source { text, units, context }.product(old at, room)
+    spec expected = Source { text, units, context, scope }.product(old at, room)
     if succeeds { expected == reading_of(result, at, context) } else { expected is none }
   }
 
@@ -138,7 +143,7 @@ fn parse_product(text: Str, edit at: Size, units: Units, scope: Scope, room: Roo
   proof lone_operand(operands[0])
   while text.get(at) is some('*' | '/') {
     invariant every context: Context {
-      spec source = Source { text, units, context }
+      spec source = Source { text, units, context, scope }
       source.product(start, room) == source.more_factors(
         Reading { meaning: product_meaning(operands, context), next: at },
         room,
@@ -161,11 +166,12 @@ fn parse_signed(text: Str, edit at: Size, units: Units, scope: Scope, room: Room
     fails FormulaError {
   require at <= text.size
   decreases (room, 1)
+  proved require scope.is_in(units)
   proved require text.is_boundary(at)
   claim old at <= at <= text.size and if succeeds { text.is_boundary(at) }
   claim if succeeds { result.is_in(units) and fits_as_factor(result, room) }
   claim every context: Context {
-    spec expected = Source { text, units, context }.signed(old at, room)
+    spec expected = Source { text, units, context, scope }.signed(old at, room)
     if succeeds { expected == reading_of(result, at, context) } else { expected is none }
   }
 
@@ -174,7 +180,7 @@ fn parse_signed(text: Str, edit at: Size, units: Units, scope: Scope, room: Room
   while text.get(at) is some('+' | '-') {
     invariant offset <= at <= text.size and text.is_boundary(at)
     invariant every context: Context {
-      spec source = Source { text, units, context }
+      spec source = Source { text, units, context, scope }
       source.signed(offset, room) == negated_if(is_inverse, source.signed(at, room))
     }
 
@@ -196,11 +202,12 @@ fn parse_atom(text: Str, edit at: Size, units: Units, scope: Scope, room: Room) 
     fails FormulaError {
   require at <= text.size
   decreases (room, 0)
+  proved require scope.is_in(units)
   proved require text.is_boundary(at)
   claim old at <= at <= text.size and if succeeds { text.is_boundary(at) }
   claim if succeeds { result.is_in(units) and fits_as_factor(result, room) }
   claim every context: Context {
-    spec expected = Source { text, units, context }.atom(old at, room)
+    spec expected = Source { text, units, context, scope }.atom(old at, room)
     if succeeds { expected == reading_of(result, at, context) } else { expected is none }
   }
 
@@ -212,7 +219,9 @@ fn parse_atom(text: Str, edit at: Size, units: Units, scope: Scope, room: Room) 
   open = at
   if not eat(text, edit at, '(') { fail refusal(offset, :expected("a number, a function or (")) }
 
-  if name == "var" and scope.is_sheet { return parse_reference(text, edit at, scope, room, offset) }
+  if name == "var" and scope.is_sheet {
+    return parse_reference(text, edit at, units, scope, room, offset)
+  }
 
   function = function_for(name, offset)
   if room == 0 { fail refusal(open, :nested_too_deeply) }
@@ -258,12 +267,13 @@ fn parse_call(
 ) -> Expression fails FormulaError {
   require at <= text.size
   decreases (room, 4)
+  proved require scope.is_in(units)
   proved require first.is_in(units), fits(first, room)
   proved require text.is_boundary(at)
   claim old at <= at <= text.size and if succeeds { text.is_boundary(at) }
   claim if succeeds { result.is_in(units) and fits_as_factor(result, room + 1) }
   claim every context: Context {
-    spec expected = Source { text, units, context }.more_arguments(
+    spec expected = Source { text, units, context, scope }.more_arguments(
       function,
       offset,
       [meaning_of(old first, context)],
@@ -277,7 +287,7 @@ fn parse_call(
   while text.get(at) == ',' {
     invariant every argument in arguments { argument.is_in(units) and fits(argument, room) }
     invariant every context: Context {
-      spec source = Source { text, units, context }
+      spec source = Source { text, units, context, scope }
       source.more_arguments(function, offset, [meaning_of(old first, context)], old at, room)
         == source.more_arguments(function, offset, meanings_of(arguments, context), at, room)
     }
@@ -295,9 +305,26 @@ fn parse_call(
 }
 
 // Reads the rest of a reference that starts at `offset`, from after its (.
-fn parse_reference(text: Str, edit at: Size, scope: Scope, room: Room, offset: Size) -> Expression
-    fails FormulaError {
+fn parse_reference(
+  text: Str,
+  edit at: Size,
+  units: Units,
+  scope: Scope,
+  room: Room,
+  offset: Size,
+) -> Expression fails FormulaError {
   require at <= text.size
+  proved require scope.is_in(units)
+  proved require text.is_boundary(at)
+  claim old at <= at <= text.size and if succeeds { text.is_boundary(at) }
+  claim if succeeds {
+    room > 0 and result.is_in(units) and fits_as_factor(result, room)
+  }
+
+  claim every context: Context {
+    spec expected = Source { text, units, context, scope }.reference(old at, room)
+    if succeeds { expected == reading_of(result, at, context) } else { expected is none }
+  }
 
   name = text[at..skip_setting_name(text, at)]
   if name.is_empty() { fail refusal(at, :expected("a setting's name")) }
@@ -306,6 +333,10 @@ fn parse_reference(text: Str, edit at: Size, scope: Scope, room: Room, offset: S
   if not eat(text, edit at, ')') { fail refusal(at, :expected(")")) }
 
   definition = scope.definitions.get(name) else fail refusal(offset, :unknown_setting(name))
+  if definition.extent.depth >= room { fail refusal(offset, :nested_too_deeply) }
+
+  proof definition.fits_in(room - 1)
+  proof definition.fits_in(room)
   :reference(Reference { offset, end: close + 1, depth: max_nesting - room, name, definition })
 }
 
@@ -317,8 +348,8 @@ fn parse_quantity(text: Str, edit at: Size, units: Units) -> Expression fails Fo
     result.is_in(units) and every room: Int { fits_as_factor(result, room) }
   }
 
-  claim every context: Context {
-    spec expected = Source { text, units, context }.quantity(old at)
+  claim every context: Context, scope: Scope {
+    spec expected = Source { text, units, context, scope }.quantity(old at)
     if succeeds { expected == reading_of(result, at, context) } else { expected is none }
   }
 
