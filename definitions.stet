@@ -7,6 +7,7 @@ import ./errors { FormulaError, in_setting }
 import ./meaning { Context }
 import ./notation { setting_name_end }
 import ./ratio { Ratio }
+import ./reading { Source }
 import ./simplify {
   Divisor, are_inner_first, divisors_lack, none_is_zero, placed_in, simplify, without_repeats,
 }
@@ -47,7 +48,9 @@ pub fn Scope.without_sheet() -> Scope { Scope { is_sheet: false } }
 pub fn define(name: Str, text: Str, extent: Extent, units: Units, scope: Scope) -> Definition
     fails FormulaError {
   proved require scope.is_in(units)
-  claim if succeeds { result.is_in(units) }
+  claim if succeeds {
+    result.is_in(units) and result.is_meaning_of(text, units, scope)
+  }
 
   in_setting(name, () => {
     expression = syntax.parse(text, units, scope, room: extent.depth)
@@ -82,6 +85,18 @@ pub spec fn Definition.has_result(self, context: Context) -> Bool {
   none_is_zero(@divisors, context)
 }
 
+// It has the dimension and the result that the calculator finds for the text, and no result where
+// that divides by zero. The text, with its references, is nested no deeper than its extent says.
+pub spec fn Definition.is_meaning_of(self, text: [u8], units: Units, scope: Scope) -> Bool {
+  every context: Context {
+    Source { text, units, context, scope }.whole_text(@extent.depth) is some(written)
+      and written.mismatch is none
+      and written.dimension == @kind.dimension
+      and written.divides_by_zero == not @has_result(context)
+      and if @has_result(context) { written.value == @sum.value_in(context) }
+  }
+}
+
 pub spec fn Definition.lacks(self, name: Str) -> Bool {
   @sum.lacks(name) and divisors_lack(@divisors, name)
 }
@@ -92,6 +107,11 @@ pub spec fn Definition.is_in(self, units: Units) -> Bool {
 
 pub spec fn Scope.is_in(self, units: Units) -> Bool {
   every _, definition in @definitions { definition.is_in(units) }
+}
+
+pub spec fn Scope.extends(self, earlier: Scope) -> Bool {
+  @is_sheet == earlier.is_sheet
+    and every name, definition in earlier.definitions { @definitions.get(name) == definition }
 }
 
 pub spec fn Scope.named(self, name: [u8]) -> Definition? {
@@ -109,4 +129,33 @@ pub proof fn Definition.fits_in(self, room: Int) {
 
   algebra.more_room_does_no_harm()
   if room > @extent.depth { @fits_in(room - 1) }
+}
+
+// Each setting means what its text does, where a reference means what that setting does.
+pub spec fn Scope.is_meaning_of(self, texts: Map<Text, Text>, units: Units) -> Bool {
+  every name, definition in @definitions {
+    texts.get(name) is some(text) and definition.is_meaning_of(text, units, self)
+  }
+}
+
+pub proof fn Definition.keeps_its_meaning(
+  self,
+  text: [u8],
+  units: Units,
+  before: Scope,
+  after: Scope,
+) {
+  require after.extends(before), @is_meaning_of(text, units, before)
+  claim @is_meaning_of(text, units, after)
+
+  prove every context: Context {
+    Source { text, units, context, scope: after }.whole_text(@extent.depth)
+      == Source { text, units, context, scope: before }.whole_text(@extent.depth)
+  } by {
+    reading.more_settings_change_no_meaning(
+      Source { text, units, context, scope: before },
+      Source { text, units, context, scope: after },
+      @extent.depth,
+    )
+  }
 }

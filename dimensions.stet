@@ -30,6 +30,10 @@ pub fn check(expression: Expression, kind: Kind) fails FormulaError {
 
 // Checks a formula that may be of either kind, and returns the one that it is.
 pub fn kind_of(expression: Expression) -> Kind fails FormulaError {
+  claim if succeeds {
+    first_mismatch(expression) is none and power(expression) == result.dimension
+  }
+
   found = dimension_of(expression)
   Kind.all.first_where(kind => kind.dimension == found)
     else fail refusal(cause_of_dimension(expression) else 0, :neither_kind(found))

@@ -2,7 +2,7 @@
 
 pub module
 
-part sheet, proofs/stages, proofs/round_trip
+part sheet, proofs/stages, proofs/round_trip, proofs/sheets
 
 import ./algebra { Sum }
 import ./definitions { Definition, Scope, define, is_setting_name }
@@ -12,7 +12,7 @@ import ./meaning { Context, agrees, has_result, look_up, result_of }
 import ./nesting
 import ./printing
 import ./ratio
-import ./reading { plain, read_formula }
+import ./reading { Source, plain, read_formula }
 import ./references
 import ./simplify { Divisor, are_inner_first, divisors_lack, none_is_zero, simplify }
 import ./substitute { Values, remaining_divisors, substitute }

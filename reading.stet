@@ -4,6 +4,8 @@
 // Each function starts at a token, and returns none if the text there breaks the grammar in
 // syntax.stet. `room` is how many more levels of parentheses may be opened.
 
+part proofs/scopes
+
 import ./definitions { Definition, Scope }
 import ./dimensions { Part, first_mismatch_among }
 import ./errors { max_nesting }

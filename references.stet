@@ -9,6 +9,10 @@ import ./units { Units }
 // Measures each setting, and lists it after those that it refers to. `texts` has them by name.
 // This does no arithmetic on their formulas, so a sheet that's over a limit is refused promptly.
 pub fn measure_all(texts: Map<Text, Text>, units: Units) -> Map<Text, Extent> fails FormulaError {
+  claim if succeeds {
+    every at in 0..texts.size { result.has(texts.key_at(at)) }
+  }
+
   // This reading only finds the references, so it doesn't matter what they stand for.
   blank = Frozen.of(Definition.blank())
   scope = Scope { definitions: Map.of(texts.keys(), name => (name, blank)) }
@@ -27,7 +31,9 @@ pub fn measure_all(texts: Map<Text, Text>, units: Units) -> Map<Text, Extent> fa
   }
 
   var extents = Map<Text, Extent>()
-  for at in order {
+  for done, at in order {
+    invariant every earlier in order[..done] { extents.has(texts.key_at(earlier)) }
+
     name = texts.key_at(at)
     extent =
       in_setting(name, () => measure(texts[name], references[at], used => extents[used.name]))

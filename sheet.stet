@@ -27,19 +27,42 @@ type Contents { names: List<Text>, scope: Scope, units: Frozen<Units> }
 // Makes a sheet from pairs of a name, such as --gap, and a formula's text, in which var(--gap)
 // stands for that setting. They may be in any order.
 pub fn Sheet.new(units: Units, settings: [(Text, Text)]) -> Sheet fails NameError | FormulaError {
+  // Each setting means what its text does, where a reference means what that setting does.
+  claim if succeeds {
+    result.supplied.is_empty()
+      and identical(result.contents.units, units)
+      and every (name, text) in settings {
+        result.setting(name) is some(definition)
+          and definition.is_meaning_of(text, units, result.contents.scope)
+      }
+  }
+
   var texts = Map<Text, Text>()
-  for (name, text) in settings {
+  for at, (name, text) in settings {
+    invariant every (earlier, its_text) in settings[..at] { texts.get(earlier) == its_text }
+
     if not is_setting_name(name) { fail NameError.bad_name(name) }
     if texts.has(name) { fail NameError.repeated(name) }
     texts[name] = text
   }
 
+  extents = references.measure_all(texts, units)
+
   // In this order, a setting is refused before any that merely refers to it.
   var scope = Scope {}
-  for name, extent in references.measure_all(texts, units) {
-    invariant scope.is_in(units)
+  for name, extent in extents {
+    invariant scope.is_sheet and scope.is_in(units) and scope.is_meaning_of(texts, units)
+    invariant every later: Text {
+      scope.definitions.has(later) == (extents.has(later) and not _rest.has(later))
+    }
 
+    spec before = scope
     scope.definitions[name] = Frozen.of(define(name, texts[name], extent, units, scope))
+    prove every defined, definition in scope.definitions {
+      definition.is_meaning_of(texts[defined], units, scope)
+    } by {
+      definition.keeps_its_meaning(texts[defined], units, before, scope)
+    }
   }
 
   contents = Contents { names: texts.keys(), scope, units: Frozen.of(units) }
@@ -63,6 +86,17 @@ pub fn Sheet.needs(self) -> List<Text> {
 
 // Returns the sheet with one more value from the context. The value is in base units.
 pub fn Sheet.supply(self, name: Str, value: Ratio) -> Sheet fails AlreadySupplied {
+  claim if succeeds {
+    identical(result.contents, @contents)
+      and agrees(result.supplied, @supplied)
+      and look_up(result.supplied, name) == value.exact()
+      and every other: Text {
+        result.supplied.has(other) == (other == name or @supplied.has(other))
+      }
+  }
+
+  claim fails == has_another(@supplied, name, value)
+
   var values = Map<Text, Ratio>()
   values[name] = value
   @supply_all(values)
@@ -71,17 +105,53 @@ pub fn Sheet.supply(self, name: Str, value: Ratio) -> Sheet fails AlreadySupplie
 // Returns the sheet with these values too. If they make a setting divide by zero, that's only
 // reported when the setting is used.
 pub fn Sheet.supply_all(self, values: Map<Text, Ratio>) -> Sheet fails AlreadySupplied {
+  claim if succeeds {
+    identical(result.contents, @contents) and are_merged(result.supplied, @supplied, values)
+  }
+
+  claim fails == any name, value in values { has_another(@supplied, name, value) }
+
   Sheet { contents: @contents, supplied: Frozen.of(merge(@supplied, values)) }
 }
 
 // Takes out a setting, as an ordinary formula that has had the sheet's values.
 pub fn Sheet.formula(self, name: Str) -> Formula fails NameError | FormulaError {
+  claim fails NameError == (@setting(name) is none)
+
+  // It has the setting's result, and is only refused if the sheet's values leave that with none.
+  claim if @setting(name) is some(definition) {
+    every context: Context {
+      if succeeds {
+        result.kind == definition.kind
+          and has_result(result.original, context) == definition.has_result(context)
+          and result_of(result.original, context) == definition.sum.value_in(context)
+      } else {
+        not (agrees(context, @supplied) and definition.has_result(context))
+      }
+    }
+  }
+
+  claim if succeeds {
+    identical(result.supplied, @supplied) and result.is_in(@contents.units)
+  }
+
   definition = @contents.scope.definitions.get(name) else fail NameError.unknown(name)
   @formula_for(name, definition)
 }
 
 // Reads a formula that may refer to the sheet's settings, and gives it the sheet's values.
 pub fn Sheet.parse(self, text: Str, kind: Kind = :length) -> Formula fails FormulaError {
+  // What's accepted is of the right kind, and means what the calculator finds for the text.
+  claim if succeeds {
+    identical(result.supplied, @supplied) and result.kind == kind and every context: Context {
+      spec source = Source { text, units: @contents.units, context, scope: @contents.scope }
+      source.whole_text(errors.max_nesting) is some(written)
+        and written.mismatch is none
+        and written.dimension == kind.dimension
+        and written == syntax.meaning_of(result.original, context)
+    }
+  }
+
   expression = syntax.parse(text, @contents.units, @contents.scope)
   references.check_limits(text, expression)
   formula_of(expression, @contents.units, kind).with_values(@supplied, @supplied)
@@ -104,4 +174,8 @@ fn Sheet.formula_for(self, name: Str, definition: Frozen<Definition>) -> Formula
   }
 
   formula.with_values(@supplied, @supplied)
+}
+
+spec fn Sheet.setting(self, name: Str) -> Definition? {
+  (try @contents.scope.definitions.get(name)).value
 }
