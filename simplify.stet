@@ -208,8 +208,7 @@ pub fn without_repeats(divisors: [Divisor]) -> List<Divisor> {
   claim can_stand_for(result, divisors)
 
   var kept = List<Divisor>(), seen = Set<Sum>()
-  for at, divisor in divisors {
-    invariant can_stand_for(kept, divisors[..at])
+  for divisor in divisors {
     invariant every sum in seen {
       any earlier in kept { earlier.sum == sum }
     }

@@ -333,10 +333,11 @@ fn parse_reference(
   if not eat(text, edit at, ')') { fail refusal(at, :expected(")")) }
 
   definition = scope.definitions.get(name) else fail refusal(offset, :unknown_setting(name))
+
+  // Written out, it's a pair of parentheses around all that its setting nests.
   if definition.extent.depth >= room { fail refusal(offset, :nested_too_deeply) }
 
   proof definition.fits_in(room - 1)
-  proof definition.fits_in(room)
   :reference(Reference { offset, end: close + 1, depth: max_nesting - room, name, definition })
 }
 

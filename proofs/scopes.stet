@@ -79,8 +79,6 @@ proof fn same_atom(a: Source, b: Source, at: Int, room: Int) {
   decreases (room, 0, 0)
   claim if a.atom(at, room) is some(reading) { b.atom(at, room) == reading }
 
-  prove b.quantity(at) == a.quantity(at)
-
   open = token_at(a.text, name_end(a.text, at))
   if a.has('(', open) and room > 0 {
     inside = token_at(a.text, open + 1)

@@ -44,10 +44,9 @@ pub proof fn sheet_or_formula_may_be_supplied(sheet: Sheet, name: Text, values: 
     }
   }
 
-  if sheet.formula(name) returns taken and taken.supply_all(values) returns late {
-    prove agrees(late.supplied, late.supplied)
-    if sheet.supply_all(values) returns given {
-      merged_maps_agree(late.supplied, given.supplied, sheet.supplied, values)
-    }
+  if sheet.formula(name) returns taken
+      and taken.supply_all(values) returns late
+      and sheet.supply_all(values) returns given {
+    merged_maps_agree(late.supplied, given.supplied, sheet.supplied, values)
   }
 }
