@@ -180,17 +180,25 @@ pub fn Formula.needs(self) -> List<Text> {
 
   claim never panics except ["deep recursion"]
 
+  names_in(@sum, @divisors).keys().sorted()
+}
+
+fn names_in(sum: Sum, divisors: [Divisor]) -> Set<Text> {
+  claim every name: Text {
+    result.has(name) == not (sum.lacks(name) and divisors_lack(divisors, name))
+  }
+
   var names = Set<Text>()
-  @sum.add_names_to(edit names)
-  for at, divisor in @divisors {
+  sum.add_names_to(edit names)
+  for at, divisor in divisors {
     invariant every name: Text {
-      names.has(name) == not (@sum.lacks(name) and divisors_lack(@divisors[..at], name))
+      names.has(name) == not (sum.lacks(name) and divisors_lack(divisors[..at], name))
     }
 
     divisor.sum.add_names_to(edit names)
   }
 
-  names.keys().sorted()
+  names
 }
 
 // Returns the formula with one value from the context worked in. The value is in base units.

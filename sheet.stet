@@ -77,6 +77,10 @@ pub fn Sheet.names(self) -> List<Text> { @contents.names }
 pub fn Sheet.needs(self) -> List<Text> {
   var needed = Set<Text>()
   for name, definition in @contents.scope.definitions {
+    // Working the values in is the slow part, and it never adds to what a setting needs.
+    at_most = names_in(definition.sum, definition.divisors)
+    if at_most.all(value => needed.has(value) or @supplied.has(value)) { continue }
+
     formula = @formula_for(name, definition) catch _ { continue }
     needed.extend(formula.needs())
   }
@@ -162,18 +166,17 @@ fn Sheet.formula_for(self, name: Str, definition: Frozen<Definition>) -> Formula
   proved require definition.is_in(@contents.units)
 
   proof definition.fits_in(errors.max_nesting)
-  formula = Formula {
+  divisors = remaining_divisors(definition.divisors, @supplied)
+  Formula {
     kind: definition.kind,
-    sum: definition.sum,
-    divisors: definition.divisors,
-    supplied: Frozen.of(Map()),
+    sum: substitute(definition.sum, @supplied, :kept),
+    divisors,
+    supplied: @supplied,
     units: @contents.units,
     original: proof_only(
       :reference(syntax.Reference { offset: 0, end: 0, depth: 0, name, definition })
     ),
   }
-
-  formula.with_values(@supplied, @supplied)
 }
 
 spec fn Sheet.setting(self, name: Str) -> Definition? {

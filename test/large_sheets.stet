@@ -34,7 +34,7 @@ fn layers(first: fn(Int) -> Text, step: Str) -> Settings {
   })
 }
 
-// Each shape takes a second or two at most, and would take far longer if it were written out.
+// Each shape takes a few seconds at most, so this limit leaves room for a slow machine.
 fn report(name: Str, start: MonotonicTime) {
   taken = Clock.monotonic() - start
   Console.print("{name}: {taken.ms()} ms")
@@ -81,6 +81,11 @@ fn main() {
   parts = numbered("s", 20_000, i => "min(1%, 1em + {i}px)")
   total = ("--total", parts.map(((name, _)) => "var({name})").join(" + "))
   run("one long sum", units, parts + [total], Ratio(160_000))
+
+  // Each of these has all 100 of the total's unlike terms.
+  hub = ("--total", parts[..100].map(((name, _)) => "var({name})").join(" + "))
+  spokes = numbered("u", 10_000, i => "var(--total) + {i}px")
+  run("unlike terms", units, parts[..100] + [hub] + spokes, Ratio(800 + 9_999))
 
   refuse("deep", units, chain(200_000, "1em", "# + 1px"), "in --c101 at offset 0")
   refuse("circle", units, chain(200_000, "var(--c199999)", "#"), "refers to itself")
