@@ -1,7 +1,8 @@
 # lengths
 A Stet package for formulas such as `min(50% - 2em, 300px)`, which mix fixed lengths with ones that
 depend on context. It checks a formula's dimensions, simplifies what's known now, says which values
-it still needs, and gives an exact result once you've supplied them.
+it still needs, and gives an exact result once you've supplied them. In a [sheet](#sheets), formulas
+can refer to each other by name.
 
 Add it with `stet add DIR local/lengths`, where DIR is this folder.
 
@@ -47,7 +48,8 @@ demo/main.stet is a longer example.
 | `formula.value()` | Returns the exact result, or none while it needs values. |
 
 A `FormulaError` has a `problem`, and the byte `offset` in the parsed text of what's responsible.
-`supply` fails with one if a divisor turns out to be zero.
+`supply` fails with one if a divisor turns out to be zero. If the text is one of a sheet's settings,
+the error's `setting` is its name, and otherwise that's none.
 
 A `Ratio` is an exact fraction of any size. Make one with `Ratio(16)`, `Ratio(1, 3)`,
 `Ratio.parse("12.5")` or `Ratio.from_float(x)`, and read one with `round(:half_even)` or `to_float()`.
@@ -67,6 +69,48 @@ more:
 - A long sum times a very long decimal takes cubic time. 65 KB of that takes about 10 seconds to
   supply or to show, and is shown as 60 MB.
 - Supplying values works through a divisor again for each divisor that it's inside.
+
+## Sheets
+A sheet is a list of named settings, in any order. `var(--name)` can stand wherever a number can, and
+means that setting's formula in parentheses.
+
+```stet
+sheet = lengths.Sheet.new(units, [
+  ("--card", "var(--column) * 2 + var(--gutter)"),
+  ("--column", "(100% - (var(--count) - 1) * var(--gutter)) / var(--count)"),
+  ("--gutter", "1em + 4px"),
+  ("--count", "4"),
+])
+
+Console.print("{sheet.formula("--card")}")               // 50% - 0.5em - 2px
+sized = sheet.supply("font_size", Ratio(16))
+Console.print("{sized.needs()}")                         // ["width"]
+Console.print("{sized.parse("min(var(--card), 3in)")}")  // min(50% - 10px, 288px)
+```
+
+| Call | What it does |
+|-|-|
+| `Sheet.new(units, settings)` | Makes a sheet from pairs of a name and a text. A name is `--` and then ASCII letters, digits, `-` or `_`. Each setting is a length or a plain number. |
+| `sheet.names()` | Lists the names, in the order given. |
+| `sheet.needs()` | Lists the context values that its settings still need, sorted. |
+| `sheet.supply(name, value)`, `sheet.supply_all(map)` | Returns a new sheet with those values. One that's been supplied can't be changed. |
+| `sheet.formula(name)` | Takes out a setting, as a `Formula` that has had the sheet's values. Its `kind` says which it is. |
+| `sheet.parse(text)` | Like `parse`, but the text may have references, and gets the sheet's values. For a plain number, pass `:number` too. |
+
+A bad, repeated or unknown name fails with a `NameError`. A sheet is refused with a `FormulaError`,
+such as `in --pad at offset 6: there's no setting named --gap`, if a setting:
+- has anything that `parse` refuses, or is neither a length nor a plain number.
+- refers to a name that's missing, or to itself, even through others.
+- would be nested more than 100 deep with its references written out.
+- has a reference, and would be over 1,000,000 bytes when written out.
+
+A value that makes a setting divide by zero doesn't spoil the sheet. Taking out that setting, or
+anything that uses it, fails with the place of the `/`, and those add nothing to the sheet's needs.
+
+Nothing is really written out. Each setting is simplified once, and values are worked in each time
+that it's taken out. So time and memory go by the total size of the simplified settings. 10,000 short
+ones, five deep, take about a second to make, supply and read. If each of them comes to 100 unlike
+terms, they take about 3 seconds and 1 GB.
 
 ## What's proved
 These hold for every text, set of units and context, in calls that return. "The original" is your
@@ -95,6 +139,18 @@ text as a plain calculator works it out. That calculator is reading.stet.
 - Adding, subtracting, multiplying, dividing and comparing Ratios is exact, given that last check.
   So are reading a decimal and writing one.
 
+Of a sheet that's accepted, in whatever order it's listed:
+- Each setting has the dimension and the result that the calculator finds for its text, and no result
+  where that divides by zero. There a reference stands for its setting's dimension and result, or
+  lack of one. The same goes for a one-off formula that's accepted.
+- No setting or one-off formula is nested more than 100 deep, counting through its references.
+- A setting that you take out has that result and the sheet's values. It's only refused for dividing
+  by zero if those leave it with no result. What's said above of supplying and showing a formula, and
+  of `needs()` and `value()`, holds for these too.
+- Giving values to the sheet, to the formula or some to each never gives different numbers. If one
+  way gives an answer, the other doesn't report a division by zero.
+- A sheet refuses a value exactly when it already has a different one.
+
 ## What's only tested
 - That with only some of the values, stages and one go leave the same text and the same needs.
 - How far a formula is simplified, such as that like terms are collected, and how its text is laid
@@ -107,7 +163,14 @@ text as a plain calculator works it out. That calculator is reading.stet.
 - That Ratios are in lowest terms, so that `==` compares their values. No result depends on it, but
   collecting like terms does, and so does your own use of `==`. `compare` is proved.
 - Rounding a Ratio, converting one to or from a float, and when and how one is shown as a fraction.
+- That a setting is the same as its written-out text, pasted together and parsed, down to its shown
+  text and its needs. And that it has the same text and needs wherever its values went.
+- That a sound sheet or one-off formula is accepted, which setting and offset an error gives, the
+  rules for names, and the limit on size.
+- A sheet's `names()` and `needs()`, and that its calls don't panic.
 - That 100 levels of nesting fit on the stack, and that every call ends.
 
 tests/model.tests tries random formulas against plain evaluation, tests/stages.tests supplies some
 of their values in different ways, and test/large.stet tries very large ones.
+tests/written_out.tests tries random sheets against their written-out texts, and
+test/large_sheets.stet tries very large sheets.
