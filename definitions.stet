@@ -53,6 +53,7 @@ pub fn define(name: Str, text: Str, extent: Extent, units: Units, scope: Scope) 
   }
 
   in_setting(name, () => {
+    // Giving it only the room that was measured shows that it needs no more.
     expression = syntax.parse(text, units, scope, room: extent.depth)
     kind = dimensions.kind_of(expression)
 

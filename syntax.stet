@@ -42,7 +42,7 @@ pub data Operand { offset: Size, is_inverse: Bool, expression: Expression }
 pub data Call { offset: Size, function: Function, arguments: List<Expression> }
   where function.accepts(arguments.size)
 
-// It runs from `offset` to just after its ), and is inside `depth` levels of parentheses.
+// It runs from `offset` to just after its ). `depth` is how much of `max_nesting` is used up there.
 pub data Reference {
   offset: Size,
   end: Size,
