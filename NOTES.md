@@ -1,10 +1,9 @@
 # Notes
 
 ## Open questions
-- **Is a setting at fault if it's over a limit, and also uses one that's wrong in another way?** It
-  is, if nothing that it uses is over a limit too. A sheet is measured before any of it is worked
-  out, so that size is refused promptly. So a setting that's too large or too deep is reported before
-  a mismatch or a division by zero, even one in a setting that it uses.
+- **Is a reference to a setting that's a bare zero a bare zero too?** It is. With `--none` as `0`,
+  `max(var(--none), 1em)` is written out as `max((0), 1em)`, which has a result, so rule 7 gives it
+  that one. The setting itself is still taken out as a plain number.
 
 ## Rules that must always hold
 1. Simplifying never changes my result, in any context in which my formula has one.
@@ -18,6 +17,8 @@
    has none, however the list is ordered.
 8. I get the same answer whether I supply values to the sheet, to the formula that I take out, or
    some to each.
+9. Where a bare zero counts as a length, I get the same results, shown text and needs as if I had
+   written `0px` there. No other plain number becomes a length, even one that works out to zero.
 
 ## Other rules
 - A unit's name has only letters and `%`, and case matters. It follows its number with no space. A
@@ -32,6 +33,9 @@
   `min(max(1em, 5px), 3px)` is always 3px, but needs the font size.
 - A value that a formula doesn't need is accepted. One that's supplied twice has to be the same.
 - A syntax error is reported before a mismatch, and a mismatch before a division by zero.
+- A call's arguments are checked from left to right, and it's refused as soon as those so far differ.
+  A bare zero is a length in that message only if a length has been reached. So `max(0, 1em, 2)`
+  can't compare a length with a plain number, and `max(0, 2, 1px + 2, 1em)` is refused at its `+`.
 - A `min` that a supplied value leaves directly inside another `min` is shown merged with it, and so
   is a `max` in a `max`. If that makes something cancel, its values are still needed, so that what's
   needed doesn't depend on the order of the values. If it makes a divisor zero, the formula is shown
@@ -43,7 +47,8 @@
 - A reference may have spaces between `var` and `(`, as any call may. They're part of what's replaced
   when it's written out. It has no fallback, so `var(--a, 1px)` is a syntax error.
 - A sheet's faults are looked for in this order: bad or repeated names, then syntax errors and
-  missing names, then circles, then nesting and size, then dimensions and divisions by zero.
+  missing names, then circles, then nesting and size, then dimensions and divisions by zero. So a
+  setting that's itself over a limit may be reported before a different fault in one that it uses.
 - A setting that divides by zero before any value is supplied, as parsing would find of its
   written-out text, has the whole sheet refused. One that a value makes do so only fails when it, or
   something that uses it, is taken out or parsed.
