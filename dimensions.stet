@@ -2,6 +2,9 @@
 //
 // A dimension is a power of length. Any power is allowed along the way, since a formula such as
 // 8px * (100% - 320px) / 880px passes through an area.
+//
+// A bare zero is a plain number, which may stand for a length as a whole formula. Simplifying knows
+// nothing of dimensions, so from there on it's the same as 0px.
 
 import ./errors { Dimension, FormulaError, refusal }
 import ./syntax { Expression, Operand }
@@ -23,7 +26,7 @@ pub fn check(expression: Expression, kind: Kind) fails FormulaError {
   }
 
   found = dimension_of(expression)
-  if found != kind.dimension {
+  if found != kind.dimension and not (kind == :length and expression.is_bare_zero()) {
     fail refusal(cause_of_dimension(expression) else 0, :wrong_kind(kind.dimension, found))
   }
 }

@@ -14,3 +14,11 @@ pub fn screen_units() -> Units {
   units.add_deferred("vh", "height", Ratio(1, 100))
   units
 }
+
+pub fn layout_units() -> Units {
+  var units = Units.new("px")
+  units.add_fixed("in", Ratio(96))
+  units.add_deferred("%", "width", Ratio(1, 100))
+  units.add_deferred("em", "font")
+  units
+}

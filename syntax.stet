@@ -57,6 +57,16 @@ pub fn Function.accepts(self, count: Size) -> Bool {
   if self == :clamp { count == 3 } else { count >= 1 }
 }
 
+// It's a 0 with no unit, and with nothing around it but signs, parentheses and calc(…).
+pub fn Expression.is_bare_zero(self) -> Bool {
+  match self {
+    :number(amount) => amount.is_zero()
+    // A minus sign makes a sum of one operand, and the rest leave no trace in the tree.
+    :sum(operands) => operands.size == 1 and operands[0].expression.is_bare_zero()
+    :fixed(_) | :deferred(_, _) | :product(_) | :call(_) | :reference(_) => false
+  }
+}
+
 // How many more levels of parentheses may be opened.
 pub type Room = Int where 0 <= it <= max_nesting
 

@@ -1,14 +1,7 @@
 // Uses sheets as a caller would.
 
-import lengths { AlreadySupplied, FormulaError, NameError, Ratio, Sheet, Units }
-
-fn layout_units() -> Units {
-  var units = Units.new("px")
-  units.add_fixed("in", Ratio(96))
-  units.add_deferred("%", "width", Ratio(1, 100))
-  units.add_deferred("em", "font")
-  units
-}
+import lengths { AlreadySupplied, FormulaError, NameError, Ratio, Sheet }
+import ../samples { layout_units }
 
 fn sheet_of(settings: [(Text, Text)]) -> Sheet { Sheet.new(layout_units(), settings) }
 
