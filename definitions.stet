@@ -17,6 +17,8 @@ import ./units { Units }
 // A setting, before any context values. Its divisors include those of the settings that it uses.
 pub type Definition {
   pub readonly kind: Kind,
+  // Its written-out text is a bare zero, so a reference to it is one too.
+  pub readonly is_bare_zero: Bool,
   pub readonly sum: Sum,
   pub readonly divisors: List<Divisor>,
   pub readonly extent: Extent,
@@ -33,6 +35,7 @@ pub data Extent { depth: syntax.Room, size: Int }
 pub fn Definition.blank() -> Definition {
   Definition {
     kind: :number,
+    is_bare_zero: false,
     sum: Sum.of_constant(Ratio(0)),
     divisors: [],
     extent: Extent { depth: 0, size: 0 },
@@ -59,7 +62,13 @@ pub fn define(name: Str, text: Str, extent: Extent, units: Units, scope: Scope) 
 
     var divisors = List<Divisor>()
     sum = simplify(expression, edit divisors)
-    Definition { kind, sum, divisors: placed_in(name, without_repeats(divisors)), extent }
+    Definition {
+      kind,
+      is_bare_zero: expression.is_bare_zero(),
+      sum,
+      divisors: placed_in(name, without_repeats(divisors)),
+      extent,
+    }
   })
 }
 

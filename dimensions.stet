@@ -3,8 +3,8 @@
 // A dimension is a power of length. Any power is allowed along the way, since a formula such as
 // 8px * (100% - 320px) / 880px passes through an area.
 //
-// A bare zero is a plain number, which may stand for a length as a whole formula. Simplifying knows
-// nothing of dimensions, so from there on it's the same as 0px.
+// A bare zero is a plain number, which may stand for a length as a whole formula, or as an
+// argument beside a length. Simplifying knows nothing of dimensions, so there it's the same as 0px.
 
 import ./errors { Dimension, FormulaError, refusal }
 import ./syntax { Expression, Operand }
@@ -91,12 +91,20 @@ fn dimension_of(expression: Expression) -> Dimension fails FormulaError {
     :call(call) => {
       spec parts = call.arguments.map(argument => as_compared(call.offset, argument))
       proof later_parts_do_not_matter(parts, 0)
-      first = dimension_of(call.arguments[0])
+      var first = dimension_of(call.arguments[0]), only_zeros = call.arguments[0].is_bare_zero()
       for at in 1..call.arguments.size {
         invariant first_mismatch_among(parts[..at]) is none
 
         other = dimension_of(call.arguments[at])
-        if other != first { fail refusal(call.offset, :cannot_compare(first, other)) }
+        is_zero = call.arguments[at].is_bare_zero()
+
+        // A length makes lengths of the bare zeros before it, and of those after it.
+        if only_zeros and other == 1 { first = 1 }
+        if other != first and not (is_zero and first == 1) {
+          fail refusal(call.offset, :cannot_compare(first, other))
+        }
+
+        only_zeros = only_zeros and is_zero
       }
 
       first

@@ -63,7 +63,8 @@ pub fn Expression.is_bare_zero(self) -> Bool {
     :number(amount) => amount.is_zero()
     // A minus sign makes a sum of one operand, and the rest leave no trace in the tree.
     :sum(operands) => operands.size == 1 and operands[0].expression.is_bare_zero()
-    :fixed(_) | :deferred(_, _) | :product(_) | :call(_) | :reference(_) => false
+    :reference(reference) => reference.definition.is_bare_zero
+    :fixed(_) | :deferred(_, _) | :product(_) | :call(_) => false
   }
 }
 
