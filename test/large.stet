@@ -31,6 +31,11 @@ fn main() {
   run("unlike terms", units, joined(50_000, " + ", i => "min(1em, {i}%)"), Ratio(799_992))
   run("arguments", units, "max({joined(100_000, ", ", i => "{i}em - 1%")})", Ratio(1_599_992))
 
+  // Each zero is as deep as it can be, and only the last argument makes lengths of them.
+  zero = "{"-(".repeat(99)}0{")".repeat(99)}, "
+  run("deep zeros", units, "max({zero.repeat(3_000)}-1em)", Ratio(0))
+  run("many zeros", units, "min({"0, ".repeat(300_000)}-1em)", Ratio(-16))
+
   factors = joined(2_000, " * ", i => "(1em + {i}%) / (1em + {i + 1}%)")
   run("factors", units, "1px * {factors}", Ratio(3, 2_003))
 

@@ -26,19 +26,25 @@ fn Writer.leaf(edit self, kind: Kind) -> Text {
   @pick(["1px", "2px", "1em", "1em", "2ex", "100%", "100vh"])
 }
 
+// A bare zero, which may be a reference to a setting that's one.
+fn Writer.zero(edit self) -> Text {
+  names = @settings.filter((_, sample) => sample.written_out.trim_chars(ascii_set("-()")) == "0")
+  if names.is_empty() { "0" } else { "var({@pick(names.keys())})" }
+}
+
 fn Writer.text(edit self, wanted: Kind, depth: Int) -> Text {
   kind = if @rng.below(100) < @slips { @pick(Kind.all) } else { wanted }
   if depth == 0 { return @leaf(kind) }
 
-  // L stands for a length, N for a number and S for one of the same kind.
+  // L stands for a length, N for a number, S for one of the same kind and Z for a bare zero.
   shapes: List<Text> = [
     "S + S", "S - S", "-S", "N * S", "S / N", "S * L / L", "min(S, S)", "max(S, S)",
-    "clamp(S, S, S)",
+    "clamp(S, S, S)", "max(Z, S)", "clamp(S, Z, S)",
   ]
   var text = ""
   for symbol in @pick(shapes).bytes {
     if symbol is not 'L' | 'N' | 'S' {
-      text.add("{Char(symbol)}")
+      text.add(if symbol == 'Z' { @zero() } else { "{Char(symbol)}" })
       continue
     }
 
