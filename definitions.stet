@@ -7,6 +7,7 @@ import ./errors { FormulaError, in_setting }
 import ./meaning { Context }
 import ./notation { setting_name_end }
 import ./ratio { Ratio }
+import ./rational { whole }
 import ./reading { Source }
 import ./simplify {
   Divisor, are_inner_first, divisors_lack, none_is_zero, placed_in, simplify, without_repeats,
@@ -27,6 +28,10 @@ pub type Definition {
     are_inner_first(@divisors, context) and if @has_result(context) { @sum.is_defined(context) }
   }
   claim @sum.fits(@extent.depth)
+  claim if @is_bare_zero {
+    @kind == :number
+      and every context: Context { @has_result(context) and @sum.value_in(context) == whole(0) }
+  }
 
 // The levels of parentheses and the bytes that a text would have, with its references written out.
 pub data Extent { depth: syntax.Room, size: Int }
@@ -102,6 +107,7 @@ pub spec fn Definition.is_meaning_of(self, text: [u8], units: Units, scope: Scop
     Source { text, units, context, scope }.whole_text(@extent.depth) is some(written)
       and written.mismatch is none
       and written.dimension == @kind.dimension
+      and written.is_bare_zero == @is_bare_zero
       and written.divides_by_zero == not @has_result(context)
       and if @has_result(context) { written.value == @sum.value_in(context) }
   }

@@ -7,6 +7,7 @@
 // argument beside a length. Simplifying knows nothing of dimensions, so there it's the same as 0px.
 
 import ./errors { Dimension, FormulaError, refusal }
+import ./rational { whole }
 import ./syntax { Expression, Operand }
 
 // What a whole formula stands for.
@@ -16,7 +17,7 @@ pub table Kind | dimension: Dimension {
 }
 
 pub fn check(expression: Expression, kind: Kind) fails FormulaError {
-  claim succeeds == (makes_sense(expression) and power(expression) == kind.dimension)
+  claim succeeds == (makes_sense(expression) and can_be(expression, kind.dimension))
   claim if not makes_sense(expression) { fails error and points_at_mismatch(error, expression) }
   claim makes_sense(expression) == (first_mismatch(expression) is none)
   claim if first_mismatch(expression) is some(offset) {
@@ -89,22 +90,33 @@ fn dimension_of(expression: Expression) -> Dimension fails FormulaError {
       total
     }
     :call(call) => {
-      spec parts = call.arguments.map(argument => as_compared(call.offset, argument))
+      spec parts = call.arguments.map(argument => as_argument(call.offset, argument))
       proof later_parts_do_not_matter(parts, 0)
       var first = dimension_of(call.arguments[0]), only_zeros = call.arguments[0].is_bare_zero()
       for at in 1..call.arguments.size {
         invariant first_mismatch_among(parts[..at]) is none
+        invariant every argument in call.arguments[..at] { makes_sense(argument) }
+        invariant only_zeros == every part in parts[..at] { part.is_bare_zero }
+        invariant first == dimension_among(parts[0], parts[..at])
 
         other = dimension_of(call.arguments[at])
         is_zero = call.arguments[at].is_bare_zero()
 
         // A length makes lengths of the bare zeros before it, and of those after it.
         if only_zeros and other == 1 { first = 1 }
+        proof one_more_argument(parts, at)
+        prove are_alike(parts[..at + 1]) == (other == first or (is_zero and first == 1))
         if other != first and not (is_zero and first == 1) {
           fail refusal(call.offset, :cannot_compare(first, other))
         }
 
         only_zeros = only_zeros and is_zero
+      }
+
+      prove are_alike(parts) and every part in parts { part.mismatch is none }
+      prove first == power(expression)
+      prove every at in 0..parts.size { can_be(call.arguments[at], first) } by {
+        prove dimension_among(parts[at], parts) == first
       }
 
       first
@@ -142,15 +154,39 @@ fn cause_in_product(operands: [Operand]) -> Size? fails FormulaError {
 
 // The rules for dimensions, for claims.
 
+// It's a bare zero.
+pub spec fn is_written_as_zero(expression: Expression) -> Bool {
+  match expression {
+    :number(amount) => amount.exact() == whole(0)
+    :sum(operands) => operands.size == 1 and is_written_as_zero(operands[0].expression)
+    :reference(reference) => reference.definition.is_bare_zero
+    else => false
+  }
+}
+
 pub spec fn power(expression: Expression) -> Int {
+  claim if is_written_as_zero(expression) { result == 0 }
+
   match expression {
     :number(_) => 0
     :fixed(_) | :deferred(_, _) => 1
     :reference(reference) => reference.definition.kind.dimension
     :sum(operands) => power(operands[0].expression)
     :product(operands) => operands.sum(operand => power_in_product(operand))
-    :call(call) => power(call.arguments[0])
+    :call(call) => {
+      has_length = any argument in call.arguments { power(argument) == 1 }
+      if has_length and is_written_as_zero(call.arguments[0]) {
+        1
+      } else {
+        power(call.arguments[0])
+      }
+    }
   }
+}
+
+// It will do as an argument of a call of this dimension, or as a whole formula of it.
+pub spec fn can_be(expression: Expression, dimension: Int) -> Bool {
+  power(expression) == dimension or (dimension == 1 and is_written_as_zero(expression))
 }
 
 pub spec fn power_in_product(operand: Operand) -> Int {
@@ -166,7 +202,7 @@ pub spec fn makes_sense(expression: Expression) -> Bool {
     }
     :product(operands) => every operand in operands { makes_sense(operand.expression) }
     :call(call) => every argument in call.arguments {
-      makes_sense(argument) and power(argument) == power(expression)
+      makes_sense(argument) and can_be(argument, power(expression))
     }
   }
 }
@@ -189,9 +225,10 @@ pub spec fn points_at_mismatch(error: FormulaError, expression: Expression) -> B
       points_at_mismatch(error, argument)
         or (error.offset == call.offset
           and error.problem is :cannot_compare(first, other)
-          and first == power(expression)
+          and can_be(call.arguments[0], first)
           and other == power(argument)
-          and first != other)
+          and not can_be(argument, first)
+          and any unlike in call.arguments { not can_be(unlike, power(expression)) })
     }
   }
 }
@@ -205,16 +242,20 @@ pub spec fn first_mismatch(expression: Expression) -> Int? {
     :product(operands) =>
       first_mismatch_among(operands.map(operand => as_factor(operand.expression)))
     :call(call) =>
-      first_mismatch_among(call.arguments.map(argument => as_compared(call.offset, argument)))
+      first_mismatch_among(call.arguments.map(argument => as_argument(call.offset, argument)))
   }
 }
 
-// An operand that's blamed on `offset` if its dimension isn't the first one's. `mismatch` is the
-// first one inside it.
-pub spec data Part { offset: Int, dimension: Int, mismatch: Int? }
+// An operand that's blamed on `offset` if it's the first to differ. `mismatch` is the first one
+// inside it. Only a call's argument counts as a bare zero.
+pub spec data Part { offset: Int, dimension: Int, mismatch: Int?, is_bare_zero: Bool = false }
 
 pub spec fn as_compared(offset: Int, expression: Expression) -> Part {
   Part { offset, dimension: power(expression), mismatch: first_mismatch(expression) }
+}
+
+pub spec fn as_argument(offset: Int, expression: Expression) -> Part {
+  Part { ..as_compared(offset, expression), is_bare_zero: is_written_as_zero(expression) }
 }
 
 // Factors never differ.
@@ -222,13 +263,23 @@ pub spec fn as_factor(expression: Expression) -> Part {
   Part { offset: 0, dimension: 0, mismatch: first_mismatch(expression) }
 }
 
-pub spec fn first_mismatch_among(parts: [Part]) -> Int? {
-  claim (result is none) == every part in parts {
-    part.mismatch is none and part.dimension == parts[0].dimension
+// A bare zero is a length if another of the parts is.
+spec fn dimension_among(part: Part, parts: [Part]) -> Int {
+  has_length = any other in parts { other.dimension == 1 }
+  if part.is_bare_zero and part.dimension == 0 and has_length { 1 } else { part.dimension }
+}
+
+spec fn are_alike(parts: [Part]) -> Bool {
+  every part in parts {
+    dimension_among(part, parts) == dimension_among(parts[0], parts)
   }
+}
+
+pub spec fn first_mismatch_among(parts: [Part]) -> Int? {
+  claim (result is none) == (are_alike(parts) and every part in parts { part.mismatch is none })
 
   last = parts.last() else return none
-  here: Int? = if last.dimension != parts[0].dimension { last.offset } else { none }
+  here: Int? = if are_alike(parts) { none } else { last.offset }
   first_mismatch_among(parts[..parts.size - 1]) else last.mismatch else here
 }
 
@@ -238,10 +289,28 @@ proof fn later_parts_do_not_matter(parts: [Part], at: Int) {
   claim if first_mismatch_among(parts[..at]) is none {
     if parts[at].mismatch is some(offset) {
       first_mismatch_among(parts) == offset
-    } else if parts[at].dimension != parts[0].dimension {
+    } else if not are_alike(parts[..at + 1]) {
       first_mismatch_among(parts) == parts[at].offset
     }
   }
 
   if at < parts.size - 1 { later_parts_do_not_matter(parts[..parts.size - 1], at) }
+}
+
+proof fn one_more_argument(parts: [Part], at: Int) {
+  require 0 < at < parts.size, are_alike(parts[..at])
+  require every part in parts {
+    if part.is_bare_zero { part.dimension == 0 }
+  }
+
+  spec (before, after, next) = (parts[..at], parts[..at + 1], parts[at])
+  spec only_zeros = every part in before { part.is_bare_zero }
+  spec first = if only_zeros and next.dimension == 1 {
+    1
+  } else {
+    dimension_among(parts[0], before)
+  }
+
+  claim are_alike(after) == (next.dimension == first or (next.is_bare_zero and first == 1))
+  claim if are_alike(after) { dimension_among(parts[0], after) == first }
 }

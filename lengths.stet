@@ -12,7 +12,8 @@ import ./meaning { Context, agrees, has_result, look_up, result_of }
 import ./nesting
 import ./printing
 import ./ratio
-import ./reading { Source, plain, read_formula }
+import ./rational
+import ./reading { Source, read_formula }
 import ./references
 import ./simplify { Divisor, are_inner_first, divisors_lack, none_is_zero, simplify }
 import ./substitute { Values, remaining_divisors, substitute }
@@ -82,8 +83,8 @@ pub Formula is Shown {
     // Read by a plain calculator, it's of the right kind, and has the original's result.
     claim every context: Context {
       if agrees(context, @supplied) and has_result(@original, context) {
-        read_formula(result, @units, context)
-          == plain(result_of(@original, context), @kind.dimension)
+        read_formula(result, @units, context) is some(shown)
+          and shown.is_plain(result_of(@original, context), @kind.dimension)
       }
     }
 
@@ -115,7 +116,7 @@ pub fn parse(text: Str, units: Units, kind: Kind = :length) -> Formula fails For
 
   // One of the right kind is accepted if any context gives it a result, and no other kind is.
   claim if syntax.parse(text, units) returns written and dimensions.makes_sense(written) {
-    if dimensions.power(written) != kind.dimension {
+    if not dimensions.can_be(written, kind.dimension) {
       fails
     } else {
       every context: Context {
@@ -131,7 +132,7 @@ pub fn parse(text: Str, units: Units, kind: Kind = :length) -> Formula fails For
         fails error
           and error.offset == offset
           and error.problem is :cannot_add(_, _) | :cannot_compare(_, _)
-      } else if written.dimension != kind.dimension {
+      } else if not written.can_be(kind) {
         fails
       } else {
         (succeeds or written.divides_by_zero)
@@ -139,6 +140,14 @@ pub fn parse(text: Str, units: Units, kind: Kind = :length) -> Formula fails For
       }
     } else {
       fails
+    }
+  }
+
+  // A formula that isn't of the kind that was asked for is only let through if it's always zero.
+  claim every context: Context {
+    if succeeds and read_formula(text, units, context) is some(written) {
+      written.dimension == kind.dimension
+        or (kind == :length and written.is_plain(rational.whole(0), 0))
     }
   }
 

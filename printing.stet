@@ -11,7 +11,7 @@ import ./meaning { Context }
 import ./notation { unsigned_value }
 import ./ratio { Ratio }
 import ./rational { Rational, fold, whole }
-import ./reading { plain, read_formula }
+import ./reading { read_formula }
 import ./spelling { Setting, alone, is_atom, is_open_call, is_product, is_sum, unit_value }
 import ./syntax { Function }
 import ./units { Units }
@@ -23,7 +23,8 @@ pub fn formula_text(sum: Sum, dimension: Dimension, units: Units) -> Text {
   proved require sum.is_in(units), sum.fits(max_nesting)
   claim every context: Context {
     if sum.is_defined(context) {
-      read_formula(result, units, context) == plain(sum.value_in(context), dimension)
+      read_formula(result, units, context) is some(shown)
+        and shown.is_plain(sum.value_in(context), dimension)
     }
   }
 

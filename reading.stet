@@ -7,7 +7,7 @@
 part proofs/scopes
 
 import ./definitions { Definition, Scope }
-import ./dimensions { Part, first_mismatch_among }
+import ./dimensions { Kind, Part, first_mismatch_among }
 import ./errors { max_nesting }
 import ./meaning { Context, applied, look_up }
 import ./notation { name_end, setting_name_end, unsigned_value }
@@ -23,7 +23,14 @@ pub spec data Source {
 }
 
 // `mismatch` is the offset of the first operator or function whose operands differ in dimension.
-pub spec data Meaning { value: Rational, divides_by_zero: Bool, dimension: Int, mismatch: Int? }
+// A bare zero is a 0 with no unit. Signs and parentheses keep it one, and nothing else does.
+pub spec data Meaning {
+  value: Rational,
+  divides_by_zero: Bool,
+  dimension: Int,
+  mismatch: Int?,
+  is_bare_zero: Bool = false,
+}
 
 // `next` is where the token after it starts.
 pub spec data Reading { meaning: Meaning, next: Int }
@@ -147,6 +154,7 @@ pub spec fn meaning_of_setting(definition: Definition, context: Context) -> Mean
     divides_by_zero: not definition.has_result(context),
     dimension: definition.kind.dimension,
     mismatch: none,
+    is_bare_zero: definition.is_bare_zero,
   }
 }
 
@@ -164,7 +172,9 @@ pub spec fn Source.quantity(self, at: Int) -> Reading? {
   amount = try unsigned_value(@text[at..start])
   end = name_end(@text, start)
   next = token_at(@text, end)
-  if end == start { return Reading { meaning: plain(amount, 0), next } }
+  if end == start {
+    return Reading { meaning: faultless(amount, 0, is_bare_zero: amount == whole(0)), next }
+  }
 
   unit = try @units.named(@text[start..end])
   size = amount.times(unit.size.exact())
@@ -200,8 +210,20 @@ pub spec fn function_named(name: [u8]) -> Function? {
   }
 }
 
-pub spec fn plain(value: Rational, dimension: Int) -> Meaning {
-  Meaning { value, divides_by_zero: false, dimension, mismatch: none }
+pub spec fn plain(value: Rational, dimension: Int) -> Meaning { faultless(value, dimension, false) }
+
+pub spec fn faultless(value: Rational, dimension: Int, is_bare_zero: Bool) -> Meaning {
+  Meaning { value, divides_by_zero: false, dimension, mismatch: none, is_bare_zero }
+}
+
+// It has this value and dimension, and no fault, whether or not it's a bare zero.
+pub spec fn Meaning.is_plain(self, value: Rational, dimension: Int) -> Bool {
+  self == faultless(value, dimension, @is_bare_zero)
+}
+
+// As a whole formula, it's of this kind.
+pub spec fn Meaning.can_be(self, kind: Kind) -> Bool {
+  @dimension == kind.dimension or (@is_bare_zero and kind == :length)
 }
 
 pub spec fn Meaning.negated(self) -> Meaning { Meaning { ..self, value: @value.negated() } }
@@ -243,14 +265,16 @@ pub spec fn called(function: Function, offset: Int, arguments: [Meaning]) -> Mea
 
   require arguments.size > 0
 
+  has_length = any argument in arguments { argument.dimension == 1 }
   Meaning {
     value: applied(function, arguments.map(argument => argument.value)),
     divides_by_zero: any argument in arguments { argument.divides_by_zero },
-    dimension: arguments[0].dimension,
+    dimension: if has_length and arguments[0].is_bare_zero { 1 } else { arguments[0].dimension },
     mismatch: first_mismatch_among(arguments.map(argument => Part {
       offset,
       dimension: argument.dimension,
       mismatch: argument.mismatch,
+      is_bare_zero: argument.is_bare_zero,
     })),
   }
 }

@@ -151,7 +151,7 @@ pub fn Sheet.parse(self, text: Str, kind: Kind = :length) -> Formula fails Formu
       spec source = Source { text, units: @contents.units, context, scope: @contents.scope }
       source.whole_text(errors.max_nesting) is some(written)
         and written.mismatch is none
-        and written.dimension == kind.dimension
+        and written.can_be(kind)
         and written == syntax.meaning_of(result.original, context)
     }
   }

@@ -8,7 +8,8 @@ import ./meaning { Context, applied, look_up }
 import ./notation { name_end, unsigned_value }
 import ./rational { Rational, whole }
 import ./reading {
-  Meaning, Reading, Source, called, function_named, only_groups, plain, read_formula, token_at,
+  Meaning, Reading, Source, called, faultless, function_named, only_groups, plain, read_formula,
+  token_at,
 }
 import ./syntax { Function }
 import ./units { Units }
@@ -46,24 +47,47 @@ spec fn Spot.has_all_of(self, piece: [u8]) -> Bool {
 
 spec fn starts_a_token(piece: [u8]) -> Bool { piece.size > 0 and piece[0] > ' ' }
 
+// The calculator found this value and dimension, and stopped at `next`.
+spec fn is_read_as(reading: Reading?, value: Rational, dimension: Int, next: Int) -> Bool {
+  reading is some(found) and found.meaning.is_plain(value, dimension) and found.next == next
+}
+
 pub spec fn is_atom(piece: [u8], setting: Setting, value: Rational, dimension: Int) -> Bool {
   opaque
   starts_a_token(piece) and piece[0] != '+' and piece[0] != '-' and every spot: Spot {
     if spot.has(piece) {
-      spot.source(setting).atom(spot.at, setting.room)
-        == Reading { meaning: plain(value, dimension), next: spot.after(piece) }
+      is_read_as(
+        spot.source(setting).atom(spot.at, setting.room),
+        value,
+        dimension,
+        spot.after(piece),
+      )
     }
   }
 }
 
-// A product that more factors may follow.
+// The product that starts here has this meaning by the time that it gets to `next`.
+spec fn Spot.starts_product(self, setting: Setting, meaning: Meaning, next: Int) -> Bool {
+  0 <= @at <= next <= @text.size
+    and @source(setting).product(@at, setting.room)
+      == @source(setting).more_factors(Reading { meaning, next }, setting.room)
+}
+
+spec fn Spot.starts_sum(self, setting: Setting, meaning: Meaning, next: Int) -> Bool {
+  0 <= @at <= next <= @text.size
+    and @source(setting).sum(@at, setting.room)
+      == @source(setting).more_terms(Reading { meaning, next }, setting.room)
+}
+
+// A product that more factors may follow. Here and below, it doesn't matter which pieces are bare
+// zeros, since each is written with the dimension that's wanted.
 pub spec fn is_product(piece: [u8], setting: Setting, value: Rational, dimension: Int) -> Bool {
   opaque
   starts_a_token(piece) and every spot: Spot {
     if spot.has(piece) {
-      spec so_far = Reading { meaning: plain(value, dimension), next: spot.after(piece) }
-      spot.source(setting).product(spot.at, setting.room)
-        == spot.source(setting).more_factors(so_far, setting.room)
+      any is_bare_zero: Bool {
+        spot.starts_product(setting, faultless(value, dimension, is_bare_zero), spot.after(piece))
+      }
     }
   }
 }
@@ -73,11 +97,32 @@ pub spec fn is_sum(piece: [u8], setting: Setting, value: Rational, dimension: In
   opaque
   starts_a_token(piece) and every spot: Spot {
     if spot.has_all_of(piece) {
-      spec so_far = Reading { meaning: plain(value, dimension), next: spot.after(piece) }
-      spot.source(setting).sum(spot.at, setting.room)
-        == spot.source(setting).more_terms(so_far, setting.room)
+      any is_bare_zero: Bool {
+        spot.starts_sum(setting, faultless(value, dimension, is_bare_zero), spot.after(piece))
+      }
     }
   }
+}
+
+spec data Arguments { meanings: List<Meaning> }
+
+spec fn Arguments.are_plain(self, values: [Rational], dimension: Int) -> Bool {
+  @meanings.size == values.size
+    and every at in 0..values.size { @meanings[at].is_plain(values[at], dimension) }
+}
+
+spec fn Spot.starts_call(
+  self,
+  setting: Setting,
+  function: Function,
+  arguments: Arguments,
+  next: Int,
+) -> Bool {
+  0 <= @at <= next <= @text.size
+    and arguments.meanings.size > 0
+    and setting.room > 0
+    and @source(setting).atom(@at, setting.room)
+      == @source(setting).more_arguments(function, @at, arguments.meanings, next, setting.room - 1)
 }
 
 // A call that has these arguments so far, and no ) yet.
@@ -95,9 +140,10 @@ pub spec fn is_open_call(
     and setting.room > 0
     and every spot: Spot {
       if spot.has(piece) and spot.text.get(spot.at + piece.size) is some(',' | ')') {
-        spec arguments = values.map(value => plain(value, dimension))
-        spot.source(setting).atom(spot.at, setting.room) == spot.source(setting)
-          .more_arguments(function, spot.at, arguments, spot.at + piece.size, setting.room - 1)
+        any arguments: Arguments {
+          arguments.are_plain(values, dimension)
+            and spot.starts_call(setting, function, arguments, spot.at + piece.size)
+        }
       }
     }
 }

@@ -11,7 +11,8 @@ part proofs/syntax
 
 import ./definitions { Definition, Scope, skip_setting_name }
 import ./dimensions {
-  Part, as_compared, as_factor, first_mismatch, first_mismatch_among, power, power_in_product,
+  Part, as_argument, as_compared, as_factor, first_mismatch, first_mismatch_among,
+  is_written_as_zero, power, power_in_product,
 }
 import ./meaning { Context, as_added, as_multiplied, can_add, can_multiply, has_result, result_of }
 import ./rational { Rational, fold }
@@ -59,6 +60,13 @@ pub fn Function.accepts(self, count: Size) -> Bool {
 
 // It's a 0 with no unit, and with nothing around it but signs, parentheses and calc(…).
 pub fn Expression.is_bare_zero(self) -> Bool {
+  claim result == is_written_as_zero(self)
+  claim every context: Context {
+    if result {
+      has_result(self, context) and result_of(self, context) == rational.whole(0)
+    }
+  }
+
   match self {
     :number(amount) => amount.is_zero()
     // A minus sign makes a sum of one operand, and the rest leave no trace in the tree.
@@ -411,6 +419,7 @@ pub spec fn meaning_of(expression: Expression, context: Context) -> Meaning {
     divides_by_zero: not has_result(expression, context),
     dimension: power(expression),
     mismatch: first_mismatch(expression),
+    is_bare_zero: is_written_as_zero(expression),
   }
 }
 

@@ -511,7 +511,8 @@ proof fn whole_formula(text: [u8], sum: Sum, dimension: Int, units: Units) {
   require is_shown(text, sum, dimension, units), sum.fits(max_nesting)
   claim every context: Context {
     if sum.is_defined(context) {
-      read_formula(text, units, context) == plain(sum.value_in(context), dimension)
+      read_formula(text, units, context) is some(shown)
+        and shown.is_plain(sum.value_in(context), dimension)
     }
   } by {
     spelling.sum_is_a_formula(

@@ -47,8 +47,7 @@ pub proof fn number_is_an_atom(number: [u8], setting: Setting, value: Rational) 
 
   prove every spot: Spot {
     if spot.has(number) {
-      spot.source(setting).atom(spot.at, setting.room)
-        == Reading { meaning: plain(value, 0), next: spot.after(number) }
+      is_read_as(spot.source(setting).atom(spot.at, setting.room), value, 0, spot.after(number))
     }
   } by {
     number_ends(spot.text, spot.at, number)
@@ -67,8 +66,7 @@ pub proof fn quantity_is_an_atom(number: [u8], name: [u8], setting: Setting, amo
   number_ends(number, 0, number)
   prove every spot: Spot {
     if spot.has(piece) {
-      spot.source(setting).atom(spot.at, setting.room)
-        == Reading { meaning: plain(value, 1), next: spot.after(piece) }
+      is_read_as(spot.source(setting).atom(spot.at, setting.room), value, 1, spot.after(piece))
     }
   } by {
     start = spot.at + number.size
@@ -87,8 +85,12 @@ pub proof fn atom_is_a_product(atom: [u8], setting: Setting, value: Rational, di
 
   prove every spot: Spot {
     if spot.has(atom) {
-      spot.source(setting).signed(spot.at, setting.room)
-        == Reading { meaning: plain(value, dimension), next: spot.after(atom) }
+      is_read_as(
+        spot.source(setting).signed(spot.at, setting.room),
+        value,
+        dimension,
+        spot.after(atom),
+      )
     }
   }
 }
@@ -106,8 +108,12 @@ pub proof fn negated_atom_is_a_product(
 
   prove every spot: Spot {
     if spot.has(piece) {
-      spot.source(setting).signed(spot.at, setting.room)
-        == Reading { meaning: plain(value.negated(), dimension), next: spot.after(piece) }
+      is_read_as(
+        spot.source(setting).signed(spot.at, setting.room),
+        value.negated(),
+        dimension,
+        spot.after(piece),
+      )
     }
   } by {
     rest = Spot { text: spot.text, at: spot.at + 1 }
@@ -155,21 +161,27 @@ pub proof fn one_more_factor(
   prove starts_a_token(product) and starts_a_token(atom) and atom[0] != '+' and atom[0] != '-'
   prove every spot: Spot {
     if spot.has(piece) {
-      spec so_far = Reading { meaning: plain(value, dimension), next: spot.after(piece) }
-      spot.source(setting).product(spot.at, setting.room)
-        == spot.source(setting).more_factors(so_far, setting.room)
+      spot.starts_product(setting, plain(value, dimension), spot.after(piece))
     }
   } by {
     (source, rest) =
       (spot.source(setting), Spot { text: spot.text, at: spot.at + product.size + 3 })
     operator_is_between(spot, product, operator, atom)
-    left = Reading { meaning: plain(x, x_dimension), next: spot.after(product) }
-    right = Reading { meaning: plain(y, y_dimension), next: rest.after(atom) }
-    prove source.product(spot.at, setting.room) == source.more_factors(left, setting.room)
-    prove rest.source(setting).atom(rest.at, setting.room) == right
-    prove source.signed(rest.at, setting.room) == right
-    prove left.meaning.times(if is_inverse { right.meaning.reciprocal() } else { right.meaning })
-      == plain(value, dimension)
+    is_bare_zero =
+      spot.starts_product(setting, faultless(x, x_dimension, true), spot.after(product))
+    left = faultless(x, x_dimension, is_bare_zero)
+    prove spot.starts_product(setting, left, spot.after(product))
+    prove is_read_as(
+      rest.source(setting).atom(rest.at, setting.room),
+      y,
+      y_dimension,
+      rest.after(atom),
+    )
+    if source.atom(rest.at, setting.room) is some(right) {
+      prove source.signed(rest.at, setting.room) == right
+      prove left.times(if is_inverse { right.meaning.reciprocal() } else { right.meaning })
+        == plain(value, dimension)
+    }
   }
 }
 
@@ -181,8 +193,12 @@ proof fn product_ends(
   dimension: Int,
 ) {
   require is_product(product, setting, value, dimension), spot.has_all_of(product)
-  claim spot.source(setting).product(spot.at, setting.room)
-    == Reading { meaning: plain(value, dimension), next: spot.after(product) }
+  claim is_read_as(
+    spot.source(setting).product(spot.at, setting.room),
+    value,
+    dimension,
+    spot.after(product),
+  )
 }
 
 pub proof fn product_is_a_sum(product: [u8], setting: Setting, value: Rational, dimension: Int) {
@@ -191,9 +207,9 @@ pub proof fn product_is_a_sum(product: [u8], setting: Setting, value: Rational, 
 
   prove every spot: Spot {
     if spot.has_all_of(product) {
-      spec so_far = Reading { meaning: plain(value, dimension), next: spot.after(product) }
-      spot.source(setting).sum(spot.at, setting.room)
-        == spot.source(setting).more_terms(so_far, setting.room)
+      any is_bare_zero: Bool {
+        spot.starts_sum(setting, faultless(value, dimension, is_bare_zero), spot.after(product))
+      }
     }
   } by {
     product_ends(spot, product, setting, value, dimension)
@@ -219,27 +235,31 @@ pub proof fn one_more_term(
   prove starts_a_token(sum) and starts_a_token(product)
   prove every spot: Spot {
     if spot.has_all_of(piece) {
-      spec so_far = Reading { meaning: plain(value, dimension), next: spot.after(piece) }
-      spot.source(setting).sum(spot.at, setting.room)
-        == spot.source(setting).more_terms(so_far, setting.room)
+      spot.starts_sum(setting, plain(value, dimension), spot.after(piece))
     }
   } by {
     (source, rest) = (spot.source(setting), Spot { text: spot.text, at: spot.at + sum.size + 3 })
     operator_is_between(spot, sum, operator, product)
-    left = Reading { meaning: plain(x, dimension), next: spot.after(sum) }
-    prove source.sum(spot.at, setting.room) == source.more_terms(left, setting.room)
+    is_bare_zero = spot.starts_sum(setting, faultless(x, dimension, true), spot.after(sum))
+    left = faultless(x, dimension, is_bare_zero)
+    prove spot.starts_sum(setting, left, spot.after(sum))
     product_ends(rest, product, setting, y, dimension)
-    right = plain(y, dimension)
-    prove left.meaning.plus(if is_inverse { right.negated() } else { right }, left.next)
-      == plain(value, dimension)
+    if source.product(rest.at, setting.room) is some(right) {
+      term = if is_inverse { right.meaning.negated() } else { right.meaning }
+      prove left.plus(term, spot.after(sum)) == plain(value, dimension)
+    }
   }
 }
 
 proof fn sum_ends(spot: Spot, sum: [u8], setting: Setting, value: Rational, dimension: Int) {
   require is_sum(sum, setting, value, dimension), appears_at(spot.text, sum, spot.at)
   require spot.text.get(spot.at + sum.size) is none | some(',' | ')')
-  claim spot.source(setting).sum(spot.at, setting.room)
-    == Reading { meaning: plain(value, dimension), next: spot.at + sum.size }
+  claim is_read_as(
+    spot.source(setting).sum(spot.at, setting.room),
+    value,
+    dimension,
+    spot.at + sum.size,
+  )
   claim starts_a_token(sum) and token_at(spot.text, spot.at) == spot.at
 
   prove starts_a_token(sum) and spot.text[spot.at] == sum[0]
@@ -249,7 +269,8 @@ proof fn sum_ends(spot: Spot, sum: [u8], setting: Setting, value: Rational, dime
 
 pub proof fn sum_is_a_formula(sum: [u8], setting: Setting, value: Rational, dimension: Int) {
   require is_sum(sum, setting, value, dimension), setting.room == errors.max_nesting
-  claim read_formula(sum, setting.units, setting.context) == plain(value, dimension)
+  claim read_formula(sum, setting.units, setting.context) is some(whole_sum)
+    and whole_sum.is_plain(value, dimension)
 
   sum_ends(Spot { text: sum, at: 0 }, sum, setting, value, dimension)
 }
@@ -262,8 +283,12 @@ pub proof fn group_is_an_atom(sum: [u8], setting: Setting, value: Rational, dime
 
   prove every spot: Spot {
     if spot.has(piece) {
-      spot.source(setting).atom(spot.at, setting.room)
-        == Reading { meaning: plain(value, dimension), next: spot.after(piece) }
+      is_read_as(
+        spot.source(setting).atom(spot.at, setting.room),
+        value,
+        dimension,
+        spot.after(piece),
+      )
     }
   } by {
     token_starts_here(spot.text, spot.at)
@@ -296,13 +321,14 @@ pub proof fn first_argument(
 
   prove every spot: Spot {
     if spot.has(piece) and spot.text.get(spot.at + piece.size) is some(',' | ')') {
-      spot.source(setting).atom(spot.at, setting.room) == spot.source(setting).more_arguments(
-        function,
-        spot.at,
-        [plain(value, dimension)],
-        spot.at + piece.size,
-        setting.room - 1,
-      )
+      spot.source(setting).sum(spot.at + name.size + 1, setting.room - 1) is some(first)
+        and Arguments { meanings: [first.meaning] }.are_plain([value], dimension)
+        and spot.starts_call(
+          setting,
+          function,
+          Arguments { meanings: [first.meaning] },
+          spot.at + piece.size,
+        )
     }
   } by {
     open = spot.at + name.size
@@ -327,24 +353,28 @@ pub proof fn one_more_argument(
   spec piece = call + ", " + sum
   claim is_open_call(piece, setting, function, values + [value], dimension)
 
-  arguments = values.map(earlier => plain(earlier, dimension))
-  prove (values + [value]).map(each_value => plain(each_value, dimension))
-    == arguments + [plain(value, dimension)]
   prove every spot: Spot {
     if spot.has(piece) and spot.text.get(spot.at + piece.size) is some(',' | ')') {
-      spot.source(setting).atom(spot.at, setting.room) == spot.source(setting).more_arguments(
-        function,
-        spot.at,
-        arguments + [plain(value, dimension)],
-        spot.at + piece.size,
-        setting.room - 1,
-      )
+      any arguments: Arguments {
+        arguments.are_plain(values + [value], dimension)
+          and spot.starts_call(setting, function, arguments, spot.at + piece.size)
+      }
     }
   } by {
     comma = spot.at + call.size
     three_parts_appear(spot, call, ", ", sum)
     token_starts_here(spot.text, comma + 2)
     sum_ends(Spot { text: spot.text, at: comma + 2 }, sum, setting.inner(), value, dimension)
+    if spot.source(setting).sum(comma + 2, setting.room - 1) is some(last) {
+      prove every earlier: Arguments {
+        if earlier.are_plain(values, dimension)
+            and spot.starts_call(setting, function, earlier, comma) {
+          spec all = Arguments { meanings: earlier.meanings + [last.meaning] }
+          all.are_plain(values + [value], dimension)
+            and spot.starts_call(setting, function, all, spot.at + piece.size)
+        }
+      }
+    }
   }
 }
 
@@ -361,21 +391,33 @@ pub proof fn call_is_an_atom(
   spec (piece, value) = (call + ")", applied(function, values))
   claim is_atom(piece, setting, value, dimension)
 
-  arguments = values.map(each_value => plain(each_value, dimension))
-  prove arguments.map(argument => argument.value) == values
   prove every spot: Spot {
     if spot.has(piece) {
-      spot.source(setting).atom(spot.at, setting.room)
-        == Reading { meaning: plain(value, dimension), next: spot.after(piece) }
+      is_read_as(
+        spot.source(setting).atom(spot.at, setting.room),
+        value,
+        dimension,
+        spot.after(piece),
+      )
     }
   } by {
     close = spot.at + call.size
-    prove spot.source(setting).atom(spot.at, setting.room)
-      == spot.source(setting).more_arguments(function, spot.at, arguments, close, setting.room - 1)
+    prove any arguments: Arguments {
+      arguments.are_plain(values, dimension)
+        and spot.starts_call(setting, function, arguments, close)
+    }
+
+    prove every arguments: Arguments {
+      if arguments.are_plain(values, dimension) {
+        called(function, spot.at, arguments.meanings) == plain(value, dimension)
+      }
+    } by {
+      prove arguments.meanings.map(argument => argument.value) == values
+    }
   }
 }
 
 pub proof fn atom_alone(atom: [u8], setting: Setting, value: Rational, dimension: Int) {
   require is_atom(atom, setting, value, dimension)
-  claim alone(atom, setting) == plain(value, dimension)
+  claim alone(atom, setting).is_plain(value, dimension)
 }

@@ -14,6 +14,7 @@ spec fn sum_meaning(operands: [Operand], context: Context) -> Meaning {
     mismatch: first_mismatch_among(
       operands.map(operand => as_compared(operand.offset, operand.expression))
     ),
+    is_bare_zero: operands.size == 1 and is_written_as_zero(operands[0].expression),
   }
 }
 
@@ -24,6 +25,9 @@ spec fn product_meaning(operands: [Operand], context: Context) -> Meaning {
     divides_by_zero: not can_multiply(operands, context),
     dimension: operands.sum(operand => power_in_product(operand)),
     mismatch: first_mismatch_among(operands.map(operand => as_factor(operand.expression))),
+    is_bare_zero: operands is [only]
+      and not only.is_inverse
+      and is_written_as_zero(only.expression),
   }
 }
 
@@ -83,7 +87,7 @@ proof fn whole_chain(expression: Expression) {
     }
   }
 
-  claim if expression is :product(operands) {
+  claim if expression is :product(operands) and operands.size > 1 {
     every context: Context {
       meaning_of(expression, context) == product_meaning(operands, context)
     }
@@ -102,7 +106,8 @@ proof fn whole_call(call: Call) {
       offset: call.offset,
       dimension: argument.dimension,
       mismatch: argument.mismatch,
-    }) == call.arguments.map(argument => as_compared(call.offset, argument))
+      is_bare_zero: argument.is_bare_zero,
+    }) == call.arguments.map(argument => as_argument(call.offset, argument))
   }
 }
 
