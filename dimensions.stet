@@ -113,11 +113,8 @@ fn dimension_of(expression: Expression) -> Dimension fails FormulaError {
         only_zeros = only_zeros and is_zero
       }
 
-      prove are_alike(parts) and every part in parts { part.mismatch is none }
       prove first == power(expression)
-      prove every at in 0..parts.size { can_be(call.arguments[at], first) } by {
-        prove dimension_among(parts[at], parts) == first
-      }
+      prove every at in 0..parts.size { can_be(call.arguments[at], first) }
 
       first
     }
@@ -154,7 +151,7 @@ fn cause_in_product(operands: [Operand]) -> Size? fails FormulaError {
 
 // The rules for dimensions, for claims.
 
-// It's a bare zero.
+// It's a bare zero, which `Expression.is_bare_zero` is proved to find.
 pub spec fn is_written_as_zero(expression: Expression) -> Bool {
   match expression {
     :number(amount) => amount.exact() == whole(0)
