@@ -58,9 +58,17 @@ A `Ratio` is an exact fraction of any size. Make one with `Ratio(16)`, `Ratio(1,
 A formula has decimals with or without a unit, `+ - * /`, parentheses, `min(…)`, `max(…)`,
 `clamp(low, preferred, high)` and `calc(…)`. As in CSS, a clamp's `low` wins if it's above `high`.
 
-Only things of the same dimension can be added, subtracted or compared, and a bare `0` is a plain
-number. Anything can be multiplied or divided, as in `8px * (100% - 320px) / 800px`, as long as the
-whole formula is of the kind that you asked for.
+Only things of the same dimension can be added, subtracted or compared. Anything can be multiplied or
+divided, as in `8px * (100% - 320px) / 800px`, as long as the whole formula is of the kind that you
+asked for.
+
+A bare zero is a zero with no unit, such as `0` or `.00`, with nothing around it but signs,
+parentheses or `calc(…)`. It means `0px`, or zero of your base unit, and is shown that way:
+- as the whole of a formula that you parse as a length.
+- as an argument of `min`, `max` or `clamp` where another is a length, as in `max(0, 50% - 2em)`.
+
+Anywhere else it's a plain number, so `1px + 0` is refused. No other plain number becomes a length,
+not even `1 - 1` or `min(0, 0)`.
 
 Parentheses and calls can be nested 100 deep. Length isn't limited, and a megabyte of ordinary terms
 takes about a second. But limit the size of text that strangers send, since some shapes cost far
@@ -104,6 +112,9 @@ such as `in --pad at offset 6: there's no setting named --gap`, if a setting:
 - would be nested more than 100 deep with its references written out.
 - has a reference, and would be over 1,000,000 bytes when written out.
 
+A setting that's just a bare zero is taken out as a plain number. A reference to it is a bare zero, as
+its written-out text is, so `max(var(--none), 1em)` is a length if `--none` is `0`.
+
 A value that makes a setting divide by zero doesn't spoil the sheet. Taking out that setting, or
 anything that uses it, fails with the place of the `/`, and those add nothing to the sheet's needs.
 
@@ -121,6 +132,8 @@ text as a plain calculator works it out. That calculator is reading.stet.
 - A formula that adds, subtracts or compares different dimensions, such as a length and a plain
   number, is refused with the offset of the first operator or function that does so. One of the
   right kind that makes sense is accepted if any context gives it a result.
+- A bare zero counts as a length in the two places above and nowhere else, and is worth 0 there. No
+  other plain number does.
 - Simplifying and supplying values never change the result, in any context in which the original has
   one.
 - A result that you're given is exactly the original's, whatever the values that you didn't supply
@@ -153,6 +166,7 @@ Of a sheet that's accepted, in whatever order it's listed:
 
 ## What's only tested
 - That with only some of the values, stages and one go leave the same text and the same needs.
+- That a bare zero that counts as a length gives the same shown text and needs as `0px`.
 - How far a formula is simplified, such as that like terms are collected, and how its text is laid
   out.
 - What the text that's shown means where the original divides by zero. If the divisor has cancelled,
@@ -172,5 +186,6 @@ Of a sheet that's accepted, in whatever order it's listed:
 
 tests/model.tests tries random formulas against plain evaluation, tests/stages.tests supplies some
 of their values in different ways, and test/large.stet tries very large ones.
+tests/as_if_px.tests tries random formulas with bare zeros against the same with `0px`.
 tests/written_out.tests tries random sheets against their written-out texts, and
 test/large_sheets.stet tries very large sheets.
