@@ -124,45 +124,57 @@ ones, five deep, take about a second to make, supply and read. If each of them c
 terms, they take about 3 seconds and 1 GB.
 
 ## What's proved
-These hold for every text, set of units and context, in calls that return. "The original" is your
-text as a plain calculator works it out. That calculator is reading.stet.
+"The original" is your text as a plain calculator works it out, with no simplifying. That calculator
+is reading.stet. A context is a choice of all the values, such as the width and the font size. The
+proofs cover every text, set of units and context, but not a call that runs out of memory or time.
+
+Of units and numbers:
 - A unit has the size or share that you declared. A new, well-spelled name with a size above 0 is
   accepted, and a unit that's refused changes nothing.
-- Text that breaks the grammar, uses an unknown unit or nests too deeply is refused.
+- Adding, subtracting, multiplying, dividing and comparing Ratios is exact. So are reading a decimal
+  and writing one.
+
+Of parsing without a sheet:
+- Text that breaks the grammar, uses an unknown unit or nests too deeply is refused. So is a formula
+  that isn't of the kind that you asked for.
 - A formula that adds, subtracts or compares different dimensions, such as a length and a plain
-  number, is refused with the offset of the first operator or function that does so. One of the
-  right kind that makes sense is accepted if any context gives it a result.
-- A bare zero counts as a length in the two places above and nowhere else, and is worth 0 there. No
-  other plain number does.
+  number, is refused with the offset of the first operator or function that does so.
+- Any other formula is accepted, unless it divides by zero in every context.
+- A bare zero counts as a length only as a whole formula or as an argument beside a length, and is
+  worth 0 there. No other plain number counts as one.
+
+Of any formula that you've been given, with or without a sheet:
 - Simplifying and supplying values never change the result, in any context in which the original has
   one.
-- A result that you're given is exactly the original's, whatever the values that you didn't supply
-  are. A division by zero is only reported if the original has no result for any of them.
-- `value()` is none exactly while `needs()` lists something. Supplying never adds to that list, and
-  takes off what you supplied, so those values give a result unless they're refused.
-- If you supply all that a formula needs, stages and one go both give the same number, or are both
-  refused. With fewer values, they never give different numbers, and if one way gives an answer, the
-  other doesn't report a division by zero.
-- A value is refused as already supplied exactly when it's a different number.
+- A result from `value()` is exactly the original's, whatever the values that you didn't supply.
+- Supplying only reports a division by zero if no choice of the remaining values would give the
+  original a result.
+- `value()` is none exactly while `needs()` lists something. Supplying takes values off that list and
+  never adds any. So once you've supplied them all without an error, you get a result.
+- Supplying values in stages and supplying them together never give different numbers. If one way
+  gives a result, the other doesn't report a division by zero. With all that the formula needs, both
+  give a result or both are refused.
+- A value is refused as already supplied exactly when it differs from the one that you gave before.
 - In any context in which a formula has a result, the text that's shown parses with the same units
   and kind, and has that result.
-- Parsing, supplying, showing, `needs()` and `value()` don't panic, with three exceptions that are
-  checked as they run: the stack could run out, a dimension could overflow an Int, and the common
-  factor that the `big` library finds has to divide evenly.
-- Adding, subtracting, multiplying, dividing and comparing Ratios is exact, given that last check.
-  So are reading a decimal and writing one.
 
 Of a sheet that's accepted, in whatever order it's listed:
-- Each setting has the dimension and the result that the calculator finds for its text, and no result
-  where that divides by zero. There a reference stands for its setting's dimension and result, or
-  lack of one. The same goes for a one-off formula that's accepted.
+- Each setting, and each one-off formula that's accepted, has the dimension and the result that the
+  calculator finds for its text. Where that divides by zero, it has no result. The calculator takes a
+  reference to mean what its setting does.
 - No setting or one-off formula is nested more than 100 deep, counting through its references.
 - A setting that you take out has that result and the sheet's values. It's only refused for dividing
-  by zero if those leave it with no result. What's said above of supplying and showing a formula, and
-  of `needs()` and `value()`, holds for these too.
-- Giving values to the sheet, to the formula or some to each never gives different numbers. If one
-  way gives an answer, the other doesn't report a division by zero.
+  by zero if those values leave it with no result.
+- A setting never comes to different numbers, whether you give values to the sheet, to the formula
+  that you take out or some to each. If one way gives a result, the other doesn't report a division
+  by zero. For a one-off formula, that last part is only tested.
 - A sheet refuses a value exactly when it already has a different one.
+
+Parsing without a sheet doesn't panic. Nor does supplying or showing a formula, or its `needs()` or
+`value()`. There are three exceptions, which are checked as the code runs:
+- The stack could run out.
+- A dimension could overflow an Int.
+- The `big` library could give a wrong common factor when a fraction is reduced.
 
 ## What's only tested
 - That with only some of the values, stages and one go leave the same text and the same needs.
@@ -179,8 +191,9 @@ Of a sheet that's accepted, in whatever order it's listed:
 - Rounding a Ratio, converting one to or from a float, and when and how one is shown as a fraction.
 - That a setting is the same as its written-out text, pasted together and parsed, down to its shown
   text and its needs. And that it has the same text and needs wherever its values went.
-- That a sound sheet or one-off formula is accepted, which setting and offset an error gives, the
-  rules for names, and the limit on size.
+- That a sheet or a one-off formula with no fault is accepted, with or without bare zeros.
+- Which setting and offset a sheet's error gives, even for adding a length and a plain number.
+- The rules for settings' names, and the limit on their size.
 - A sheet's `names()` and `needs()`, and that its calls don't panic.
 - That 100 levels of nesting fit on the stack, and that every call ends.
 
