@@ -36,3 +36,38 @@ README.md or NOTES.md names each of these gaps, so I don't count them as bugs.
 3. **Should a unit's name allow combining marks?** `सेमी` is refused, as are most words in scripts
    like it. So is `é` when it's written as `e` and an accent, though the single character is accepted.
    The message says that a name has only letters, which to its writer it does.
+
+## 2027-01-09, a second review, at d5212a8
+**No bug found.** The three gaps above are still open, and there are three more below.
+
+I looked where the first review hadn't, through callers that aren't committed:
+- **Earlier versions.** On 300,000 random and damaged formulas, adding sheets changed no answer or
+  error, and adding bare zeros changed none of the 48,000 that had been accepted.
+- **Odd units and more values.** 128,000 random sheets against exact fractions, with four values,
+  units that share one, sizes such as 480/127, and names such as `min`, `var` and `寸`, even for the
+  base unit. Results agreed, and so did text and needs in stages. Each bare zero gave what a zero
+  with a unit did before that ticket.
+- **Where errors point.** Each of 26,000 divisions by zero named a `/` whose divisor was zero or had
+  no result. 100,000 random and damaged sheets gave no panic, and each mismatch, missing name and
+  circle pointed at an operator, call or `var` of the right sort.
+- **Other places to run it.** The tests pass as JavaScript and as Wasm. 100 levels of nesting fit on
+  the stack in a page's test, and in 32 tasks that shared one sheet and gave it different values.
+- **Speed.** 100,000 float widths for one formula took 0.3 seconds. 10,000 settings, each with its
+  own unit and value, took at most about 3 seconds, however the values were supplied.
+
+### For the owner to decide
+Each of these is as the ticket or the package's own words say, so I don't count them as bugs.
+
+4. **Should `max(0,5em, 10px)` be accepted?** Someone who writes a decimal comma means `0.5em`, which
+   gives 10px with a font of 16. It's read as `max(0, 5em, 10px)`, which gives 80px, with no warning.
+   It was refused before bare zeros, and `max(1,5em, 10px)` still is. But refusing it would also
+   refuse `max(0,5em)` from someone who just leaves out spaces.
+5. **Should the README warn that `Ratio.from_float(16.1)` isn't 16.1?** It's the float's exact value,
+   as only the function's comment says. With it as the font, `1px * 1px / (1em - 16.1px)` gives
+   703687441776640, where `Ratio(161, 10)` reports a division by zero. Supplying one of them after
+   the other is refused as a different value.
+6. **Should the limit on size also limit time?** This goes with the first gap, and is as contrived.
+   Let `--c0` be `1em / 1px`, and each setting up to `--c16` be the one before times itself. That
+   sheet is under 500 bytes, and is accepted. Giving `--c16` the float 16.1 and showing it took 26
+   seconds. The README says to limit the size of strangers' text, which wouldn't stop this one.
+   A megabyte of `1px*1.1*1.1*…`, which it does warn of, took 25 seconds.
