@@ -1,0 +1,56 @@
+// Tries commas that may have been meant as decimal points, as a caller would.
+
+import lengths { Formula, Ratio, Sheet, parse }
+import ../samples { layout_units }
+
+const advice =
+  "a comma can't be between two digits: write a point for a decimal, or a space after the comma"
+
+fn outcome<E: Shown>(make: fn() -> Formula fails E) -> Text {
+  formula = make() catch error { return "{error}" }
+  "{formula}"
+}
+
+fn length(text: Str) -> Text { outcome(() => parse(text, layout_units())) }
+
+fn sheet() -> Sheet {
+  Sheet.new(layout_units(), [("--a1", "2em")]).supply("font", Ratio(16))
+}
+
+test "a comma between two digits is refused at that comma" {
+  expect length(each("max(0,5em, 10px)", "max(1,000px, 2em)")) == "at offset 5: {advice}"
+  expect length("1em * max(1,5, 2)") == "at offset 11: {advice}"
+  expect outcome(() => parse("max(1,2)", layout_units(), :number)) == "at offset 5: {advice}"
+}
+
+test "it gets the same advice where no comma belongs" {
+  expect length("0,5em") == "at offset 1: {advice}"
+  expect length("calc(0,5em)") == "at offset 6: {advice}"
+  expect outcome(() => sheet().parse("var(--a1,5px)")) == "at offset 8: {advice}"
+}
+
+test "it's refused in a setting and in a one-off formula" {
+  expect Sheet.new(layout_units(), [("--m", "max(10px, 0,5em)")]) fails error
+    and "{error}" == "in --m at offset 11: {advice}"
+  expect outcome(() => sheet().parse("max(0,5em, var(--a1))")) == "at offset 5: {advice}"
+}
+
+test "it's a syntax error, so only an earlier one is reported before it" {
+  expect length("1px / 0 + 2 + clamp(1,5pt, 2,5px)") == "at offset 21: {advice}"
+  expect length("1pt + max(0,5em)") == "at offset 1: the unit pt isn't declared"
+}
+
+test "any other comma separates arguments" {
+  (text, pixels) = each(
+    ("max(0.5em, 10px)", 10),
+    ("max(0, 5em, 10px)", 80),
+    ("max(0 ,5em)", 80),
+    ("clamp(1em,5%,3em)", 20),
+    ("max(0,.5em)", 8),
+    ("max(0,-1em)", 0),
+  )
+
+  formula = parse(text, layout_units()).supply("font", Ratio(16)).supply("width", Ratio(400))
+  expect formula.value() == Ratio(pixels)
+  expect sheet().parse("max(0,var(--a1),1px)").value() == Ratio(32)
+}
