@@ -31,6 +31,13 @@ pub spec fn signed_value(bytes: [u8]) -> Rational? {
   }
 }
 
+// A comma with a digit directly on each side could be meant as a decimal point.
+pub spec fn has_no_decimal_comma(text: [u8]) -> Bool {
+  every at in 1..text.size - 1 {
+    not ('0' <= text[at - 1] <= '9' and text[at] == ',' and '0' <= text[at + 1] <= '9')
+  }
+}
+
 // Where the run of letters and % signs that starts at `at` ends.
 pub spec fn name_end(text: [u8], at: Int) -> Int {
   require 0 <= at <= text.size

@@ -19,7 +19,7 @@ import ./rational { Rational, fold }
 import ./reading { Meaning, Reading, Source, called, function_named, only_groups, token_at }
 import ./errors { FormulaError, max_nesting, refusal }
 import ./nesting { fits, fits_as_factor, more_room_does_no_harm }
-import ./notation { name_end, unsigned_value }
+import ./notation { has_no_decimal_comma, name_end, unsigned_value }
 import ./ratio { Ratio }
 import ./units { Units, skip_name }
 
@@ -91,6 +91,9 @@ pub fn parse(
 ) -> Expression fails FormulaError {
   proved require scope.is_in(units)
   claim if succeeds { result.is_in(units) and fits(result, room) }
+
+  // Every text comes through here, so none that may have a decimal comma is given a meaning.
+  claim if succeeds { has_no_decimal_comma(text) }
 
   // It accepts just the texts that the calculator does, and the tree means what the text does.
   claim every context: Context {

@@ -200,6 +200,25 @@ test "what a formula needs is enough for its result" (seed: u64) {
   })
 }
 
+fn outcome(text: Str, kind: Kind) -> Text {
+  formula = parse(text, screen_units(), kind) catch error { return "{error}" }
+  "{formula} needs {formula.needs()}"
+}
+
+test "the space after a comma may go before it or be left out, except between digits" (seed: u64) {
+  for_many_formulas(seed, (sample, kind, _, _) => {
+    expect outcome(sample.text.replace(", ", " ,"), kind) == outcome(sample.text, kind)
+
+    tight = sample.text.replace(", ", ",")
+    shape = tight.bytes.map(byte => if byte.is_digit() { u8('0') } else { byte })
+    if shape.find_bytes("0,0") is some(digit) {
+      expect outcome(tight, kind).starts_with("at offset {digit + 1}: a comma can't be between")
+    } else if sample.value is not none {
+      expect outcome(tight, kind) == outcome(sample.text, kind)
+    }
+  })
+}
+
 fn nesting(text: Str) -> Int {
   var depth = 0, deepest = 0
   for byte in text.bytes {
