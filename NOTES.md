@@ -19,6 +19,7 @@
    some to each.
 9. Where a bare zero counts as a length, I get the same results, shown text and needs as if I had
    written `0px` there. No other plain number becomes a length, even one that works out to zero.
+10. A comma directly between two digits is never accepted.
 
 ## Other rules
 - A unit's name has only letters and `%`, and case matters. It follows its number with no space. A
@@ -32,7 +33,8 @@
 - A formula may need a value that can't affect it, where simplifying can't see that.
   `min(max(1em, 5px), 3px)` is always 3px, but needs the font size.
 - A value that a formula doesn't need is accepted. One that's supplied twice has to be the same.
-- A syntax error is reported before a mismatch, and a mismatch before a division by zero.
+- A syntax error is reported before a mismatch, and a mismatch before a division by zero. Of several
+  syntax errors, the first to be reached is reported, even if a later one is a decimal comma.
 - A call's arguments are checked from left to right, and it's refused as soon as those so far differ.
   A bare zero is a length in that message only if a length has been reached. So `max(0, 1em, 2)`
   can't compare a length with a plain number, and `max(0, 2, 1px + 2, 1em)` is refused at its `+`.

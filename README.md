@@ -58,6 +58,11 @@ A `Ratio` is an exact fraction of any size. Make one with `Ratio(16)`, `Ratio(1,
 A formula has decimals with or without a unit, `+ - * /`, parentheses, `min(…)`, `max(…)`,
 `clamp(low, preferred, high)` and `calc(…)`. As in CSS, a clamp's `low` wins if it's above `high`.
 
+A decimal is written with a point. A comma with a digit directly on each side is a syntax error at
+that comma, even in `max(1,2)`, since nobody can tell whether `max(0,5em, 10px)` has half an em in
+it. Write `0.5em` for a decimal, or put a space after the comma. Any other comma needs no space, as
+in `clamp(1em,5%,3em)`.
+
 Only things of the same dimension can be added, subtracted or compared. Anything can be multiplied or
 divided, as in `8px * (100% - 320px) / 800px`, as long as the whole formula is of the kind that you
 asked for.
@@ -133,6 +138,9 @@ Of units and numbers:
   accepted, and a unit that's refused changes nothing.
 - Adding, subtracting, multiplying, dividing and comparing Ratios is exact. So are reading a decimal
   and writing one.
+
+Of every formula and setting:
+- Text that has a comma directly between two digits is never accepted.
 
 Of parsing without a sheet:
 - Text that breaks the grammar, uses an unknown unit or nests too deeply is refused. So is a formula

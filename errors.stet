@@ -23,6 +23,7 @@ pub type Problem =
   // Each of these settings refers to the next, and the last to the first.
   | circle(List<Text>)
   | too_large_when_written_out
+  | decimal_comma
 
 // A power of length: 0 for a plain number, 1 for a length and 2 for an area.
 pub type Dimension = Int
@@ -58,6 +59,7 @@ pub Problem is Shown {
         "a setting refers to itself: {(names + names.first_items(1)).join(" uses ")}"
       :too_large_when_written_out =>
         "with its references written out, this would be over {max_written_size.with_commas()} bytes"
+      :decimal_comma => "a comma can't be between two digits: write a point for a decimal, or a space after the comma"
     }
   }
 }

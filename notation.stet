@@ -32,10 +32,15 @@ pub spec fn signed_value(bytes: [u8]) -> Rational? {
 }
 
 // A comma with a digit directly on each side could be meant as a decimal point.
-pub spec fn has_no_decimal_comma(text: [u8]) -> Bool {
-  every at in 1..text.size - 1 {
-    not ('0' <= text[at - 1] <= '9' and text[at] == ',' and '0' <= text[at + 1] <= '9')
-  }
+pub spec fn has_decimal_comma_at(text: [u8], at: Int) -> Bool {
+  0 < at < text.size - 1
+    and text[at] == ','
+    and '0' <= text[at - 1] <= '9'
+    and '0' <= text[at + 1] <= '9'
+}
+
+pub spec fn has_no_decimal_comma(text: [u8], from: Int, to: Int) -> Bool {
+  every at in from..to { not has_decimal_comma_at(text, at) }
 }
 
 // Where the run of letters and % signs that starts at `at` ends.
@@ -43,6 +48,7 @@ pub spec fn name_end(text: [u8], at: Int) -> Int {
   require 0 <= at <= text.size
   decreases text.size - at
   claim at <= result <= text.size
+  claim every inside in at..result { text[inside] != ',' }
 
   if at == text.size { return at }
   next = at + utf8_width(text[at])

@@ -10,7 +10,7 @@ import ./definitions { Definition, Scope }
 import ./dimensions { Kind, Part, first_mismatch_among }
 import ./errors { max_nesting }
 import ./meaning { Context, applied, look_up }
-import ./notation { name_end, setting_name_end, unsigned_value }
+import ./notation { has_decimal_comma_at, name_end, setting_name_end, unsigned_value }
 import ./rational { Rational, whole }
 import ./syntax { Function }
 import ./units { Units }
@@ -127,6 +127,7 @@ pub spec fn Source.more_arguments(
   claim if result is some(reading) { at <= reading.next <= @text.size }
 
   if @has(',', at) {
+    if has_decimal_comma_at(@text, at) { return none }
     argument = try @sum(token_at(@text, at + 1), room)
     return @more_arguments(function, offset, arguments + [argument.meaning], argument.next, room)
   }

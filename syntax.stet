@@ -6,6 +6,8 @@
 //     atom    = decimal [unit] | ["calc"] "(" sum ")" | function "(" sum { "," sum } ")"
 //
 // In a sheet, an atom may also be a reference: "var" "(" setting ")".
+//
+// A comma can't have a digit directly on each side.
 
 part proofs/syntax
 
@@ -93,7 +95,7 @@ pub fn parse(
   claim if succeeds { result.is_in(units) and fits(result, room) }
 
   // Every text comes through here, so none that may have a decimal comma is given a meaning.
-  claim if succeeds { has_no_decimal_comma(text) }
+  claim if succeeds { has_no_decimal_comma(text, 0, text.size) }
 
   // It accepts just the texts that the calculator does, and the tree means what the text does.
   claim every context: Context {
@@ -103,7 +105,7 @@ pub fn parse(
 
   var at = skip_blanks(text, 0)
   expression = parse_sum(text, edit at, units, scope, room)
-  if at < text.size { fail refusal(at, :expected("an operator")) }
+  if at < text.size { fail unexpected(text, at, "an operator") }
   expression
 }
 
@@ -115,6 +117,7 @@ fn parse_sum(text: Str, edit at: Size, units: Units, scope: Scope, room: Room) -
   proved require scope.is_in(units)
   proved require text.is_boundary(at)
   claim old at <= at <= text.size and if succeeds { text.is_boundary(at) }
+  claim if succeeds { has_no_decimal_comma(text, old at, at) }
   claim if succeeds { result.is_in(units) and fits(result, room) }
   claim every context: Context {
     spec expected = Source { text, units, context, scope }.sum(old at, room)
@@ -153,6 +156,7 @@ fn parse_product(text: Str, edit at: Size, units: Units, scope: Scope, room: Roo
   proved require scope.is_in(units)
   proved require text.is_boundary(at)
   claim old at <= at <= text.size and if succeeds { text.is_boundary(at) }
+  claim if succeeds { has_no_decimal_comma(text, old at, at) }
   claim if succeeds { result.is_in(units) and fits(result, room) }
   claim every context: Context {
     spec expected = Source { text, units, context, scope }.product(old at, room)
@@ -191,6 +195,7 @@ fn parse_signed(text: Str, edit at: Size, units: Units, scope: Scope, room: Room
   proved require scope.is_in(units)
   proved require text.is_boundary(at)
   claim old at <= at <= text.size and if succeeds { text.is_boundary(at) }
+  claim if succeeds { has_no_decimal_comma(text, old at, at) }
   claim if succeeds { result.is_in(units) and fits_as_factor(result, room) }
   claim every context: Context {
     spec expected = Source { text, units, context, scope }.signed(old at, room)
@@ -227,6 +232,7 @@ fn parse_atom(text: Str, edit at: Size, units: Units, scope: Scope, room: Room) 
   proved require scope.is_in(units)
   proved require text.is_boundary(at)
   claim old at <= at <= text.size and if succeeds { text.is_boundary(at) }
+  claim if succeeds { has_no_decimal_comma(text, old at, at) }
   claim if succeeds { result.is_in(units) and fits_as_factor(result, room) }
   claim every context: Context {
     spec expected = Source { text, units, context, scope }.atom(old at, room)
@@ -252,7 +258,7 @@ fn parse_atom(text: Str, edit at: Size, units: Units, scope: Scope, room: Room) 
     return parse_call(text, edit at, units, scope, room - 1, named, offset, first)
   }
 
-  if not eat(text, edit at, ')') { fail refusal(at, :expected("an operator or )")) }
+  if not eat(text, edit at, ')') { fail unexpected(text, at, "an operator or )") }
   proof more_room_does_no_harm(first, room)
   first
 }
@@ -293,6 +299,7 @@ fn parse_call(
   proved require first.is_in(units), fits(first, room)
   proved require text.is_boundary(at)
   claim old at <= at <= text.size and if succeeds { text.is_boundary(at) }
+  claim if succeeds { has_no_decimal_comma(text, old at, at) }
   claim if succeeds { result.is_in(units) and fits_as_factor(result, room + 1) }
   claim every context: Context {
     spec expected = Source { text, units, context, scope }.more_arguments(
@@ -306,7 +313,7 @@ fn parse_call(
   }
 
   var arguments: List<Expression> = [first]
-  while text.get(at) == ',' {
+  while text.get(at) == ',' and not is_decimal_comma(text, at) {
     invariant every argument in arguments { argument.is_in(units) and fits(argument, room) }
     invariant every context: Context {
       spec source = Source { text, units, context, scope }
@@ -318,7 +325,7 @@ fn parse_call(
     arguments.push(parse_sum(text, edit at, units, scope, room))
   }
 
-  if not eat(text, edit at, ')') { fail refusal(at, :expected("an operator, a comma or )")) }
+  if not eat(text, edit at, ')') { fail unexpected(text, at, "an operator, a comma or )") }
   if not function.accepts(arguments.size) { fail refusal(offset, :clamp_needs_three_arguments) }
   call = Call { offset, function, arguments }
   proof whole_call(call)
@@ -339,6 +346,7 @@ fn parse_reference(
   proved require scope.is_in(units)
   proved require text.is_boundary(at)
   claim old at <= at <= text.size and if succeeds { text.is_boundary(at) }
+  claim if succeeds { has_no_decimal_comma(text, old at, at) }
   claim if succeeds {
     room > 0 and result.is_in(units) and fits_as_factor(result, room)
   }
@@ -352,7 +360,7 @@ fn parse_reference(
   if name.is_empty() { fail refusal(at, :expected("a setting's name")) }
   close = skip_blanks(text, at + name.size)
   at = close
-  if not eat(text, edit at, ')') { fail refusal(at, :expected(")")) }
+  if not eat(text, edit at, ')') { fail unexpected(text, at, ")") }
 
   definition = scope.definitions.get(name) else fail refusal(offset, :unknown_setting(name))
 
@@ -367,6 +375,7 @@ fn parse_quantity(text: Str, edit at: Size, units: Units) -> Expression fails Fo
   require at <= text.size
   proved require text.is_boundary(at)
   claim old at <= at <= text.size and if succeeds { text.is_boundary(at) }
+  claim if succeeds { has_no_decimal_comma(text, old at, at) }
   claim if succeeds {
     result.is_in(units) and every room: Int { fits_as_factor(result, room) }
   }
@@ -397,6 +406,18 @@ fn parse_quantity(text: Str, edit at: Size, units: Units) -> Expression fails Fo
 
   proof a_length_is_plain(quantity)
   quantity
+}
+
+// Nobody can tell whether max(0,5em) has half an em or two arguments, so such a comma is no token.
+fn is_decimal_comma(text: Str, at: Size) -> Bool {
+  text.get(at) == ','
+    and text.get(at - 1) is some('0'..='9')
+    and text.get(at + 1) is some('0'..='9')
+}
+
+// Refuses what's at `at`, where `wanted` should have been.
+fn unexpected(text: Str, at: Size, wanted: Str) -> FormulaError {
+  refusal(at, if is_decimal_comma(text, at) { :decimal_comma } else { :expected(wanted) })
 }
 
 // Moves on to the next token, if this one is `symbol`.

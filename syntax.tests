@@ -41,7 +41,7 @@ test "products bind tighter than sums, and signs tighter still" {
 
 test "whitespace between tokens doesn't matter" {
   expect parsed(each("1px-2px", "1px -2px", "\t1px\r\n- 2px \u{c}")) == "(+1px -2px)"
-  expect parsed("clamp (1,2 , 3 )") == "clamp[1 2 3]"
+  expect parsed("clamp (1,+2 , 3 )") == "clamp[1 2 3]"
 }
 
 test "an error says where it is, and what was expected" {
