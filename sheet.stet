@@ -26,7 +26,8 @@ type Contents { names: List<Text>, scope: Scope, units: Frozen<Units> }
 
 // Makes a sheet from pairs of a name, such as --gap, and a formula's text, in which var(--gap)
 // stands for that setting. They may be in any order.
-pub fn Sheet.new(units: Units, settings: [(Text, Text)]) -> Sheet fails NameError | FormulaError {
+pub fn Sheet.new(units: Units, settings: [(Text, Text)], _max_total_size: Int? = none) -> Sheet
+    fails NameError | FormulaError {
   // Each setting means what its text does, where a reference means what that setting does.
   claim if succeeds {
     result.supplied.is_empty()

@@ -1,0 +1,80 @@
+// Gives sheets a limit on their total size, as a caller would.
+
+import lengths { Ratio, Sheet }
+import ../samples { layout_units }
+
+type Settings = List<(Text, Text)>
+
+fn sheet_of(settings: Settings, limit: Int?) -> Sheet { Sheet.new(layout_units(), settings, limit) }
+
+fn error_in(settings: Settings, limit: Int?) -> Text {
+  _ = sheet_of(settings, limit) catch error { return "{error}" }
+  "no error"
+}
+
+fn one_off_error(sheet: Sheet, text: Str) -> Text {
+  _ = sheet.parse(text) catch error { return "{error}" }
+  "no error"
+}
+
+fn over(limit: Str) -> Text {
+  "at offset 0: when written out, this would be over the limit of {limit} in all"
+}
+
+// After the first, each setting is the one before times itself.
+fn squares(last: Int) -> Settings {
+  List.filled_by(last + 1, i => {
+    ("--c{i}", if i == 0 { "1em / 1px" } else { "var(--c{i - 1})*var(--c{i - 1})" })
+  })
+}
+
+test "a tiny sheet that stands for a great deal is refused, but only with a limit" {
+  expect error_in(squares(each(10, 16)), 20_000) == over("20,000 bytes")
+  expect error_in(squares(16), 1_834_908) == over("1,834,908 bytes")
+  expect error_in(squares(16), each(some(1_834_909), none)) == "no error"
+
+  last = sheet_of(squares(9), 20_000).supply("font", Ratio(-1)).formula("--c9")
+  expect last.kind == :number and last.value() == Ratio(1)
+}
+
+// These come to 9 and 15 bytes.
+fn gap_and_pad() -> Settings { [("--gap", "1em + 4px"), ("--pad", "var(--gap) * 2")] }
+
+test "every setting's text counts, and its name doesn't" {
+  expect error_in(gap_and_pad(), 23) == over("23 bytes")
+  expect error_in(gap_and_pad(), each(24, Int.max_value())) == "no error"
+  expect error_in([("--a", "1"), ("--b", "2")], 1) == over("1 byte")
+  expect error_in([], 0) == "no error"
+  expect error_in([], -1) == over("-1 bytes")
+}
+
+test "a one-off formula has the whole limit to itself, also once the sheet has had values" {
+  sheet = sheet_of(gap_and_pad(), 24)
+  sized = sheet.supply("font", Ratio(16))
+  expect sized.formula("--pad").value() == Ratio(40)
+  expect sized.parse("var(--pad) + 10px").value() == Ratio(50)
+
+  text = each("var(--pad) + 100px", "1px + 1px + 1px + 1px + 1px")
+  expect one_off_error(each(sheet, sized), text) == over("24 bytes")
+}
+
+test "the total is looked for before dimensions and divisions by zero" {
+  expect error_in([("--a", each("1px + 2", "1px / 0"))], 6) == over("6 bytes")
+  expect error_in([("--a", "1px + 2")], 7).starts_with("in --a at offset 4: can't add")
+  expect one_off_error(sheet_of([], 6), each("1px + 2", "1px / 0")) == over("6 bytes")
+}
+
+test "it's looked for after every other fault, even one in a later setting" {
+  deep = "{"(".repeat(100)}1{")".repeat(100)}"
+  large = "1px".pad_end(1_000_000)
+  settings: Settings = [("--deep", deep), ("--large", large)]
+  text = each("1 +", "max(1,2)", "var(--b)", "var(--a)", "var(--deep)", "var(--large)")
+
+  expected = error_in(settings + [("--a", text)], none)
+  expect expected.starts_with("in --a") and error_in(settings + [("--a", text)], 6) == expected
+}
+
+test "a one-off formula still has the old limits, which come first" {
+  sheet = sheet_of([("--a", "1px".pad_end(600_000))], each(600_000, 2_000_000))
+  expect one_off_error(sheet, "var(--a) + var(--a)").ends_with("would be over 1,000,000 bytes")
+}
