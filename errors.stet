@@ -24,6 +24,8 @@ pub type Problem =
   | circle(List<Text>)
   | too_large_when_written_out
   | decimal_comma
+  // The limit in bytes that the caller gave the sheet.
+  | over_limit(Int)
 
 // A power of length: 0 for a plain number, 1 for a length and 2 for an area.
 pub type Dimension = Int
@@ -60,6 +62,8 @@ pub Problem is Shown {
       :too_large_when_written_out =>
         "with its references written out, this would be over {max_written_size.with_commas()} bytes"
       :decimal_comma => "a comma can't be between two digits: write a point for a decimal, or a space after the comma"
+      :over_limit(limit) =>
+        "when written out, this would be over the limit of {limit.with_noun("byte")} in all"
     }
   }
 }

@@ -90,10 +90,10 @@ fn Writer.new(seed: u64, slips: Int) -> Writer {
   writer
 }
 
-fn Writer.shuffled_sheet(edit self) -> Sheet {
+fn Writer.shuffled_sheet(edit self, limit: Int? = none) -> Sheet {
   var settings = @settings.map((name, sample) => (name, sample.text))
   @rng.shuffle(edit settings)
-  sheet = Sheet.new(screen_units(), settings)
+  sheet = Sheet.new(screen_units(), settings, limit)
   expect sheet.names() == settings.map(((name, _)) => name)
   sheet
 }
@@ -228,4 +228,46 @@ test "a sheet is refused if a written-out text is, and only for a setting's own 
 
     expect writer.settings.all((_, sample) => sample.fault() is none)
   }
+}
+
+fn Writer.total_size(self) -> Int { @settings.values().sum(sample => sample.written_out.size) }
+
+fn over(limit: Int) -> FormulaError { FormulaError { offset: 0, problem: :over_limit(limit) } }
+
+// What each setting comes to with these values, or why the sheet is refused. Each call lists the
+// settings in the same order.
+fn Writer.outcomes(take self, limit: Int?, values: Values) -> List<Text> {
+  sheet = @shuffled_sheet(limit).supply_all(values) catch error { return ["{error}"] }
+  sheet.names().map(name => outcome(() => sheet.formula(name))) + sheet.needs()
+}
+
+test "a sheet over its limit is refused, and one within it is as with no limit" (seed: u64) {
+  for round in 0..10 {
+    var writer = Writer.new(seed *% 10 +% u64(round), slips: 2)
+    (values, _) = writer.stages()
+    total = writer.total_size()
+    for limit in [0, writer.rng.below(total), total - 1] {
+      expect writer.outcomes(limit, values) == ["{over(limit)}"]
+    }
+
+    for limit in [total, total + 1] {
+      expect writer.outcomes(limit, values) == writer.outcomes(none, values)
+    }
+  }
+}
+
+test "so is a one-off formula, whatever values the sheet has had" (seed: u64) {
+  for_many_sheets(seed, (edit writer, sheet) => {
+    (values, _) = writer.stages()
+    writer.slips = 5
+    sample = writer.sample(none)
+
+    // The sheet has to be within the limit itself, so spaces bring the formula up to that.
+    limit = max(writer.total_size(), sample.written_out.size)
+    within = sample.text + " ".repeat(limit - sample.written_out.size)
+    limited = writer.shuffled_sheet(limit).supply_all(values)
+    expect limited.parse(within + " ", sample.kind) fails error and error == over(limit)
+    expect outcome(() => limited.parse(within, sample.kind))
+      == outcome(() => sheet.supply_all(values).parse(within, sample.kind))
+  })
 }
