@@ -20,6 +20,8 @@
 9. Where a bare zero counts as a length, I get the same results, shown text and needs as if I had
    written `0px` there. No other plain number becomes a length, even one that works out to zero.
 10. A comma directly between two digits is never accepted.
+11. A sheet or one-off formula that's over my limit is never accepted. One that's within it behaves
+    exactly as with no limit.
 
 ## Other rules
 - A unit's name has only letters and `%`, and case matters. It follows its number with no space. A
@@ -49,8 +51,10 @@
 - A reference may have spaces between `var` and `(`, as any call may. They're part of what's replaced
   when it's written out. It has no fallback, so `var(--a, 1px)` is a syntax error.
 - A sheet's faults are looked for in this order: bad or repeated names, then syntax errors and
-  missing names, then circles, then nesting and size, then dimensions and divisions by zero. So a
-  setting that's itself over a limit may be reported before a different fault in one that it uses.
+  missing names, then circles, then nesting and size, then my limit on the total, then dimensions and
+  divisions by zero. So a setting that's itself over a limit may be reported before a different
+  fault in one that it uses.
+- A negative limit refuses every sheet, even an empty one.
 - A setting that divides by zero before any value is supplied, as parsing would find of its
   written-out text, has the whole sheet refused. One that a value makes do so only fails when it, or
   something that uses it, is taken out or parsed.

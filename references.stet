@@ -43,9 +43,16 @@ pub fn measure_all(texts: Map<Text, Text>, units: Units) -> Map<Text, Extent> fa
   extents
 }
 
+// Refuses texts that would together be over the caller's limit, if there's one.
+pub fn check_total(extents: [Extent], max_total_size: Int?) fails FormulaError {
+  limit = max_total_size else return
+  if extents.sum(extent => extent.size) > limit { fail refusal(0, :over_limit(limit)) }
+}
+
 // Holds a text that isn't a setting to the same limits.
-pub fn check_limits(text: Str, expression: Expression) fails FormulaError {
-  _ = measure(text, references_in(expression), used => used.definition.extent)
+pub fn check_limits(text: Str, expression: Expression, max_total_size: Int?) fails FormulaError {
+  extent = measure(text, references_in(expression), used => used.definition.extent)
+  check_total([extent], max_total_size)
 }
 
 // Refuses a text that would be too deep or too large with these references of its written out.

@@ -21,12 +21,16 @@ pub NameError is Shown {
 pub type Sheet { contents: Frozen<Contents>, supplied: Frozen<Values> }
 
 // `names` are in the order that they were given.
-type Contents { names: List<Text>, scope: Scope, units: Frozen<Units> }
+type Contents { names: List<Text>, scope: Scope, units: Frozen<Units>, max_total_size: Int? }
   claim @scope.is_in(@units)
 
 // Makes a sheet from pairs of a name, such as --gap, and a formula's text, in which var(--gap)
 // stands for that setting. They may be in any order.
-pub fn Sheet.new(units: Units, settings: [(Text, Text)], _max_total_size: Int? = none) -> Sheet
+//
+// Give a `max_total_size` for a stranger's sheet, since a few bytes can stand for a great deal of
+// work. The sheet is refused if its texts come to more bytes than that in all, with their
+// references written out, and so is any one text that's given to its `parse`.
+pub fn Sheet.new(units: Units, settings: [(Text, Text)], max_total_size: Int? = none) -> Sheet
     fails NameError | FormulaError {
   // Each setting means what its text does, where a reference means what that setting does.
   claim if succeeds {
@@ -48,6 +52,7 @@ pub fn Sheet.new(units: Units, settings: [(Text, Text)], _max_total_size: Int? =
   }
 
   extents = references.measure_all(texts, units)
+  references.check_total(extents.values(), max_total_size)
 
   // In this order, a setting is refused before any that merely refers to it.
   var scope = Scope {}
@@ -66,7 +71,7 @@ pub fn Sheet.new(units: Units, settings: [(Text, Text)], _max_total_size: Int? =
     }
   }
 
-  contents = Contents { names: texts.keys(), scope, units: Frozen.of(units) }
+  contents = Contents { names: texts.keys(), scope, units: Frozen.of(units), max_total_size }
   Sheet { contents: Frozen.of(contents), supplied: Frozen.of(Map()) }
 }
 
@@ -158,7 +163,7 @@ pub fn Sheet.parse(self, text: Str, kind: Kind = :length) -> Formula fails Formu
   }
 
   expression = syntax.parse(text, @contents.units, @contents.scope)
-  references.check_limits(text, expression)
+  references.check_limits(text, expression, @contents.max_total_size)
   formula_of(expression, @contents.units, kind).with_values(@supplied, @supplied)
 }
 

@@ -54,14 +54,19 @@ fn run(name: Str, units: Units, settings: Settings, last: Ratio) {
   report(name, start)
 }
 
-fn refuse(name: Str, units: Units, settings: Settings, message: Str) {
+fn refuse(name: Str, units: Units, settings: Settings, message: Str, limit: Int? = none) {
   start = Clock.monotonic()
-  _ = Sheet.new(units, settings) catch FormulaError(error) {
+  _ = Sheet.new(units, settings, limit) catch FormulaError(error) {
     if not "{error}".contains(message) { fail WrongResult { name } }
     return report(name, start)
   }
 
   fail WrongResult { name }
+}
+
+// Each of these adds up the next ten of the settings that have the other prefix.
+fn tens(prefix: Str, count: Int, other: Str) -> Settings {
+  numbered(prefix, count, i => List.filled_by(10, j => "var(--{other}{10 * i + j})").join(" + "))
 }
 
 fn main() {
@@ -92,4 +97,20 @@ fn main() {
 
   // Working out the settings that are within the limit would take numbers of half a million digits.
   refuse("squares", units, chain(80, "1.{"7".repeat(1_000)}", "# * #"), "in --c10 at offset 0")
+
+  // With no limit, this takes gigabytes. Written out, it's over 200,000,000 bytes.
+  tree = parts[..1_000] + tens("a", 100, "s") + tens("b", 10, "a") + tens("total", 1, "b")
+  wide = tree + numbered("u", 8_889, i => "var(--total0) + {i}px")
+  refuse("wide", units, wide, "the limit of 1,000,000 bytes", limit: 1_000_000)
+  refuse(
+    "wide, with a high limit",
+    units,
+    wide,
+    "the limit of 200,000,000 bytes",
+    limit: 200_000_000,
+  )
+
+  // This comes to over 100 GB.
+  vast = doubled + numbered("s", 200_000, i => "var(--c15) + {i}px")
+  refuse("vast", units, vast, "the limit of 1,000,000 bytes", limit: 1_000_000)
 }
