@@ -64,6 +64,16 @@ fn refuse(name: Str, units: Units, settings: Settings, message: Str, limit: Int?
   fail WrongResult { name }
 }
 
+fn refuse_one_off(name: Str, units: Units, text: Str, limit: Int) {
+  start = Clock.monotonic()
+  _ = Sheet.new(units, [], limit).parse(text) catch FormulaError(error) {
+    if error.problem != :over_limit(limit) { fail WrongResult { name } }
+    return report(name, start)
+  }
+
+  fail WrongResult { name }
+}
+
 // Each of these adds up the next ten of the settings that have the other prefix.
 fn tens(prefix: Str, count: Int, other: Str) -> Settings {
   numbered(prefix, count, i => List.filled_by(10, j => "var(--{other}{10 * i + j})").join(" + "))
@@ -113,4 +123,11 @@ fn main() {
   // This comes to over 100 GB.
   vast = doubled + numbered("s", 200_000, i => "var(--c15) + {i}px")
   refuse("vast", units, vast, "the limit of 1,000,000 bytes", limit: 1_000_000)
+
+  // Putting either of these in lowest terms would take minutes.
+  digits = List.filled_by(700_000, i => "{i * i % 999_983}").join("")
+  for (name, text) in [("fraction", "0.{digits}7px"), ("decimal", "{digits}.{digits}7px")] {
+    refuse("long {name}", units, [("--a", text)], "the limit of 20,000 bytes", limit: 20_000)
+    refuse_one_off("long one-off {name}", units, text, limit: 20_000)
+  }
 }
