@@ -16,9 +16,8 @@ pub fn measure_all(texts: Map<Text, Text>, units: Units) -> Map<Text, Extent> fa
   // This reading only finds the references, so it doesn't matter what they stand for.
   blank = Frozen.of(Definition.blank())
   scope = Scope { definitions: Map.of(texts.keys(), name => (name, blank)) }
-  references = texts.map((name, text) => {
-    in_setting(name, () => references_in(syntax.parse(text, units, scope)))
-  })
+  references =
+    texts.map((name, text) => in_setting(name, () => find_references(text, units, scope)))
 
   uses = Graph.of(references, (edges, own) => {
     for reference in own {
@@ -43,16 +42,21 @@ pub fn measure_all(texts: Map<Text, Text>, units: Units) -> Map<Text, Extent> fa
   extents
 }
 
-// Refuses texts that would together be over the caller's limit, if there's one.
-pub fn check_total(extents: [Extent], max_total_size: Int?) fails FormulaError {
-  limit = max_total_size else return
+// Refuses texts that would together be over the caller's limit.
+pub fn check_total(extents: [Extent], limit: Int) fails FormulaError {
   if extents.sum(extent => extent.size) > limit { fail refusal(0, :over_limit(limit)) }
 }
 
 // Holds a text that isn't a setting to the same limits.
-pub fn check_limits(text: Str, expression: Expression, max_total_size: Int?) fails FormulaError {
-  extent = measure(text, references_in(expression), used => used.definition.extent)
-  check_total([extent], max_total_size)
+pub fn check_limits(text: Str, expression: Expression) fails FormulaError {
+  _ = measure(text, references_in(expression), used => used.definition.extent)
+}
+
+// Measures a text that isn't a setting, without waiting for its numbers to be worked out.
+pub fn measure_one(text: Str, units: Units, scope: Scope) -> Extent fails FormulaError {
+  proved require scope.is_in(units)
+
+  measure(text, find_references(text, units, scope), used => used.definition.extent)
 }
 
 // Refuses a text that would be too deep or too large with these references of its written out.
@@ -90,6 +94,26 @@ fn circle_error(take names: List<Text>, references: [Reference]) -> FormulaError
   next = references.first_where(reference => reference.name == names[1 % names.size])
     else panic("each setting in a circle refers to the next")
   FormulaError { offset: next.offset, setting: names[0], problem: :circle(names) }
+}
+
+// Lists a text's references, and refuses it for whatever parsing would.
+fn find_references(text: Str, units: Units, scope: Scope) -> List<Reference> fails FormulaError {
+  proved require scope.is_in(units)
+
+  references_in(syntax.parse(with_whole_numbers(text), units, scope))
+}
+
+// Putting a long decimal in lowest terms takes quadratic time, so this turns the digits after each
+// point into zeros. No name has a point, so the text keeps its references, faults and offsets.
+fn with_whole_numbers(text: Str) -> Text {
+  var changed = "", is_after_point = false
+  for character in text.chars {
+    is_place = is_after_point and character.is_digit()
+    changed.push_char(if is_place { '0' } else { character })
+    is_after_point = is_place or character == '.'
+  }
+
+  changed
 }
 
 // Lists them from left to right.

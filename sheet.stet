@@ -52,7 +52,7 @@ pub fn Sheet.new(units: Units, settings: [(Text, Text)], max_total_size: Int? = 
   }
 
   extents = references.measure_all(texts, units)
-  references.check_total(extents.values(), max_total_size)
+  if max_total_size is some(limit) { references.check_total(extents.values(), limit) }
 
   // In this order, a setting is refused before any that merely refers to it.
   var scope = Scope {}
@@ -162,8 +162,12 @@ pub fn Sheet.parse(self, text: Str, kind: Kind = :length) -> Formula fails Formu
     }
   }
 
+  if @contents.max_total_size is some(limit) {
+    references.check_total([references.measure_one(text, @contents.units, @contents.scope)], limit)
+  }
+
   expression = syntax.parse(text, @contents.units, @contents.scope)
-  references.check_limits(text, expression, @contents.max_total_size)
+  references.check_limits(text, expression)
   formula_of(expression, @contents.units, kind).with_values(@supplied, @supplied)
 }
 

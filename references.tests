@@ -1,0 +1,23 @@
+import ./samples { screen_units }
+
+const pieces: List<Text> = [
+  "1", "25", ".", ".5", "7.5", "px", "µ", "+", "--", ",", " ", "max(", ")", "var(--a1", "var(--a1)",
+]
+
+fn outcome(find: fn() -> List<Reference> fails FormulaError) -> Text {
+  found = find() catch error { return "{error}" }
+  "{found.map(reference => (reference.name, reference.offset, reference.end, reference.depth))}"
+}
+
+test "measuring finds the references and faults that parsing does" {
+  scope = Scope { definitions: Map.of_pairs([("--a1", Frozen.of(Definition.blank()))]) }
+  units = screen_units()
+  start = each(pieces)
+  for middle in pieces.flat_map(a => pieces.map(b => a + b)) {
+    for end in pieces {
+      text = start + middle + end
+      expect outcome(() => find_references(text, units, scope))
+        == outcome(() => references_in(syntax.parse(text, units, scope)))
+    }
+  }
+}
