@@ -24,8 +24,8 @@
     exactly as with no limit.
 
 ## Other rules
-- A unit's name has only letters and `%`, and case matters. It follows its number with no space. A
-  combining accent or vowel sign isn't a letter, so a name such as `सेमी` is refused.
+- A unit's name follows its number with no space. A zero-width joiner or non-joiner isn't a mark, so
+  a name that has one is refused.
 - A unit's size has to be more than 0, and a name can be declared only once.
 - Numbers have no exponents, and `5.` isn't one. Spaces around `+` and `-` are optional.
 - Numbers have no size limit, and a context value may be negative. That's why `min(1em, 2em)` isn't

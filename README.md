@@ -47,6 +47,10 @@ demo/main.stet is a longer example.
 | `formula.supply(name, value)`, `formula.supply_all(map)` | Returns a new formula with those values worked in. Keep the old one to try other values, since a value that's been supplied can't be changed. |
 | `formula.value()` | Returns the exact result, or none while it needs values. |
 
+A unit's name has letters and `%`. After its first character it may also have combining marks
+(Unicode's category M), as `सेमी` and `นิ้ว` do. Names are compared exactly as written, so case
+matters, and `é` differs from `e` followed by an accent.
+
 A `FormulaError` has a `problem`, and the byte `offset` in the parsed text of what's responsible.
 `supply` fails with one if a divisor turns out to be zero. If the text is one of a sheet's settings,
 the error's `setting` is its name, and otherwise that's none.
@@ -193,7 +197,8 @@ Parsing without a sheet doesn't panic. Nor does supplying or showing a formula, 
   that text has a result there, as `2` does for `2em / 1em`.
 - Where a syntax error, a division by zero or the wrong kind of result is reported, and the
   messages.
-- Which characters count as letters in a name. The calculator uses the package's own test for that.
+- Which characters a unit's name may have, and may start with. The calculator uses the package's own
+  test for that, and tests/marks.tests tries it on every character.
 - That Ratios are in lowest terms, so that `==` compares their values. No result depends on it, but
   collecting like terms does, and so does your own use of `==`. `compare` is proved.
 - Rounding a Ratio, converting one to or from a float, and when and how one is shown as a fraction.

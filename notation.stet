@@ -4,7 +4,7 @@ part proofs/notation
 
 import big
 import ./rational { Rational, fraction }
-import ./units { is_letter_or_percent }
+import ./units { can_be_in_name }
 
 pub spec fn are_digits(bytes: [u8]) -> Bool {
   every byte in bytes { '0' <= byte <= '9' }
@@ -43,8 +43,15 @@ pub spec fn has_no_decimal_comma(text: [u8], from: Int, to: Int) -> Bool {
   every at in from..to { not has_decimal_comma_at(text, at) }
 }
 
-// Where the run of letters and % signs that starts at `at` ends.
+// Where the name that starts at `at` ends, which is `at` if there's none.
 pub spec fn name_end(text: [u8], at: Int) -> Int {
+  require 0 <= at <= text.size
+
+  rest_of_name(text, at, true)
+}
+
+// The same, from any of its characters.
+pub spec fn rest_of_name(text: [u8], at: Int, is_first: Bool) -> Int {
   require 0 <= at <= text.size
   decreases text.size - at
   claim at <= result <= text.size
@@ -52,7 +59,11 @@ pub spec fn name_end(text: [u8], at: Int) -> Int {
 
   if at == text.size { return at }
   next = at + utf8_width(text[at])
-  if next <= text.size and is_letter_or_percent(text[at..next]) { name_end(text, next) } else { at }
+  if next <= text.size and can_be_in_name(text[at..next], is_first) {
+    rest_of_name(text, next, false)
+  } else {
+    at
+  }
 }
 
 pub spec fn is_name(bytes: [u8]) -> Bool { bytes.size > 0 and name_end(bytes, 0) == bytes.size }

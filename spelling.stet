@@ -5,7 +5,7 @@ part proofs/spelling
 
 import ./errors
 import ./meaning { Context, applied, look_up }
-import ./notation { name_end, unsigned_value }
+import ./notation { name_end, rest_of_name, unsigned_value }
 import ./rational { Rational, whole }
 import ./reading {
   Meaning, Reading, Source, called, faultless, function_named, only_groups, plain, read_formula,

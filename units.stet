@@ -1,7 +1,7 @@
 // The units that a caller lets formulas use.
 
 import unicode
-import ./notation { is_name, name_end }
+import ./notation { is_name, name_end, rest_of_name }
 import ./ratio { Ratio }
 import ./rational { whole }
 
@@ -21,7 +21,9 @@ pub type UnitError = bad_name(Text) | already_declared(Text) | size_not_positive
 pub UnitError is Shown {
   fn text(self) -> Text {
     match self {
-      :bad_name(name) => "a unit's name has only letters and %, so it can't be \"{name}\""
+      :bad_name(name) =>
+        "a unit's name has only letters, % and, after its first character, combining marks, "
+          + "so it can't be \"{name}\""
       :already_declared(name) => "the unit {name} is already declared"
       :size_not_positive(name) => "the size of the unit {name} has to be more than 0"
     }
@@ -81,20 +83,29 @@ internal fn skip_name(text: [u8], start: Size) -> Size {
   claim if is_utf8(text) and text.is_boundary(start) { text.is_boundary(result) }
 
   var at = start
-  while text.decode_char(at) is some((_, size)) and is_letter_or_percent(text[at..at + size]) {
+  while text.decode_char(at) is some((_, size))
+      and can_be_in_name(text[at..at + size], is_first: at == start) {
+    invariant rest_of_name(text, at, at == start) == name_end(text, start)
+
     at += size
   }
 
   at
 }
 
-// Tests one character. A digit or a hyphen in a name would give `1px-2px` two meanings.
-internal fn is_letter_or_percent(character: [u8]) -> Bool {
+// Tests one character. A digit or a hyphen in a name would give `1px-2px` two meanings, and
+// a mark at its start would combine with the number's last digit.
+internal fn can_be_in_name(character: [u8], is_first: Bool) -> Bool {
   claim never panics
   claim terminates
 
   if character is [byte] { return byte == '%' or byte.is_letter() }
-  character.decode_char(0) is some((letter, _)) and unicode.is_letter(letter)
+  (decoded, _) = character.decode_char(0) else return false
+  unicode.is_letter(decoded) or (not is_first and is_mark(decoded))
+}
+
+fn is_mark(character: Char) -> Bool {
+  unicode.category(character) is :nonspacing_mark | :spacing_mark | :enclosing_mark
 }
 
 internal fn Units.find(self, name: Str) -> read Unit? { @by_name.get(name) }

@@ -7,7 +7,7 @@ test "a unit is found by its exact name" {
   expect units.find("PX") is none
 }
 
-test "a name has only letters and %" {
+test "a name has no digits, spaces or symbols" {
   expect Units.new("µm").base == "µm"
   expect Units.new(each("", "p x", "px2", "half-em", "(")) fails :bad_name(_)
 }

@@ -23,9 +23,9 @@ proof fn token_starts_here(text: [u8], at: Int) {
 }
 
 proof fn name_ends_as_it_does_alone(spot: Spot, name: [u8], from: Int) {
-  require spot.has(name), 0 <= from <= name.size, name_end(name, from) == name.size
+  require spot.has(name), 0 <= from <= name.size, rest_of_name(name, from, from == 0) == name.size
   decreases name.size - from
-  claim name_end(spot.text, spot.at + from) == spot.at + name.size
+  claim rest_of_name(spot.text, spot.at + from, from == 0) == spot.at + name.size
 
   if from < name.size {
     next = from + utf8_width(name[from])
@@ -300,7 +300,7 @@ proof fn function_name_ends(text: [u8], at: Int, name: [u8]) {
   require every byte in name { 'a' <= byte <= 'z' }
   require appears_at(text, name, at), text.get(at + name.size) == '('
   decreases name.size
-  claim name_end(text, at) == at + name.size
+  claim every is_first: Bool { rest_of_name(text, at, is_first) == at + name.size }
 
   if name.size > 0 { function_name_ends(text, at + 1, name[1..]) }
 }
