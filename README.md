@@ -58,6 +58,15 @@ the error's `setting` is its name, and otherwise that's none.
 A `Ratio` is an exact fraction of any size. Make one with `Ratio(16)`, `Ratio(1, 3)`,
 `Ratio.parse("12.5")` or `Ratio.from_float(x)`, and read one with `round(:half_even)` or `to_float()`.
 
+**`Ratio.from_float(16.1)` isn't exactly 16.1.** It's the value that the float holds, which is a
+little more. With that as the font size, `1px * 1px / (1em - 16.1px)` gives 703687441776640, and not
+a division by zero. To supply exactly 16.1, use `Ratio(161, 10)`, or read it from text:
+
+```stet
+size = Ratio.parse("16.1") else panic("it's a decimal")
+with_font = formula.supply("font_size", size)
+```
+
 ## Formulas
 A formula has decimals with or without a unit, `+ - * /`, parentheses, `min(…)`, `max(…)`,
 `clamp(low, preferred, high)` and `calc(…)`. As in CSS, a clamp's `low` wins if it's above `high`.

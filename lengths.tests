@@ -151,3 +151,16 @@ test "of two nested divisors, the one that's zero is reported" {
     setting: none,
   }
 }
+
+test "a value from a float is what the float holds, and one from text is what's written" {
+  formula = length("1px * 1px / (1em - 16.1px)")
+  from_float = Ratio.from_float(16.1) else panic("it's finite")
+  expect formula.supply("font_size", from_float).value() == Ratio(703687441776640)
+
+  from_text = Ratio.parse("16.1") else panic("it's a decimal")
+  expect formula.supply("font_size", each(from_text, Ratio(161, 10))) fails FormulaError {
+    offset: 10,
+    problem: :division_by_zero,
+    setting: none,
+  }
+}
