@@ -1,9 +1,7 @@
 # Notes
 
 ## Open questions
-- **Is a reference to a setting that's a bare zero a bare zero too?** It is. With `--none` as `0`,
-  `max(var(--none), 1em)` is written out as `max((0), 1em)`, which has a result, so rule 7 gives it
-  that one. The setting itself is still taken out as a plain number.
+None.
 
 ## Rules that must always hold
 1. Simplifying never changes my result, in any context in which my formula has one.

@@ -131,7 +131,8 @@ such as `in --pad at offset 6: there's no setting named --gap`, if a setting:
 - has a reference, and would be over 1,000,000 bytes when written out.
 
 A setting that's just a bare zero is taken out as a plain number. A reference to it is a bare zero, as
-its written-out text is, so `max(var(--none), 1em)` is a length if `--none` is `0`.
+its written-out text is, so `max(var(--none), 1em)` is a length if `--none` is `0`, and
+`100% - var(--none)` is refused.
 
 A value that makes a setting divide by zero doesn't spoil the sheet. Taking out that setting, or
 anything that uses it, fails with the place of the `/`, and those add nothing to the sheet's needs.
