@@ -1,7 +1,10 @@
 # Notes
 
 ## Open questions
-None.
+- **Does "little memory, however large the total" cover a text that's itself enormous?** I took it
+  to be about what references stand for. Syntax errors come before the total, so each text is still
+  parsed, one at a time, and that takes about 50 times its own size. README.md says to limit the
+  size of what's sent as well.
 
 ## Rules that must always hold
 1. Simplifying never changes my result, in any context in which my formula has one.

@@ -95,6 +95,7 @@ more:
 - A long sum times a very long decimal takes cubic time. 65 KB of that takes about 10 seconds to
   supply or to show, and is shown as 60 MB.
 - Supplying values works through a divisor again for each divisor that it's inside.
+- Deeply nested divisors cost memory even to parse. A megabyte of them took 2 GB.
 
 ## Sheets
 A sheet is a list of named settings, in any order. `var(--name)` can stand wherever a number can, and
@@ -117,6 +118,7 @@ Console.print("{sized.parse("min(var(--card), 3in)")}")  // min(50% - 10px, 288p
 | Call | What it does |
 |-|-|
 | `Sheet.new(units, settings)` | Makes a sheet from pairs of a name and a text. A name is `--` and then ASCII letters, digits, `-` or `_`. Each setting is a length or a plain number. |
+| `Sheet.new(units, settings, max_total_size)` | The same, with [a limit](#strangers-sheets) in bytes. |
 | `sheet.names()` | Lists the names, in the order given. |
 | `sheet.needs()` | Lists the context values that its settings still need, sorted. |
 | `sheet.supply(name, value)`, `sheet.supply_all(map)` | Returns a new sheet with those values. One that's been supplied can't be changed. |
@@ -138,9 +140,46 @@ A value that makes a setting divide by zero doesn't spoil the sheet. Taking out 
 anything that uses it, fails with the place of the `/`, and those add nothing to the sheet's needs.
 
 Nothing is really written out. Each setting is simplified once, and values are worked in each time
-that it's taken out. So time and memory go by the total size of the simplified settings. 10,000 short
-ones, five deep, take about a second to make, supply and read. If each of them comes to 100 unlike
-terms, they take about 3 seconds and 1 GB.
+that it's taken out. So time and memory go by the total size of the simplified settings. Divisors that
+have cancelled count towards that, though they aren't shown. 10,000 short settings, five deep, take
+about a second to make, supply and read. If each of them comes to 100 unlike terms, they take about
+3 seconds and 1 GB.
+
+### Strangers' sheets
+**Give a limit for any sheet that a stranger sends.** Limiting the size of its text isn't enough,
+since references let 500 bytes take half a minute, and 300 KB take 8.5 GB. 5,000 bytes is a good
+limit to start with, and is over 40 times what the sheet above needs.
+
+```stet
+sheet = lengths.Sheet.new(units, settings, max_total_size: 5_000)
+```
+
+The sheet is refused if its settings' texts come to more than that in all, with each reference
+written out as its setting's text in parentheses. Every setting counts, and their names don't. The
+`FormulaError` has the problem `:over_limit(5_000)`, offset 0 and no setting. It's looked for after
+the other faults of nesting and size, and before dimensions and divisions by zero. `sheet.parse`
+refuses a text in the same way if its own written-out size is over the limit, even once the sheet
+has had values. Anything within the limit is just as it would be without one. With no limit, the
+total isn't limited.
+
+These are the worst costs that were measured, and aren't bounds. Each is to make the sheet, give it
+a font size of 16.1 and then a width of 375.3, both from floats, and list its needs and show its
+settings at all three stages. Of about 50 contrived shapes at 5,000 bytes, the worst was a long
+product inside 100 divisors, and it's the one in each row.
+
+| Limit | Time | Memory |
+|-|-|-|
+| 2,000 | 1 second | 35 MB |
+| **5,000** | **6 seconds** | **100 MB** |
+| 10,000 | 21 seconds | 200 MB |
+| 20,000 | 75 seconds | 360 MB |
+
+The limit doesn't cover two things:
+- The digits in the values that you supply. With the float 1e-300 as the font size, the same 5,000
+  bytes took 65 seconds and over 500 MB.
+- The size of the text as it's sent, so limit that too. All of it is read before the total is known,
+  which for one setting of 10 MB took about a second and 500 MB. And each divisor keeps its
+  setting's name, so a name of 100 KB took over 120 MB.
 
 ## What's proved
 "The original" is your text as a plain calculator works it out, with no simplifying. That calculator
@@ -217,11 +256,13 @@ Parsing without a sheet doesn't panic. Nor does supplying or showing a formula, 
 - That a sheet or a one-off formula with no fault is accepted, with or without bare zeros.
 - Which setting and offset a sheet's error gives, even for adding a length and a plain number.
 - The rules for settings' names, and the limit on their size.
+- Your limit on the total: that a sheet or a one-off formula is refused when it's over, and is as it
+  would be with no limit when it isn't.
 - A sheet's `names()` and `needs()`, and that its calls don't panic.
 - That 100 levels of nesting fit on the stack, and that every call ends.
 
 tests/model.tests tries random formulas against plain evaluation, tests/stages.tests supplies some
 of their values in different ways, and test/large.stet tries very large ones.
 tests/as_if_px.tests tries random formulas with bare zeros against the same with `0px`.
-tests/written_out.tests tries random sheets against their written-out texts, and
+tests/written_out.tests tries random sheets against their written-out texts and sizes, and
 test/large_sheets.stet tries very large sheets.

@@ -61,7 +61,8 @@ pub Problem is Shown {
         "a setting refers to itself: {(names + names.first_items(1)).join(" uses ")}"
       :too_large_when_written_out =>
         "with its references written out, this would be over {max_written_size.with_commas()} bytes"
-      :decimal_comma => "a comma can't be between two digits: write a point for a decimal, or a space after the comma"
+      :decimal_comma => "a comma can't be between two digits: "
+        + "write a point for a decimal, or a space after the comma"
       :over_limit(limit) =>
         "when written out, this would be over the limit of {limit.with_noun("byte")} in all"
     }

@@ -54,6 +54,27 @@ fn run(name: Str, units: Units, settings: Settings, last: Ratio) {
   report(name, start)
 }
 
+// This is the costliest sheet that's known within the limit that the README suggests. It has a long
+// product inside 100 divisors, and is shown before and after each of two values from floats.
+fn run_costliest(units: Units) {
+  (font, width) = (from_float(16.1), from_float(375.3))
+  text = "{"1/(1+".repeat(100)}1{"*7%/9em".repeat(628)}{")".repeat(100)}"
+
+  start = Clock.monotonic()
+  sheet = Sheet.new(units, [("--a", text)], 5_000)
+  sized = sheet.supply("font_size", font)
+  finished = sized.supply("width", width)
+  for stage, each_sheet in [sheet, sized, finished] {
+    if each_sheet.needs().size != 2 - stage or "{each_sheet.formula("--a")}".is_empty() {
+      fail WrongResult { name: "costliest" }
+    }
+  }
+
+  report("costliest", start)
+}
+
+fn from_float(number: F64) -> Ratio { Ratio.from_float(number) else panic("it's finite") }
+
 fn refuse(name: Str, units: Units, settings: Settings, message: Str, limit: Int? = none) {
   start = Clock.monotonic()
   _ = Sheet.new(units, settings, limit) catch FormulaError(error) {
@@ -101,6 +122,8 @@ fn main() {
   hub = ("--total", parts[..100].map(((name, _)) => "var({name})").join(" + "))
   spokes = numbered("u", 10_000, i => "var(--total) + {i}px")
   run("unlike terms", units, parts[..100] + [hub] + spokes, Ratio(800 + 9_999))
+
+  run_costliest(units)
 
   refuse("deep", units, chain(200_000, "1em", "# + 1px"), "in --c101 at offset 0")
   refuse("circle", units, chain(200_000, "var(--c199999)", "#"), "refers to itself")
