@@ -255,7 +255,6 @@ pub fn sum_of(take parts: List<Sum>) -> Sum {
 
     invariant if at == 0 { terms.size == 0 and constant.exact() == whole(0) }
 
-    proof rational.zero_and_one(part.constant.exact())
     proof add_one_part(terms, constant.exact(), old parts, at)
     constant = constant.plus(part.constant)
     terms.append(part.terms)

@@ -82,7 +82,6 @@ fn dimension_of(expression: Expression) -> Dimension fails FormulaError {
         invariant total == operands[..at].sum(earlier => power_in_product(earlier))
         invariant first_mismatch_among(parts[..at]) is none
 
-        proof later_parts_do_not_matter(parts, at)
         dimension = dimension_of(operand.expression)
         total += if operand.is_inverse { -dimension } else { dimension }
       }

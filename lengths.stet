@@ -199,13 +199,7 @@ fn names_in(sum: Sum, divisors: [Divisor]) -> Set<Text> {
 
   var names = Set<Text>()
   sum.add_names_to(edit names)
-  for at, divisor in divisors {
-    invariant every name: Text {
-      names.has(name) == not (sum.lacks(name) and divisors_lack(divisors[..at], name))
-    }
-
-    divisor.sum.add_names_to(edit names)
-  }
+  for divisor in divisors { divisor.sum.add_names_to(edit names) }
 
   names
 }

@@ -62,7 +62,6 @@ pub proof fn product_is_zero(x: Rational, y: Rational) {
 
   is_its_own_fraction(x)
   equal_fractions(x.top, x.bottom, 0, 1)
-  equal_fractions(y.top, y.bottom, 0, 1)
   equal_fractions(x.top * y.top, x.bottom * y.bottom, 0, 1)
 }
 

@@ -27,6 +27,7 @@ pub proof fn padded_digits_read_back(number: Int, width: Int) {
   spec digits = decimal(number).pad_start(width, '0')
   claim are_digits(digits) and value_of_digits(digits, 10) == number
 
+  // Padding only adds zeros at the front.
   leading_zeros_are_ignored(max(width - decimal(number).char_count(), 0), decimal(number))
 }
 

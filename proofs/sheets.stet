@@ -36,6 +36,7 @@ pub proof fn sheet_or_formula_may_be_supplied(sheet: Sheet, name: Text, values: 
       and if sheet.supply_all(values) returns given { not (given.formula(name) fails _) }
   }
 
+  // Both ways end with the same values, so those of one are a context for the other.
   if sheet.supply_all(values) returns given and given.formula(name) returns early {
     prove agrees(early.supplied, early.supplied)
     prove agrees(early.supplied, sheet.supplied) and agrees(early.supplied, values)

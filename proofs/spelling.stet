@@ -8,14 +8,6 @@ proof fn parts_appear(text: [u8], first: [u8], second: [u8], at: Int) {
   claim text[at..at + first.size] == first
 }
 
-// Takes apart `left + between + right`, where `between` is a few bytes.
-proof fn three_parts_appear(spot: Spot, left: [u8], between: [u8], right: [u8]) {
-  require appears_at(spot.text, left + between + right, spot.at)
-  claim appears_at(spot.text, left, spot.at)
-  claim appears_at(spot.text, between, spot.at + left.size)
-  claim appears_at(spot.text, right, spot.at + left.size + between.size)
-}
-
 proof fn token_starts_here(text: [u8], at: Int) {
   require 0 <= at < text.size, text[at] > ' '
   claim token_at(text, at) == at
@@ -133,9 +125,6 @@ proof fn operator_is_between(spot: Spot, left: [u8], operator: u8, right: [u8]) 
   claim spot.after(left) == rest.at - 2 and spot.text[rest.at - 2] == operator
   claim token_at(spot.text, rest.at - 1) == rest.at and spot.text[rest.at] == right[0]
 
-  prove spot.text[rest.at - 3] == ' '
-    and spot.text[rest.at - 2] == operator
-    and spot.text[rest.at - 1] == ' '
   token_starts_here(spot.text, rest.at - 2)
 }
 
@@ -211,8 +200,6 @@ pub proof fn product_is_a_sum(product: [u8], setting: Setting, value: Rational, 
         spot.starts_sum(setting, faultless(value, dimension, is_bare_zero), spot.after(product))
       }
     }
-  } by {
-    product_ends(spot, product, setting, value, dimension)
   }
 }
 
@@ -362,7 +349,6 @@ pub proof fn one_more_argument(
     }
   } by {
     comma = spot.at + call.size
-    three_parts_appear(spot, call, ", ", sum)
     token_starts_here(spot.text, comma + 2)
     sum_ends(Spot { text: spot.text, at: comma + 2 }, sum, setting.inner(), value, dimension)
     if spot.source(setting).sum(comma + 2, setting.room - 1) is some(last) {
