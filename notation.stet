@@ -46,6 +46,7 @@ pub spec fn has_no_decimal_comma(text: [u8], from: Int, to: Int) -> Bool {
 // Where the name that starts at `at` ends, which is `at` if there's none.
 pub spec fn name_end(text: [u8], at: Int) -> Int {
   require 0 <= at <= text.size
+  claim at <= result <= text.size
 
   rest_of_name(text, at, true)
 }
