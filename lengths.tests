@@ -22,6 +22,12 @@ test "a value that could cause a division by zero is needed" {
   expect formula.value() is none
 }
 
+test "a value is needed if simplifying can't see that it has no effect" {
+  formula = length("min(max(1em, 5px), 3px)")
+  expect "{formula}" == "min(max(1em, 5px), 3px)" and formula.needs() == ["font_size"]
+  expect formula.supply("font_size", Ratio(16)).value() == Ratio(3)
+}
+
 test "each kind of mistake is refused where it is" {
   expect length("min(50% - 2, 300px)") fails FormulaError {
     offset: 8,

@@ -58,6 +58,11 @@ test "an error says where it is, and what was expected" {
   expect error_in(" abs(1px)") == "at offset 1: abs isn't min, max, clamp or calc"
 }
 
+test "a number can't end with its point, or have an exponent" {
+  expect error_in("5.px") == "at offset 0: expected a number"
+  expect error_in("1e3px") == "at offset 1: the unit e isn't declared"
+}
+
 test "clamp has three arguments" {
   expect parse(
     each("2 * clamp(1, 2)", "2 * clamp(1, 2, 3, 4)"),

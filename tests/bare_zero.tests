@@ -57,6 +57,14 @@ test "any of a call's arguments may be bare zeros, if another is a length" {
     == "min(1em, 0px)"
 }
 
+test "a clamp may have two bare zeros beside a length, and three are a plain number" {
+  settled = length(each("clamp(0, 1em, 0)", "clamp(0, 0, 1em)"))
+  expect "{settled}" == "0px" and settled.needs().is_empty()
+  expect "{length("clamp(1em, 0, 0)")}" == "max(1em, 0px)"
+  expect error_in("clamp(0, 0, 0)") == "at offset 0: expected a length, but this is a plain number"
+  expect number("clamp(0, 0, 0)").value() == Ratio(0)
+}
+
 test "a call has the dimension of its other arguments, whatever kind is asked for" {
   expect number("max(0, 2)").value() == Ratio(2)
   expect "{length("max(0, 2) * 1em")}" == "2em"
@@ -77,6 +85,15 @@ test "a call whose arguments still differ is refused at its name" {
     == "at offset 0: can't compare a plain number with an area"
   expect error_in("max(1px * 1em, 0) / 1px")
     == "at offset 0: can't compare an area with a plain number"
+}
+
+test "bare zeros at the start of a call go with the first argument that isn't one" {
+  expect error_in("max(0, 0, 1em, 0, 2)")
+    == "at offset 0: can't compare a length with a plain number"
+  expect error_in("max(0, 0, 1px / 1em, 1em)")
+    == "at offset 0: can't compare a plain number with a length"
+  expect error_in("max(0, 0, 1px * 1em, 1px + 2)")
+    == "at offset 0: can't compare a plain number with an area"
 }
 
 test "a bare zero still can't be added to a length, even in a call" {

@@ -60,6 +60,14 @@ test "the setting at fault is named, and not one that refers to it" {
   }
 }
 
+test "of several faults, a name comes first, then a missing name, a circle and a mismatch" {
+  expect sheet_of([("--a", "1 +"), ("--b", "1px"), ("--b", "2px")]) fails NameError.repeated("--b")
+  expect error_in([("--a", "var(--a)"), ("--b", "1px + var(--gone)")])
+    == "in --b at offset 6: there's no setting named --gone"
+  expect error_in([("--b", "1px + 2"), ("--a", "var(--a)")])
+    == "in --a at offset 0: a setting refers to itself: --a uses --a"
+}
+
 test "a circle is refused, even if it would cancel" {
   expect error_in([("--page", "var(--a)"), ("--a", "1px + var(--b)"), ("--b", "0 * var(--a)")])
     == "in --a at offset 6: a setting refers to itself: --a uses --b uses --a"
@@ -227,6 +235,21 @@ test "a one-off formula only fails with a setting that it uses" {
   flat = scales().supply("font", Ratio(0))
   expect flat.parse("var(--rule) / 2").value() == Ratio(48)
   expect flat.parse("1px + 0 * var(--bar)") fails error and is_in_scale(error)
+}
+
+test "of two equal divisors, the first that's written is the one at fault" {
+  own_first = "20px * 1% / 1em + var(--a)"
+  flat = sheet_of([
+    ("--a", "1px * 1% / 1em"),
+    ("--b", own_first),
+    ("--c", "var(--a) + 20px * 1% / 1em"),
+    ("--d", "50%"),
+  ]).supply("font", Ratio(0))
+
+  expect flat.needs() == ["width"]
+  expect flat.formula("--b") fails error and "{error}" == "in --b at offset 10: division by zero"
+  expect flat.formula("--c") fails error and "{error}" == "in --a at offset 9: division by zero"
+  expect one_off_error(flat, own_first) == "at offset 10: division by zero"
 }
 
 test "a one-off formula has the same limits" {

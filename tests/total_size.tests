@@ -78,3 +78,32 @@ test "a one-off formula still has the old limits, which come first" {
   sheet = sheet_of([("--a", "1px".pad_end(600_000))], each(600_000, 2_000_000))
   expect one_off_error(sheet, "var(--a) + var(--a)").ends_with("would be over 1,000,000 bytes")
 }
+
+test "a one-off formula's limit comes after its names and syntax, and before its dimensions" {
+  sheet = sheet_of([("--a", "1px")], 6)
+  expect one_off_error(sheet, "1px + var(--gone)") == "at offset 6: there's no setting named --gone"
+  expect one_off_error(sheet, "1px + max(0,5em)").starts_with("at offset 11: a comma can't be")
+  expect one_off_error(sheet, "1px + 2") == over("6 bytes")
+  expect one_off_error(sheet, "1px+2").starts_with("at offset 3: can't add")
+}
+
+test "the limit counts bytes, and not characters" {
+  var units = layout_units()
+  units.add_fixed("सेमी", Ratio(38))
+  settings: Settings = [("--a", "2सेमी")]
+  expect Sheet.new(units, settings, 12) fails error and "{error}" == over("12 bytes")
+
+  sheet = Sheet.new(units, settings, 13)
+  expect sheet.formula("--a").value() == Ratio(76)
+  expect sheet.parse("3सेमी").value() == Ratio(114)
+  expect one_off_error(sheet, "var(--a)") == over("13 bytes")
+}
+
+test "decimals keep their values under a limit, though they're measured without them" {
+  sheet = sheet_of([("--a", "0.125em"), ("--half", "0.5")], 40).supply("font", Ratio(16))
+  expect sheet.parse("var(--a) / var(--half)").value() == Ratio(4)
+  expect sheet.parse("max(0.00, var(--a))").value() == Ratio(2)
+  expect sheet.parse("0.25em / 0.5").value() == Ratio(8)
+  expect one_off_error(sheet, each("max(var(--half), 1em)", "max(0.5, 1em)"))
+    == "at offset 0: can't compare a plain number with a length"
+}
