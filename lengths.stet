@@ -5,7 +5,7 @@ pub module
 part sheet, proofs/stages, proofs/round_trip, proofs/sheets
 
 import ./algebra { Sum }
-import ./definitions { Definition, Scope, define, is_setting_name }
+import ./definitions { Definition, Extent, Scope, define, is_setting_name }
 import ./dimensions
 import ./errors
 import ./meaning { Context, agrees, has_result, look_up, result_of }

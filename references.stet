@@ -1,4 +1,7 @@
 // Follows the references between a sheet's settings, before any of them is worked out.
+//
+// Nothing here does arithmetic on a formula, so a text that's over a limit is refused promptly.
+// sheet.stet calls these steps, and so decides which fault is reported first.
 
 import graph { Graph }
 import ./definitions { Definition, Extent, Scope }
@@ -6,18 +9,25 @@ import ./errors { FormulaError, in_setting, max_nesting, max_written_size, refus
 import ./syntax { Expression, Reference }
 import ./units { Units }
 
-// Measures each setting, and lists it after those that it refers to. `texts` has them by name.
-// This does no arithmetic on their formulas, so a sheet that's over a limit is refused promptly.
-pub fn measure_all(texts: Map<Text, Text>, units: Units) -> Map<Text, Extent> fails FormulaError {
-  claim if succeeds {
-    every at in 0..texts.size { result.has(texts.key_at(at)) }
-  }
+// Each setting's references from left to right, with the settings in the order given.
+pub type References = List<List<Reference>>
+
+// Refuses a syntax error or a missing name. `texts` has the settings by name.
+pub fn find_all(texts: Map<Text, Text>, units: Units) -> References fails FormulaError {
+  claim if succeeds { result.size == texts.size }
 
   // This reading only finds the references, so it doesn't matter what they stand for.
   blank = Frozen.of(Definition.blank())
   scope = Scope { definitions: Map.of(texts.keys(), name => (name, blank)) }
-  references =
-    texts.map((name, text) => in_setting(name, () => find_references(text, units, scope)))
+  texts.map((name, text) => in_setting(name, () => references_in(parse_draft(text, units, scope))))
+}
+
+// Lists the settings' positions, with each after those that it refers to. Refuses a circle.
+pub fn order_by_use(texts: Map<Text, Text>, references: References) -> List<u32>
+    fails FormulaError {
+  claim if succeeds {
+    every at in 0..references.size { result.has(at) }
+  }
 
   uses = Graph.of(references, (edges, own) => {
     for reference in own {
@@ -25,8 +35,20 @@ pub fn measure_all(texts: Map<Text, Text>, units: Units) -> Map<Text, Extent> fa
     }
   })
 
-  order = uses.reverse_toposort() catch cycle {
+  uses.reverse_toposort() catch cycle {
     fail circle_error(cycle.nodes.map(at => Text(texts.key_at(at))), references[cycle.nodes[0]])
+  }
+}
+
+// Measures the settings in this order, and lists them in it. Refuses one that's too deep or too
+// large. It takes the references so that they're freed before the settings are worked out.
+pub fn measure_all(
+  texts: Map<Text, Text>,
+  take references: References,
+  order: [u32],
+) -> Map<Text, Extent> fails FormulaError {
+  claim if succeeds {
+    every at in order { result.has(texts.key_at(at)) }
   }
 
   var extents = Map<Text, Extent>()
@@ -42,21 +64,14 @@ pub fn measure_all(texts: Map<Text, Text>, units: Units) -> Map<Text, Extent> fa
   extents
 }
 
-// Refuses texts that would together be over the caller's limit.
-pub fn check_total(extents: [Extent], limit: Int) fails FormulaError {
-  if extents.sum(extent => extent.size) > limit { fail refusal(0, :over_limit(limit)) }
+// Measures a one-off formula from its tree or its draft. Refuses one that's too large.
+pub fn measure_one(text: Str, expression: Expression) -> Extent fails FormulaError {
+  measure(text, references_in(expression), used => used.definition.extent)
 }
 
-// Holds a text that isn't a setting to the same limits.
-pub fn check_limits(text: Str, expression: Expression) fails FormulaError {
-  _ = measure(text, references_in(expression), used => used.definition.extent)
-}
-
-// Measures a text that isn't a setting, without waiting for its numbers to be worked out.
-pub fn measure_one(text: Str, units: Units, scope: Scope) -> Extent fails FormulaError {
-  proved require scope.is_in(units)
-
-  measure(text, find_references(text, units, scope), used => used.definition.extent)
+// Refuses a written-out size that's over the caller's limit, if there's one.
+pub fn check_total(size: Int, max_total_size: Int?) fails FormulaError {
+  if max_total_size is some(limit) and size > limit { fail refusal(0, :over_limit(limit)) }
 }
 
 // Refuses a text that would be too deep or too large with these references of its written out.
@@ -96,15 +111,16 @@ fn circle_error(take names: List<Text>, references: [Reference]) -> FormulaError
   FormulaError { offset: next.offset, setting: names[0], problem: :circle(names) }
 }
 
-// Lists a text's references, and refuses it for whatever parsing would.
-fn find_references(text: Str, units: Units, scope: Scope) -> List<Reference> fails FormulaError {
+// Putting a long decimal in lowest terms takes quadratic time, so a draft has only whole numbers.
+// It has the text's references, and is refused for whatever parsing would refuse.
+pub fn parse_draft(text: Str, units: Units, scope: Scope) -> Expression fails FormulaError {
   proved require scope.is_in(units)
 
-  references_in(syntax.parse(with_whole_numbers(text), units, scope))
+  syntax.parse(with_whole_numbers(text), units, scope)
 }
 
-// Putting a long decimal in lowest terms takes quadratic time, so this turns the digits after each
-// point into zeros. No name has a point, so the text keeps its references, faults and offsets.
+// Turns the digits after each point into zeros. No name has a point, so the text keeps its
+// references, faults and offsets.
 fn with_whole_numbers(text: Str) -> Text {
   var changed = "", is_after_point = false
   for character in text.chars {

@@ -9,14 +9,14 @@ fn outcome(find: fn() -> List<Reference> fails FormulaError) -> Text {
   "{found.map(reference => (reference.name, reference.offset, reference.end, reference.depth))}"
 }
 
-test "measuring finds the references and faults that parsing does" {
+test "a draft has the references and faults that parsing finds" {
   scope = Scope { definitions: Map.of_pairs([("--a1", Frozen.of(Definition.blank()))]) }
   units = screen_units()
   start = each(pieces)
   for middle in pieces.flat_map(a => pieces.map(b => a + b)) {
     for end in pieces {
       text = start + middle + end
-      expect outcome(() => find_references(text, units, scope))
+      expect outcome(() => references_in(parse_draft(text, units, scope)))
         == outcome(() => references_in(syntax.parse(text, units, scope)))
     }
   }

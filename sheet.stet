@@ -42,6 +42,23 @@ pub fn Sheet.new(units: Units, settings: [(Text, Text)], max_total_size: Int? = 
       }
   }
 
+  // Each step looks through all of the settings for the faults beside it, before the next starts.
+  texts = by_name(settings)  // A bad or repeated name.
+  found = references.find_all(texts, units)  // A syntax error or a missing name.
+  order = references.order_by_use(texts, found)  // A circle.
+  extents = references.measure_all(texts, found, order)  // Too much nesting, or too large a text.
+  references.check_total(extents.values().sum(extent => extent.size), max_total_size)  // The limit.
+  scope = define_all(texts, extents, units)  // A wrong dimension or a division by zero.
+
+  contents = Contents { names: texts.keys(), scope, units: Frozen.of(units), max_total_size }
+  Sheet { contents: Frozen.of(contents), supplied: Frozen.of(Map()) }
+}
+
+fn by_name(settings: [(Text, Text)]) -> Map<Text, Text> fails NameError {
+  claim if succeeds {
+    every (name, text) in settings { result.get(name) == text }
+  }
+
   var texts = Map<Text, Text>()
   for at, (name, text) in settings {
     invariant every (earlier, its_text) in settings[..at] { texts.get(earlier) == its_text }
@@ -51,10 +68,19 @@ pub fn Sheet.new(units: Units, settings: [(Text, Text)], max_total_size: Int? = 
     texts[name] = text
   }
 
-  extents = references.measure_all(texts, units)
-  if max_total_size is some(limit) { references.check_total(extents.values(), limit) }
+  texts
+}
 
-  // In this order, a setting is refused before any that merely refers to it.
+// `extents` lists each setting after those that it uses, so a setting is refused before any that
+// merely refers to it.
+fn define_all(texts: Map<Text, Text>, extents: Map<Text, Extent>, units: Units) -> Scope
+    fails FormulaError {
+  claim if succeeds {
+    result.is_in(units)
+      and result.is_meaning_of(texts, units)
+      and every name: Text { result.definitions.has(name) == extents.has(name) }
+  }
+
   var scope = Scope {}
   for name, extent in extents {
     invariant scope.is_sheet and scope.is_in(units) and scope.is_meaning_of(texts, units)
@@ -71,8 +97,7 @@ pub fn Sheet.new(units: Units, settings: [(Text, Text)], max_total_size: Int? = 
     }
   }
 
-  contents = Contents { names: texts.keys(), scope, units: Frozen.of(units), max_total_size }
-  Sheet { contents: Frozen.of(contents), supplied: Frozen.of(Map()) }
+  scope
 }
 
 // Returns the settings' names, in the order that they were given.
@@ -162,13 +187,24 @@ pub fn Sheet.parse(self, text: Str, kind: Kind = :length) -> Formula fails Formu
     }
   }
 
-  if @contents.max_total_size is some(limit) {
-    references.check_total([references.measure_one(text, @contents.units, @contents.scope)], limit)
+  // Dimensions and divisions by zero come after the faults that reading finds.
+  formula_of(@contents.read_one_off(text), @contents.units, kind).with_values(@supplied, @supplied)
+}
+
+// Looks for a syntax error or a missing name, then too large a text, and then the limit.
+fn Contents.read_one_off(self, text: Str) -> syntax.Expression fails FormulaError {
+  // Under a limit, long decimals aren't worked out until the text is known to be within it. With
+  // none, the text is only read once.
+  is_draft = @max_total_size is not none
+  expression = if is_draft {
+    references.parse_draft(text, @units, @scope)
+  } else {
+    syntax.parse(text, @units, @scope)
   }
 
-  expression = syntax.parse(text, @contents.units, @contents.scope)
-  references.check_limits(text, expression)
-  formula_of(expression, @contents.units, kind).with_values(@supplied, @supplied)
+  extent = references.measure_one(text, expression)
+  references.check_total(extent.size, @max_total_size)
+  if is_draft { syntax.parse(text, @units, @scope) } else { expression }
 }
 
 fn Sheet.formula_for(self, name: Str, definition: Frozen<Definition>) -> Formula
