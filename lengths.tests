@@ -5,7 +5,7 @@ fn length(text: Str) -> Formula { parse(text, screen_units()) }
 test "a formula says what it is and what it needs" {
   formula = length("min(25% - 1em + 3col - 2ex, 3in + 12px)")
   expect "{formula}" == "min(50% - 2em, 300px)"
-  expect formula.needs() == ["font_size", "width"]
+  expect formula.needs() == ["font", "width"]
   expect formula.value() is none
 }
 
@@ -18,14 +18,14 @@ test "a value that has no effect isn't needed" {
 test "a value that could cause a division by zero is needed" {
   formula = parse("2em / 1em", screen_units(), :number)
   expect "{formula}" == "2"
-  expect formula.needs() == ["font_size"]
+  expect formula.needs() == ["font"]
   expect formula.value() is none
 }
 
 test "a value is needed if simplifying can't see that it has no effect" {
   formula = length("min(max(1em, 5px), 3px)")
-  expect "{formula}" == "min(max(1em, 5px), 3px)" and formula.needs() == ["font_size"]
-  expect formula.supply("font_size", Ratio(16)).value() == Ratio(3)
+  expect "{formula}" == "min(max(1em, 5px), 3px)" and formula.needs() == ["font"]
+  expect formula.supply("font", Ratio(16)).value() == Ratio(3)
 }
 
 test "each kind of mistake is refused where it is" {
@@ -57,7 +57,7 @@ fn values(pairs: [(Str, Int)]) -> Map<Text, Ratio> {
 }
 
 test "values can be supplied one at a time" {
-  sized = length("min(50% - 2em, 300px)").supply("font_size", Ratio(16))
+  sized = length("min(50% - 2em, 300px)").supply("font", Ratio(16))
   expect "{sized}" == "min(50% - 32px, 300px)"
   expect sized.needs() == ["width"]
   expect sized.supply("width", Ratio(375)).value() == Ratio(311, 2)
@@ -65,30 +65,30 @@ test "values can be supplied one at a time" {
 }
 
 test "values can be supplied together, with some to spare" {
-  context = values([("width", 100), ("font_size", 16), ("height", 600), ("depth", 1)])
+  context = values([("width", 100), ("font", 16), ("height", 600), ("depth", 1)])
   expect length("(100% - 2em) / 3").supply_all(context).value() == Ratio(68, 3)
 }
 
 test "one value can make another unnecessary" {
   formula = length("clamp(1em, 1vh, 20px)")
-  expect formula.supply("font_size", Ratio(16)).needs() == ["height"]
-  expect formula.supply("font_size", Ratio(24)).value() == Ratio(24)
+  expect formula.supply("font", Ratio(16)).needs() == ["height"]
+  expect formula.supply("font", Ratio(24)).value() == Ratio(24)
 }
 
 test "a value may be negative" {
-  expect length("min(1em, 2em)").supply("font_size", Ratio(-3)).value() == Ratio(-6)
+  expect length("min(1em, 2em)").supply("font", Ratio(-3)).value() == Ratio(-6)
 }
 
 test "a division by zero is refused at its operator, in whichever order the values come" {
   formula = length("1em / 1% * 1px")
-  flat = formula.supply("font_size", Ratio(0))
+  flat = formula.supply("font", Ratio(0))
   expect "{flat}" == "0px" and flat.needs() == ["width"]
   expect flat.supply("width", Ratio(5)).value() == Ratio(0)
 
   error = FormulaError { offset: 4, problem: :division_by_zero }
   expect flat.supply("width", Ratio(0)) fails FormulaError(found) and found == error
   expect formula.supply("width", Ratio(0)) fails FormulaError(found) and found == error
-  expect formula.supply_all(values([("font_size", 0), ("width", 0)])) fails FormulaError(found)
+  expect formula.supply_all(values([("font", 0), ("width", 0)])) fails FormulaError(found)
     and found == error
 }
 
@@ -145,7 +145,7 @@ test "a formula in awkward units is shown as text that means the same" {
 
 test "of two nested divisors, the one that's zero is reported" {
   formula = length("1px * 1px / (1% * 1px / 1em)")
-  expect formula.supply("font_size", Ratio(0)) fails FormulaError {
+  expect formula.supply("font", Ratio(0)) fails FormulaError {
     offset: 22,
     problem: :division_by_zero,
     setting: none,
@@ -161,10 +161,10 @@ test "of two nested divisors, the one that's zero is reported" {
 test "a value from a float is what the float holds, and one from text is what's written" {
   formula = length("1px * 1px / (1em - 16.1px)")
   from_float = Ratio.from_float(16.1) else panic("it's finite")
-  expect formula.supply("font_size", from_float).value() == Ratio(703687441776640)
+  expect formula.supply("font", from_float).value() == Ratio(703687441776640)
 
   from_text = Ratio.parse("16.1") else panic("it's a decimal")
-  expect formula.supply("font_size", each(from_text, Ratio(161, 10))) fails FormulaError {
+  expect formula.supply("font", each(from_text, Ratio(161, 10))) fails FormulaError {
     offset: 10,
     problem: :division_by_zero,
     setting: none,

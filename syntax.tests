@@ -29,7 +29,7 @@ fn error_in(text: Str) -> Text {
 }
 
 test "units are converted as they're read" {
-  expect parsed("min(50% - 2em, .5in, 7)") == "min[(+0.5:width -2:font_size) 48px 7]"
+  expect parsed("min(50% - 2em, .5in, 7)") == "min[(+0.5:width -2:font) 48px 7]"
   expect parsed("25.4mm") == "96px"
 }
 

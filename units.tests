@@ -3,7 +3,7 @@ import ./samples { screen_units }
 test "a unit is found by its exact name" {
   units = screen_units()
   expect units.find("px") == Unit { name: "px", size: Ratio(1), value_name: none }
-  expect units.find("ex") == Unit { name: "ex", size: Ratio(1, 2), value_name: "font_size" }
+  expect units.find("ex") == Unit { name: "ex", size: Ratio(1, 2), value_name: "font" }
   expect units.find("PX") is none
 }
 

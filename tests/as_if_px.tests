@@ -3,7 +3,7 @@
 
 import lengths { FormulaError, Kind, Ratio, parse }
 import random { Rng }
-import ../samples { layout_units }
+import ../samples { screen_units }
 
 // `dimension` is none if there's a mismatch.
 data Sample { text: Text, with_px: Text, dimension: Int?, is_bare_zero: Bool = false }
@@ -75,7 +75,7 @@ fn write(edit rng: Rng, depth: Int) -> Sample {
 
 // All that a caller can see as the values arrive, apart from an error's offset, which 0px moves.
 fn outcome(text: Str, kind: Kind, values: [(Text, Ratio)]) -> Text {
-  var formula = parse(text, layout_units(), kind) catch FormulaError(error) {
+  var formula = parse(text, screen_units(), kind) catch FormulaError(error) {
     return match error.problem {
       :cannot_add(_, _) | :cannot_compare(_, _) => "mismatch"
       :wrong_kind(_, _) => "wrong kind"

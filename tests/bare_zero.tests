@@ -1,14 +1,14 @@
 // Writes a bare 0 for a length, as a caller would.
 
 import lengths { Formula, FormulaError, Kind, Ratio, Sheet, Units, parse }
-import ../samples { layout_units }
+import ../samples { screen_units }
 
-fn length(text: Str) -> Formula { parse(text, layout_units()) }
+fn length(text: Str) -> Formula { parse(text, screen_units()) }
 
-fn number(text: Str) -> Formula { parse(text, layout_units(), :number) }
+fn number(text: Str) -> Formula { parse(text, screen_units(), :number) }
 
 fn error_in(text: Str, kind: Kind = :length) -> Text {
-  _ = parse(text, layout_units(), kind) catch error { return "{error}" }
+  _ = parse(text, screen_units(), kind) catch error { return "{error}" }
   "no error"
 }
 
@@ -105,7 +105,7 @@ test "a bare zero still can't be added to a length, even in a call" {
 }
 
 test "a sheet's formulas may have bare zeros, and a setting that's just one is a plain number" {
-  sheet = Sheet.new(layout_units(), [
+  sheet = Sheet.new(screen_units(), [
     ("--room", "max(0, 100% - var(--side))"),
     ("--side", "20em"),
     ("--count", "0"),
@@ -122,7 +122,7 @@ test "a sheet's formulas may have bare zeros, and a setting that's just one is a
 }
 
 fn zeros() -> Sheet {
-  Sheet.new(layout_units(), [
+  Sheet.new(screen_units(), [
     ("--floor", "max(var(--minus), 1em)"),
     ("--minus", "-calc(var(--none))"),
     ("--none", "0"),

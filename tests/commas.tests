@@ -1,7 +1,7 @@
 // Tries commas that may have been meant as decimal points, as a caller would.
 
 import lengths { Formula, Ratio, Sheet, parse }
-import ../samples { layout_units }
+import ../samples { screen_units }
 
 const advice =
   "a comma can't be between two digits: write a point for a decimal, or a space after the comma"
@@ -11,16 +11,16 @@ fn outcome<E: Shown>(make: fn() -> Formula fails E) -> Text {
   "{formula}"
 }
 
-fn length(text: Str) -> Text { outcome(() => parse(text, layout_units())) }
+fn length(text: Str) -> Text { outcome(() => parse(text, screen_units())) }
 
 fn sheet() -> Sheet {
-  Sheet.new(layout_units(), [("--a1", "2em")]).supply("font", Ratio(16))
+  Sheet.new(screen_units(), [("--a1", "2em")]).supply("font", Ratio(16))
 }
 
 test "a comma between two digits is refused at that comma" {
   expect length(each("max(0,5em, 10px)", "max(1,000px, 2em)")) == "at offset 5: {advice}"
   expect length("1em * max(1,5, 2)") == "at offset 11: {advice}"
-  expect outcome(() => parse("max(1,2)", layout_units(), :number)) == "at offset 5: {advice}"
+  expect outcome(() => parse("max(1,2)", screen_units(), :number)) == "at offset 5: {advice}"
 }
 
 test "it gets the same advice where no comma belongs" {
@@ -30,7 +30,7 @@ test "it gets the same advice where no comma belongs" {
 }
 
 test "it's refused in a setting and in a one-off formula" {
-  expect Sheet.new(layout_units(), [("--m", "max(10px, 0,5em)")]) fails error
+  expect Sheet.new(screen_units(), [("--m", "max(10px, 0,5em)")]) fails error
     and "{error}" == "in --m at offset 11: {advice}"
   expect outcome(() => sheet().parse("max(0,5em, var(--a1))")) == "at offset 5: {advice}"
 }
@@ -50,7 +50,7 @@ test "any other comma separates arguments" {
     ("max(0,-1em)", 0),
   )
 
-  formula = parse(text, layout_units()).supply("font", Ratio(16)).supply("width", Ratio(400))
+  formula = parse(text, screen_units()).supply("font", Ratio(16)).supply("width", Ratio(400))
   expect formula.value() == Ratio(pixels)
   expect sheet().parse("max(0,var(--a1),1px)").value() == Ratio(32)
 }

@@ -2,10 +2,10 @@
 
 import lengths { FormulaError, Ratio, Units, parse }
 import unicode
-import ../samples { layout_units }
+import ../samples { screen_units }
 
 test "a unit's name may have vowel signs" {
-  var units = layout_units()
+  var units = screen_units()
   units.add_fixed("सेमी", Ratio(38))
   expect parse("2सेमी + 1px", units).value() == Ratio(77)
   expect parse("2सेमी + 1", units) fails FormulaError {
@@ -22,7 +22,7 @@ test "so may the base unit's" {
 }
 
 test "names are compared exactly as they're written" {
-  var units = layout_units()
+  var units = screen_units()
   units.add_fixed("e\u{301}", Ratio(2))
   units.add_fixed("\u{e9}", Ratio(30))
   expect parse("1e\u{301} + 2\u{e9}", units).value() == Ratio(62)
@@ -36,7 +36,7 @@ test "a name can't begin with a mark, or have a digit" {
     and "{error}"
       == "a unit's name has only letters, % and, after its first character, "
         + "combining marks, so it can't be \"{name}\""
-  expect parse("1\u{301}px", layout_units()) fails error
+  expect parse("1\u{301}px", screen_units()) fails error
     and "{error}" == "at offset 1: expected an operator"
 }
 

@@ -17,7 +17,7 @@ type Writer { rng: Rng, context: Context, written: Map<Int, List<Sample>> = Map(
 
 fn Writer.new(seed: u64) -> Writer {
   var writer = Writer { rng: random.new(seed), context: Map() }
-  for name in ["font_size", "height", "width"] {
+  for name in ["font", "height", "width"] {
     writer.context[name] = Ratio(writer.pick([0, 0, 1, 2, -2, 200, 7]), writer.pick([1, 1, 2, 3]))
   }
 
@@ -51,8 +51,8 @@ fn Writer.leaf(edit self, dimension: Int) -> Sample {
     "mm" => Ratio(480, 127)
     "%" => @context["width"].times(Ratio(1, 100))
     "col" => @context["width"].times(Ratio(1, 12))
-    "em" => @context["font_size"]
-    "ex" => @context["font_size"].times(Ratio(1, 2))
+    "em" => @context["font"]
+    "ex" => @context["font"].times(Ratio(1, 2))
     else => @context["height"].times(Ratio(1, 100))
   }
 

@@ -1,9 +1,9 @@
 // Uses sheets as a caller would.
 
 import lengths { AlreadySupplied, FormulaError, NameError, Ratio, Sheet }
-import ../samples { layout_units }
+import ../samples { screen_units }
 
-fn sheet_of(settings: [(Text, Text)]) -> Sheet { Sheet.new(layout_units(), settings) }
+fn sheet_of(settings: [(Text, Text)]) -> Sheet { Sheet.new(screen_units(), settings) }
 
 fn error_in(settings: [(Text, Text)]) -> Text {
   _ = sheet_of(settings) catch error { return "{error}" }
@@ -261,6 +261,6 @@ test "a one-off formula has the same limits" {
 }
 
 test "parsing without a sheet still refuses a reference" {
-  expect lengths.parse("var(--card)", layout_units()) fails FormulaError(error)
+  expect lengths.parse("var(--card)", screen_units()) fails FormulaError(error)
     and "{error}" == "at offset 0: var isn't min, max, clamp or calc"
 }

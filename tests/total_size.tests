@@ -1,11 +1,11 @@
 // Gives sheets a limit on their total size, as a caller would.
 
 import lengths { Ratio, Sheet }
-import ../samples { layout_units }
+import ../samples { screen_units }
 
 type Settings = List<(Text, Text)>
 
-fn sheet_of(settings: Settings, limit: Int?) -> Sheet { Sheet.new(layout_units(), settings, limit) }
+fn sheet_of(settings: Settings, limit: Int?) -> Sheet { Sheet.new(screen_units(), settings, limit) }
 
 fn error_in(settings: Settings, limit: Int?) -> Text {
   _ = sheet_of(settings, limit) catch error { return "{error}" }
@@ -88,7 +88,7 @@ test "a one-off formula's limit comes after its names and syntax, and before its
 }
 
 test "the limit counts bytes, and not characters" {
-  var units = layout_units()
+  var units = screen_units()
   units.add_fixed("सेमी", Ratio(38))
   settings: Settings = [("--a", "2सेमी")]
   expect Sheet.new(units, settings, 12) fails error and "{error}" == over("12 bytes")

@@ -101,7 +101,7 @@ fn Writer.shuffled_sheet(edit self, limit: Int? = none) -> Sheet {
 // Returns values for some or all of the names, split in two.
 fn Writer.stages(edit self) -> (Values, Values) {
   var first = Values(), second = Values()
-  for name in ["font_size", "height", "width"] {
+  for name in ["font", "height", "width"] {
     value = Ratio(@pick([0, 1, 1, 2, -1]))
     if @rng.below(2) == 0 { first[name] = value } else if @rng.below(4) > 0 { second[name] = value }
   }
