@@ -1,19 +1,9 @@
 // Runs very large sheets of each shape, checks their results and says how long they took.
 import lengths { FormulaError, Ratio, Sheet, Units }
+import ../tests/settings { Settings, chain, numbered }
 
 data WrongResult { name: Text }
 data TooSlow { name: Text }
-
-type Settings = List<(Text, Text)>
-
-fn numbered(prefix: Str, count: Int, text: fn(Int) -> Text) -> Settings {
-  List.filled_by(count, i => ("--{prefix}{i}", text(i)))
-}
-
-// In each setting after the first, # is a reference to the one before.
-fn chain(count: Int, first: Str, step: Str) -> Settings {
-  numbered("c", count, i => if i == 0 { first } else { step.replace("#", "var(--c{i - 1})") })
-}
 
 // Five layers of 2,000 settings. In all but the first, each # is a different one of the layer
 // below.
@@ -110,7 +100,7 @@ fn main() {
   run("divisors", units, layers(i => "1% * (1em + {i}px) / (1em + {i}px)", "# + # + #"), Ratio(648))
 
   // Each of these would be most of a megabyte when written out, with 32,768 divisions.
-  doubled = chain(16, "1px * 1% / 1em", "# + #")
+  doubled = chain("c", 15, "1px * 1% / 1em", "# + #")
   users = numbered("s", 10_000, i => "var(--c15) + {i}px")
   run("shared", units, doubled + users, Ratio(16_384 + 9_999))
 
@@ -125,11 +115,11 @@ fn main() {
 
   run_costliest(units)
 
-  refuse("deep", units, chain(200_000, "1em", "# + 1px"), "in --c101 at offset 0")
-  refuse("circle", units, chain(200_000, "var(--c199999)", "#"), "refers to itself")
+  refuse("deep", units, chain("c", 199_999, "1em", "# + 1px"), "in --c101 at offset 0")
+  refuse("circle", units, chain("c", 199_999, "var(--c199999)", "#"), "refers to itself")
 
   // Working out the settings that are within the limit would take numbers of half a million digits.
-  refuse("squares", units, chain(80, "1.{"7".repeat(1_000)}", "# * #"), "in --c10 at offset 0")
+  refuse("squares", units, chain("c", 79, "1.{"7".repeat(1_000)}", "# * #"), "in --c10 at offset 0")
 
   // With no limit, this takes gigabytes. Written out, it's over 200,000,000 bytes.
   tree = parts[..1_000] + tens("a", 100, "s") + tens("b", 10, "a") + tens("total", 1, "b")

@@ -2,6 +2,7 @@
 
 import lengths { AlreadySupplied, FormulaError, NameError, Ratio, Sheet }
 import ../samples { screen_units }
+import ./settings { Settings, chain }
 
 fn sheet_of(settings: [(Text, Text)]) -> Sheet { Sheet.new(screen_units(), settings) }
 
@@ -79,7 +80,7 @@ test "a circle is refused, even if it would cancel" {
 }
 
 test "a circle is listed in order, and points at the reference that follows it" {
-  settings: List<(Text, Text)> = [
+  settings: Settings = [
     ("--a", "var(--x) + var(--c)"),
     ("--b", "var(--a)"),
     ("--c", "var(--b)"),
@@ -98,17 +99,10 @@ test "what only looks like a reference doesn't make a circle" {
     == "in --b at offset 1: the unit var isn't declared"
 }
 
-// The first setting is 1em, and in each of the others, # is a reference to the one before.
-fn chain(prefix: Str, last: Int, step: Str) -> List<(Text, Text)> {
-  List.filled_by(last + 1, i => {
-    ("--{prefix}{i}", if i == 0 { "1em" } else { step.replace("#", "var(--{prefix}{i - 1})") })
-  })
-}
-
 test "references may be nested 100 deep" {
-  expect "{sheet_of(chain("s", 100, "# + 1px")).formula("--s100")}" == "1em + 100px"
+  expect "{sheet_of(chain("s", 100, "1em", "# + 1px")).formula("--s100")}" == "1em + 100px"
 
-  settings = chain("s", 5000, "# + 1px")
+  settings = chain("s", 5000, "1em", "# + 1px")
   expect sheet_of(each(settings, settings.reversed())) fails FormulaError {
     offset: 0,
     problem: :nested_too_deeply,
@@ -132,9 +126,9 @@ test "a reference has no room inside 100 parentheses" {
 }
 
 test "a setting that keeps doubling is refused where it first gets too large" {
-  expect "{sheet_of(chain("d", 16, "# + #")).formula("--d16")}" == "65536em"
+  expect "{sheet_of(chain("d", 16, "1em", "# + #")).formula("--d16")}" == "65536em"
 
-  settings = chain("d", each(17, 80, 200), "# + #")
+  settings = chain("d", each(17, 80, 200), "1em", "# + #")
   expect error_in(each(settings, settings.reversed()))
     == "in --d17 at offset 0: with its references written out, this would be over 1,000,000 bytes"
 }
@@ -253,7 +247,7 @@ test "of two equal divisors, the first that's written is the one at fault" {
 }
 
 test "a one-off formula has the same limits" {
-  sheet = sheet_of(chain("s", 100, "# + 1px") + chain("d", 16, "# + #"))
+  sheet = sheet_of(chain("s", 100, "1em", "# + 1px") + chain("d", 16, "1em", "# + #"))
   expect "{sheet.parse("var(--s99) + var(--d16)")}" == "65537em + 99px"
   expect one_off_error(sheet, "1px + var(--s100)").starts_with("at offset 6: parentheses can't")
   expect one_off_error(sheet, " var(--d16) + var(--d16)").starts_with("at offset 0: with its")

@@ -2,8 +2,7 @@
 
 import lengths { Ratio, Sheet }
 import ../samples { screen_units }
-
-type Settings = List<(Text, Text)>
+import ./settings { Settings, chain }
 
 fn sheet_of(settings: Settings, limit: Int?) -> Sheet { Sheet.new(screen_units(), settings, limit) }
 
@@ -21,19 +20,13 @@ fn over(limit: Str) -> Text {
   "at offset 0: when written out, this would be over the limit of {limit} in all"
 }
 
-// After the first, each setting is the one before times itself.
-fn squares(last: Int) -> Settings {
-  List.filled_by(last + 1, i => {
-    ("--c{i}", if i == 0 { "1em / 1px" } else { "var(--c{i - 1})*var(--c{i - 1})" })
-  })
-}
-
 test "a tiny sheet that stands for a great deal is refused, but only with a limit" {
-  expect error_in(squares(each(10, 16)), 20_000) == over("20,000 bytes")
-  expect error_in(squares(16), 1_834_908) == over("1,834,908 bytes")
-  expect error_in(squares(16), each(some(1_834_909), none)) == "no error"
+  squares = chain("c", 16, "1em / 1px", "#*#")
+  expect error_in(each(squares[..11], squares[..]), 20_000) == over("20,000 bytes")
+  expect error_in(squares, 1_834_908) == over("1,834,908 bytes")
+  expect error_in(squares, each(some(1_834_909), none)) == "no error"
 
-  last = sheet_of(squares(9), 20_000).supply("font", Ratio(-1)).formula("--c9")
+  last = sheet_of(squares[..10], 20_000).supply("font", Ratio(-1)).formula("--c9")
   expect last.kind == :number and last.value() == Ratio(1)
 }
 
