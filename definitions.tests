@@ -1,3 +1,4 @@
+import ./helpers { error_of }
 import ./samples { screen_units }
 
 // Defines --x, in a scope that has a length --gap and a plain number --n_2-b.
@@ -12,10 +13,7 @@ fn defined(text: Str) -> Definition {
   define("--x", text, Extent { depth: 9, size: 99 }, screen_units(), scope)
 }
 
-fn error_in(text: Str) -> Text {
-  _ = defined(text) catch error { return "{error}" }
-  "no error"
-}
+fn definition_error(text: Str) -> Text { error_of(() => defined(text)) }
 
 test "a reference means its setting's formula in parentheses" {
   expect defined("2 * var(--gap)").sum == defined("2em + 8px").sum
@@ -30,19 +28,20 @@ test "a reference may have spaces" {
 test "a setting is whichever kind its formula gives" {
   expect defined("var(--gap) * var(--n_2-b)").kind == :length
   expect defined("1% / var(--gap)").kind == :number
-  expect error_in("var(--gap) * 1px")
+  expect definition_error("var(--gap) * 1px")
     == "in --x at offset 11: expected a length or a plain number, but this is an area"
-  expect error_in("var(--gap) + var(--n_2-b)")
+  expect definition_error("var(--gap) + var(--n_2-b)")
     == "in --x at offset 11: can't add or subtract a length and a plain number"
 }
 
 test "a badly written reference is refused where it goes wrong" {
-  expect error_in(each("var()", "var(gap)", "var(-gap)", "var(--)", "var(--é)", "var("))
+  expect definition_error(each("var()", "var(gap)", "var(-gap)", "var(--)", "var(--é)", "var("))
     == "in --x at offset 4: expected a setting's name"
-  expect error_in(each("var(--gap", "var(--gap, 1px)")) == "in --x at offset 9: expected )"
-  expect error_in("var(--n_2-b)px") == "in --x at offset 12: expected an operator"
-  expect error_in("VAR(--gap)") == "in --x at offset 0: VAR isn't min, max, clamp or calc"
-  expect error_in("1px + var(--Gap)") == "in --x at offset 6: there's no setting named --Gap"
+  expect definition_error(each("var(--gap", "var(--gap, 1px)")) == "in --x at offset 9: expected )"
+  expect definition_error("var(--n_2-b)px") == "in --x at offset 12: expected an operator"
+  expect definition_error("VAR(--gap)") == "in --x at offset 0: VAR isn't min, max, clamp or calc"
+  expect definition_error("1px + var(--Gap)")
+    == "in --x at offset 6: there's no setting named --Gap"
 }
 
 test "without a sheet, var is an unknown function" {

@@ -1,4 +1,4 @@
-// What the other tests share.
+// The units that the tests use.
 
 import ./ratio { Ratio }
 import ./units { Units }

@@ -1,3 +1,4 @@
+import ./helpers { error_of }
 import ./samples { screen_units }
 
 // Shows a tree with all of its parentheses.
@@ -23,10 +24,7 @@ fn chain(operands: [Operand], plain: Str, inverse: Str) -> Text {
 
 fn parsed(text: Str) -> Text { outline(parse(text, screen_units())) }
 
-fn error_in(text: Str) -> Text {
-  _ = parse(text, screen_units()) catch error { return "{error}" }
-  "no error"
-}
+fn syntax_error(text: Str) -> Text { error_of(() => parse(text, screen_units())) }
 
 test "units are converted as they're read" {
   expect parsed("min(50% - 2em, .5in, 7)") == "min[(+0.5:width -2:font) 48px 7]"
@@ -45,22 +43,22 @@ test "whitespace between tokens doesn't matter" {
 }
 
 test "an error says where it is, and what was expected" {
-  expect error_in("") == "at offset 0: expected a number, a function or ("
-  expect error_in("1px + em") == "at offset 6: expected a number, a function or ("
-  expect error_in("min()") == "at offset 4: expected a number, a function or ("
-  expect error_in("2 * 1.2.3px") == "at offset 4: expected a number"
-  expect error_in("5 px") == "at offset 2: expected an operator"
-  expect error_in("1px)") == "at offset 3: expected an operator"
-  expect error_in("calc(1, 2)") == "at offset 6: expected an operator or )"
-  expect error_in("max(1px, 2px") == "at offset 12: expected an operator, a comma or )"
-  expect error_in("1px + 2µm") == "at offset 7: the unit µm isn't declared"
-  expect error_in("1px×2") == "at offset 3: expected an operator"
-  expect error_in(" abs(1px)") == "at offset 1: abs isn't min, max, clamp or calc"
+  expect syntax_error("") == "at offset 0: expected a number, a function or ("
+  expect syntax_error("1px + em") == "at offset 6: expected a number, a function or ("
+  expect syntax_error("min()") == "at offset 4: expected a number, a function or ("
+  expect syntax_error("2 * 1.2.3px") == "at offset 4: expected a number"
+  expect syntax_error("5 px") == "at offset 2: expected an operator"
+  expect syntax_error("1px)") == "at offset 3: expected an operator"
+  expect syntax_error("calc(1, 2)") == "at offset 6: expected an operator or )"
+  expect syntax_error("max(1px, 2px") == "at offset 12: expected an operator, a comma or )"
+  expect syntax_error("1px + 2µm") == "at offset 7: the unit µm isn't declared"
+  expect syntax_error("1px×2") == "at offset 3: expected an operator"
+  expect syntax_error(" abs(1px)") == "at offset 1: abs isn't min, max, clamp or calc"
 }
 
 test "a number can't end with its point, or have an exponent" {
-  expect error_in("5.px") == "at offset 0: expected a number"
-  expect error_in("1e3px") == "at offset 1: the unit e isn't declared"
+  expect syntax_error("5.px") == "at offset 0: expected a number"
+  expect syntax_error("1e3px") == "at offset 1: the unit e isn't declared"
 }
 
 test "clamp has three arguments" {

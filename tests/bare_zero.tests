@@ -1,16 +1,12 @@
 // Writes a bare 0 for a length, as a caller would.
 
-import lengths { Formula, FormulaError, Kind, Ratio, Sheet, Units, parse }
+import lengths { Formula, FormulaError, Ratio, Sheet, Units, parse }
+import ../helpers { formula_error, sheet_of }
 import ../samples { screen_units }
 
 fn length(text: Str) -> Formula { parse(text, screen_units()) }
 
 fn number(text: Str) -> Formula { parse(text, screen_units(), :number) }
-
-fn error_in(text: Str, kind: Kind = :length) -> Text {
-  _ = parse(text, screen_units(), kind) catch error { return "{error}" }
-  "no error"
-}
 
 test "a bare zero is a length if it's the whole formula" {
   formula = length(each("0", "-0.00", "calc((.0))", "+000", " - ( -calc(+-0) ) "))
@@ -29,11 +25,12 @@ test "it's still a plain number where that's asked for, or in a product" {
 test "no other plain number is a length, even one that works out to zero" {
   tiny = "0.{"0".repeat(400)}1"
   text = each("1 - 1", "min(0, 0)", "max(0)", "0 + 0", "-(0 - 0)", "0 * 0", "0 / 1", "-1", tiny)
-  expect error_in(text) == "at offset 0: expected a length, but this is a plain number"
+  expect formula_error(text) == "at offset 0: expected a length, but this is a plain number"
 }
 
 test "a zero with a unit isn't a plain number" {
-  expect error_in("0px", :number) == "at offset 0: expected a plain number, but this is a length"
+  expect formula_error("0px", :number)
+    == "at offset 0: expected a plain number, but this is a length"
 }
 
 fn result_of(formula: Formula, font: Int, width: Int) -> Ratio? {
@@ -61,7 +58,8 @@ test "a clamp may have two bare zeros beside a length, and three are a plain num
   settled = length(each("clamp(0, 1em, 0)", "clamp(0, 0, 1em)"))
   expect "{settled}" == "0px" and settled.needs().is_empty()
   expect "{length("clamp(1em, 0, 0)")}" == "max(1em, 0px)"
-  expect error_in("clamp(0, 0, 0)") == "at offset 0: expected a length, but this is a plain number"
+  expect formula_error("clamp(0, 0, 0)")
+    == "at offset 0: expected a length, but this is a plain number"
   expect number("clamp(0, 0, 0)").value() == Ratio(0)
 }
 
@@ -69,47 +67,45 @@ test "a call has the dimension of its other arguments, whatever kind is asked fo
   expect number("max(0, 2)").value() == Ratio(2)
   expect "{length("max(0, 2) * 1em")}" == "2em"
   expect result_of(number("max(0, 100% - 320px) / 1em"), font: 16, width: 480) == Ratio(10)
-  expect error_in("max(0, 1em)", :number)
+  expect formula_error("max(0, 1em)", :number)
     == "at offset 0: expected a plain number, but this is a length"
-  expect error_in("max(0, 1em) * 1px") == "at offset 12: expected a length, but this is an area"
+  expect formula_error("max(0, 1em) * 1px")
+    == "at offset 12: expected a length, but this is an area"
 }
 
 test "a call whose arguments still differ is refused at its name" {
   number_first = "can't compare a plain number with a length"
-  expect error_in(each("max(0.1, 1em)", "max(0, 2, 1em)", "max(2, 0, 1em)", "max(min(0, 0), 1em)"))
-    == "at offset 0: {number_first}"
-  expect error_in("1px + max(1 - 1, 1em)") == "at offset 6: {number_first}"
-  expect error_in(each("max(0, 1em, 2)", "max(1em, 0, 2)", "max(1em, 0 * 0)"))
+  expect formula_error(
+    each("max(0.1, 1em)", "max(0, 2, 1em)", "max(2, 0, 1em)", "max(min(0, 0), 1em)")
+  ) == "at offset 0: {number_first}"
+  expect formula_error("1px + max(1 - 1, 1em)") == "at offset 6: {number_first}"
+  expect formula_error(each("max(0, 1em, 2)", "max(1em, 0, 2)", "max(1em, 0 * 0)"))
     == "at offset 0: can't compare a length with a plain number"
-  expect error_in("max(0, 1px * 1em) / 1px")
+  expect formula_error("max(0, 1px * 1em) / 1px")
     == "at offset 0: can't compare a plain number with an area"
-  expect error_in("max(1px * 1em, 0) / 1px")
+  expect formula_error("max(1px * 1em, 0) / 1px")
     == "at offset 0: can't compare an area with a plain number"
 }
 
 test "bare zeros at the start of a call go with the first argument that isn't one" {
-  expect error_in("max(0, 0, 1em, 0, 2)")
+  expect formula_error("max(0, 0, 1em, 0, 2)")
     == "at offset 0: can't compare a length with a plain number"
-  expect error_in("max(0, 0, 1px / 1em, 1em)")
+  expect formula_error("max(0, 0, 1px / 1em, 1em)")
     == "at offset 0: can't compare a plain number with a length"
-  expect error_in("max(0, 0, 1px * 1em, 1px + 2)")
+  expect formula_error("max(0, 0, 1px * 1em, 1px + 2)")
     == "at offset 0: can't compare a plain number with an area"
 }
 
 test "a bare zero still can't be added to a length, even in a call" {
-  expect error_in("max(0 + 1em, 1px)").starts_with("at offset 6: can't add")
-  expect error_in("max(0, 1em) + 0").starts_with("at offset 12: can't add")
-  expect error_in("1em + max(0, 0)").starts_with("at offset 4: can't add")
-  expect error_in("max(0, 1em, 1px + 2)").starts_with("at offset 16: can't add")
-  expect error_in("max(0, 2, 1px + 2, 1em)").starts_with("at offset 14: can't add")
+  expect formula_error("max(0 + 1em, 1px)").starts_with("at offset 6: can't add")
+  expect formula_error("max(0, 1em) + 0").starts_with("at offset 12: can't add")
+  expect formula_error("1em + max(0, 0)").starts_with("at offset 4: can't add")
+  expect formula_error("max(0, 1em, 1px + 2)").starts_with("at offset 16: can't add")
+  expect formula_error("max(0, 2, 1px + 2, 1em)").starts_with("at offset 14: can't add")
 }
 
 test "a sheet's formulas may have bare zeros, and a setting that's just one is a plain number" {
-  sheet = Sheet.new(screen_units(), [
-    ("--room", "max(0, 100% - var(--side))"),
-    ("--side", "20em"),
-    ("--count", "0"),
-  ])
+  sheet = sheet_of([("--room", "max(0, 100% - var(--side))"), ("--side", "20em"), ("--count", "0")])
 
   (room, count) = (sheet.formula("--room"), sheet.formula("--count"))
   expect room.kind == :length and "{room}" == "max(100% - 20em, 0px)"
@@ -122,7 +118,7 @@ test "a sheet's formulas may have bare zeros, and a setting that's just one is a
 }
 
 fn zeros() -> Sheet {
-  Sheet.new(screen_units(), [
+  sheet_of([
     ("--floor", "max(var(--minus), 1em)"),
     ("--minus", "-calc(var(--none))"),
     ("--none", "0"),

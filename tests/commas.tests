@@ -1,43 +1,34 @@
 // Tries commas that may have been meant as decimal points, as a caller would.
 
-import lengths { Formula, Ratio, Sheet, parse }
+import lengths { Ratio, Sheet, parse }
+import ../helpers { formula_error, one_off_error, sheet_error, sheet_of }
 import ../samples { screen_units }
 
 const advice =
   "a comma can't be between two digits: write a point for a decimal, or a space after the comma"
 
-fn outcome<E: Shown>(make: fn() -> Formula fails E) -> Text {
-  formula = make() catch error { return "{error}" }
-  "{formula}"
-}
-
-fn length(text: Str) -> Text { outcome(() => parse(text, screen_units())) }
-
-fn sheet() -> Sheet {
-  Sheet.new(screen_units(), [("--a1", "2em")]).supply("font", Ratio(16))
-}
+fn sheet() -> Sheet { sheet_of([("--a1", "2em")]).supply("font", Ratio(16)) }
 
 test "a comma between two digits is refused at that comma" {
-  expect length(each("max(0,5em, 10px)", "max(1,000px, 2em)")) == "at offset 5: {advice}"
-  expect length("1em * max(1,5, 2)") == "at offset 11: {advice}"
-  expect outcome(() => parse("max(1,2)", screen_units(), :number)) == "at offset 5: {advice}"
+  expect formula_error(each("max(0,5em, 10px)", "max(1,000px, 2em)")) == "at offset 5: {advice}"
+  expect formula_error("1em * max(1,5, 2)") == "at offset 11: {advice}"
+  expect formula_error("max(1,2)", :number) == "at offset 5: {advice}"
 }
 
 test "it gets the same advice where no comma belongs" {
-  expect length("0,5em") == "at offset 1: {advice}"
-  expect length("calc(0,5em)") == "at offset 6: {advice}"
-  expect outcome(() => sheet().parse("var(--a1,5px)")) == "at offset 8: {advice}"
+  expect formula_error("0,5em") == "at offset 1: {advice}"
+  expect formula_error("calc(0,5em)") == "at offset 6: {advice}"
+  expect one_off_error(sheet(), "var(--a1,5px)") == "at offset 8: {advice}"
 }
 
 test "it's refused in a setting and in a one-off formula" {
-  expect Sheet.new(screen_units(), [("--m", "max(10px, 0,5em)")]) fails error
-    and "{error}" == "in --m at offset 11: {advice}"
-  expect outcome(() => sheet().parse("max(0,5em, var(--a1))")) == "at offset 5: {advice}"
+  expect sheet_error([("--m", "max(10px, 0,5em)")]) == "in --m at offset 11: {advice}"
+  expect one_off_error(sheet(), "max(0,5em, var(--a1))") == "at offset 5: {advice}"
 }
 
 test "it's a syntax error, so only an earlier one is reported before it" {
-  expect length("1px / 0 + 2 + clamp(1,5pt, 2,5px)") == "at offset 21: {advice}"
-  expect length("1pt + max(0,5em)") == "at offset 1: the unit pt isn't declared"
+  expect formula_error("1px / 0 + 2 + clamp(1,5pt, 2,5px)") == "at offset 21: {advice}"
+  expect formula_error("1pt + max(0,5em)") == "at offset 1: the unit pt isn't declared"
 }
 
 test "any other comma separates arguments" {

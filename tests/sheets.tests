@@ -1,15 +1,9 @@
 // Uses sheets as a caller would.
 
 import lengths { AlreadySupplied, FormulaError, NameError, Ratio, Sheet }
+import ../helpers { one_off_error, sheet_error, sheet_of }
 import ../samples { screen_units }
 import ./settings { Settings, chain }
-
-fn sheet_of(settings: [(Text, Text)]) -> Sheet { Sheet.new(screen_units(), settings) }
-
-fn error_in(settings: [(Text, Text)]) -> Text {
-  _ = sheet_of(settings) catch error { return "{error}" }
-  "no error"
-}
 
 fn cards() -> Sheet {
   sheet_of([
@@ -45,14 +39,14 @@ test "a sheet may be empty" {
 
 test "the setting at fault is named, and not one that refers to it" {
   pad = ("--pad", "1em + var(--gap)")
-  expect error_in([pad, ("--gap", "2")])
+  expect sheet_error([pad, ("--gap", "2")])
     == "in --pad at offset 4: can't add or subtract a length and a plain number"
-  expect error_in([pad, ("--gap", "2 + 1px")])
+  expect sheet_error([pad, ("--gap", "2 + 1px")])
     == "in --gap at offset 2: can't add or subtract a plain number and a length"
-  expect error_in([pad, ("--gap", "1px * 1em")])
+  expect sheet_error([pad, ("--gap", "1px * 1em")])
     == "in --gap at offset 4: expected a length or a plain number, but this is an area"
-  expect error_in([pad, ("--gap", "2pt")]) == "in --gap at offset 1: the unit pt isn't declared"
-  expect error_in([pad, ("--gap", "1px / var(--none)"), ("--none", "0")])
+  expect sheet_error([pad, ("--gap", "2pt")]) == "in --gap at offset 1: the unit pt isn't declared"
+  expect sheet_error([pad, ("--gap", "1px / var(--none)"), ("--none", "0")])
     == "in --gap at offset 4: division by zero"
   expect sheet_of([pad]) fails FormulaError {
     offset: 6,
@@ -63,14 +57,14 @@ test "the setting at fault is named, and not one that refers to it" {
 
 test "of several faults, a name comes first, then a missing name, a circle and a mismatch" {
   expect sheet_of([("--a", "1 +"), ("--b", "1px"), ("--b", "2px")]) fails NameError.repeated("--b")
-  expect error_in([("--a", "var(--a)"), ("--b", "1px + var(--gone)")])
+  expect sheet_error([("--a", "var(--a)"), ("--b", "1px + var(--gone)")])
     == "in --b at offset 6: there's no setting named --gone"
-  expect error_in([("--b", "1px + 2"), ("--a", "var(--a)")])
+  expect sheet_error([("--b", "1px + 2"), ("--a", "var(--a)")])
     == "in --a at offset 0: a setting refers to itself: --a uses --a"
 }
 
 test "a circle is refused, even if it would cancel" {
-  expect error_in([("--page", "var(--a)"), ("--a", "1px + var(--b)"), ("--b", "0 * var(--a)")])
+  expect sheet_error([("--page", "var(--a)"), ("--a", "1px + var(--b)"), ("--b", "0 * var(--a)")])
     == "in --a at offset 6: a setting refers to itself: --a uses --b uses --a"
   expect sheet_of([("--a", "var(--a)")]) fails FormulaError {
     offset: 0,
@@ -95,7 +89,7 @@ test "a circle is listed in order, and points at the reference that follows it" 
 }
 
 test "what only looks like a reference doesn't make a circle" {
-  expect error_in([("--a", "var(--b)"), ("--b", "1var(--a)")])
+  expect sheet_error([("--a", "var(--b)"), ("--b", "1var(--a)")])
     == "in --b at offset 1: the unit var isn't declared"
 }
 
@@ -115,13 +109,13 @@ fn wrapped(text: Str, levels: Int) -> Text { "{"(".repeat(levels)}{text}{")".rep
 test "a setting's own parentheses count toward nesting, even those that change nothing" {
   outer = each(0, 40, 99)
   user = ("--user", "(1px) + {wrapped("var(--deep)", outer)}")
-  expect error_in([user, ("--deep", wrapped("1em", 99 - outer))]) == "no error"
-  expect error_in([user, ("--deep", wrapped("1em", 100 - outer))])
+  expect sheet_error([user, ("--deep", wrapped("1em", 99 - outer))]) == "no error"
+  expect sheet_error([user, ("--deep", wrapped("1em", 100 - outer))])
     == "in --user at offset {8 + outer}: parentheses can't be nested more than 100 deep"
 }
 
 test "a reference has no room inside 100 parentheses" {
-  expect error_in([("--a", wrapped("var(--b)", 100)), ("--b", "1")])
+  expect sheet_error([("--a", wrapped("var(--b)", 100)), ("--b", "1")])
     == "in --a at offset 100: parentheses can't be nested more than 100 deep"
 }
 
@@ -129,7 +123,7 @@ test "a setting that keeps doubling is refused where it first gets too large" {
   expect "{sheet_of(chain("d", 16, "1em", "# + #")).formula("--d16")}" == "65536em"
 
   settings = chain("d", each(17, 80, 200), "1em", "# + #")
-  expect error_in(each(settings, settings.reversed()))
+  expect sheet_error(each(settings, settings.reversed()))
     == "in --d17 at offset 0: with its references written out, this would be over 1,000,000 bytes"
 }
 
@@ -137,13 +131,14 @@ fn padded(size: Int) -> Text { "1px".pad_end(size) }
 
 test "a setting with a reference may be exactly 1,000,000 bytes when written out" {
   user = ("--user", "2 * var(   --big   )")
-  expect error_in([user, ("--big", padded(999_994))]) == "no error"
-  expect error_in([user, ("--big", padded(999_995))]).starts_with("in --user at offset 0: with its")
+  expect sheet_error([user, ("--big", padded(999_994))]) == "no error"
+  expect sheet_error([user, ("--big", padded(999_995))])
+    .starts_with("in --user at offset 0: with its")
 }
 
 test "only what's written out counts toward size, and only if there's a reference" {
-  expect error_in([("--a", padded(1_000_001))]) == "no error"
-  expect error_in([("--a", "var({" ".repeat(1_000_000)}--b)"), ("--b", "1px")]) == "no error"
+  expect sheet_error([("--a", padded(1_000_001))]) == "no error"
+  expect sheet_error([("--a", "var({" ".repeat(1_000_000)}--b)"), ("--b", "1px")]) == "no error"
 }
 
 test "values are supplied to the whole sheet, which stays as it was" {
@@ -195,11 +190,6 @@ test "dividing by a setting that's zero is the fault of the one that divides" {
   sheet = sheet_of([("--a", "2 * var(--b)"), ("--b", "1% / var(--c)"), ("--c", "1em - 1px")])
   expect sheet.supply("font", Ratio(1)).formula("--a") fails FormulaError(error)
     and "{error}" == "in --b at offset 3: division by zero"
-}
-
-fn one_off_error(sheet: Sheet, text: Str) -> Text {
-  _ = sheet.parse(text) catch error { return "{error}" }
-  "no error"
 }
 
 test "a one-off formula may use references, and has had the sheet's values" {

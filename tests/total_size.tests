@@ -1,20 +1,9 @@
 // Gives sheets a limit on their total size, as a caller would.
 
 import lengths { Ratio, Sheet }
+import ../helpers { one_off_error, sheet_error, sheet_of }
 import ../samples { screen_units }
 import ./settings { Settings, chain }
-
-fn sheet_of(settings: Settings, limit: Int?) -> Sheet { Sheet.new(screen_units(), settings, limit) }
-
-fn error_in(settings: Settings, limit: Int?) -> Text {
-  _ = sheet_of(settings, limit) catch error { return "{error}" }
-  "no error"
-}
-
-fn one_off_error(sheet: Sheet, text: Str) -> Text {
-  _ = sheet.parse(text) catch error { return "{error}" }
-  "no error"
-}
 
 fn over(limit: Str) -> Text {
   "at offset 0: when written out, this would be over the limit of {limit} in all"
@@ -22,9 +11,9 @@ fn over(limit: Str) -> Text {
 
 test "a tiny sheet that stands for a great deal is refused, but only with a limit" {
   squares = chain("c", 16, "1em / 1px", "#*#")
-  expect error_in(each(squares[..11], squares[..]), 20_000) == over("20,000 bytes")
-  expect error_in(squares, 1_834_908) == over("1,834,908 bytes")
-  expect error_in(squares, each(some(1_834_909), none)) == "no error"
+  expect sheet_error(each(squares[..11], squares[..]), 20_000) == over("20,000 bytes")
+  expect sheet_error(squares, 1_834_908) == over("1,834,908 bytes")
+  expect sheet_error(squares, each(some(1_834_909), none)) == "no error"
 
   last = sheet_of(squares[..10], 20_000).supply("font", Ratio(-1)).formula("--c9")
   expect last.kind == :number and last.value() == Ratio(1)
@@ -34,11 +23,11 @@ test "a tiny sheet that stands for a great deal is refused, but only with a limi
 fn gap_and_pad() -> Settings { [("--gap", "1em + 4px"), ("--pad", "var(--gap) * 2")] }
 
 test "every setting's text counts, and its name doesn't" {
-  expect error_in(gap_and_pad(), 23) == over("23 bytes")
-  expect error_in(gap_and_pad(), each(24, Int.max_value())) == "no error"
-  expect error_in([("--a", "1"), ("--b", "2")], 1) == over("1 byte")
-  expect error_in([], 0) == "no error"
-  expect error_in([], -1) == over("-1 bytes")
+  expect sheet_error(gap_and_pad(), 23) == over("23 bytes")
+  expect sheet_error(gap_and_pad(), each(24, Int.max_value())) == "no error"
+  expect sheet_error([("--a", "1"), ("--b", "2")], 1) == over("1 byte")
+  expect sheet_error([], 0) == "no error"
+  expect sheet_error([], -1) == over("-1 bytes")
 }
 
 test "a one-off formula has the whole limit to itself, also once the sheet has had values" {
@@ -52,8 +41,8 @@ test "a one-off formula has the whole limit to itself, also once the sheet has h
 }
 
 test "the total is looked for before dimensions and divisions by zero" {
-  expect error_in([("--a", each("1px + 2", "1px / 0"))], 6) == over("6 bytes")
-  expect error_in([("--a", "1px + 2")], 7).starts_with("in --a at offset 4: can't add")
+  expect sheet_error([("--a", each("1px + 2", "1px / 0"))], 6) == over("6 bytes")
+  expect sheet_error([("--a", "1px + 2")], 7).starts_with("in --a at offset 4: can't add")
   expect one_off_error(sheet_of([], 6), each("1px + 2", "1px / 0")) == over("6 bytes")
 }
 
@@ -63,8 +52,8 @@ test "it's looked for after every other fault, even one in a later setting" {
   settings: Settings = [("--deep", deep), ("--large", large)]
   text = each("1 +", "max(1,2)", "var(--b)", "var(--a)", "var(--deep)", "var(--large)")
 
-  expected = error_in(settings + [("--a", text)], none)
-  expect expected.starts_with("in --a") and error_in(settings + [("--a", text)], 6) == expected
+  expected = sheet_error(settings + [("--a", text)], none)
+  expect expected.starts_with("in --a") and sheet_error(settings + [("--a", text)], 6) == expected
 }
 
 test "a one-off formula still has the old limits, which come first" {
