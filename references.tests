@@ -4,8 +4,8 @@ const pieces: List<Text> = [
   "1", "25", ".", ".5", "7.5", "px", "µ", "+", "--", ",", " ", "max(", ")", "var(--a1", "var(--a1)",
 ]
 
-fn outcome(find: fn() -> List<Reference> fails FormulaError) -> Text {
-  found = find() catch error { return "{error}" }
+fn references_or_error(parse: fn() -> Expression fails FormulaError) -> Text {
+  found = references_in(parse()) catch error { return "{error}" }
   "{found.map(reference => (reference.name, reference.offset, reference.end, reference.depth))}"
 }
 
@@ -16,8 +16,8 @@ test "a draft has the references and faults that parsing finds" {
   for middle in pieces.flat_map(a => pieces.map(b => a + b)) {
     for end in pieces {
       text = start + middle + end
-      expect outcome(() => references_in(parse_draft(text, units, scope)))
-        == outcome(() => references_in(syntax.parse(text, units, scope)))
+      expect references_or_error(() => parse_draft(text, units, scope))
+        == references_or_error(() => syntax.parse(text, units, scope))
     }
   }
 }

@@ -3,12 +3,11 @@
 
 import lengths { FormulaError, Kind, Ratio, parse }
 import random { Rng }
+import ../helpers { describe, pick }
 import ../samples { screen_units }
 
 // `dimension` is none if there's a mismatch.
 data Sample { text: Text, with_px: Text, dimension: Int?, is_bare_zero: Bool = false }
-
-fn pick(edit rng: Rng, choices: [Text]) -> Text { choices[rng.below(choices.size)] }
 
 fn leaf(edit rng: Rng) -> Sample {
   text = pick(edit rng, ["0", "0", "0.00", ".0", "2", ".01", "0px", "1px", "1em", "2em", "50%"])
@@ -74,7 +73,7 @@ fn write(edit rng: Rng, depth: Int) -> Sample {
 }
 
 // All that a caller can see as the values arrive, apart from an error's offset, which 0px moves.
-fn outcome(text: Str, kind: Kind, values: [(Text, Ratio)]) -> Text {
+fn history(text: Str, kind: Kind, values: [(Text, Ratio)]) -> Text {
   var formula = parse(text, screen_units(), kind) catch FormulaError(error) {
     return match error.problem {
       :cannot_add(_, _) | :cannot_compare(_, _) => "mismatch"
@@ -83,16 +82,17 @@ fn outcome(text: Str, kind: Kind, values: [(Text, Ratio)]) -> Text {
     }
   }
 
-  var seen = "{formula.kind} {formula} needs {formula.needs()}"
+  var seen = describe(formula)
   for (name, value) in values {
     formula = formula.supply(name, value) catch FormulaError(error) {
       return "{seen}, then {error.problem}"
     }
 
-    seen.add(", then {formula} needs {formula.needs()}")
+    seen.add(", then {describe(formula)}")
   }
 
-  "{seen} is {formula.value() else panic("it has had every value")}"
+  expect formula.value() is not none
+  seen
 }
 
 test "a bare zero is 0px where it counts as a length, and nothing else is excused" (seed: u64) {
@@ -102,8 +102,8 @@ test "a bare zero is 0px where it counts as a length, and nothing else is excuse
     values = ["font", "width"].map(name => (Text(name), Ratio(rng.below(5) - 2)))
     for kind in Kind.all {
       sample = if kind == :length { written.as_length() } else { written }
-      actual = outcome(sample.text, kind, values)
-      expect actual == outcome(sample.with_px, kind, values)
+      actual = history(sample.text, kind, values)
+      expect actual == history(sample.with_px, kind, values)
       expect (actual == "mismatch") == (sample.dimension is none)
       expect (actual == "wrong kind") == (sample.dimension is some(own) and own != kind.dimension)
     }

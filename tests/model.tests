@@ -3,6 +3,7 @@
 
 import lengths { Formula, FormulaError, Kind, Ratio, parse }
 import random { Rng }
+import ../helpers { outcome, pick }
 import ../samples { screen_units }
 
 type Context = Map<Text, Ratio>
@@ -18,17 +19,16 @@ type Writer { rng: Rng, context: Context, written: Map<Int, List<Sample>> = Map(
 fn Writer.new(seed: u64) -> Writer {
   var writer = Writer { rng: random.new(seed), context: Map() }
   for name in ["font", "height", "width"] {
-    writer.context[name] = Ratio(writer.pick([0, 0, 1, 2, -2, 200, 7]), writer.pick([1, 1, 2, 3]))
+    writer.context[name] =
+      Ratio(pick(edit writer.rng, [0, 0, 1, 2, -2, 200, 7]), pick(edit writer.rng, [1, 1, 2, 3]))
   }
 
   writer
 }
 
-fn Writer.pick<T: Copy>(edit self, choices: [T]) -> T { choices[@rng.below(choices.size)] }
-
 fn Writer.write(edit self, dimension: Int, depth: Int) -> Sample {
   earlier = copy @written.get(dimension) else []
-  if not earlier.is_empty() and @rng.below(4) == 0 { return @pick(earlier) }
+  if not earlier.is_empty() and @rng.below(4) == 0 { return pick(edit @rng, earlier) }
 
   sample = if depth <= 0 { @leaf(dimension) } else { @branch(dimension, depth - 1 - @rng.below(2)) }
   if sample.text.size < 100 { @written.get_or_insert(dimension, []).push(sample) }
@@ -39,12 +39,20 @@ fn Writer.leaf(edit self, dimension: Int) -> Sample {
   if dimension > 1 { return joined(@leaf(dimension - 1), '*', @leaf(1)) }
   if dimension < 0 { return joined(@leaf(dimension + 1), '/', @leaf(1)) }
 
-  (digits, halves) =
-    @pick([("1", 2), ("1", 2), ("1", 2), ("2", 4), ("2", 4), (".5", 1), ("3.0", 6), ("0", 0)])
+  (digits, halves) = pick(edit @rng, [
+    ("1", 2),
+    ("1", 2),
+    ("1", 2),
+    ("2", 4),
+    ("2", 4),
+    (".5", 1),
+    ("3.0", 6),
+    ("0", 0),
+  ])
   amount = Ratio(halves, 2)
   if dimension == 0 { return Sample { text: digits, value: amount } }
 
-  unit = @pick(["px", "px", "px", "in", "mm", "%", "col", "em", "em", "ex", "vh"])
+  unit = pick(edit @rng, ["px", "px", "px", "in", "mm", "%", "col", "em", "em", "ex", "vh"])
   size = match unit {
     "px" => Ratio(1)
     "in" => Ratio(96)
@@ -60,9 +68,9 @@ fn Writer.leaf(edit self, dimension: Int) -> Sample {
 }
 
 fn Writer.branch(edit self, dimension: Int, depth: Int) -> Sample {
-  shape = @pick(["+", "+", "-", "-", "*", "*", "/", "/", "sign", "min", "max", "clamp"])
+  shape = pick(edit @rng, ["+", "+", "-", "-", "*", "*", "/", "/", "sign", "min", "max", "clamp"])
   if shape == "*" or shape == "/" {
-    other = @pick([0, 0, 1, 1, -1])
+    other = pick(edit @rng, [0, 0, 1, 1, -1])
     left = @write(if shape == "*" { dimension - other } else { dimension + other }, depth)
     return joined(left, shape[0], @write(other, depth))
   }
@@ -168,7 +176,7 @@ fn staged(text: Str, kind: Kind, stages: [List<Text>], context: Context) -> Form
 fn for_many_formulas<E>(seed: u64, check: fn(Sample, Kind, Context, List<Text>) fails E) fails E {
   for round in 0..20 {
     var writer = Writer.new(seed *% 20 +% u64(round))
-    kind = writer.pick(Kind.all)
+    kind = pick(edit writer.rng, Kind.all)
     sample = writer.write(kind.dimension, round % 7)
     var names = writer.context.keys()
     writer.rng.shuffle(edit names)
@@ -200,21 +208,18 @@ test "what a formula needs is enough for its result" (seed: u64) {
   })
 }
 
-fn outcome(text: Str, kind: Kind) -> Text {
-  formula = parse(text, screen_units(), kind) catch error { return "{error}" }
-  "{formula} needs {formula.needs()}"
-}
-
 test "the space after a comma may go before it or be left out, except between digits" (seed: u64) {
   for_many_formulas(seed, (sample, kind, _, _) => {
-    expect outcome(sample.text.replace(", ", " ,"), kind) == outcome(sample.text, kind)
+    spaced = outcome(() => parse(sample.text, screen_units(), kind))
+    expect outcome(() => parse(sample.text.replace(", ", " ,"), screen_units(), kind)) == spaced
 
     tight = sample.text.replace(", ", ",")
+    unspaced = outcome(() => parse(tight, screen_units(), kind))
     shape = tight.bytes.map(byte => if byte.is_digit() { u8('0') } else { byte })
     if shape.find_bytes("0,0") is some(digit) {
-      expect outcome(tight, kind).starts_with("at offset {digit + 1}: a comma can't be between")
+      expect unspaced.starts_with("at offset {digit + 1}: a comma can't be between")
     } else if sample.value is not none {
-      expect outcome(tight, kind) == outcome(sample.text, kind)
+      expect unspaced == spaced
     }
   })
 }
@@ -257,7 +262,7 @@ test "a length plus a number is refused at its operator, wherever that is" (seed
   for _ in 0..writer.rng.below(5) {
     other = writer.write(1, 2)
     (left, right) = if writer.rng.below(2) == 0 { (sample, other) } else { (other, sample) }
-    shape = writer.pick(["*", "/", "+", "min"])
+    shape = pick(edit writer.rng, ["*", "/", "+", "min"])
     sample = if shape == "min" {
       called(shape, [left, right])
     } else {
@@ -267,7 +272,7 @@ test "a length plus a number is refused at its operator, wherever that is" (seed
 
   offset = sample.text.find('#') else panic("it was written above")
   expect parse(
-    sample.text.replace("#", writer.pick(["+", "-"])),
+    sample.text.replace("#", pick(edit writer.rng, ["+", "-"])),
     screen_units(),
   ) fails FormulaError { offset: at, problem: :cannot_add(_, _), setting: none } and at == offset
 }

@@ -3,10 +3,9 @@
 
 import lengths { Formula, FormulaError, Ratio, Units, parse }
 import random { Rng }
+import ../helpers { describe, pick }
 
 const names: List<Text> = ["a", "b", "c", "d", "e"]
-
-fn pick(edit rng: Rng, choices: [Text]) -> Text { choices[rng.below(choices.size)] }
 
 // Builds each part out of earlier ones, so that whole calls and groups tie and cancel.
 fn formula_text(edit rng: Rng) -> Text {
@@ -29,7 +28,8 @@ fn formula_text(edit rng: Rng) -> Text {
   parts[parts.size - 1]
 }
 
-fn outcome(formula: Formula, stages: [List<Text>], values: Map<Text, Ratio>) -> Text {
+// A refusal's place is left out, since it may depend on the order of the values.
+fn what_is_left(formula: Formula, stages: [List<Text>], values: Map<Text, Ratio>) -> Text {
   var rest = copy formula
   for stage in stages {
     rest = rest.supply_all(Map.of(stage, name => (name, values[name]))) catch FormulaError(_) {
@@ -37,7 +37,7 @@ fn outcome(formula: Formula, stages: [List<Text>], values: Map<Text, Ratio>) -> 
     }
   }
 
-  "{rest} needs {rest.needs()}"
+  describe(rest)
 }
 
 test "some of the values leave the same formula, in stages or together" (seed: u64) {
@@ -57,8 +57,8 @@ test "some of the values leave the same formula, in stages or together" (seed: u
     rng.shuffle(edit order)
     for count in 2..=3 {
       given = copy order[..count]
-      expect outcome(formula, given.map(name => [name]), values)
-        == outcome(formula, [given], values)
+      expect what_is_left(formula, given.map(name => [name]), values)
+        == what_is_left(formula, [given], values)
     }
   }
 }

@@ -3,6 +3,7 @@
 
 import lengths { Formula, FormulaError, Kind, Ratio, Sheet, parse }
 import random { Rng }
+import ../helpers { outcome, pick }
 import ../samples { screen_units }
 
 type Values = Map<Text, Ratio>
@@ -16,24 +17,22 @@ data Sample { kind: Kind, text: Text, written_out: Text, origins: List<Origin> }
 // `slips` is how many parts in 100 have the wrong dimension.
 type Writer { rng: Rng, slips: Int, settings: Map<Text, Sample> = Map() }
 
-fn Writer.pick<T: Copy>(edit self, choices: [T]) -> T { choices[@rng.below(choices.size)] }
-
 // It has few numbers, so that terms cancel and divisors are zero.
 fn Writer.leaf(edit self, kind: Kind) -> Text {
   names = @settings.filter((_, sample) => sample.kind == kind and sample.origins.size < 300).keys()
-  if not names.is_empty() and @rng.below(3) > 0 { return "var({@pick(names)})" }
-  if kind == :number { return @pick(["1", "1", "2", "2", ".5", "3", "0"]) }
-  @pick(["1px", "2px", "1em", "1em", "2ex", "100%", "100vh"])
+  if not names.is_empty() and @rng.below(3) > 0 { return "var({pick(edit @rng, names)})" }
+  if kind == :number { return pick(edit @rng, ["1", "1", "2", "2", ".5", "3", "0"]) }
+  pick(edit @rng, ["1px", "2px", "1em", "1em", "2ex", "100%", "100vh"])
 }
 
 // A bare zero, which may be a reference to a setting that's one.
 fn Writer.zero(edit self) -> Text {
   names = @settings.filter((_, sample) => sample.written_out.trim_chars(ascii_set("-()")) == "0")
-  if names.is_empty() { "0" } else { "var({@pick(names.keys())})" }
+  if names.is_empty() { "0" } else { "var({pick(edit @rng, names.keys())})" }
 }
 
 fn Writer.text(edit self, wanted: Kind, depth: Int) -> Text {
-  kind = if @rng.below(100) < @slips { @pick(Kind.all) } else { wanted }
+  kind = if @rng.below(100) < @slips { pick(edit @rng, Kind.all) } else { wanted }
   if depth == 0 { return @leaf(kind) }
 
   // L stands for a length, N for a number, S for one of the same kind and Z for a bare zero.
@@ -42,7 +41,7 @@ fn Writer.text(edit self, wanted: Kind, depth: Int) -> Text {
     "clamp(S, S, S)", "max(Z, S)", "clamp(S, Z, S)",
   ]
   var text = ""
-  for symbol in @pick(shapes).bytes {
+  for symbol in pick(edit @rng, shapes).bytes {
     if symbol is not 'L' | 'N' | 'S' {
       text.add(if symbol == 'Z' { @zero() } else { "{Char(symbol)}" })
       continue
@@ -59,7 +58,7 @@ fn Writer.text(edit self, wanted: Kind, depth: Int) -> Text {
 
 // Writes a formula that may refer to the settings so far.
 fn Writer.sample(edit self, setting: Text?) -> Sample {
-  kind = @pick(Kind.all)
+  kind = pick(edit @rng, Kind.all)
   text = @text(kind, @rng.below(3))
 
   var written_out = "", origins = List<Origin>(), at: Size = 0
@@ -102,7 +101,7 @@ fn Writer.shuffled_sheet(edit self, limit: Int? = none) -> Sheet {
 fn Writer.stages(edit self) -> (Values, Values) {
   var first = Values(), second = Values()
   for name in ["font", "height", "width"] {
-    value = Ratio(@pick([0, 1, 1, 2, -1]))
+    value = Ratio(pick(edit @rng, [0, 1, 1, 2, -1]))
     if @rng.below(2) == 0 { first[name] = value } else if @rng.below(4) > 0 { second[name] = value }
   }
 
@@ -121,12 +120,6 @@ fn Sample.expected(self, values: Values) -> Formula {
     origin = @origins[error.offset]
     fail FormulaError { ..error, offset: origin.offset, setting: origin.setting }
   }
-}
-
-// All that a caller can see of a formula, or of its refusal.
-fn outcome<E: Shown>(make: fn() -> Formula fails E) -> Text {
-  formula = make() catch error { return "{error}" }
-  "{formula.kind} {formula} needs {formula.needs()} is {formula.value().map(x => "{x}") else "open"}"
 }
 
 // Which of several divisors is reported may depend on the order of the values.
