@@ -15,7 +15,7 @@ test "adding a length and a plain number is refused at the operator" {
   expect dimension_error("1em / 1px + 1px").starts_with("at offset 10: can't add")
 }
 
-test "zero is a plain number, and doesn't excuse a mismatch" {
+test "adding zero, multiplying by it or cancelling to it doesn't excuse a mismatch" {
   expect dimension_error("1px + 0").starts_with("at offset 4: can't add")
   expect dimension_error("0 * (1 + 1px)").starts_with("at offset 7: can't add")
   expect dimension_error("1px - 1px + 1").starts_with("at offset 10: can't add")

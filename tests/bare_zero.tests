@@ -14,9 +14,11 @@ test "a bare zero is a length if it's the whole formula" {
   expect formula.needs().is_empty() and formula.value() == Ratio(0)
 }
 
-test "it's zero of whatever the base unit is" { expect "{parse("0", Units.new("mm"))}" == "0mm" }
+test "a bare zero is zero of whatever the base unit is" {
+  expect "{parse("0", Units.new("mm"))}" == "0mm"
+}
 
-test "it's still a plain number where that's asked for, or in a product" {
+test "a bare zero is still a plain number where that's asked for, or in a product" {
   expect number("0").kind == :number and "{number("0")}" == "0"
   expect "{length("0 * 1em")}" == "0px"
   expect length("1px / 0") fails FormulaError { offset: 4, problem: :division_by_zero, .. }

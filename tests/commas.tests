@@ -15,23 +15,23 @@ test "a comma between two digits is refused at that comma" {
   expect formula_error("max(1,2)", :number) == "at offset 5: {advice}"
 }
 
-test "it gets the same advice where no comma belongs" {
+test "a decimal comma gets the same advice where no comma belongs" {
   expect formula_error("0,5em") == "at offset 1: {advice}"
   expect formula_error("calc(0,5em)") == "at offset 6: {advice}"
   expect one_off_error(sheet(), "var(--a1,5px)") == "at offset 8: {advice}"
 }
 
-test "it's refused in a setting and in a one-off formula" {
+test "a decimal comma is refused in a setting and in a one-off formula" {
   expect sheet_error([("--m", "max(10px, 0,5em)")]) == "in --m at offset 11: {advice}"
   expect one_off_error(sheet(), "max(0,5em, var(--a1))") == "at offset 5: {advice}"
 }
 
-test "it's a syntax error, so only an earlier one is reported before it" {
+test "a decimal comma is a syntax error, so only an earlier one is reported before it" {
   expect formula_error("1px / 0 + 2 + clamp(1,5pt, 2,5px)") == "at offset 21: {advice}"
   expect formula_error("1pt + max(0,5em)") == "at offset 1: the unit pt isn't declared"
 }
 
-test "any other comma separates arguments" {
+test "a comma that isn't between two digits separates arguments" {
   (text, pixels) = each(
     ("max(0.5em, 10px)", 10),
     ("max(0, 5em, 10px)", 80),

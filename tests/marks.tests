@@ -15,7 +15,7 @@ test "a unit's name may have vowel signs" {
   }
 }
 
-test "so may the base unit's" {
+test "the base unit's name may have marks" {
   units = Units.new("นิ้ว")
   shown = "{parse("1นิ้ว + 2นิ้ว", units)}"
   expect shown == "3นิ้ว" and parse(shown, units).value() == Ratio(3)

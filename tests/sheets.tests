@@ -236,7 +236,7 @@ test "of two equal divisors, the first that's written is the one at fault" {
   expect one_off_error(flat, own_first) == "at offset 10: division by zero"
 }
 
-test "a one-off formula has the same limits" {
+test "a one-off formula has a setting's limits on nesting and size" {
   sheet = sheet_of(chain("s", 100, "1em", "# + 1px") + chain("d", 16, "1em", "# + #"))
   expect "{sheet.parse("var(--s99) + var(--d16)")}" == "65537em + 99px"
   expect one_off_error(sheet, "1px + var(--s100)").starts_with("at offset 6: parentheses can't")

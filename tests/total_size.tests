@@ -46,7 +46,7 @@ test "the total is looked for before dimensions and divisions by zero" {
   expect one_off_error(sheet_of([], 6), each("1px + 2", "1px / 0")) == over("6 bytes")
 }
 
-test "it's looked for after every other fault, even one in a later setting" {
+test "the total is looked for after syntax, circles, nesting and size, even in a later setting" {
   deep = "{"(".repeat(100)}1{")".repeat(100)}"
   large = "1px".pad_end(1_000_000)
   settings: Settings = [("--deep", deep), ("--large", large)]
@@ -56,7 +56,7 @@ test "it's looked for after every other fault, even one in a later setting" {
   expect expected.starts_with("in --a") and sheet_error(settings + [("--a", text)], 6) == expected
 }
 
-test "a one-off formula still has the old limits, which come first" {
+test "a one-off formula's fixed limit on size comes before the caller's" {
   sheet = sheet_of([("--a", "1px".pad_end(600_000))], each(600_000, 2_000_000))
   expect one_off_error(sheet, "var(--a) + var(--a)").ends_with("would be over 1,000,000 bytes")
 }

@@ -155,7 +155,7 @@ test "a setting is just what its written-out text is, however the list is ordere
   })
 }
 
-test "so is a one-off formula, even one with a mistake" (seed: u64) {
+test "a one-off formula is just what its written-out text is, even with a mistake" (seed: u64) {
   for_many_sheets(seed, (edit writer, sheet) => {
     (values, _) = writer.stages()
     writer.slips = 5
@@ -249,7 +249,7 @@ test "a sheet over its limit is refused, and one within it is as with no limit" 
   }
 }
 
-test "so is a one-off formula, whatever values the sheet has had" (seed: u64) {
+test "a one-off formula is refused over the limit, and within it is as with none" (seed: u64) {
   for_many_sheets(seed, (edit writer, sheet) => {
     (values, _) = writer.stages()
     writer.slips = 5
