@@ -8,7 +8,7 @@
 
 import ./errors { Dimension, FormulaError, refusal }
 import ./rational { whole }
-import ./syntax { Expression, Operand }
+import ./syntax { Call, Chain, Expression, Operand }
 
 // What a whole formula stands for.
 pub table Kind | dimension: Dimension {
@@ -27,7 +27,7 @@ pub fn check(expression: Expression, kind: Kind) fails FormulaError {
   }
 
   found = dimension_of(expression)
-  if found != kind.dimension and not (kind == :length and expression.is_bare_zero()) {
+  if not will_do(expression, found, kind.dimension) {
     fail refusal(cause_of_dimension(expression) else 0, :wrong_kind(kind.dimension, found))
   }
 }
@@ -43,81 +43,102 @@ pub fn kind_of(expression: Expression) -> Kind fails FormulaError {
     else fail refusal(cause_of_dimension(expression) else 0, :neither_kind(found))
 }
 
-fn dimension_of(expression: Expression) -> Dimension fails FormulaError {
-  claim if makes_sense(expression) {
-    succeeds and result == power(expression)
-  } else {
-    fails error and points_at_mismatch(error, expression)
-  }
+// Says whether a whole formula or an argument of dimension `found` may stand where `wanted` should.
+// This is the one place where a bare zero counts as a length.
+fn will_do(expression: Expression, found: Dimension, wanted: Dimension) -> Bool {
+  found == wanted or (wanted == 1 and expression.is_bare_zero())
+}
 
-  claim if fails error { error.problem is :cannot_add(_, _) | :cannot_compare(_, _) }
-  claim if fails error {
-    first_mismatch(expression) == error.offset
-  } else {
-    first_mismatch(expression) is none
-  }
+fn dimension_of(expression: Expression) -> Dimension fails FormulaError {
+  claim if succeeds { has_dimension(expression, result) }
+  claim if fails error { is_refused_with(expression, error) }
 
   match expression {
     :number(_) => 0
     :fixed(_) | :deferred(_, _) => 1
     :reference(reference) => reference.definition.kind.dimension
-    :sum(operands) => {
-      spec parts = operands.map(operand => as_compared(operand.offset, operand.expression))
-      proof later_parts_do_not_matter(parts, 0)
-      first = dimension_of(operands[0].expression)
-      for at in 1..operands.size {
-        invariant first_mismatch_among(parts[..at]) is none
+    :sum(operands) => dimension_of_sum(operands)
+    :product(operands) => dimension_of_product(operands)
+    :call(call) => dimension_of_call(call)
+  }
+}
 
-        operand = operands[at]
-        other = dimension_of(operand.expression)
-        if other != first { fail refusal(operand.offset, :cannot_add(first, other)) }
-      }
+fn dimension_of_sum(operands: Chain) -> Dimension fails FormulaError {
+  spec sum = Expression.sum(operands)
+  claim if succeeds { has_dimension(sum, result) }
+  claim if fails error { is_refused_with(sum, error) }
 
-      first
+  spec parts = operands.map(operand => as_compared(operand.offset, operand.expression))
+  proof later_parts_do_not_matter(parts, 0)
+  first = dimension_of(operands[0].expression)
+  for at in 1..operands.size {
+    invariant first_mismatch_among(parts[..at]) is none
+
+    operand = operands[at]
+    other = dimension_of(operand.expression)
+    if other != first { fail refusal(operand.offset, :cannot_add(first, other)) }
+  }
+
+  first
+}
+
+fn dimension_of_product(operands: Chain) -> Dimension fails FormulaError {
+  spec product = Expression.product(operands)
+  claim if succeeds { has_dimension(product, result) }
+  claim if fails error { is_refused_with(product, error) }
+
+  spec parts = operands.map(operand => as_factor(operand.expression))
+  var total = 0
+  for at, operand in operands {
+    invariant total == operands[..at].sum(earlier => power_in_product(earlier))
+    invariant first_mismatch_among(parts[..at]) is none
+
+    proof later_parts_do_not_matter(parts, at)
+    dimension = dimension_of(operand.expression)
+    total += if operand.is_inverse { -dimension } else { dimension }
+  }
+
+  total
+}
+
+fn dimension_of_call(call: Call) -> Dimension fails FormulaError {
+  spec called = Expression.call(call)
+  claim if succeeds { has_dimension(called, result) }
+  claim if fails error { is_refused_with(called, error) }
+
+  arguments = call.arguments
+  spec parts = arguments.map(argument => as_argument(call.offset, argument))
+  prove every argument in arguments {
+    if is_written_as_zero(argument) { has_dimension(argument, 0) }
+  } by {
+    a_bare_zero_has_no_mismatch(argument)
+  }
+
+  // A bare zero may be a plain number or a length, so the first argument that isn't one decides.
+  lead = arguments.find_where(argument => not argument.is_bare_zero()) else return 0
+  proof later_parts_do_not_matter(parts, lead)
+  shared = dimension_of(arguments[lead])
+  if lead > 0 and not will_do(arguments[0], 0, shared) {
+    fail refusal(call.offset, :cannot_compare(0, shared))
+  }
+
+  for at in lead + 1..arguments.size {
+    invariant first_mismatch_among(parts[..at]) is none
+    invariant every argument in arguments[..at] {
+      makes_sense(argument) and can_be(argument, shared)
     }
-    :product(operands) => {
-      spec parts = operands.map(operand => as_factor(operand.expression))
-      var total = 0
-      for at, operand in operands {
-        invariant total == operands[..at].sum(earlier => power_in_product(earlier))
-        invariant first_mismatch_among(parts[..at]) is none
 
-        dimension = dimension_of(operand.expression)
-        total += if operand.is_inverse { -dimension } else { dimension }
-      }
+    invariant shared == dimension_among(parts[0], parts[..at])
 
-      total
-    }
-    :call(call) => {
-      spec parts = call.arguments.map(argument => as_argument(call.offset, argument))
-      proof later_parts_do_not_matter(parts, 0)
-      var first = dimension_of(call.arguments[0]), only_zeros = call.arguments[0].is_bare_zero()
-      for at in 1..call.arguments.size {
-        invariant first_mismatch_among(parts[..at]) is none
-        invariant every argument in call.arguments[..at] { makes_sense(argument) }
-        invariant only_zeros == every part in parts[..at] { part.is_bare_zero }
-        invariant first == dimension_among(parts[0], parts[..at])
-
-        other = dimension_of(call.arguments[at])
-        is_zero = call.arguments[at].is_bare_zero()
-
-        // A length makes lengths of the bare zeros before it, and of those after it.
-        if only_zeros and other == 1 { first = 1 }
-        proof one_more_argument(parts, at)
-        prove are_alike(parts[..at + 1]) == (other == first or (is_zero and first == 1))
-        if other != first and not (is_zero and first == 1) {
-          fail refusal(call.offset, :cannot_compare(first, other))
-        }
-
-        only_zeros = only_zeros and is_zero
-      }
-
-      prove first == power(expression)
-      prove every at in 0..parts.size { can_be(call.arguments[at], first) }
-
-      first
+    proof later_parts_do_not_matter(parts, at)
+    other = dimension_of(arguments[at])
+    proof one_more_argument(parts, at)
+    if not will_do(arguments[at], other, shared) {
+      fail refusal(call.offset, :cannot_compare(shared, other))
     }
   }
+
+  shared
 }
 
 // Finds the last * or / that made a new dimension, as opposed to scaling by a plain number.
@@ -149,6 +170,20 @@ fn cause_in_product(operands: [Operand]) -> Size? fails FormulaError {
 }
 
 // The rules for dimensions, for claims.
+
+// It has no mismatch, and is of this dimension.
+spec fn has_dimension(expression: Expression, dimension: Int) -> Bool {
+  makes_sense(expression) and first_mismatch(expression) is none and power(expression) == dimension
+}
+
+// It has a mismatch, and this is the error for it. That takes two rules. `points_at_mismatch` says
+// that the error has the dimensions that really differ at its offset, but any mismatch would do.
+// `first_mismatch` says which one it has to be, as the calculator does, but gives only the offset.
+spec fn is_refused_with(expression: Expression, error: FormulaError) -> Bool {
+  not makes_sense(expression)
+    and points_at_mismatch(error, expression)
+    and first_mismatch(expression) == error.offset
+}
 
 // It's a bare zero, which `Expression.is_bare_zero` is proved to find.
 pub spec fn is_written_as_zero(expression: Expression) -> Bool {
@@ -205,6 +240,8 @@ pub spec fn makes_sense(expression: Expression) -> Bool {
 
 // The error is at a + or - whose two sides differ, or at a function whose arguments do.
 pub spec fn points_at_mismatch(error: FormulaError, expression: Expression) -> Bool {
+  claim if result { error.problem is :cannot_add(_, _) | :cannot_compare(_, _) }
+
   match expression {
     :number(_) | :fixed(_) | :deferred(_, _) | :reference(_) => false
     :sum(operands) => any at in 0..operands.size {
@@ -277,6 +314,12 @@ pub spec fn first_mismatch_among(parts: [Part]) -> Int? {
   last = parts.last() else return none
   here: Int? = if are_alike(parts) { none } else { last.offset }
   first_mismatch_among(parts[..parts.size - 1]) else last.mismatch else here
+}
+
+proof fn a_bare_zero_has_no_mismatch(expression: Expression) {
+  claim if is_written_as_zero(expression) { has_dimension(expression, 0) }
+
+  if expression is :sum(operands) { a_bare_zero_has_no_mismatch(operands[0].expression) }
 }
 
 proof fn later_parts_do_not_matter(parts: [Part], at: Int) {

@@ -154,7 +154,7 @@ pub fn parse(text: Str, units: Units, kind: Kind = :length) -> Formula fails For
   // A dimension could only overflow in a formula of 2^63 units.
   claim never panics except [
     ratio.without,
-    dimensions.dimension_of,
+    dimensions.dimension_of_product,
     dimensions.cause_in_product,
     "deep recursion",
     "deep values",
