@@ -12,7 +12,7 @@ import ./notation { unsigned_value }
 import ./ratio { Ratio }
 import ./rational { Rational, fold, whole }
 import ./reading { read_formula }
-import ./spelling { Setting, alone, is_atom, is_open_call, is_product, is_sum, unit_value }
+import ./spelling { Reader, alone, is_atom, is_open_call, is_product, is_sum, unit_value }
 import ./syntax { Function }
 import ./units { Units }
 
@@ -35,9 +35,9 @@ pub fn formula_text(sum: Sum, dimension: Dimension, units: Units) -> Text {
 
 fn sum_text(sum: Sum, dimension: Dimension, units: Units) -> Text {
   proved require sum.is_in(units)
-  claim every setting: Setting {
-    if setting.has(units) and sum.is_defined(setting.context) and sum.fits(setting.room) {
-      is_sum(result, setting, sum.value_in(setting.context), dimension)
+  claim every reader: Reader {
+    if reader.has(units) and sum.is_defined(reader.context) and sum.fits(reader.room) {
+      is_sum(result, reader, sum.value_in(reader.context), dimension)
     }
   }
 
@@ -53,19 +53,18 @@ fn sum_text(sum: Sum, dimension: Dimension, units: Units) -> Text {
 fn lay_out_sum(sum: Sum, dimension: Dimension, units: Units) -> List<Layout> {
   proved require sum.is_in(units)
   claim result.size > 0
-  claim every setting: Setting {
-    if setting.has(units) and sum.is_defined(setting.context) and sum.fits(setting.room) {
-      are_sound(result, dimension, setting)
-        and total(result, setting) == sum.value_in(setting.context)
+  claim every reader: Reader {
+    if reader.has(units) and sum.is_defined(reader.context) and sum.fits(reader.room) {
+      are_sound(result, dimension, reader) and total(result, reader) == sum.value_in(reader.context)
     }
   }
 
   var layouts = List<Layout>()
   for at, term in sum.terms {
-    invariant layouts.size == at and every setting: Setting {
-      if setting.has(units) and sum.is_defined(setting.context) and sum.fits(setting.room) {
-        are_sound(layouts, dimension, setting)
-          and total(layouts, setting) == algebra.total_of(:add, sum.terms[..at], setting.context)
+    invariant layouts.size == at and every reader: Reader {
+      if reader.has(units) and sum.is_defined(reader.context) and sum.fits(reader.room) {
+        are_sound(layouts, dimension, reader)
+          and total(layouts, reader) == algebra.total_of(:add, sum.terms[..at], reader.context)
       }
     }
 
@@ -82,9 +81,9 @@ fn lay_out_sum(sum: Sum, dimension: Dimension, units: Units) -> List<Layout> {
 
 fn chain_text(layouts: [Layout], dimension: Dimension) -> Text {
   require layouts.size > 0
-  claim every setting: Setting {
-    if are_sound(layouts, dimension, setting) {
-      is_sum(result, setting, total(layouts, setting), dimension)
+  claim every reader: Reader {
+    if are_sound(layouts, dimension, reader) {
+      is_sum(result, reader, total(layouts, reader), dimension)
     }
   }
 
@@ -110,17 +109,17 @@ type Form = unit(Text) | nested(Text)
 
 fn lay_out(term: Term, dimension: Dimension, units: Units) -> Layout {
   proved require term.is_in(units)
-  claim every setting: Setting {
-    if setting.has(units) and term.is_defined(setting.context) and term.fits(setting.room) {
-      result.stands_for(term.value_in(setting.context), dimension, setting)
+  claim every reader: Reader {
+    if reader.has(units) and term.is_defined(reader.context) and term.fits(reader.room) {
+      result.stands_for(term.value_in(reader.context), dimension, reader)
     }
   }
 
   var layout = Layout { amount: term.coefficient }, missing: Int = dimension
   for at, factor in term.factors {
-    invariant every setting: Setting {
-      if setting.has(units) and term.is_defined(setting.context) and term.fits(setting.room) {
-        layout.stands_for(value_so_far(term, at, setting.context), dimension - missing, setting)
+    invariant every reader: Reader {
+      if reader.has(units) and term.is_defined(reader.context) and term.fits(reader.room) {
+        layout.stands_for(value_so_far(term, at, reader.context), dimension - missing, reader)
       }
     }
 
@@ -137,19 +136,19 @@ fn lay_out(term: Term, dimension: Dimension, units: Units) -> Layout {
 
 fn Layout.with_base_units(take self, power: Int, units: Units) -> Layout {
   require power > Int.min_value()
-  claim every setting: Setting {
-    if setting.has(units) and (old self).is_sound(setting) {
-      result.stands_for((old self).value(setting), (old self).dimension(setting) + power, setting)
+  claim every reader: Reader {
+    if reader.has(units) and (old self).is_sound(reader) {
+      result.stands_for((old self).value(reader), (old self).dimension(reader) + power, reader)
     }
   }
 
   for count in 0..power.abs() {
-    invariant every setting: Setting {
-      if setting.has(units) and (old self).is_sound(setting) {
+    invariant every reader: Reader {
+      if reader.has(units) and (old self).is_sound(reader) {
         @stands_for(
-          (old self).value(setting),
-          (old self).dimension(setting) + if power < 0 { -count } else { count },
-          setting,
+          (old self).value(reader),
+          (old self).dimension(reader) + if power < 0 { -count } else { count },
+          reader,
         )
       }
     }
@@ -163,9 +162,9 @@ fn Layout.with_base_units(take self, power: Int, units: Units) -> Layout {
 }
 
 fn Layout.with_divisors_last(take self) -> Layout {
-  claim every setting: Setting {
-    if (old self).is_sound(setting) {
-      result.stands_for((old self).value(setting), (old self).dimension(setting), setting)
+  claim every reader: Reader {
+    if (old self).is_sound(reader) {
+      result.stands_for((old self).value(reader), (old self).dimension(reader), reader)
     }
   }
 
@@ -176,15 +175,15 @@ fn Layout.with_divisors_last(take self) -> Layout {
 
 fn Layout.add(edit self, factor: Factor, dimension: Dimension, units: Units) {
   proved require factor.base.is_in(units), dimension == 1 or factor.base is not :value(_)
-  claim every setting: Setting {
-    if setting.has(units)
-        and (old self).is_sound(setting)
-        and factor.is_defined(setting.context)
-        and factor.base.fits(setting.room) {
+  claim every reader: Reader {
+    if reader.has(units)
+        and (old self).is_sound(reader)
+        and factor.is_defined(reader.context)
+        and factor.base.fits(reader.room) {
       @stands_for(
-        (old self).value(setting).times(factor.value_in(setting.context)),
-        (old self).dimension(setting) + if factor.is_inverse { -dimension } else { dimension },
-        setting,
+        (old self).value(reader).times(factor.value_in(reader.context)),
+        (old self).dimension(reader) + if factor.is_inverse { -dimension } else { dimension },
+        reader,
       )
     }
   }
@@ -211,9 +210,9 @@ fn Layout.add(edit self, factor: Factor, dimension: Dimension, units: Units) {
 
 fn nested_text(base: Base, dimension: Dimension, units: Units) -> Text {
   proved require base.is_in(units), base.is_unknown(), base is not :value(_)
-  claim every setting: Setting {
-    if setting.has(units) and base.is_defined(setting.context) and base.fits(setting.room) {
-      is_atom(result, setting, base.value_in(setting.context), dimension)
+  claim every reader: Reader {
+    if reader.has(units) and base.is_defined(reader.context) and base.fits(reader.room) {
+      is_atom(result, reader, base.value_in(reader.context), dimension)
     }
   }
 
@@ -243,9 +242,9 @@ fn nested_text(base: Base, dimension: Dimension, units: Units) -> Text {
 
 // Writes the term, or else the term with the other sign.
 fn Layout.text(self, is_negated: Bool) -> Text {
-  claim every setting: Setting {
-    if @is_sound(setting) {
-      is_product(result, setting, negated_if(is_negated, @value(setting)), @dimension(setting))
+  claim every reader: Reader {
+    if @is_sound(reader) {
+      is_product(result, reader, negated_if(is_negated, @value(reader)), @dimension(reader))
     }
   }
 

@@ -15,11 +15,11 @@ import ./syntax { Function }
 import ./units { Units }
 
 // What a piece is read with. `room` is how many levels of parentheses it may open.
-pub spec data Setting { units: Units, context: Context, room: Int } where room >= 0
+pub spec data Reader { units: Units, context: Context, room: Int } where room >= 0
 
-pub spec fn Setting.inner(self) -> Setting { Setting { ..self, room: max(@room - 1, 0) } }
+pub spec fn Reader.inner(self) -> Reader { Reader { ..self, room: max(@room - 1, 0) } }
 
-pub spec fn Setting.has(self, units: Units) -> Bool { identical(@units, units) }
+pub spec fn Reader.has(self, units: Units) -> Bool { identical(@units, units) }
 
 // A position in a text.
 spec data Spot { text: List<u8>, at: Int }
@@ -30,8 +30,8 @@ spec fn Spot.has(self, piece: [u8]) -> Bool {
     and (@at + piece.size == @text.size or @text[@at + piece.size] is ' ' | ',' | ')')
 }
 
-spec fn Spot.source(self, setting: Setting) -> Source {
-  Source { text: @text, units: setting.units, context: setting.context }
+spec fn Spot.source(self, reader: Reader) -> Source {
+  Source { text: @text, units: reader.units, context: reader.context }
 }
 
 spec fn Spot.after(self, piece: [u8]) -> Int {
@@ -52,12 +52,12 @@ spec fn is_read_as(reading: Reading?, value: Rational, dimension: Int, next: Int
   reading is some(found) and found.meaning.is_plain(value, dimension) and found.next == next
 }
 
-pub spec fn is_atom(piece: [u8], setting: Setting, value: Rational, dimension: Int) -> Bool {
+pub spec fn is_atom(piece: [u8], reader: Reader, value: Rational, dimension: Int) -> Bool {
   opaque
   starts_a_token(piece) and piece[0] != '+' and piece[0] != '-' and every spot: Spot {
     if spot.has(piece) {
       is_read_as(
-        spot.source(setting).atom(spot.at, setting.room),
+        spot.source(reader).atom(spot.at, reader.room),
         value,
         dimension,
         spot.after(piece),
@@ -67,38 +67,38 @@ pub spec fn is_atom(piece: [u8], setting: Setting, value: Rational, dimension: I
 }
 
 // The product that starts here has this meaning by the time that it gets to `next`.
-spec fn Spot.starts_product(self, setting: Setting, meaning: Meaning, next: Int) -> Bool {
+spec fn Spot.starts_product(self, reader: Reader, meaning: Meaning, next: Int) -> Bool {
   0 <= @at <= next <= @text.size
-    and @source(setting).product(@at, setting.room)
-      == @source(setting).more_factors(Reading { meaning, next }, setting.room)
+    and @source(reader).product(@at, reader.room)
+      == @source(reader).more_factors(Reading { meaning, next }, reader.room)
 }
 
-spec fn Spot.starts_sum(self, setting: Setting, meaning: Meaning, next: Int) -> Bool {
+spec fn Spot.starts_sum(self, reader: Reader, meaning: Meaning, next: Int) -> Bool {
   0 <= @at <= next <= @text.size
-    and @source(setting).sum(@at, setting.room)
-      == @source(setting).more_terms(Reading { meaning, next }, setting.room)
+    and @source(reader).sum(@at, reader.room)
+      == @source(reader).more_terms(Reading { meaning, next }, reader.room)
 }
 
 // A product that more factors may follow. Here and below, it doesn't matter which pieces are bare
 // zeros, since each is written with the dimension that's wanted.
-pub spec fn is_product(piece: [u8], setting: Setting, value: Rational, dimension: Int) -> Bool {
+pub spec fn is_product(piece: [u8], reader: Reader, value: Rational, dimension: Int) -> Bool {
   opaque
   starts_a_token(piece) and every spot: Spot {
     if spot.has(piece) {
       any is_bare_zero: Bool {
-        spot.starts_product(setting, faultless(value, dimension, is_bare_zero), spot.after(piece))
+        spot.starts_product(reader, faultless(value, dimension, is_bare_zero), spot.after(piece))
       }
     }
   }
 }
 
 // A sum that more terms may follow.
-pub spec fn is_sum(piece: [u8], setting: Setting, value: Rational, dimension: Int) -> Bool {
+pub spec fn is_sum(piece: [u8], reader: Reader, value: Rational, dimension: Int) -> Bool {
   opaque
   starts_a_token(piece) and every spot: Spot {
     if spot.has_all_of(piece) {
       any is_bare_zero: Bool {
-        spot.starts_sum(setting, faultless(value, dimension, is_bare_zero), spot.after(piece))
+        spot.starts_sum(reader, faultless(value, dimension, is_bare_zero), spot.after(piece))
       }
     }
   }
@@ -113,22 +113,22 @@ spec fn Arguments.are_plain(self, values: [Rational], dimension: Int) -> Bool {
 
 spec fn Spot.starts_call(
   self,
-  setting: Setting,
+  reader: Reader,
   function: Function,
   arguments: Arguments,
   next: Int,
 ) -> Bool {
   0 <= @at <= next <= @text.size
     and arguments.meanings.size > 0
-    and setting.room > 0
-    and @source(setting).atom(@at, setting.room)
-      == @source(setting).more_arguments(function, @at, arguments.meanings, next, setting.room - 1)
+    and reader.room > 0
+    and @source(reader).atom(@at, reader.room)
+      == @source(reader).more_arguments(function, @at, arguments.meanings, next, reader.room - 1)
 }
 
 // A call that has these arguments so far, and no ) yet.
 pub spec fn is_open_call(
   piece: [u8],
-  setting: Setting,
+  reader: Reader,
   function: Function,
   values: [Rational],
   dimension: Int,
@@ -137,28 +137,28 @@ pub spec fn is_open_call(
   piece.size > 0
     and piece[0] is 'c' | 'm'
     and values.size > 0
-    and setting.room > 0
+    and reader.room > 0
     and every spot: Spot {
       if spot.has(piece) and spot.text.get(spot.at + piece.size) is some(',' | ')') {
         any arguments: Arguments {
           arguments.are_plain(values, dimension)
-            and spot.starts_call(setting, function, arguments, spot.at + piece.size)
+            and spot.starts_call(reader, function, arguments, spot.at + piece.size)
         }
       }
     }
 }
 
 // What a piece means when it's the whole text.
-pub spec fn alone(atom: [u8], setting: Setting) -> Meaning {
+pub spec fn alone(atom: [u8], reader: Reader) -> Meaning {
   opaque
-  Spot { text: atom, at: 0 }.source(setting).atom(0, setting.room)?.meaning else plain(whole(0), 0)
+  Spot { text: atom, at: 0 }.source(reader).atom(0, reader.room)?.meaning else plain(whole(0), 0)
 }
 
 // What one of a declared unit is worth.
-pub spec fn unit_value(name: [u8], setting: Setting) -> Rational {
-  unit = setting.units.named(name) else return whole(0)
+pub spec fn unit_value(name: [u8], reader: Reader) -> Rational {
+  unit = reader.units.named(name) else return whole(0)
   if unit.value_name is some(value_name) {
-    unit.size.exact().times(look_up(setting.context, value_name))
+    unit.size.exact().times(look_up(reader.context, value_name))
   } else {
     unit.size.exact()
   }

@@ -2,15 +2,15 @@
 
 part of printing
 
-spec fn Form.value(self, setting: Setting) -> Rational {
+spec fn Form.value(self, reader: Reader) -> Rational {
   match self {
-    :unit(name) => unit_value(name, setting)
-    :nested(inside) => alone(inside, setting).value
+    :unit(name) => unit_value(name, reader)
+    :nested(inside) => alone(inside, reader).value
   }
 }
 
-spec fn Form.dimension(self, setting: Setting) -> Int {
-  if self is :nested(inside) { alone(inside, setting).dimension } else { 1 }
+spec fn Form.dimension(self, reader: Reader) -> Int {
+  if self is :nested(inside) { alone(inside, reader).dimension } else { 1 }
 }
 
 spec fn Form.spelled(self) -> [u8] {
@@ -20,54 +20,54 @@ spec fn Form.spelled(self) -> [u8] {
   }
 }
 
-spec fn Operand.value(self, setting: Setting) -> Rational {
-  if @is_inverse { @form.value(setting).reciprocal() } else { @form.value(setting) }
+spec fn Operand.value(self, reader: Reader) -> Rational {
+  if @is_inverse { @form.value(reader).reciprocal() } else { @form.value(reader) }
 }
 
-spec fn Operand.dimension(self, setting: Setting) -> Int {
-  if @is_inverse { -@form.dimension(setting) } else { @form.dimension(setting) }
+spec fn Operand.dimension(self, reader: Reader) -> Int {
+  if @is_inverse { -@form.dimension(reader) } else { @form.dimension(reader) }
 }
 
 // It can be read, and doesn't divide by zero.
-spec fn Operand.is_sound(self, setting: Setting) -> Bool {
-  not (@is_inverse and @form.value(setting) == whole(0)) and match @form {
-    :unit(name) => setting.units.named(name) is not none
-    :nested(inside) => is_atom(inside, setting, @form.value(setting), @form.dimension(setting))
+spec fn Operand.is_sound(self, reader: Reader) -> Bool {
+  not (@is_inverse and @form.value(reader) == whole(0)) and match @form {
+    :unit(name) => reader.units.named(name) is not none
+    :nested(inside) => is_atom(inside, reader, @form.value(reader), @form.dimension(reader))
   }
 }
 
-spec fn product_of(operands: [Operand], setting: Setting) -> Rational {
-  fold(:multiply, operands.map(operand => operand.value(setting)))
+spec fn product_of(operands: [Operand], reader: Reader) -> Rational {
+  fold(:multiply, operands.map(operand => operand.value(reader)))
 }
 
-spec fn dimension_of(operands: [Operand], setting: Setting) -> Int {
-  operands.sum(operand => operand.dimension(setting))
+spec fn dimension_of(operands: [Operand], reader: Reader) -> Int {
+  operands.sum(operand => operand.dimension(reader))
 }
 
-spec fn can_be_read(operands: [Operand], setting: Setting) -> Bool {
-  every operand in operands { operand.is_sound(setting) }
+spec fn can_be_read(operands: [Operand], reader: Reader) -> Bool {
+  every operand in operands { operand.is_sound(reader) }
 }
 
-spec fn Layout.value(self, setting: Setting) -> Rational {
-  @amount.exact().times(product_of(@operands, setting))
+spec fn Layout.value(self, reader: Reader) -> Rational {
+  @amount.exact().times(product_of(@operands, reader))
 }
 
-spec fn Layout.dimension(self, setting: Setting) -> Int { dimension_of(@operands, setting) }
+spec fn Layout.dimension(self, reader: Reader) -> Int { dimension_of(@operands, reader) }
 
-spec fn Layout.is_sound(self, setting: Setting) -> Bool { can_be_read(@operands, setting) }
+spec fn Layout.is_sound(self, reader: Reader) -> Bool { can_be_read(@operands, reader) }
 
-spec fn Layout.stands_for(self, value: Rational, dimension: Int, setting: Setting) -> Bool {
-  @is_sound(setting) and @value(setting) == value and @dimension(setting) == dimension
+spec fn Layout.stands_for(self, value: Rational, dimension: Int, reader: Reader) -> Bool {
+  @is_sound(reader) and @value(reader) == value and @dimension(reader) == dimension
 }
 
-spec fn are_sound(layouts: [Layout], dimension: Int, setting: Setting) -> Bool {
+spec fn are_sound(layouts: [Layout], dimension: Int, reader: Reader) -> Bool {
   every layout in layouts {
-    layout.is_sound(setting) and layout.dimension(setting) == dimension
+    layout.is_sound(reader) and layout.dimension(reader) == dimension
   }
 }
 
-spec fn total(layouts: [Layout], setting: Setting) -> Rational {
-  fold(:add, layouts.map(layout => layout.value(setting)))
+spec fn total(layouts: [Layout], reader: Reader) -> Rational {
+  fold(:add, layouts.map(layout => layout.value(reader)))
 }
 
 spec fn negated_if(is_negated: Bool, number: Rational) -> Rational {
@@ -108,45 +108,45 @@ spec fn grows_by(
   operand: Operand,
   amount: Rational,
   value: Rational,
-  setting: Setting,
+  reader: Reader,
 ) -> Bool {
-  operand.is_sound(setting)
-    and amount.times(product_of(layout.operands + [operand], setting))
-      == layout.value(setting).times(value)
+  operand.is_sound(reader)
+    and amount.times(product_of(layout.operands + [operand], reader))
+      == layout.value(reader).times(value)
 }
 
-proof fn one_more_operand(layout: Layout, operand: Operand, scale: Rational, setting: Setting) {
-  require operand.is_sound(setting)
+proof fn one_more_operand(layout: Layout, operand: Operand, scale: Rational, reader: Reader) {
+  require operand.is_sound(reader)
   claim grows_by(
     layout,
     operand,
     layout.amount.exact().times(scale),
-    scale.times(operand.value(setting)),
-    setting,
+    scale.times(operand.value(reader)),
+    reader,
   )
 
   rational.middle_two_swap(
     :multiply,
     layout.amount.exact(),
     scale,
-    product_of(layout.operands, setting),
-    operand.value(setting),
+    product_of(layout.operands, reader),
+    operand.value(reader),
   )
 }
 
 proof fn base_unit_changes_no_value(layout: Layout, operand: Operand, units: Units) {
   require operand.form == :unit(units.base)
-  claim every setting: Setting {
-    if setting.has(units) {
-      operand.is_sound(setting)
-        and product_of(layout.operands + [operand], setting) == product_of(layout.operands, setting)
+  claim every reader: Reader {
+    if reader.has(units) {
+      operand.is_sound(reader)
+        and product_of(layout.operands + [operand], reader) == product_of(layout.operands, reader)
     }
   } by {
     units.has_its_base()
     rational.equal_fractions(1, 1, 0, 1)
     rational.flip_fraction(1, 1)
-    prove operand.value(setting) == whole(1)
-    rational.zero_and_one(product_of(layout.operands, setting))
+    prove operand.value(reader) == whole(1)
+    rational.zero_and_one(product_of(layout.operands, reader))
   }
 }
 
@@ -166,20 +166,20 @@ proof fn unit_and_scale_make_the_value(
     and scale.exact()
       == if factor.is_inverse { unit.size.exact() } else { unit.size.exact().reciprocal() }
 
-  claim every setting: Setting {
-    if setting.has(units) and factor.is_defined(setting.context) {
+  claim every reader: Reader {
+    if reader.has(units) and factor.is_defined(reader.context) {
       grows_by(
         layout,
         operand,
         layout.amount.exact().times(scale.exact()),
-        factor.value_in(setting.context),
-        setting,
+        factor.value_in(reader.context),
+        reader,
       )
     }
   } by {
     if operand.form is :unit(unit_name) and units.named(unit_name) is some(unit) {
-      (size, value) = (unit.size.exact(), factor.base.value_in(setting.context))
-      prove operand.form.value(setting) == size.times(value)
+      (size, value) = (unit.size.exact(), factor.base.value_in(reader.context))
+      prove operand.form.value(reader) == size.times(value)
       rational.product_is_zero(size, value)
       rational.reciprocal_cancels(size)
       if factor.is_inverse {
@@ -191,7 +191,7 @@ proof fn unit_and_scale_make_the_value(
         rational.zero_and_one(value)
       }
 
-      one_more_operand(layout, operand, scale.exact(), setting)
+      one_more_operand(layout, operand, scale.exact(), reader)
     }
   }
 }
@@ -203,58 +203,58 @@ proof fn nested_text_makes_the_value(
   dimension: Int,
 ) {
   require operand.is_inverse == factor.is_inverse, operand.form is :nested(_)
-  claim every setting: Setting {
-    if factor.is_defined(setting.context)
+  claim every reader: Reader {
+    if factor.is_defined(reader.context)
         and is_atom(
           operand.form.spelled(),
-          setting,
-          factor.base.value_in(setting.context),
+          reader,
+          factor.base.value_in(reader.context),
           dimension,
         ) {
-      grows_by(layout, operand, layout.amount.exact(), factor.value_in(setting.context), setting)
-        and operand.form.dimension(setting) == dimension
+      grows_by(layout, operand, layout.amount.exact(), factor.value_in(reader.context), reader)
+        and operand.form.dimension(reader) == dimension
     }
   } by {
     spelling.atom_alone(
       operand.form.spelled(),
-      setting,
-      factor.base.value_in(setting.context),
+      reader,
+      factor.base.value_in(reader.context),
       dimension,
     )
     rational.times_associates(
       layout.amount.exact(),
-      product_of(layout.operands, setting),
-      operand.value(setting),
+      product_of(layout.operands, reader),
+      operand.value(reader),
     )
   }
 }
 
 proof fn reorder_operands(layout: Layout, original: Layout) {
   require is_permutation(layout.operands, original.operands), layout.amount == original.amount
-  claim every setting: Setting {
-    if original.is_sound(setting) {
-      layout.stands_for(original.value(setting), original.dimension(setting), setting)
+  claim every reader: Reader {
+    if original.is_sound(reader) {
+      layout.stands_for(original.value(reader), original.dimension(reader), reader)
     }
   } by {
     rational.fold_of_reordered(
       :multiply,
-      layout.operands.map(operand => operand.value(setting)),
-      original.operands.map(operand => operand.value(setting)),
+      layout.operands.map(operand => operand.value(reader)),
+      original.operands.map(operand => operand.value(reader)),
     )
   }
 }
 
 proof fn reorder_layouts(layouts: [Layout], original: [Layout], dimension: Int) {
   require is_permutation(layouts, original)
-  claim every setting: Setting {
-    if are_sound(original, dimension, setting) {
-      are_sound(layouts, dimension, setting) and total(layouts, setting) == total(original, setting)
+  claim every reader: Reader {
+    if are_sound(original, dimension, reader) {
+      are_sound(layouts, dimension, reader) and total(layouts, reader) == total(original, reader)
     }
   } by {
     rational.fold_of_reordered(
       :add,
-      layouts.map(layout => layout.value(setting)),
-      original.map(layout => layout.value(setting)),
+      layouts.map(layout => layout.value(reader)),
+      original.map(layout => layout.value(reader)),
     )
   }
 }
@@ -263,13 +263,13 @@ proof fn reorder_layouts(layouts: [Layout], original: [Layout], dimension: Int) 
 
 // The text is the amount, times the first `count` operands.
 spec fn is_written(text: [u8], amount: Rational, operands: [Operand], count: Int) -> Bool {
-  0 <= count <= operands.size and every setting: Setting {
-    if can_be_read(operands, setting) {
+  0 <= count <= operands.size and every reader: Reader {
+    if can_be_read(operands, reader) {
       is_product(
         text,
-        setting,
-        amount.times(product_of(operands[..count], setting)),
-        dimension_of(operands[..count], setting),
+        reader,
+        amount.times(product_of(operands[..count], reader)),
+        dimension_of(operands[..count], reader),
       )
     }
   }
@@ -277,18 +277,18 @@ spec fn is_written(text: [u8], amount: Rational, operands: [Operand], count: Int
 
 proof fn one_is_one() { claim unsigned_value("1") == whole(1) }
 
-proof fn operand_is_an_atom(operand: Operand, setting: Setting) {
-  require operand.is_sound(setting)
+proof fn operand_is_an_atom(operand: Operand, reader: Reader) {
+  require operand.is_sound(reader)
   claim is_atom(
     operand.form.spelled(),
-    setting,
-    operand.form.value(setting),
-    operand.form.dimension(setting),
+    reader,
+    operand.form.value(reader),
+    operand.form.dimension(reader),
   )
 
   if operand.form is :unit(name) {
-    spelling.quantity_is_an_atom("1", name, setting, whole(1))
-    rational.zero_and_one(unit_value(name, setting))
+    spelling.quantity_is_an_atom("1", name, reader, whole(1))
+    rational.zero_and_one(unit_value(name, reader))
   }
 }
 
@@ -313,36 +313,36 @@ proof fn start_of_product(
   spec text = if has_minus { "-" + first } else { first }
   claim is_written(text, negated_if(has_minus, size), operands, count)
 
-  prove every setting: Setting {
-    if can_be_read(operands, setting) {
+  prove every reader: Reader {
+    if can_be_read(operands, reader) {
       is_product(
         text,
-        setting,
-        negated_if(has_minus, size).times(product_of(operands[..count], setting)),
-        dimension_of(operands[..count], setting),
+        reader,
+        negated_if(has_minus, size).times(product_of(operands[..count], reader)),
+        dimension_of(operands[..count], reader),
       )
     }
   } by {
     (rest, dimension) =
-      (product_of(operands[..count], setting), dimension_of(operands[..count], setting))
-    prove is_atom(first, setting, size.times(rest), dimension) by {
+      (product_of(operands[..count], reader), dimension_of(operands[..count], reader))
+    prove is_atom(first, reader, size.times(rest), dimension) by {
       if count == 0 {
-        spelling.number_is_an_atom(number, setting, size)
+        spelling.number_is_an_atom(number, reader, size)
         rational.zero_and_one(size)
       } else {
-        prove operands[0].is_sound(setting)
-        rational.zero_and_one(operands[0].value(setting))
-        prove rest == operands[0].form.value(setting)
-          and dimension == operands[0].form.dimension(setting)
+        prove operands[0].is_sound(reader)
+        rational.zero_and_one(operands[0].value(reader))
+        prove rest == operands[0].form.value(reader)
+          and dimension == operands[0].form.dimension(reader)
         one_is_one()
         if operands[0].form is :unit(name) {
-          spelling.quantity_is_an_atom(number, name, setting, size)
+          spelling.quantity_is_an_atom(number, name, reader, size)
         }
       }
     }
 
-    spelling.atom_is_a_product(first, setting, size.times(rest), dimension)
-    spelling.negated_atom_is_a_product(first, setting, size.times(rest), dimension)
+    spelling.atom_is_a_product(first, reader, size.times(rest), dimension)
+    spelling.negated_atom_is_a_product(first, reader, size.times(rest), dimension)
     rational.times_associates(whole(-1), size, rest)
   }
 }
@@ -354,29 +354,29 @@ proof fn next_operand(text: [u8], amount: Rational, operands: [Operand], at: Int
   spec longer = text + (if operand.is_inverse { " / " } else { " * " }) + operand.form.spelled()
   claim is_written(longer, amount, operands, at + 1)
 
-  prove every setting: Setting {
-    if can_be_read(operands, setting) {
+  prove every reader: Reader {
+    if can_be_read(operands, reader) {
       is_product(
         longer,
-        setting,
-        amount.times(product_of(operands[..at + 1], setting)),
-        dimension_of(operands[..at + 1], setting),
+        reader,
+        amount.times(product_of(operands[..at + 1], reader)),
+        dimension_of(operands[..at + 1], reader),
       )
     }
   } by {
-    (rest, form) = (product_of(operands[..at], setting), operand.form)
-    operand_is_an_atom(operand, setting)
+    (rest, form) = (product_of(operands[..at], reader), operand.form)
+    operand_is_an_atom(operand, reader)
     spelling.one_more_factor(
       text,
       operand.is_inverse,
       form.spelled(),
-      setting,
+      reader,
       amount.times(rest),
-      dimension_of(operands[..at], setting),
-      form.value(setting),
-      form.dimension(setting),
+      dimension_of(operands[..at], reader),
+      form.value(reader),
+      form.dimension(reader),
     )
-    rational.times_associates(amount, rest, operand.value(setting))
+    rational.times_associates(amount, rest, operand.value(reader))
   }
 }
 
@@ -403,25 +403,25 @@ proof fn divide_by_denominator(
   rational.flip_fraction(bottom, 1)
   rational.multiply_fractions(top, 1, 1, bottom)
   rational.times_associates(whole(-1), whole(top), whole(bottom).reciprocal())
-  prove every setting: Setting {
-    if can_be_read(operands, setting) {
+  prove every reader: Reader {
+    if can_be_read(operands, reader) {
       is_product(
         text + " / " + divisor,
-        setting,
-        negated_if(has_minus, size.exact()).times(product_of(operands, setting)),
-        dimension_of(operands, setting),
+        reader,
+        negated_if(has_minus, size.exact()).times(product_of(operands, reader)),
+        dimension_of(operands, reader),
       )
     }
   } by {
-    (amount, rest) = (negated_if(has_minus, whole(top)), product_of(operands, setting))
-    spelling.number_is_an_atom(divisor, setting, whole(bottom))
+    (amount, rest) = (negated_if(has_minus, whole(top)), product_of(operands, reader))
+    spelling.number_is_an_atom(divisor, reader, whole(bottom))
     spelling.one_more_factor(
       text,
       true,
       divisor,
-      setting,
+      reader,
       amount.times(rest),
-      dimension_of(operands, setting),
+      dimension_of(operands, reader),
       whole(bottom),
       0,
     )
@@ -433,16 +433,12 @@ proof fn signs_add_up(layout: Layout, is_negated: Bool, size: Ratio) {
   require size.exact() == negated_if(layout.amount.is_negative(), layout.amount.exact())
 
   spec amount = negated_if(layout.amount.is_negative() != is_negated, size.exact())
-  claim every setting: Setting {
-    amount.times(product_of(layout.operands, setting))
-      == negated_if(is_negated, layout.value(setting))
+  claim every reader: Reader {
+    amount.times(product_of(layout.operands, reader))
+      == negated_if(is_negated, layout.value(reader))
   } by {
     rational.negation_cancels(layout.amount.exact())
-    rational.times_associates(
-      whole(-1),
-      layout.amount.exact(),
-      product_of(layout.operands, setting),
-    )
+    rational.times_associates(whole(-1), layout.amount.exact(), product_of(layout.operands, reader))
   }
 }
 
@@ -450,13 +446,13 @@ proof fn signs_add_up(layout: Layout, is_negated: Bool, size: Ratio) {
 
 proof fn first_term(text: [u8], layouts: [Layout], dimension: Int) {
   require layouts.size > 0
-  claim every setting: Setting {
-    if is_product(text, setting, layouts[0].value(setting), dimension) {
-      is_sum(text, setting, total(layouts[..1], setting), dimension)
+  claim every reader: Reader {
+    if is_product(text, reader, layouts[0].value(reader), dimension) {
+      is_sum(text, reader, total(layouts[..1], reader), dimension)
     }
   } by {
-    spelling.product_is_a_sum(text, setting, layouts[0].value(setting), dimension)
-    rational.zero_and_one(layouts[0].value(setting))
+    spelling.product_is_a_sum(text, reader, layouts[0].value(reader), dimension)
+    rational.zero_and_one(layouts[0].value(reader))
   }
 }
 
@@ -471,24 +467,24 @@ proof fn next_term(
   require 0 <= at < layouts.size
 
   spec longer = text + (if is_subtracted { " - " } else { " + " }) + term
-  claim every setting: Setting {
-    if is_sum(text, setting, total(layouts[..at], setting), dimension)
+  claim every reader: Reader {
+    if is_sum(text, reader, total(layouts[..at], reader), dimension)
         and is_product(
           term,
-          setting,
-          negated_if(is_subtracted, layouts[at].value(setting)),
+          reader,
+          negated_if(is_subtracted, layouts[at].value(reader)),
           dimension,
         ) {
-      is_sum(longer, setting, total(layouts[..at + 1], setting), dimension)
+      is_sum(longer, reader, total(layouts[..at + 1], reader), dimension)
     }
   } by {
-    value = layouts[at].value(setting)
+    value = layouts[at].value(reader)
     spelling.one_more_term(
       text,
       is_subtracted,
       term,
-      setting,
-      total(layouts[..at], setting),
+      reader,
+      total(layouts[..at], reader),
       negated_if(is_subtracted, value),
       dimension,
     )
@@ -500,9 +496,9 @@ proof fn next_term(
 
 // The text is the sum, as `sum_text` claims.
 spec fn is_shown(text: [u8], sum: Sum, dimension: Int, units: Units) -> Bool {
-  every setting: Setting {
-    if setting.has(units) and sum.is_defined(setting.context) and sum.fits(setting.room) {
-      is_sum(text, setting, sum.value_in(setting.context), dimension)
+  every reader: Reader {
+    if reader.has(units) and sum.is_defined(reader.context) and sum.fits(reader.room) {
+      is_sum(text, reader, sum.value_in(reader.context), dimension)
     }
   }
 }
@@ -517,30 +513,30 @@ proof fn whole_formula(text: [u8], sum: Sum, dimension: Int, units: Units) {
   } by {
     spelling.sum_is_a_formula(
       text,
-      Setting { units, context, room: max_nesting },
+      Reader { units, context, room: max_nesting },
       sum.value_in(context),
       dimension,
     )
   }
 }
 
-spec fn can_be_nested(sums: [Sum], units: Units, setting: Setting) -> Bool {
-  setting.has(units) and setting.room > 0 and every sum in sums {
-    sum.is_defined(setting.context) and sum.fits(setting.room - 1)
-  }
+spec fn can_be_nested(sums: [Sum], units: Units, reader: Reader) -> Bool {
+  reader.has(units)
+    and reader.room > 0
+    and every sum in sums { sum.is_defined(reader.context) and sum.fits(reader.room - 1) }
 }
 
 proof fn group_in_parentheses(text: [u8], sum: Sum, dimension: Int, units: Units) {
   require is_shown(text, sum, dimension, units)
-  claim every setting: Setting {
-    if setting.has(units)
-        and setting.room > 0
-        and sum.is_defined(setting.context)
-        and sum.fits(setting.room - 1) {
-      is_atom("(" + text + ")", setting, sum.value_in(setting.context), dimension)
+  claim every reader: Reader {
+    if reader.has(units)
+        and reader.room > 0
+        and sum.is_defined(reader.context)
+        and sum.fits(reader.room - 1) {
+      is_atom("(" + text + ")", reader, sum.value_in(reader.context), dimension)
     }
   } by {
-    spelling.group_is_an_atom(text, setting, sum.value_in(setting.context), dimension)
+    spelling.group_is_an_atom(text, reader, sum.value_in(reader.context), dimension)
   }
 }
 
@@ -553,13 +549,13 @@ spec fn has_arguments(
   dimension: Int,
   units: Units,
 ) -> Bool {
-  0 < count <= arguments.size and every setting: Setting {
-    if can_be_nested(arguments, units, setting) {
+  0 < count <= arguments.size and every reader: Reader {
+    if can_be_nested(arguments, units, reader) {
       is_open_call(
         text,
-        setting,
+        reader,
         function,
-        algebra.values_of(arguments[..count], setting.context),
+        algebra.values_of(arguments[..count], reader.context),
         dimension,
       )
     }
@@ -579,19 +575,19 @@ proof fn first_argument(
     is_shown(text, arguments[0], dimension, units)
   claim has_arguments(name + "(" + text, function, arguments, 1, dimension, units)
 
-  prove every setting: Setting {
-    if can_be_nested(arguments, units, setting) {
+  prove every reader: Reader {
+    if can_be_nested(arguments, units, reader) {
       is_open_call(
         name + "(" + text,
-        setting,
+        reader,
         function,
-        algebra.values_of(arguments[..1], setting.context),
+        algebra.values_of(arguments[..1], reader.context),
         dimension,
       )
     }
   } by {
-    value = arguments[0].value_in(setting.context)
-    spelling.first_argument(name, text, setting, function, value, dimension)
+    value = arguments[0].value_in(reader.context)
+    spelling.first_argument(name, text, reader, function, value, dimension)
   }
 }
 
@@ -608,20 +604,20 @@ proof fn next_argument(
   require is_shown(text, arguments[at], dimension, units)
   claim has_arguments(call + ", " + text, function, arguments, at + 1, dimension, units)
 
-  prove every setting: Setting {
-    if can_be_nested(arguments, units, setting) {
+  prove every reader: Reader {
+    if can_be_nested(arguments, units, reader) {
       is_open_call(
         call + ", " + text,
-        setting,
+        reader,
         function,
-        algebra.values_of(arguments[..at + 1], setting.context),
+        algebra.values_of(arguments[..at + 1], reader.context),
         dimension,
       )
     }
   } by {
     (values, value) =
-      (algebra.values_of(arguments[..at], setting.context), arguments[at].value_in(setting.context))
-    spelling.one_more_argument(call, text, setting, function, values, value, dimension)
+      (algebra.values_of(arguments[..at], reader.context), arguments[at].value_in(reader.context))
+    spelling.one_more_argument(call, text, reader, function, values, value, dimension)
   }
 }
 
@@ -634,21 +630,21 @@ proof fn last_argument(
 ) {
   require has_arguments(call, function, arguments, arguments.size, dimension, units),
     function != :clamp or arguments.size == 3
-  claim every setting: Setting {
-    if can_be_nested(arguments, units, setting) {
+  claim every reader: Reader {
+    if can_be_nested(arguments, units, reader) {
       is_atom(
         call + ")",
-        setting,
-        meaning.applied(function, algebra.values_of(arguments, setting.context)),
+        reader,
+        meaning.applied(function, algebra.values_of(arguments, reader.context)),
         dimension,
       )
     }
   } by {
     spelling.call_is_an_atom(
       call,
-      setting,
+      reader,
       function,
-      algebra.values_of(arguments, setting.context),
+      algebra.values_of(arguments, reader.context),
       dimension,
     )
   }

@@ -33,13 +33,13 @@ proof fn number_ends(text: [u8], at: Int, number: [u8]) {
   claim text[at..at + number.size] == number
 }
 
-pub proof fn number_is_an_atom(number: [u8], setting: Setting, value: Rational) {
+pub proof fn number_is_an_atom(number: [u8], reader: Reader, value: Rational) {
   require unsigned_value(number) == value
-  claim is_atom(number, setting, value, 0)
+  claim is_atom(number, reader, value, 0)
 
   prove every spot: Spot {
     if spot.has(number) {
-      is_read_as(spot.source(setting).atom(spot.at, setting.room), value, 0, spot.after(number))
+      is_read_as(spot.source(reader).atom(spot.at, reader.room), value, 0, spot.after(number))
     }
   } by {
     number_ends(spot.text, spot.at, number)
@@ -47,38 +47,38 @@ pub proof fn number_is_an_atom(number: [u8], setting: Setting, value: Rational) 
   }
 }
 
-pub proof fn quantity_is_an_atom(number: [u8], name: [u8], setting: Setting, amount: Rational) {
-  require unsigned_value(number) == amount, setting.units.named(name) is not none
+pub proof fn quantity_is_an_atom(number: [u8], name: [u8], reader: Reader, amount: Rational) {
+  require unsigned_value(number) == amount, reader.units.named(name) is not none
 
-  spec (piece, value) = (number + name, amount.times(unit_value(name, setting)))
-  claim is_atom(piece, setting, value, 1)
+  spec (piece, value) = (number + name, amount.times(unit_value(name, reader)))
+  claim is_atom(piece, reader, value, 1)
 
-  setting.units.has_only_names(name)
+  reader.units.has_only_names(name)
   prove not (name[0] is '0'..='9' | '.')
   number_ends(number, 0, number)
   prove every spot: Spot {
     if spot.has(piece) {
-      is_read_as(spot.source(setting).atom(spot.at, setting.room), value, 1, spot.after(piece))
+      is_read_as(spot.source(reader).atom(spot.at, reader.room), value, 1, spot.after(piece))
     }
   } by {
     start = spot.at + number.size
     prove spot.text[start] == name[0]
     number_ends(spot.text, spot.at, number)
     name_ends_as_it_does_alone(Spot { text: spot.text, at: start }, name, 0)
-    if setting.units.named(name) is some(unit) and unit.value_name is some(value_name) {
-      rational.times_associates(amount, unit.size.exact(), look_up(setting.context, value_name))
+    if reader.units.named(name) is some(unit) and unit.value_name is some(value_name) {
+      rational.times_associates(amount, unit.size.exact(), look_up(reader.context, value_name))
     }
   }
 }
 
-pub proof fn atom_is_a_product(atom: [u8], setting: Setting, value: Rational, dimension: Int) {
-  require is_atom(atom, setting, value, dimension)
-  claim is_product(atom, setting, value, dimension)
+pub proof fn atom_is_a_product(atom: [u8], reader: Reader, value: Rational, dimension: Int) {
+  require is_atom(atom, reader, value, dimension)
+  claim is_product(atom, reader, value, dimension)
 
   prove every spot: Spot {
     if spot.has(atom) {
       is_read_as(
-        spot.source(setting).signed(spot.at, setting.room),
+        spot.source(reader).signed(spot.at, reader.room),
         value,
         dimension,
         spot.after(atom),
@@ -89,19 +89,19 @@ pub proof fn atom_is_a_product(atom: [u8], setting: Setting, value: Rational, di
 
 pub proof fn negated_atom_is_a_product(
   atom: [u8],
-  setting: Setting,
+  reader: Reader,
   value: Rational,
   dimension: Int,
 ) {
-  require is_atom(atom, setting, value, dimension)
+  require is_atom(atom, reader, value, dimension)
 
   spec piece = "-" + atom
-  claim is_product(piece, setting, value.negated(), dimension)
+  claim is_product(piece, reader, value.negated(), dimension)
 
   prove every spot: Spot {
     if spot.has(piece) {
       is_read_as(
-        spot.source(setting).signed(spot.at, setting.room),
+        spot.source(reader).signed(spot.at, reader.room),
         value.negated(),
         dimension,
         spot.after(piece),
@@ -132,72 +132,64 @@ pub proof fn one_more_factor(
   product: [u8],
   is_inverse: Bool,
   atom: [u8],
-  setting: Setting,
+  reader: Reader,
   x: Rational,
   x_dimension: Int,
   y: Rational,
   y_dimension: Int,
 ) {
-  require is_product(product, setting, x, x_dimension), is_atom(atom, setting, y, y_dimension)
+  require is_product(product, reader, x, x_dimension), is_atom(atom, reader, y, y_dimension)
   require not (is_inverse and y == whole(0))
 
   spec operator = u8(if is_inverse { '/' } else { '*' })
   spec piece = product + [' ', operator, ' '] + atom
   spec value = x.times(if is_inverse { y.reciprocal() } else { y })
   spec dimension = if is_inverse { x_dimension - y_dimension } else { x_dimension + y_dimension }
-  claim is_product(piece, setting, value, dimension)
+  claim is_product(piece, reader, value, dimension)
 
   prove starts_a_token(product) and starts_a_token(atom) and atom[0] != '+' and atom[0] != '-'
   prove every spot: Spot {
     if spot.has(piece) {
-      spot.starts_product(setting, plain(value, dimension), spot.after(piece))
+      spot.starts_product(reader, plain(value, dimension), spot.after(piece))
     }
   } by {
-    (source, rest) =
-      (spot.source(setting), Spot { text: spot.text, at: spot.at + product.size + 3 })
+    (source, rest) = (spot.source(reader), Spot { text: spot.text, at: spot.at + product.size + 3 })
     operator_is_between(spot, product, operator, atom)
-    is_bare_zero =
-      spot.starts_product(setting, faultless(x, x_dimension, true), spot.after(product))
+    is_bare_zero = spot.starts_product(reader, faultless(x, x_dimension, true), spot.after(product))
     left = faultless(x, x_dimension, is_bare_zero)
-    prove spot.starts_product(setting, left, spot.after(product))
+    prove spot.starts_product(reader, left, spot.after(product))
     prove is_read_as(
-      rest.source(setting).atom(rest.at, setting.room),
+      rest.source(reader).atom(rest.at, reader.room),
       y,
       y_dimension,
       rest.after(atom),
     )
-    if source.atom(rest.at, setting.room) is some(right) {
-      prove source.signed(rest.at, setting.room) == right
+    if source.atom(rest.at, reader.room) is some(right) {
+      prove source.signed(rest.at, reader.room) == right
       prove left.times(if is_inverse { right.meaning.reciprocal() } else { right.meaning })
         == plain(value, dimension)
     }
   }
 }
 
-proof fn product_ends(
-  spot: Spot,
-  product: [u8],
-  setting: Setting,
-  value: Rational,
-  dimension: Int,
-) {
-  require is_product(product, setting, value, dimension), spot.has_all_of(product)
+proof fn product_ends(spot: Spot, product: [u8], reader: Reader, value: Rational, dimension: Int) {
+  require is_product(product, reader, value, dimension), spot.has_all_of(product)
   claim is_read_as(
-    spot.source(setting).product(spot.at, setting.room),
+    spot.source(reader).product(spot.at, reader.room),
     value,
     dimension,
     spot.after(product),
   )
 }
 
-pub proof fn product_is_a_sum(product: [u8], setting: Setting, value: Rational, dimension: Int) {
-  require is_product(product, setting, value, dimension)
-  claim is_sum(product, setting, value, dimension)
+pub proof fn product_is_a_sum(product: [u8], reader: Reader, value: Rational, dimension: Int) {
+  require is_product(product, reader, value, dimension)
+  claim is_sum(product, reader, value, dimension)
 
   prove every spot: Spot {
     if spot.has_all_of(product) {
       any is_bare_zero: Bool {
-        spot.starts_sum(setting, faultless(value, dimension, is_bare_zero), spot.after(product))
+        spot.starts_sum(reader, faultless(value, dimension, is_bare_zero), spot.after(product))
       }
     }
   }
@@ -207,42 +199,42 @@ pub proof fn one_more_term(
   sum: [u8],
   is_inverse: Bool,
   product: [u8],
-  setting: Setting,
+  reader: Reader,
   x: Rational,
   y: Rational,
   dimension: Int,
 ) {
-  require is_sum(sum, setting, x, dimension), is_product(product, setting, y, dimension)
+  require is_sum(sum, reader, x, dimension), is_product(product, reader, y, dimension)
 
   spec operator = u8(if is_inverse { '-' } else { '+' })
   spec piece = sum + [' ', operator, ' '] + product
   spec value = x.plus(if is_inverse { y.negated() } else { y })
-  claim is_sum(piece, setting, value, dimension)
+  claim is_sum(piece, reader, value, dimension)
 
   prove starts_a_token(sum) and starts_a_token(product)
   prove every spot: Spot {
     if spot.has_all_of(piece) {
-      spot.starts_sum(setting, plain(value, dimension), spot.after(piece))
+      spot.starts_sum(reader, plain(value, dimension), spot.after(piece))
     }
   } by {
-    (source, rest) = (spot.source(setting), Spot { text: spot.text, at: spot.at + sum.size + 3 })
+    (source, rest) = (spot.source(reader), Spot { text: spot.text, at: spot.at + sum.size + 3 })
     operator_is_between(spot, sum, operator, product)
-    is_bare_zero = spot.starts_sum(setting, faultless(x, dimension, true), spot.after(sum))
+    is_bare_zero = spot.starts_sum(reader, faultless(x, dimension, true), spot.after(sum))
     left = faultless(x, dimension, is_bare_zero)
-    prove spot.starts_sum(setting, left, spot.after(sum))
-    product_ends(rest, product, setting, y, dimension)
-    if source.product(rest.at, setting.room) is some(right) {
+    prove spot.starts_sum(reader, left, spot.after(sum))
+    product_ends(rest, product, reader, y, dimension)
+    if source.product(rest.at, reader.room) is some(right) {
       term = if is_inverse { right.meaning.negated() } else { right.meaning }
       prove left.plus(term, spot.after(sum)) == plain(value, dimension)
     }
   }
 }
 
-proof fn sum_ends(spot: Spot, sum: [u8], setting: Setting, value: Rational, dimension: Int) {
-  require is_sum(sum, setting, value, dimension), appears_at(spot.text, sum, spot.at)
+proof fn sum_ends(spot: Spot, sum: [u8], reader: Reader, value: Rational, dimension: Int) {
+  require is_sum(sum, reader, value, dimension), appears_at(spot.text, sum, spot.at)
   require spot.text.get(spot.at + sum.size) is none | some(',' | ')')
   claim is_read_as(
-    spot.source(setting).sum(spot.at, setting.room),
+    spot.source(reader).sum(spot.at, reader.room),
     value,
     dimension,
     spot.at + sum.size,
@@ -254,24 +246,24 @@ proof fn sum_ends(spot: Spot, sum: [u8], setting: Setting, value: Rational, dime
   prove spot.has_all_of(sum)
 }
 
-pub proof fn sum_is_a_formula(sum: [u8], setting: Setting, value: Rational, dimension: Int) {
-  require is_sum(sum, setting, value, dimension), setting.room == errors.max_nesting
-  claim read_formula(sum, setting.units, setting.context) is some(whole_sum)
+pub proof fn sum_is_a_formula(sum: [u8], reader: Reader, value: Rational, dimension: Int) {
+  require is_sum(sum, reader, value, dimension), reader.room == errors.max_nesting
+  claim read_formula(sum, reader.units, reader.context) is some(whole_sum)
     and whole_sum.is_plain(value, dimension)
 
-  sum_ends(Spot { text: sum, at: 0 }, sum, setting, value, dimension)
+  sum_ends(Spot { text: sum, at: 0 }, sum, reader, value, dimension)
 }
 
-pub proof fn group_is_an_atom(sum: [u8], setting: Setting, value: Rational, dimension: Int) {
-  require setting.room > 0, is_sum(sum, setting.inner(), value, dimension)
+pub proof fn group_is_an_atom(sum: [u8], reader: Reader, value: Rational, dimension: Int) {
+  require reader.room > 0, is_sum(sum, reader.inner(), value, dimension)
 
   spec piece = "(" + sum + ")"
-  claim is_atom(piece, setting, value, dimension)
+  claim is_atom(piece, reader, value, dimension)
 
   prove every spot: Spot {
     if spot.has(piece) {
       is_read_as(
-        spot.source(setting).atom(spot.at, setting.room),
+        spot.source(reader).atom(spot.at, reader.room),
         value,
         dimension,
         spot.after(piece),
@@ -279,7 +271,7 @@ pub proof fn group_is_an_atom(sum: [u8], setting: Setting, value: Rational, dime
     }
   } by {
     token_starts_here(spot.text, spot.at)
-    sum_ends(Spot { text: spot.text, at: spot.at + 1 }, sum, setting.inner(), value, dimension)
+    sum_ends(Spot { text: spot.text, at: spot.at + 1 }, sum, reader.inner(), value, dimension)
   }
 }
 
@@ -295,23 +287,23 @@ proof fn function_name_ends(text: [u8], at: Int, name: [u8]) {
 pub proof fn first_argument(
   name: [u8],
   sum: [u8],
-  setting: Setting,
+  reader: Reader,
   function: Function,
   value: Rational,
   dimension: Int,
 ) {
   require function_named(name) == function
-  require setting.room > 0, is_sum(sum, setting.inner(), value, dimension)
+  require reader.room > 0, is_sum(sum, reader.inner(), value, dimension)
 
   spec piece = name + "(" + sum
-  claim is_open_call(piece, setting, function, [value], dimension)
+  claim is_open_call(piece, reader, function, [value], dimension)
 
   prove every spot: Spot {
     if spot.has(piece) and spot.text.get(spot.at + piece.size) is some(',' | ')') {
-      spot.source(setting).sum(spot.at + name.size + 1, setting.room - 1) is some(first)
+      spot.source(reader).sum(spot.at + name.size + 1, reader.room - 1) is some(first)
         and Arguments { meanings: [first.meaning] }.are_plain([value], dimension)
         and spot.starts_call(
-          setting,
+          reader,
           function,
           Arguments { meanings: [first.meaning] },
           spot.at + piece.size,
@@ -321,43 +313,43 @@ pub proof fn first_argument(
     open = spot.at + name.size
     function_name_ends(spot.text, spot.at, name)
     token_starts_here(spot.text, open)
-    sum_ends(Spot { text: spot.text, at: open + 1 }, sum, setting.inner(), value, dimension)
+    sum_ends(Spot { text: spot.text, at: open + 1 }, sum, reader.inner(), value, dimension)
   }
 }
 
 pub proof fn one_more_argument(
   call: [u8],
   sum: [u8],
-  setting: Setting,
+  reader: Reader,
   function: Function,
   values: [Rational],
   value: Rational,
   dimension: Int,
 ) {
-  require is_open_call(call, setting, function, values, dimension),
-    is_sum(sum, setting.inner(), value, dimension)
+  require is_open_call(call, reader, function, values, dimension),
+    is_sum(sum, reader.inner(), value, dimension)
 
   spec piece = call + ", " + sum
-  claim is_open_call(piece, setting, function, values + [value], dimension)
+  claim is_open_call(piece, reader, function, values + [value], dimension)
 
   prove every spot: Spot {
     if spot.has(piece) and spot.text.get(spot.at + piece.size) is some(',' | ')') {
       any arguments: Arguments {
         arguments.are_plain(values + [value], dimension)
-          and spot.starts_call(setting, function, arguments, spot.at + piece.size)
+          and spot.starts_call(reader, function, arguments, spot.at + piece.size)
       }
     }
   } by {
     comma = spot.at + call.size
     token_starts_here(spot.text, comma + 2)
-    sum_ends(Spot { text: spot.text, at: comma + 2 }, sum, setting.inner(), value, dimension)
-    if spot.source(setting).sum(comma + 2, setting.room - 1) is some(last) {
+    sum_ends(Spot { text: spot.text, at: comma + 2 }, sum, reader.inner(), value, dimension)
+    if spot.source(reader).sum(comma + 2, reader.room - 1) is some(last) {
       prove every earlier: Arguments {
         if earlier.are_plain(values, dimension)
-            and spot.starts_call(setting, function, earlier, comma) {
+            and spot.starts_call(reader, function, earlier, comma) {
           spec all = Arguments { meanings: earlier.meanings + [last.meaning] }
           all.are_plain(values + [value], dimension)
-            and spot.starts_call(setting, function, all, spot.at + piece.size)
+            and spot.starts_call(reader, function, all, spot.at + piece.size)
         }
       }
     }
@@ -366,21 +358,21 @@ pub proof fn one_more_argument(
 
 pub proof fn call_is_an_atom(
   call: [u8],
-  setting: Setting,
+  reader: Reader,
   function: Function,
   values: [Rational],
   dimension: Int,
 ) {
-  require is_open_call(call, setting, function, values, dimension),
+  require is_open_call(call, reader, function, values, dimension),
     function != :clamp or values.size == 3
 
   spec (piece, value) = (call + ")", applied(function, values))
-  claim is_atom(piece, setting, value, dimension)
+  claim is_atom(piece, reader, value, dimension)
 
   prove every spot: Spot {
     if spot.has(piece) {
       is_read_as(
-        spot.source(setting).atom(spot.at, setting.room),
+        spot.source(reader).atom(spot.at, reader.room),
         value,
         dimension,
         spot.after(piece),
@@ -390,7 +382,7 @@ pub proof fn call_is_an_atom(
     close = spot.at + call.size
     prove any arguments: Arguments {
       arguments.are_plain(values, dimension)
-        and spot.starts_call(setting, function, arguments, close)
+        and spot.starts_call(reader, function, arguments, close)
     }
 
     prove every arguments: Arguments {
@@ -403,7 +395,7 @@ pub proof fn call_is_an_atom(
   }
 }
 
-pub proof fn atom_alone(atom: [u8], setting: Setting, value: Rational, dimension: Int) {
-  require is_atom(atom, setting, value, dimension)
-  claim alone(atom, setting).is_plain(value, dimension)
+pub proof fn atom_alone(atom: [u8], reader: Reader, value: Rational, dimension: Int) {
+  require is_atom(atom, reader, value, dimension)
+  claim alone(atom, reader).is_plain(value, dimension)
 }
