@@ -17,9 +17,9 @@ import ./syntax { Function }
 import ./units { Units }
 
 // Every sum is shown as a plain number or as a length.
-pub type Dimension = Int where 0 <= it <= 1
+pub type ShownDimension = Int where 0 <= it <= 1
 
-pub fn formula_text(sum: Sum, dimension: Dimension, units: Units) -> Text {
+pub fn formula_text(sum: Sum, dimension: ShownDimension, units: Units) -> Text {
   proved require sum.is_in(units), sum.fits(max_nesting)
   claim every context: Context {
     if sum.is_defined(context) {
@@ -33,7 +33,7 @@ pub fn formula_text(sum: Sum, dimension: Dimension, units: Units) -> Text {
   text
 }
 
-fn sum_text(sum: Sum, dimension: Dimension, units: Units) -> Text {
+fn sum_text(sum: Sum, dimension: ShownDimension, units: Units) -> Text {
   proved require sum.is_in(units)
   claim every reader: Reader {
     if reader.has(units) and sum.is_defined(reader.context) and sum.fits(reader.room) {
@@ -50,7 +50,7 @@ fn sum_text(sum: Sum, dimension: Dimension, units: Units) -> Text {
   chain_text(layouts, dimension)
 }
 
-fn lay_out_sum(sum: Sum, dimension: Dimension, units: Units) -> List<Layout> {
+fn lay_out_sum(sum: Sum, dimension: ShownDimension, units: Units) -> List<Layout> {
   proved require sum.is_in(units)
   claim result.size > 0
   claim every reader: Reader {
@@ -79,7 +79,7 @@ fn lay_out_sum(sum: Sum, dimension: Dimension, units: Units) -> List<Layout> {
   layouts
 }
 
-fn chain_text(layouts: [Layout], dimension: Dimension) -> Text {
+fn chain_text(layouts: [Layout], dimension: ShownDimension) -> Text {
   require layouts.size > 0
   claim every reader: Reader {
     if are_sound(layouts, dimension, reader) {
@@ -100,14 +100,15 @@ fn chain_text(layouts: [Layout], dimension: Dimension) -> Text {
   text
 }
 
-// A term as it's written: a number, times or over each of its operands.
-data Layout { amount: Ratio, operands: List<Operand> = [] }
+// A term as it's written: a number times each of its multipliers.
+data Layout { amount: Ratio, multipliers: List<Multiplier> = [] }
 
-data Operand { form: Form, is_inverse: Bool }
+// An inverse one is written after a /.
+data Multiplier { form: Form, is_inverse: Bool }
 
 type Form = unit(Text) | nested(Text)
 
-fn lay_out(term: Term, dimension: Dimension, units: Units) -> Layout {
+fn lay_out(term: Term, dimension: ShownDimension, units: Units) -> Layout {
   proved require term.is_in(units)
   claim every reader: Reader {
     if reader.has(units) and term.is_defined(reader.context) and term.fits(reader.room) {
@@ -153,9 +154,9 @@ fn Layout.with_base_units(take self, power: Int, units: Units) -> Layout {
       }
     }
 
-    operand = Operand { form: :unit(units.base), is_inverse: power < 0 }
-    proof base_unit_changes_no_value(self, operand, units)
-    @operands.push(operand)
+    multiplier = Multiplier { form: :unit(units.base), is_inverse: power < 0 }
+    proof base_unit_changes_no_value(self, multiplier, units)
+    @multipliers.push(multiplier)
   }
 
   self
@@ -168,12 +169,12 @@ fn Layout.with_divisors_last(take self) -> Layout {
     }
   }
 
-  @operands.sort_by(operand => operand.is_inverse)
-  proof reorder_operands(self, old self)
+  @multipliers.sort_by(multiplier => multiplier.is_inverse)
+  proof reorder_multipliers(self, old self)
   self
 }
 
-fn Layout.add(edit self, factor: Factor, dimension: Dimension, units: Units) {
+fn Layout.add(edit self, factor: Factor, dimension: ShownDimension, units: Units) {
   proved require factor.base.is_in(units), dimension == 1 or factor.base is not :value(_)
   claim every reader: Reader {
     if reader.has(units)
@@ -197,18 +198,22 @@ fn Layout.add(edit self, factor: Factor, dimension: Dimension, units: Units) {
       unit.size.reciprocal() else panic("a unit's size isn't zero")
     }
 
-    operand = Operand { form: :unit(unit.name), is_inverse }
-    proof unit_and_scale_make_the_value(self, operand, scale, factor, units)
+    multiplier = Multiplier { form: :unit(unit.name), is_inverse }
+    proof unit_and_scale_make_the_value(self, multiplier, scale, factor, units)
     @amount = @amount.times(scale)
-    @operands.push(operand)
+    @multipliers.push(multiplier)
   } else {
-    operand = Operand { form: :nested(nested_text(factor.base, dimension, units)), is_inverse }
-    proof nested_text_makes_the_value(self, operand, factor, dimension)
-    @operands.push(operand)
+    multiplier = Multiplier {
+      form: :nested(nested_text(factor.base, dimension, units)),
+      is_inverse,
+    }
+
+    proof nested_text_makes_the_value(self, multiplier, factor, dimension)
+    @multipliers.push(multiplier)
   }
 }
 
-fn nested_text(base: Base, dimension: Dimension, units: Units) -> Text {
+fn nested_text(base: Base, dimension: ShownDimension, units: Units) -> Text {
   proved require base.is_in(units), base.is_unknown(), base is not :value(_)
   claim every reader: Reader {
     if reader.has(units) and base.is_defined(reader.context) and base.fits(reader.room) {
@@ -255,10 +260,10 @@ fn Layout.text(self, is_negated: Bool) -> Text {
   has_minus = @amount.is_negative() != is_negated
   proof notation.digits_read_back(size.numerator.value())
 
-  var text = product_text(has_minus, number, @operands)
+  var text = product_text(has_minus, number, @multipliers)
   if decimal is none {
     divisor = size.denominator.decimal()
-    proof divide_by_denominator(text, divisor, has_minus, size, @operands)
+    proof divide_by_denominator(text, divisor, has_minus, size, @multipliers)
     text.add(" / ")
     text.add(divisor)
   }
@@ -267,27 +272,27 @@ fn Layout.text(self, is_negated: Bool) -> Text {
   text
 }
 
-fn product_text(has_minus: Bool, number: Str, operands: [Operand]) -> Text {
+fn product_text(has_minus: Bool, number: Str, multipliers: [Multiplier]) -> Text {
   proved require unsigned_value(number) is not none
   spec amount = negated_if(has_minus, unsigned_value(number) else whole(0))
-  claim is_written(result, amount, operands, operands.size)
+  claim is_written(result, amount, multipliers, multipliers.size)
 
-  // The number joins the first operand where it can, as in 2em, or is left out if it's 1.
+  // The number joins the first multiplier where it can, as in 2em, or is left out if it's 1.
   var first: Text = number, done: Size = 0
-  if operands.first() is some(Operand { form, is_inverse: false }) {
+  if multipliers.first() is some(Multiplier { form, is_inverse: false }) {
     match form {
       :unit(name) => (first, done) = ("{number}{name}", 1)
       :nested(inside) => if number == "1" { (first, done) = (inside, 1) }
     }
   }
 
-  proof start_of_product(has_minus, number, first, operands, done)
+  proof start_of_product(has_minus, number, first, multipliers, done)
   var text = if has_minus { "-{first}" } else { first }
-  for at in done..operands.size {
-    operand = operands[at]
-    proof next_operand(text, amount, operands, at)
-    text.add(if operand.is_inverse { " / " } else { " * " })
-    match operand.form {
+  for at in done..multipliers.size {
+    multiplier = multipliers[at]
+    proof next_multiplier(text, amount, multipliers, at)
+    text.add(if multiplier.is_inverse { " / " } else { " * " })
+    match multiplier.form {
       :unit(name) => text.add("1{name}")
       :nested(inside) => text.add(inside)
     }
@@ -297,7 +302,7 @@ fn product_text(has_minus: Bool, number: Str, operands: [Operand]) -> Text {
 }
 
 // Chooses whether a factor reads best as a plain number or as a length. Either would be correct.
-fn natural_dimension(base: Base) -> Dimension {
+fn natural_dimension(base: Base) -> ShownDimension {
   proved require base.is_unknown()
 
   sum = match base {

@@ -2,7 +2,7 @@ import ./samples { screen_units }
 import ./simplify { Divisor, simplify }
 import ./syntax
 
-fn shown(text: Str, dimension: Dimension = 1) -> Text {
+fn shown(text: Str, dimension: ShownDimension = 1) -> Text {
   var divisors = List<Divisor>()
   units = screen_units()
   sum_text(simplify(syntax.parse(text, units), edit divisors), dimension, units)

@@ -20,41 +20,41 @@ spec fn Form.spelled(self) -> [u8] {
   }
 }
 
-spec fn Operand.value(self, reader: Reader) -> Rational {
+spec fn Multiplier.value(self, reader: Reader) -> Rational {
   if @is_inverse { @form.value(reader).reciprocal() } else { @form.value(reader) }
 }
 
-spec fn Operand.dimension(self, reader: Reader) -> Int {
+spec fn Multiplier.dimension(self, reader: Reader) -> Int {
   if @is_inverse { -@form.dimension(reader) } else { @form.dimension(reader) }
 }
 
 // It can be read, and doesn't divide by zero.
-spec fn Operand.is_sound(self, reader: Reader) -> Bool {
+spec fn Multiplier.is_sound(self, reader: Reader) -> Bool {
   not (@is_inverse and @form.value(reader) == whole(0)) and match @form {
     :unit(name) => reader.units.named(name) is not none
     :nested(inside) => is_atom(inside, reader, @form.value(reader), @form.dimension(reader))
   }
 }
 
-spec fn product_of(operands: [Operand], reader: Reader) -> Rational {
-  fold(:multiply, operands.map(operand => operand.value(reader)))
+spec fn product_of(multipliers: [Multiplier], reader: Reader) -> Rational {
+  fold(:multiply, multipliers.map(multiplier => multiplier.value(reader)))
 }
 
-spec fn dimension_of(operands: [Operand], reader: Reader) -> Int {
-  operands.sum(operand => operand.dimension(reader))
+spec fn dimension_of(multipliers: [Multiplier], reader: Reader) -> Int {
+  multipliers.sum(multiplier => multiplier.dimension(reader))
 }
 
-spec fn can_be_read(operands: [Operand], reader: Reader) -> Bool {
-  every operand in operands { operand.is_sound(reader) }
+spec fn can_be_read(multipliers: [Multiplier], reader: Reader) -> Bool {
+  every multiplier in multipliers { multiplier.is_sound(reader) }
 }
 
 spec fn Layout.value(self, reader: Reader) -> Rational {
-  @amount.exact().times(product_of(@operands, reader))
+  @amount.exact().times(product_of(@multipliers, reader))
 }
 
-spec fn Layout.dimension(self, reader: Reader) -> Int { dimension_of(@operands, reader) }
+spec fn Layout.dimension(self, reader: Reader) -> Int { dimension_of(@multipliers, reader) }
 
-spec fn Layout.is_sound(self, reader: Reader) -> Bool { can_be_read(@operands, reader) }
+spec fn Layout.is_sound(self, reader: Reader) -> Bool { can_be_read(@multipliers, reader) }
 
 spec fn Layout.stands_for(self, value: Rational, dimension: Int, reader: Reader) -> Bool {
   @is_sound(reader) and @value(reader) == value and @dimension(reader) == dimension
@@ -102,26 +102,31 @@ proof fn next_factor(term: Term, at: Int) {
   }
 }
 
-// The layout, with the operand added and its amount scaled, is `value` times what it was.
+// The layout, with the multiplier added and its amount scaled, is `value` times what it was.
 spec fn grows_by(
   layout: Layout,
-  operand: Operand,
+  multiplier: Multiplier,
   amount: Rational,
   value: Rational,
   reader: Reader,
 ) -> Bool {
-  operand.is_sound(reader)
-    and amount.times(product_of(layout.operands + [operand], reader))
+  multiplier.is_sound(reader)
+    and amount.times(product_of(layout.multipliers + [multiplier], reader))
       == layout.value(reader).times(value)
 }
 
-proof fn one_more_operand(layout: Layout, operand: Operand, scale: Rational, reader: Reader) {
-  require operand.is_sound(reader)
+proof fn one_more_multiplier(
+  layout: Layout,
+  multiplier: Multiplier,
+  scale: Rational,
+  reader: Reader,
+) {
+  require multiplier.is_sound(reader)
   claim grows_by(
     layout,
-    operand,
+    multiplier,
     layout.amount.exact().times(scale),
-    scale.times(operand.value(reader)),
+    scale.times(multiplier.value(reader)),
     reader,
   )
 
@@ -129,37 +134,38 @@ proof fn one_more_operand(layout: Layout, operand: Operand, scale: Rational, rea
     :multiply,
     layout.amount.exact(),
     scale,
-    product_of(layout.operands, reader),
-    operand.value(reader),
+    product_of(layout.multipliers, reader),
+    multiplier.value(reader),
   )
 }
 
-proof fn base_unit_changes_no_value(layout: Layout, operand: Operand, units: Units) {
-  require operand.form == :unit(units.base)
+proof fn base_unit_changes_no_value(layout: Layout, multiplier: Multiplier, units: Units) {
+  require multiplier.form == :unit(units.base)
   claim every reader: Reader {
     if reader.has(units) {
-      operand.is_sound(reader)
-        and product_of(layout.operands + [operand], reader) == product_of(layout.operands, reader)
+      multiplier.is_sound(reader)
+        and product_of(layout.multipliers + [multiplier], reader)
+          == product_of(layout.multipliers, reader)
     }
   } by {
     units.has_its_base()
     rational.equal_fractions(1, 1, 0, 1)
     rational.flip_fraction(1, 1)
-    prove operand.value(reader) == whole(1)
-    rational.zero_and_one(product_of(layout.operands, reader))
+    prove multiplier.value(reader) == whole(1)
+    rational.zero_and_one(product_of(layout.multipliers, reader))
   }
 }
 
 proof fn unit_and_scale_make_the_value(
   layout: Layout,
-  operand: Operand,
+  multiplier: Multiplier,
   scale: Ratio,
   factor: Factor,
   units: Units,
 ) {
-  require operand.is_inverse == factor.is_inverse
+  require multiplier.is_inverse == factor.is_inverse
   require factor.base is :value(name)
-    and operand.form is :unit(unit_name)
+    and multiplier.form is :unit(unit_name)
     and units.named(unit_name) is some(unit)
     and unit.value_name == name
     and unit.size.exact() != whole(0)
@@ -170,16 +176,16 @@ proof fn unit_and_scale_make_the_value(
     if reader.has(units) and factor.is_defined(reader.context) {
       grows_by(
         layout,
-        operand,
+        multiplier,
         layout.amount.exact().times(scale.exact()),
         factor.value_in(reader.context),
         reader,
       )
     }
   } by {
-    if operand.form is :unit(unit_name) and units.named(unit_name) is some(unit) {
+    if multiplier.form is :unit(unit_name) and units.named(unit_name) is some(unit) {
       (size, value) = (unit.size.exact(), factor.base.value_in(reader.context))
-      prove operand.form.value(reader) == size.times(value)
+      prove multiplier.form.value(reader) == size.times(value)
       rational.product_is_zero(size, value)
       rational.reciprocal_cancels(size)
       if factor.is_inverse {
@@ -191,46 +197,46 @@ proof fn unit_and_scale_make_the_value(
         rational.zero_and_one(value)
       }
 
-      one_more_operand(layout, operand, scale.exact(), reader)
+      one_more_multiplier(layout, multiplier, scale.exact(), reader)
     }
   }
 }
 
 proof fn nested_text_makes_the_value(
   layout: Layout,
-  operand: Operand,
+  multiplier: Multiplier,
   factor: Factor,
   dimension: Int,
 ) {
-  require operand.is_inverse == factor.is_inverse, operand.form is :nested(_)
+  require multiplier.is_inverse == factor.is_inverse, multiplier.form is :nested(_)
   claim every reader: Reader {
     if factor.is_defined(reader.context)
         and is_atom(
-          operand.form.spelled(),
+          multiplier.form.spelled(),
           reader,
           factor.base.value_in(reader.context),
           dimension,
         ) {
-      grows_by(layout, operand, layout.amount.exact(), factor.value_in(reader.context), reader)
-        and operand.form.dimension(reader) == dimension
+      grows_by(layout, multiplier, layout.amount.exact(), factor.value_in(reader.context), reader)
+        and multiplier.form.dimension(reader) == dimension
     }
   } by {
     spelling.atom_alone(
-      operand.form.spelled(),
+      multiplier.form.spelled(),
       reader,
       factor.base.value_in(reader.context),
       dimension,
     )
     rational.times_associates(
       layout.amount.exact(),
-      product_of(layout.operands, reader),
-      operand.value(reader),
+      product_of(layout.multipliers, reader),
+      multiplier.value(reader),
     )
   }
 }
 
-proof fn reorder_operands(layout: Layout, original: Layout) {
-  require is_permutation(layout.operands, original.operands), layout.amount == original.amount
+proof fn reorder_multipliers(layout: Layout, original: Layout) {
+  require is_permutation(layout.multipliers, original.multipliers), layout.amount == original.amount
   claim every reader: Reader {
     if original.is_sound(reader) {
       layout.stands_for(original.value(reader), original.dimension(reader), reader)
@@ -238,8 +244,8 @@ proof fn reorder_operands(layout: Layout, original: Layout) {
   } by {
     rational.fold_of_reordered(
       :multiply,
-      layout.operands.map(operand => operand.value(reader)),
-      original.operands.map(operand => operand.value(reader)),
+      layout.multipliers.map(multiplier => multiplier.value(reader)),
+      original.multipliers.map(multiplier => multiplier.value(reader)),
     )
   }
 }
@@ -261,15 +267,15 @@ proof fn reorder_layouts(layouts: [Layout], original: [Layout], dimension: Int) 
 
 // Writing a product.
 
-// The text is the amount, times the first `count` operands.
-spec fn is_written(text: [u8], amount: Rational, operands: [Operand], count: Int) -> Bool {
-  0 <= count <= operands.size and every reader: Reader {
-    if can_be_read(operands, reader) {
+// The text is the amount, times the first `count` multipliers.
+spec fn is_written(text: [u8], amount: Rational, multipliers: [Multiplier], count: Int) -> Bool {
+  0 <= count <= multipliers.size and every reader: Reader {
+    if can_be_read(multipliers, reader) {
       is_product(
         text,
         reader,
-        amount.times(product_of(operands[..count], reader)),
-        dimension_of(operands[..count], reader),
+        amount.times(product_of(multipliers[..count], reader)),
+        dimension_of(multipliers[..count], reader),
       )
     }
   }
@@ -277,16 +283,16 @@ spec fn is_written(text: [u8], amount: Rational, operands: [Operand], count: Int
 
 proof fn one_is_one() { claim unsigned_value("1") == whole(1) }
 
-proof fn operand_is_an_atom(operand: Operand, reader: Reader) {
-  require operand.is_sound(reader)
+proof fn multiplier_is_an_atom(multiplier: Multiplier, reader: Reader) {
+  require multiplier.is_sound(reader)
   claim is_atom(
-    operand.form.spelled(),
+    multiplier.form.spelled(),
     reader,
-    operand.form.value(reader),
-    operand.form.dimension(reader),
+    multiplier.form.value(reader),
+    multiplier.form.dimension(reader),
   )
 
-  if operand.form is :unit(name) {
+  if multiplier.form is :unit(name) {
     spelling.quantity_is_an_atom("1", name, reader, whole(1))
     rational.zero_and_one(unit_value(name, reader))
   }
@@ -296,46 +302,49 @@ proof fn start_of_product(
   has_minus: Bool,
   number: [u8],
   first: [u8],
-  operands: [Operand],
+  multipliers: [Multiplier],
   count: Int,
 ) {
   require unsigned_value(number) is not none
   require if count == 0 {
     first == number
   } else {
-    count == 1 and operands.size > 0 and not operands[0].is_inverse and match operands[0].form {
-      :unit(name) => first == number + name
-      :nested(inside) => first == inside and number == "1"
-    }
+    count == 1
+      and multipliers.size > 0
+      and not multipliers[0].is_inverse
+      and match multipliers[0].form {
+        :unit(name) => first == number + name
+        :nested(inside) => first == inside and number == "1"
+      }
   }
 
   spec size = unsigned_value(number) else whole(0)
   spec text = if has_minus { "-" + first } else { first }
-  claim is_written(text, negated_if(has_minus, size), operands, count)
+  claim is_written(text, negated_if(has_minus, size), multipliers, count)
 
   prove every reader: Reader {
-    if can_be_read(operands, reader) {
+    if can_be_read(multipliers, reader) {
       is_product(
         text,
         reader,
-        negated_if(has_minus, size).times(product_of(operands[..count], reader)),
-        dimension_of(operands[..count], reader),
+        negated_if(has_minus, size).times(product_of(multipliers[..count], reader)),
+        dimension_of(multipliers[..count], reader),
       )
     }
   } by {
     (rest, dimension) =
-      (product_of(operands[..count], reader), dimension_of(operands[..count], reader))
+      (product_of(multipliers[..count], reader), dimension_of(multipliers[..count], reader))
     prove is_atom(first, reader, size.times(rest), dimension) by {
       if count == 0 {
         spelling.number_is_an_atom(number, reader, size)
         rational.zero_and_one(size)
       } else {
-        prove operands[0].is_sound(reader)
-        rational.zero_and_one(operands[0].value(reader))
-        prove rest == operands[0].form.value(reader)
-          and dimension == operands[0].form.dimension(reader)
+        prove multipliers[0].is_sound(reader)
+        rational.zero_and_one(multipliers[0].value(reader))
+        prove rest == multipliers[0].form.value(reader)
+          and dimension == multipliers[0].form.dimension(reader)
         one_is_one()
-        if operands[0].form is :unit(name) {
+        if multipliers[0].form is :unit(name) {
           spelling.quantity_is_an_atom(number, name, reader, size)
         }
       }
@@ -347,36 +356,37 @@ proof fn start_of_product(
   }
 }
 
-proof fn next_operand(text: [u8], amount: Rational, operands: [Operand], at: Int) {
-  require 0 <= at < operands.size, is_written(text, amount, operands, at)
+proof fn next_multiplier(text: [u8], amount: Rational, multipliers: [Multiplier], at: Int) {
+  require 0 <= at < multipliers.size, is_written(text, amount, multipliers, at)
 
-  spec operand = operands[at]
-  spec longer = text + (if operand.is_inverse { " / " } else { " * " }) + operand.form.spelled()
-  claim is_written(longer, amount, operands, at + 1)
+  spec multiplier = multipliers[at]
+  spec longer =
+    text + (if multiplier.is_inverse { " / " } else { " * " }) + multiplier.form.spelled()
+  claim is_written(longer, amount, multipliers, at + 1)
 
   prove every reader: Reader {
-    if can_be_read(operands, reader) {
+    if can_be_read(multipliers, reader) {
       is_product(
         longer,
         reader,
-        amount.times(product_of(operands[..at + 1], reader)),
-        dimension_of(operands[..at + 1], reader),
+        amount.times(product_of(multipliers[..at + 1], reader)),
+        dimension_of(multipliers[..at + 1], reader),
       )
     }
   } by {
-    (rest, form) = (product_of(operands[..at], reader), operand.form)
-    operand_is_an_atom(operand, reader)
+    (rest, form) = (product_of(multipliers[..at], reader), multiplier.form)
+    multiplier_is_an_atom(multiplier, reader)
     spelling.one_more_factor(
       text,
-      operand.is_inverse,
+      multiplier.is_inverse,
       form.spelled(),
       reader,
       amount.times(rest),
-      dimension_of(operands[..at], reader),
+      dimension_of(multipliers[..at], reader),
       form.value(reader),
       form.dimension(reader),
     )
-    rational.times_associates(amount, rest, operand.value(reader))
+    rational.times_associates(amount, rest, multiplier.value(reader))
   }
 }
 
@@ -385,18 +395,18 @@ proof fn divide_by_denominator(
   divisor: [u8],
   has_minus: Bool,
   size: Ratio,
-  operands: [Operand],
+  multipliers: [Multiplier],
 ) {
   spec (top, bottom) = (size.numerator.value(), size.denominator.value())
 
-  require is_written(text, negated_if(has_minus, whole(top)), operands, operands.size),
+  require is_written(text, negated_if(has_minus, whole(top)), multipliers, multipliers.size),
     divisor == decimal(bottom)
 
   claim is_written(
     text + " / " + divisor,
     negated_if(has_minus, size.exact()),
-    operands,
-    operands.size,
+    multipliers,
+    multipliers.size,
   )
 
   notation.digits_read_back(bottom)
@@ -404,16 +414,16 @@ proof fn divide_by_denominator(
   rational.multiply_fractions(top, 1, 1, bottom)
   rational.times_associates(whole(-1), whole(top), whole(bottom).reciprocal())
   prove every reader: Reader {
-    if can_be_read(operands, reader) {
+    if can_be_read(multipliers, reader) {
       is_product(
         text + " / " + divisor,
         reader,
-        negated_if(has_minus, size.exact()).times(product_of(operands, reader)),
-        dimension_of(operands, reader),
+        negated_if(has_minus, size.exact()).times(product_of(multipliers, reader)),
+        dimension_of(multipliers, reader),
       )
     }
   } by {
-    (amount, rest) = (negated_if(has_minus, whole(top)), product_of(operands, reader))
+    (amount, rest) = (negated_if(has_minus, whole(top)), product_of(multipliers, reader))
     spelling.number_is_an_atom(divisor, reader, whole(bottom))
     spelling.one_more_factor(
       text,
@@ -421,7 +431,7 @@ proof fn divide_by_denominator(
       divisor,
       reader,
       amount.times(rest),
-      dimension_of(operands, reader),
+      dimension_of(multipliers, reader),
       whole(bottom),
       0,
     )
@@ -434,11 +444,15 @@ proof fn signs_add_up(layout: Layout, is_negated: Bool, size: Ratio) {
 
   spec amount = negated_if(layout.amount.is_negative() != is_negated, size.exact())
   claim every reader: Reader {
-    amount.times(product_of(layout.operands, reader))
+    amount.times(product_of(layout.multipliers, reader))
       == negated_if(is_negated, layout.value(reader))
   } by {
     rational.negation_cancels(layout.amount.exact())
-    rational.times_associates(whole(-1), layout.amount.exact(), product_of(layout.operands, reader))
+    rational.times_associates(
+      whole(-1),
+      layout.amount.exact(),
+      product_of(layout.multipliers, reader),
+    )
   }
 }
 
