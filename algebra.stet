@@ -5,7 +5,7 @@
 
 part proofs/algebra
 
-import ./meaning { Context, applied, look_up }
+import ./evaluation { Context, applied, look_up }
 import ./order
 import ./ratio { Ratio }
 import ./rational { Rational, fold, whole }

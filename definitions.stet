@@ -4,7 +4,7 @@
 import ./algebra { Sum }
 import ./dimensions { Kind }
 import ./errors { FormulaError, in_setting }
-import ./meaning { Context }
+import ./evaluation { Context }
 import ./notation { setting_name_end }
 import ./ratio { Ratio }
 import ./rational { whole }

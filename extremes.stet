@@ -6,7 +6,7 @@
 part proofs/extremes
 
 import ./algebra { Sum, are_defined, sums_fit, sums_lack, values_of }
-import ./meaning { Context, applied, extreme, winner, wins }
+import ./evaluation { Context, applied, extreme, winner, wins }
 import ./order
 import ./rational { Rational }
 import ./syntax { Function }

@@ -8,7 +8,7 @@ import ./algebra { Sum }
 import ./definitions { Definition, Extent, Scope, define, is_setting_name }
 import ./dimensions
 import ./errors
-import ./meaning { Context, agrees, has_result, look_up, result_of }
+import ./evaluation { Context, agrees, has_result, look_up, result_of }
 import ./nesting
 import ./printing
 import ./ratio

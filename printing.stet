@@ -7,7 +7,7 @@ part proofs/printing
 
 import ./algebra { Base, Factor, Sum, Term }
 import ./errors { max_nesting }
-import ./meaning { Context }
+import ./evaluation { Context }
 import ./notation { unsigned_value }
 import ./ratio { Ratio }
 import ./rational { Rational, fold, whole }

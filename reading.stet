@@ -9,7 +9,7 @@ part proofs/scopes
 import ./definitions { Definition, Scope }
 import ./dimensions { Kind, Part, first_mismatch_among }
 import ./errors { max_nesting }
-import ./meaning { Context, applied, look_up }
+import ./evaluation { Context, applied, look_up }
 import ./notation { has_decimal_comma_at, name_end, setting_name_end, unsigned_value }
 import ./rational { Rational, whole }
 import ./syntax { Function }

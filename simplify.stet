@@ -2,8 +2,10 @@
 
 import ./algebra { Sum, Term, product_of, sum_of, sums_fit, sums_lack, terms_fit, terms_lack }
 import ./errors { FormulaError }
+import ./evaluation {
+  Context, as_added, as_multiplied, can_add, can_multiply, has_result, result_of,
+}
 import ./extremes { call_of }
-import ./meaning { Context, as_added, as_multiplied, can_add, can_multiply, has_result, result_of }
 import ./nesting { fits, fits_as_factor, is_tight }
 import ./ratio { Ratio }
 import ./rational { whole }

@@ -4,7 +4,7 @@
 part proofs/spelling
 
 import ./errors
-import ./meaning { Context, applied, look_up }
+import ./evaluation { Context, applied, look_up }
 import ./notation { name_end, rest_of_name, unsigned_value }
 import ./rational { Rational, whole }
 import ./reading {

@@ -2,8 +2,8 @@
 
 import ./algebra { Base, Sum, Term, product_of, sum_of }
 import ./errors { FormulaError, refusal }
+import ./evaluation { Context, agrees }
 import ./extremes { NestedCalls, call_of }
-import ./meaning { Context, agrees }
 import ./ratio { Ratio }
 import ./rational { Rational }
 import ./simplify { Divisor, are_inner_first, check_divisor, divisors_lack, none_is_zero }

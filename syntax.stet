@@ -16,13 +16,15 @@ import ./dimensions {
   Part, as_argument, as_compared, as_factor, first_mismatch, first_mismatch_among,
   is_written_as_zero, power, power_in_product,
 }
-import ./meaning { Context, as_added, as_multiplied, can_add, can_multiply, has_result, result_of }
-import ./rational { Rational, fold }
-import ./reading { Meaning, Reading, Source, called, function_named, only_groups, token_at }
 import ./errors { FormulaError, max_nesting, refusal }
+import ./evaluation {
+  Context, as_added, as_multiplied, can_add, can_multiply, has_result, result_of,
+}
 import ./nesting { fits, fits_as_factor, more_room_does_no_harm }
 import ./notation { has_no_decimal_comma, name_end, unsigned_value }
 import ./ratio { Ratio }
+import ./rational { Rational, fold }
+import ./reading { Meaning, Reading, Source, called, function_named, only_groups, token_at }
 import ./units { Units, skip_name }
 
 // Units are already converted: `fixed` holds base units, and `deferred` a share of a named value.

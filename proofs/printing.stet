@@ -649,7 +649,7 @@ proof fn last_argument(
       is_atom(
         call + ")",
         reader,
-        meaning.applied(function, algebra.values_of(arguments, reader.context)),
+        evaluation.applied(function, algebra.values_of(arguments, reader.context)),
         dimension,
       )
     }

@@ -1,4 +1,5 @@
-// What a formula means as it's written, with no simplifying. Claims compare results with this.
+// What a formula's tree works out to, with no simplifying. Claims compare results with this.
+// reading.stet does the same for a formula's text.
 
 import ./ratio { Ratio }
 import ./rational { Rational, fold, whole }
