@@ -3,17 +3,20 @@
 
 import ./ratio { Ratio }
 import ./rational { Rational, fold, whole }
+import ./substitute { Values }
 import ./syntax { Expression, Function, Operand }
 
 // Claims are about every such map. A name that isn't in it stands for 0, so each is a whole
-// context.
+// context. The few values that a caller has supplied are `Values`.
 pub type Context = Map<Text, Ratio>
 
 pub spec fn look_up(context: Context, name: Str) -> Rational {
   if context.get(name) is some(value) { value.exact() } else { whole(0) }
 }
 
-pub spec fn agrees(context: Context, values: Map<Text, Ratio>) -> Bool {
+// The context has these values. A proof may pass `Values` as the context too, and that's the one in
+// which all other names are 0.
+pub spec fn agrees(context: Context, values: Values) -> Bool {
   every name, value in values { look_up(context, name) == value.exact() }
 }
 

@@ -335,7 +335,7 @@ spec fn has_another(supplied: Values, name: Str, value: Ratio) -> Bool {
 }
 
 // `merged` has all the values of the other two maps, and no others.
-spec fn are_merged(merged: Map<Text, Ratio>, a: Map<Text, Ratio>, b: Map<Text, Ratio>) -> Bool {
+spec fn are_merged(merged: Values, a: Values, b: Values) -> Bool {
   agrees(merged, a)
     and agrees(merged, b)
     and every name: Text { merged.has(name) == (a.has(name) or b.has(name)) }

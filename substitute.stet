@@ -8,7 +8,7 @@ import ./ratio { Ratio }
 import ./rational { Rational }
 import ./simplify { Divisor, are_inner_first, check_divisor, divisors_lack, none_is_zero }
 
-// Lengths in base units, by the names that deferred units were declared with.
+// Some of a context's lengths, in base units, by the names that deferred units were declared with.
 pub type Values = Map<Text, Ratio>
 
 // Refuses a divisor that has become zero, and returns those that are still unknown.

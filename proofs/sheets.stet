@@ -5,7 +5,7 @@ part of lengths
 // Giving values to the sheet and then taking a setting out has the outcome of doing those the other
 // way around. The sheet may have had some already. Both formulas have the same original and values,
 // so `stages_do_not_matter` covers any that they get afterward.
-pub proof fn sheet_or_formula_may_be_supplied(sheet: Sheet, name: Text, values: Context) {
+pub proof fn sheet_or_formula_may_be_supplied(sheet: Sheet, name: Text, values: Values) {
   claim if sheet.supply_all(values) returns given
       and given.formula(name) returns early
       and sheet.formula(name) returns taken

@@ -12,11 +12,7 @@ pub proof fn stages_do_not_matter(a: Formula, b: Formula) {
 }
 
 // If some values have given an answer, no stage of supplying them another way divides by zero.
-pub proof fn an_answer_rules_out_failure(
-  answered: Formula,
-  other: Formula,
-  stage: Map<Text, Ratio>,
-) {
+pub proof fn an_answer_rules_out_failure(answered: Formula, other: Formula, stage: Values) {
   require answered.original == other.original
   require agrees(answered.supplied, other.supplied), agrees(answered.supplied, stage)
   claim if answered.value() is not none { not (other.supply_all(stage) fails FormulaError) }
@@ -38,9 +34,9 @@ pub proof fn stages_follow_on(first: Formula, second: Formula, third: Formula) {
 // an answer, and it's the same, or else both are refused.
 pub proof fn two_stages_end_as_one_does(
   formula: Formula,
-  first: Context,
-  second: Context,
-  both: Context,
+  first: Values,
+  second: Values,
+  both: Values,
 ) {
   require are_merged(both, first, second)
   require every name: Text {
@@ -93,7 +89,7 @@ proof fn an_unknown_has_a_name(formula: Formula) {
   if formula.divisors.size > 0 { formula.divisors[0].sum.has_a_name() }
 }
 
-proof fn merged_maps_agree(context: Context, both: Context, first: Context, second: Context) {
+proof fn merged_maps_agree(context: Context, both: Values, first: Values, second: Values) {
   require are_merged(both, first, second), agrees(context, first), agrees(context, second)
   claim agrees(context, both)
 
