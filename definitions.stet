@@ -3,15 +3,16 @@
 
 import ./algebra { Sum }
 import ./dimensions { Kind }
+import ./divisors {
+  Divisor, are_inner_first, divisors_lack, none_is_zero, placed_in, without_repeats,
+}
 import ./errors { FormulaError, in_setting }
 import ./evaluation { Context }
 import ./notation { setting_name_end }
 import ./ratio { Ratio }
 import ./rational { whole }
 import ./reading { Source }
-import ./simplify {
-  Divisor, are_inner_first, divisors_lack, none_is_zero, placed_in, simplify, without_repeats,
-}
+import ./simplify { simplify }
 import ./syntax
 import ./units { Units }
 

@@ -7,6 +7,7 @@ part sheet, proofs/stages, proofs/round_trip, proofs/sheets
 import ./algebra { Sum }
 import ./definitions { Definition, Extent, Scope, define, is_setting_name }
 import ./dimensions
+import ./divisors { Divisor, are_inner_first, divisors_lack, none_is_zero }
 import ./errors
 import ./evaluation { Context, agrees, has_result, look_up, result_of }
 import ./nesting
@@ -15,7 +16,7 @@ import ./ratio
 import ./rational
 import ./reading { Source, read_formula }
 import ./references
-import ./simplify { Divisor, are_inner_first, divisors_lack, none_is_zero, simplify }
+import ./simplify { simplify }
 import ./substitute { Values, remaining_divisors, substitute }
 import ./syntax
 import ./units as unit_table

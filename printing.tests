@@ -1,5 +1,6 @@
+import ./divisors { Divisor }
 import ./samples { screen_units }
-import ./simplify { Divisor, simplify }
+import ./simplify { simplify }
 import ./syntax
 
 fn shown(text: Str, dimension: ShownDimension = 1) -> Text {

@@ -54,11 +54,11 @@ test "a divisor that's always zero is refused at its operator" {
 
 test "a divisor that could be zero is kept, even if it cancels" {
   expect divisors_in("1em / 2 / 1px").is_empty()
-  expect divisors_in("0 / (1em / 1em / 1%)") == [
-    Divisor { offset: 9, sum: simplified("1em") },
-    Divisor { offset: 15, sum: simplified("1%") },
-    Divisor { offset: 2, sum: simplified("1 / 1%") },
-  ]
+
+  found = divisors_in("0 / (1em / 1em / 1%)")
+  expect found.all(divisor => divisor.setting is none)
+  expect found.map(divisor => (divisor.offset, divisor.sum))
+    == [(9, simplified("1em")), (15, simplified("1%")), (2, simplified("1 / 1%"))]
 }
 
 test "min and max drop the arguments that can never win" {

@@ -1,12 +1,12 @@
 // Puts values from the context into a simplified formula, and simplifies it again.
 
 import ./algebra { Base, Sum, Term, product_of, sum_of }
+import ./divisors { Divisor, are_inner_first, check_divisor, divisors_lack, none_is_zero }
 import ./errors { FormulaError, refusal }
 import ./evaluation { Context, agrees }
 import ./extremes { NestedCalls, call_of }
 import ./ratio { Ratio }
 import ./rational { Rational }
-import ./simplify { Divisor, are_inner_first, check_divisor, divisors_lack, none_is_zero }
 
 // Some of a context's lengths, in base units, by the names that deferred units were declared with.
 pub type Values = Map<Text, Ratio>
