@@ -17,7 +17,7 @@ import ./rational
 import ./reading { Source, read_formula }
 import ./references
 import ./simplify { simplify }
-import ./substitute { Values, remaining_divisors, substitute }
+import ./substitute { Values, with_calls_opened, work_in }
 import ./syntax
 import ./units as unit_table
 
@@ -92,11 +92,7 @@ pub Formula is Shown {
     claim never panics except [ratio.without, "deep recursion", "deep values"]
 
     if @supplied.is_empty() { return printing.formula_text(@sum, @kind.dimension, @units) }
-
-    // Supplying values leaves a min inside a min closed, so that's opened up here. If that makes a
-    // divisor zero, the formula has no simpler form, and is shown as it is.
-    shown = substitute(@sum, Map(), :opened) catch _ { @sum }
-    printing.formula_text(shown, @kind.dimension, @units)
+    printing.formula_text(with_calls_opened(@sum), @kind.dimension, @units)
   }
 }
 
@@ -253,7 +249,7 @@ pub fn Formula.supply_all(self, values: Map<Text, Ratio>) -> Formula
 
   claim never panics except [ratio.without, "deep recursion", "deep values"]
 
-  @with_values(values, Frozen.of(merge(@supplied, values)))
+  @with_values(Frozen.of(merge(@supplied, values)))
 }
 
 // Adds values to those that were supplied earlier.
@@ -274,20 +270,13 @@ fn merge(earlier: Values, values: Values) -> Values fails AlreadySupplied {
   supplied
 }
 
-// `supplied` has both these values and the earlier ones.
-fn Formula.with_values(self, values: Values, take supplied: Frozen<Values>) -> Formula
-    fails FormulaError {
-  proved require are_merged(supplied, @supplied, values)
+// `supplied` is all that the new formula has had. The earlier values among them are already gone
+// from this one, so working them in again changes nothing.
+fn Formula.with_values(self, take supplied: Frozen<Values>) -> Formula fails FormulaError {
+  proved require agrees(supplied, @supplied), every name, _ in @supplied { supplied.has(name) }
 
-  divisors = remaining_divisors(@divisors, values)
-  Formula {
-    kind: @kind,
-    sum: substitute(@sum, values, :kept),
-    divisors,
-    supplied,
-    units: @units,
-    original: @original,
-  }
+  (sum, divisors) = work_in(supplied, @sum, @divisors)
+  Formula { kind: @kind, sum, divisors, supplied, units: @units, original: @original }
 }
 
 // Returns the exact result, or none if the formula still needs values. A length is in base units.

@@ -188,7 +188,7 @@ pub fn Sheet.parse(self, text: Str, kind: Kind = :length) -> Formula fails Formu
   }
 
   // Dimensions and divisions by zero come after the faults that reading finds.
-  formula_of(@contents.read_one_off(text), @contents.units, kind).with_values(@supplied, @supplied)
+  formula_of(@contents.read_one_off(text), @contents.units, kind).with_values(@supplied)
 }
 
 // Looks for a syntax error or a missing name, then too large a text, and then the limit.
@@ -207,22 +207,28 @@ fn Contents.read_one_off(self, text: Str) -> syntax.Expression fails FormulaErro
   if is_draft { syntax.parse(text, @units, @scope) } else { expression }
 }
 
+// This works the values straight into the setting. Making a formula first, for `with_values`, would
+// copy all of it.
 fn Sheet.formula_for(self, name: Str, definition: Frozen<Definition>) -> Formula
     fails FormulaError {
   proved require definition.is_in(@contents.units)
 
   proof definition.fits_in(errors.max_nesting)
-  divisors = remaining_divisors(definition.divisors, @supplied)
+  (sum, divisors) = work_in(@supplied, definition.sum, definition.divisors)
   Formula {
     kind: definition.kind,
-    sum: substitute(definition.sum, @supplied, :kept),
+    sum,
     divisors,
     supplied: @supplied,
     units: @contents.units,
-    original: proof_only(
-      :reference(syntax.Reference { offset: 0, end: 0, depth: 0, name, definition })
-    ),
+    original: proof_only(reference_to(name, definition)),
   }
+}
+
+// A formula's claims compare it with an original tree, and a setting keeps none, so a reference to
+// it stands in. That's in no text, so its place is all zeros, which no claim reads.
+spec fn reference_to(name: Text, definition: Frozen<Definition>) -> syntax.Expression {
+  :reference(syntax.Reference { offset: 0, end: 0, depth: 0, name, definition })
 }
 
 spec fn Sheet.setting(self, name: Str) -> Definition? {

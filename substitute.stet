@@ -11,8 +11,32 @@ import ./rational { Rational }
 // Some of a context's lengths, in base units, by the names that deferred units were declared with.
 pub type Values = Map<Text, Ratio>
 
+// Something that a sum divides by has become zero. A sum doesn't know where its / was.
+data DividesByZero {}
+
+// Returns a formula's sum with the values worked in, and those of its divisors that are still
+// unknown.
+pub fn work_in(values: Values, sum: Sum, divisors: [Divisor]) -> (Sum, List<Divisor>)
+    fails FormulaError {
+  {
+    // The divisors go first, inner before outer, so that a zero is refused at its own /.
+    remaining = remaining_divisors(divisors, values)
+    (substitute(sum, values, :kept), remaining)
+  } catch DividesByZero(_) {
+    // The divisors should have found it. That isn't proved, so this blames the whole formula.
+    fail refusal(0, :division_by_zero)
+  }
+}
+
+// Working values in leaves a min inside a min closed, and this opens it up. If that makes a divisor
+// zero, the sum has no simpler form, and stays as it is.
+pub fn with_calls_opened(sum: Sum) -> Sum {
+  substitute(sum, Map(), :opened) catch _ { sum }
+}
+
 // Refuses a divisor that has become zero, and returns those that are still unknown.
-pub fn remaining_divisors(divisors: [Divisor], values: Values) -> List<Divisor> fails FormulaError {
+fn remaining_divisors(divisors: [Divisor], values: Values) -> List<Divisor>
+    fails FormulaError | DividesByZero {
   claim every name: Text {
     if succeeds and (values.has(name) or divisors_lack(divisors, name)) {
       divisors_lack(result, name)
@@ -38,9 +62,7 @@ pub fn remaining_divisors(divisors: [Divisor], values: Values) -> List<Divisor> 
   remaining
 }
 
-// Fails if something that the sum divides by becomes zero. A sum doesn't know where its operators
-// were, so to have the error point at one, call `remaining_divisors` first.
-pub fn substitute(sum: Sum, values: Values, nested_calls: NestedCalls) -> Sum fails FormulaError {
+fn substitute(sum: Sum, values: Values, nested_calls: NestedCalls) -> Sum fails DividesByZero {
   claim every name: Text {
     if succeeds and (values.has(name) or sum.lacks(name)) { result.lacks(name) }
   }
@@ -71,7 +93,7 @@ pub fn substitute(sum: Sum, values: Values, nested_calls: NestedCalls) -> Sum fa
 }
 
 fn substitute_in_term(term: Term, values: Values, nested_calls: NestedCalls) -> Sum
-    fails FormulaError {
+    fails DividesByZero {
   claim every name: Text {
     if succeeds and (values.has(name) or term.lacks(name)) { result.lacks(name) }
   }
@@ -103,7 +125,7 @@ fn substitute_in_term(term: Term, values: Values, nested_calls: NestedCalls) -> 
     }
 
     part = substitute_in_base(factor.base, values, nested_calls).into_term()
-    if factor.is_inverse and part.coefficient.is_zero() { fail refusal(0, :division_by_zero) }
+    if factor.is_inverse and part.coefficient.is_zero() { fail DividesByZero {} }
     parts.push(if factor.is_inverse { part.reciprocal() } else { part })
   }
 
@@ -116,7 +138,7 @@ fn substitute_in_term(term: Term, values: Values, nested_calls: NestedCalls) -> 
 }
 
 fn substitute_in_base(base: Base, values: Values, nested_calls: NestedCalls) -> Sum
-    fails FormulaError {
+    fails DividesByZero {
   proved require base.is_unknown()
   claim every name: Text {
     if succeeds and (values.has(name) or base.lacks(name)) { result.lacks(name) }
@@ -161,7 +183,7 @@ fn substitute_in_base(base: Base, values: Values, nested_calls: NestedCalls) -> 
   }
 }
 
-pub spec fn test_the_same(divisors: [Divisor], original: [Divisor], context: Context) -> Bool {
+spec fn test_the_same(divisors: [Divisor], original: [Divisor], context: Context) -> Bool {
   are_inner_first(divisors, context)
     and none_is_zero(divisors, context) == none_is_zero(original, context)
 }
