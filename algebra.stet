@@ -394,7 +394,7 @@ fn Term.into_sum(take self) -> Sum {
 
   // A lone group is multiplied out, so that its terms can be collected with others.
   if @factors is [Factor { base: :group(sum), is_inverse: false }] {
-    proof more_room_does_no_harm()
+    proof one_more_level_fits_a_factor()
     return sum.scaled(@coefficient)
   }
 

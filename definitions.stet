@@ -139,15 +139,6 @@ pub spec fn Scope.named(self, name: [u8]) -> Definition? {
   }
 }
 
-pub proof fn Definition.fits_in(self, room: Int) {
-  require room >= @extent.depth
-  decreases room
-  claim @sum.fits(room)
-
-  algebra.more_room_does_no_harm()
-  if room > @extent.depth { @fits_in(room - 1) }
-}
-
 // Each setting means what its text does, where a reference means what that setting does.
 pub spec fn Scope.is_meaning_of(self, texts: Map<Text, Text>, units: Units) -> Bool {
   every name, definition in @definitions {

@@ -56,7 +56,7 @@ fn clamp_of(take low: Sum, take preferred: Sum, take high: Sum, nested_calls: Ne
     }
   }
 
-  proof algebra.more_room_does_no_harm()
+  proof algebra.one_more_level_fits_a_factor()
   proof low_wins_a_clamp(low, preferred, high)
   if is_always_at_most(preferred, low) or is_always_at_most(high, low) { return low }
   if preferred.terms == high.terms {
@@ -121,7 +121,7 @@ fn extreme_of(function: Function, take arguments: List<Sum>, nested_calls: Neste
   candidates.sort_with(order.is_sum_before)
   proof reorder_candidates(function, candidates, unsorted)
   var kept = without_losers(function, candidates)
-  proof algebra.more_room_does_no_harm()
+  proof algebra.one_more_level_fits_a_factor()
   proof same_bounds_give_same_extreme(function, kept, old arguments)
   if kept.size == 1 { kept.remove(0) } else { Sum.of_base(:call(function, kept)) }
 }
@@ -139,7 +139,7 @@ fn candidates_in(function: Function, take argument: Sum) -> List<Sum> {
   }
 
   if argument.lone_base() is some(:call(inner, nested)) and inner == function {
-    proof algebra.more_room_does_no_harm()
+    proof algebra.one_more_level_fits_a_factor()
     proof open_up_call(function, nested, argument)
     return nested
   }

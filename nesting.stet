@@ -1,7 +1,7 @@
 // How deeply a formula nests parentheses, for claims. Simplifying never deepens it, so what's shown
 // is within the limit on what's parsed. `room` is the number of levels that are allowed.
 
-import ./algebra
+import ./algebra { sum_fits_in_more_room }
 import ./syntax { Expression }
 
 pub spec fn fits(expression: Expression, room: Int) -> Bool {
@@ -30,25 +30,29 @@ pub spec fn fits_as_factor(expression: Expression, room: Int) -> Bool {
   fits(expression, room) and (is_tight(expression) or (room > 0 and fits(expression, room - 1)))
 }
 
-pub proof fn more_room_does_no_harm(expression: Expression, room: Int) {
-  claim if fits(expression, room - 1) { fits(expression, room) }
+pub proof fn expression_fits_in_more_room(expression: Expression, room: Int, more: Int) {
+  require room <= more
+  claim if fits(expression, room) { fits(expression, more) }
 
-  algebra.more_room_does_no_harm()
   if expression is :sum(operands) | :product(operands) {
     prove every operand in operands {
-      (if fits(operand.expression, room - 1) { fits(operand.expression, room) })
-        and (if fits(operand.expression, room - 2) { fits(operand.expression, room - 1) })
+      (if fits(operand.expression, room) { fits(operand.expression, more) })
+        and (if fits(operand.expression, room - 1) { fits(operand.expression, more - 1) })
     } by {
-      more_room_does_no_harm(operand.expression, room)
-      more_room_does_no_harm(operand.expression, room - 1)
+      expression_fits_in_more_room(operand.expression, room, more)
+      expression_fits_in_more_room(operand.expression, room - 1, more - 1)
     }
   }
 
   if expression is :call(call) {
     prove every argument in call.arguments {
-      if fits(argument, room - 2) { fits(argument, room - 1) }
+      if fits(argument, room - 1) { fits(argument, more - 1) }
     } by {
-      more_room_does_no_harm(argument, room - 1)
+      expression_fits_in_more_room(argument, room - 1, more - 1)
     }
+  }
+
+  if expression is :reference(reference) {
+    sum_fits_in_more_room(reference.definition.sum, room, more)
   }
 }

@@ -213,7 +213,7 @@ fn Sheet.formula_for(self, name: Str, definition: Frozen<Definition>) -> Formula
     fails FormulaError {
   proved require definition.is_in(@contents.units)
 
-  proof definition.fits_in(errors.max_nesting)
+  proof algebra.sum_fits_in_more_room(definition.sum, definition.extent.depth, errors.max_nesting)
   (sum, divisors) = work_in(@supplied, definition.sum, definition.divisors)
   Formula {
     kind: definition.kind,

@@ -154,7 +154,7 @@ fn substitute_in_base(base: Base, values: Values, nested_calls: NestedCalls) -> 
     }
   }
 
-  proof algebra.more_room_does_no_harm()
+  proof algebra.one_more_level_fits_a_factor()
   match base {
     :value(name) => if values.get(name) is some(value) {
       Sum.of_constant(value)

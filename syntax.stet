@@ -11,6 +11,7 @@
 
 part proofs/syntax
 
+import ./algebra { sum_fits_in_more_room }
 import ./definitions { Definition, Scope, skip_setting_name }
 import ./dimensions {
   Part, as_argument, as_compared, as_factor, first_mismatch, first_mismatch_among,
@@ -20,7 +21,7 @@ import ./errors { FormulaError, max_nesting, refusal }
 import ./evaluation {
   Context, as_added, as_multiplied, can_add, can_multiply, has_result, result_of,
 }
-import ./nesting { fits, fits_as_factor, more_room_does_no_harm }
+import ./nesting { expression_fits_in_more_room, fits, fits_as_factor }
 import ./notation { has_no_decimal_comma, name_end, unsigned_value }
 import ./ratio { Ratio }
 import ./rational { Rational, fold }
@@ -261,7 +262,7 @@ fn parse_atom(text: Str, edit at: Size, units: Units, scope: Scope, room: Room) 
   }
 
   if not eat(text, edit at, ')') { fail unexpected(text, at, "an operator or )") }
-  proof more_room_does_no_harm(first, room)
+  proof expression_fits_in_more_room(first, room - 1, room)
   first
 }
 
@@ -369,7 +370,7 @@ fn parse_reference(
   // Written out, it's a pair of parentheses around all that its setting nests.
   if definition.extent.depth >= room { fail refusal(offset, :nested_too_deeply) }
 
-  proof definition.fits_in(room - 1)
+  proof sum_fits_in_more_room(definition.sum, definition.extent.depth, room - 1)
   :reference(Reference { offset, end: close + 1, depth: max_nesting - room, name, definition })
 }
 

@@ -336,33 +336,36 @@ pub proof fn Sum.has_a_name(self) {
   prove any name: Text { not base.lacks(name) }
 }
 
-pub proof fn Sum.fits_with_more_room(self, room: Int) {
-  claim if @fits(room - 1) { @fits(room) }
+// More room does no harm. Every other lemma about more room rests on this one.
+pub proof fn sum_fits_in_more_room(sum: Sum, room: Int, more: Int) {
+  require room <= more
+  claim if sum.fits(room) { sum.fits(more) }
 
-  prove every term in @terms {
-    if term.fits(room - 1) { term.fits(room) }
+  prove every term in sum.terms {
+    if term.fits(room) { term.fits(more) }
   } by {
     prove every factor in term.factors {
-      if factor.base.fits(room - 1) { factor.base.fits(room) }
+      if factor.base.fits(room) { factor.base.fits(more) }
     } by {
-      if factor.base is :group(sum) { sum.fits_with_more_room(room - 1) }
+      if factor.base is :group(inner) { sum_fits_in_more_room(inner, room - 1, more - 1) }
       if factor.base is :call(_, arguments) {
-        prove every sum in arguments {
-          if sum.fits(room - 2) { sum.fits(room - 1) }
+        prove every inner in arguments {
+          if inner.fits(room - 1) { inner.fits(more - 1) }
         } by {
-          sum.fits_with_more_room(room - 1)
+          sum_fits_in_more_room(inner, room - 1, more - 1)
         }
       }
     }
   }
 }
 
-pub proof fn more_room_does_no_harm() {
+// With one more level, any sum can be a factor, whether or not it needs parentheses.
+pub proof fn one_more_level_fits_a_factor() {
   claim every sum: Sum {
     every room: Int {
       if room > 0 and sum.fits(room - 1) { sum.fits_as_factor(room) }
     }
   } by {
-    sum.fits_with_more_room(room)
+    sum_fits_in_more_room(sum, room - 1, room)
   }
 }
