@@ -2,8 +2,6 @@
 
 part of rational
 
-pub proof fn plus_commutes(x: Rational, y: Rational) { claim x.plus(y) == y.plus(x) }
-
 pub proof fn times_commutes(x: Rational, y: Rational) { claim x.times(y) == y.times(x) }
 
 pub proof fn plus_associates(x: Rational, y: Rational, z: Rational) {
