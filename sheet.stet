@@ -60,9 +60,7 @@ fn by_name(settings: [(Text, Text)]) -> Map<Text, Text> fails NameError {
   }
 
   var texts = Map<Text, Text>()
-  for at, (name, text) in settings {
-    invariant every (earlier, its_text) in settings[..at] { texts.get(earlier) == its_text }
-
+  for (name, text) in settings {
     if not is_setting_name(name) { fail NameError.bad_name(name) }
     if texts.has(name) { fail NameError.repeated(name) }
     texts[name] = text

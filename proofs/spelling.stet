@@ -124,8 +124,6 @@ proof fn operator_is_between(spot: Spot, left: [u8], operator: u8, right: [u8]) 
   claim spot.has(left) and rest.has(right) and rest.after(right) == spot.after(piece)
   claim spot.after(left) == rest.at - 2 and spot.text[rest.at - 2] == operator
   claim token_at(spot.text, rest.at - 1) == rest.at and spot.text[rest.at] == right[0]
-
-  token_starts_here(spot.text, rest.at - 2)
 }
 
 pub proof fn one_more_factor(

@@ -68,7 +68,6 @@ pub proof fn two_stages_end_as_one_does(
   }
 
   if formula.supply_all(first) returns halfway and halfway.supply_all(second) returns staged {
-    prove agrees(staged.supplied, staged.supplied)
     prove agrees(staged.supplied, formula.supplied) and agrees(staged.supplied, first)
     prove agrees(staged.supplied, both) by {
       merged_maps_agree(staged.supplied, both, first, second)
